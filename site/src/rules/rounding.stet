@@ -1,0 +1,84 @@
+// Splits a grant into whole shares, since an installment can't hold a fraction of one.
+
+// The first three round the running total. The last two round each part down, and put the shares
+// that this leaves over into one part.
+pub type Rounding = down | nearest | up | spare_first | spare_last
+
+// Returns one part for each weight, in proportion to it.
+pub fn split(shares: Int, weights: [Int], rounding: Rounding) -> List<Int> {
+  require shares >= 0, weights.all(weight => weight >= 0), weights.sum() > 0
+  claim result.size == weights.size and result.sum() == shares
+  claim every part in result { part >= 0 }
+  claim every i, weight in weights {
+    if weight == 0 { result[i] == 0 }
+  }
+
+  // Rounding the running total never leaves it a whole share away from the exact one.
+  claim if rounding is :down | :nearest | :up {
+    every count in 0..=weights.size {
+      (result[..count].sum() * weights.sum() - shares * weights[..count].sum()).abs()
+        < weights.sum()
+    }
+  }
+
+  whole = weights.sum()
+  match rounding {
+    :down => by_running_total(shares, weights, 0)
+    :nearest => by_running_total(shares, weights, whole / 2)
+    :up => by_running_total(shares, weights, whole - 1)
+    :spare_first => with_spare(shares, weights, weights.find_where(weight => weight > 0) else never)
+    :spare_last =>
+      with_spare(shares, weights, weights.find_last_where(weight => weight > 0) else never)
+  }
+}
+
+// Each part's fraction is carried into the next. Starting with some already carried is what turns
+// rounding down into rounding to the nearest share, or up.
+fn by_running_total(shares: Int, weights: [Int], head_start: Int) -> List<Int> {
+  proved require shares >= 0, weights.all(weight => weight >= 0), 0 <= head_start < weights.sum()
+  claim result.size == weights.size and result.sum() == shares
+  claim every part in result { part >= 0 }
+  claim every i, weight in weights {
+    if weight == 0 { result[i] == 0 }
+  }
+
+  claim every count in 0..=weights.size {
+    0
+      <= shares * weights[..count].sum() + head_start - result[..count].sum() * weights.sum()
+      < weights.sum()
+  }
+
+  whole = weights.sum()
+  var parts = List<Int>(), carried = head_start
+  for at, weight in weights {
+    invariant 0 <= carried < whole
+    invariant parts.sum() * whole + carried == shares * weights[..at].sum() + head_start
+
+    owed = shares * weight + carried
+    parts.push(owed / whole)
+    carried = owed % whole
+  }
+
+  parts
+}
+
+fn with_spare(shares: Int, weights: [Int], receiver: Size) -> List<Int> {
+  proved require shares >= 0, weights.all(weight => weight >= 0)
+  proved require receiver < weights.size, weights[receiver] > 0
+  claim result.size == weights.size and result.sum() == shares
+  claim every part in result { part >= 0 }
+  claim every i, weight in weights {
+    if i != receiver { result[i] == shares * weight / weights.sum() }
+  }
+
+  whole = weights.sum()
+  var parts = List<Int>()
+  for at, weight in weights {
+    invariant parts.sum() * whole <= shares * weights[..at].sum()
+
+    parts.push(shares * weight / whole)
+  }
+
+  parts[receiver] += shares - parts.sum()
+  parts
+}
