@@ -1,0 +1,68 @@
+// The terms that a plan administrator chooses.
+import time { Date }
+import ./rounding { Rounding }
+import ./weighting { Percent, Weighting, stretch }
+
+pub const max_years = 10
+pub const max_window_months = 24
+pub const max_grace_days = 365
+pub const first_start_year = 1970
+pub const last_start_year = 2199
+
+pub type Shares = Int where 1 <= it <= 1_000_000_000, "Enter whole shares, from 1 to a billion."
+pub type Start = Date where first_start_year <= it.year <= last_start_year
+pub type Years = Int where 1 <= it <= max_years
+pub type Months = Int where 0 <= it <= 12 * max_years
+pub type WindowMonths = Int where 1 <= it <= max_window_months
+pub type GraceDays = Int where 0 <= it <= max_grace_days
+
+pub table Frequency | months: Int | per_year: Int {
+  monthly           | 1           | 12
+  quarterly         | 3           | 4
+  half_yearly       | 6           | 2
+  yearly            | 12          | 1
+}
+
+// During leave, vesting carries on, or its clock pauses, or what falls due is held until the
+// employee is back.
+pub type LeavePolicy = continues | pauses | holds
+
+pub data Terms {
+  shares: Shares,
+  start: Start,
+  years: Years = 4,
+  // The waiting period. What falls due during it vests on its last day.
+  cliff_months: Months = 12,
+  frequency: Frequency = :monthly,
+  weighting: Weighting = :even,
+  rounding: Rounding = :down,
+  leave: LeavePolicy = :pauses,
+  // How long each absence can last before the clock pauses.
+  grace_days: GraceDays = 0,
+  // The part of the unvested shares that a sale releases.
+  sale_percent: Percent = 0,
+  // The part that's released to someone who is let go within `window_months` of a sale.
+  let_go_percent: Percent = 0,
+  window_months: WindowMonths = 12,
+} where cliff_months <= years * 12 and weighting.fits(years)
+
+pub fn Terms.year_weights(self) -> List<Int> { @weighting.weights(@years) }
+
+// The years' weights, as near as whole percentages can come to them.
+pub fn Terms.year_percents(self) -> List<Percent> { stretch(@year_weights(), @years) }
+
+// A waiting period that would outlast the grant is cut short, and custom weights keep their shape.
+pub fn Terms.with_years(self, years: Years) -> Terms {
+  weighting: Weighting = match @weighting {
+    :custom(_) => :custom(stretch(@year_weights(), years))
+    else => @weighting
+  }
+
+  Terms { ..self, years, weighting, cliff_months: min(@cliff_months, years * 12) }
+}
+
+pub fn Terms.with_percent(self, year: Size, wanted: Percent) -> Terms {
+  var percents = @year_percents()
+  weighting.set_percent(edit percents, year, wanted)
+  Terms { ..self, weighting: :custom(percents) }
+}
