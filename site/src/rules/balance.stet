@@ -1,0 +1,33 @@
+// Where a grant's shares stand. Other files can only change a Balance by the methods here, and none
+// of those can lose a share or take back one that has vested.
+import ./weighting { Percent }
+
+pub type Balance {
+  pub readonly granted: Int,
+  pub readonly vested: Int,
+  pub readonly unvested: Int,
+  pub readonly forfeited: Int,
+}
+  claim @vested >= 0 and @unvested >= 0 and @forfeited >= 0
+  claim @vested + @unvested + @forfeited == @granted
+
+pub fn Balance.new(granted: Size) -> Balance {
+  Balance { granted, vested: 0, unvested: granted, forfeited: 0 }
+}
+
+// Returns how many shares vested, which is fewer than were due if an early release has used up the
+// last of them.
+pub fn Balance.vest(edit self, due: Size) -> Int {
+  shares = min(due, @unvested)
+  @unvested -= shares
+  @vested += shares
+  shares
+}
+
+// Vests a part of the unvested shares, rounded down, and returns how many that was.
+pub fn Balance.release(edit self, percent: Percent) -> Int { @vest(@unvested * percent / 100) }
+
+pub fn Balance.forfeit(edit self) {
+  @forfeited += @unvested
+  @unvested = 0
+}

@@ -1,0 +1,74 @@
+// What one day does to a grant. It sees only that day's events and how things stood the night
+// before, so nothing that happens later can reach back and change it.
+import ./balance { Balance }
+import ./calendar
+import ./plan { Plan }
+import ./story { Happenings }
+import ./terms { Terms }
+
+// How things stand at the end of a day.
+pub data Standing {
+  balance: Balance,
+  // The day that the plan has reached, which falls behind the real one while it's paused.
+  clock: Int = -1,
+  days_away: Int = 0,
+  is_paused: Bool = false,
+  // Shares that have fallen due, and are waiting for the end of a leave.
+  held: Size = 0,
+  // The last day on which being let go releases shares, once there has been a sale.
+  window_end: Int? = none,
+  gains: Gains = Gains {},
+}
+
+// The shares that vested on one day, by their cause.
+pub data Gains { scheduled: Int = 0, at_sale: Int = 0, when_let_go: Int = 0 }
+
+pub fn Gains.early(self) -> Int { @at_sale + @when_let_go }
+
+pub fn Gains.total(self) -> Int { @scheduled + @early() }
+
+pub fn opening(plan: Plan) -> Standing { Standing { balance: Balance(plan.terms.shares) } }
+
+// The order favors the employee. An installment or a sale on their last day still counts.
+pub fn Standing.after(self, plan: Plan, day: Int, today: Happenings) -> Standing {
+  claim result.balance.granted == @balance.granted
+  claim result.balance.vested == @balance.vested + result.gains.total()
+  claim result.gains.scheduled >= 0 and result.gains.at_sale >= 0 and result.gains.when_let_go >= 0
+
+  var next = Standing { ..self, gains: Gains {} }
+  next.advance_clock(plan.terms, today.is_on_leave)
+  next.vest_installments(plan, today.is_on_leave)
+  if today.is_sale { next.sell(plan.terms, day) }
+  if today.departure == :let_go and next.is_in_window(day) {
+    next.gains.when_let_go = next.balance.release(plan.terms.let_go_percent)
+  }
+
+  if today.departure is not none { next.balance.forfeit() }
+  next
+}
+
+pub fn Standing.is_in_window(self, day: Int) -> Bool { @window_end is some(end) and day <= end }
+
+fn Standing.advance_clock(edit self, terms: Terms, is_on_leave: Bool) {
+  @days_away = if is_on_leave { @days_away + 1 } else { 0 }
+  @is_paused = terms.leave == :pauses and @days_away > terms.grace_days
+  if not @is_paused { @clock += 1 }
+}
+
+fn Standing.vest_installments(edit self, plan: Plan, is_on_leave: Bool) {
+  if @is_paused { return }
+  @held += plan.due_on(@clock)
+  if plan.terms.leave == :holds and is_on_leave { return }
+  @gains.scheduled = @balance.vest(@held)
+  @held = 0
+}
+
+fn Standing.sell(edit self, terms: Terms, day: Int) {
+  @gains.at_sale = @balance.release(terms.sale_percent)
+  @window_end = window_end(terms, day)
+}
+
+pub fn window_end(terms: Terms, sale_day: Int) -> Int {
+  sold_on = calendar.date_on(terms.start, sale_day)
+  sale_day + calendar.day_of_month(sold_on, terms.window_months)
+}
