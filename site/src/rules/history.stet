@@ -10,13 +10,18 @@ pub type History {
   pub readonly story: Story,
   pub readonly days: List<Standing>,
 }
-  claim @days.size > 0 and @days[@days.size - 1].balance.unvested == 0
-  claim every day, standing in @days { standing == standing_on(@plan, @story, day) }
+  claim @days.size > 0
+  claim every day, standing in @days { (standing.balance.unvested == 0) == (day == @days.size - 1) }
+  claim every standing in @days { standing.balance.granted == @plan.terms.shares }
+  claim every day, standing in @days {
+    spec before = eve(@plan, @days, day)
+    before.after(@plan, day, @story.on(day)) returns _
+      and before.after(@plan, day, @story.on(day)) == standing
+  }
 
-// What a History holds, in a form that promises.stet can reason about.
-pub spec fn standing_on(plan: Plan, story: Story, day: Int) -> Standing {
-  if day < 0 { return opening(plan) }
-  standing_on(plan, story, day - 1).after(plan, day, story.on(day))
+// How things stood on the night before `day`.
+pub fn eve(plan: Plan, days: [Standing], day: Size) -> Standing {
+  if day == 0 { opening(plan) } else { days[day - 1] }
 }
 
 pub fn History.new(terms: Terms, story: Story) -> History {
@@ -25,7 +30,7 @@ pub fn History.new(terms: Terms, story: Story) -> History {
   plan = Plan(terms)
   var days = List<Standing>(), standing = opening(plan)
   while standing.balance.unvested > 0 {
-    invariant standing == standing_on(plan, story, days.size - 1)
+    invariant standing == eve(plan, days, days.size)
 
     standing = standing.after(plan, days.size, story.on(days.size))
     days.push(standing)

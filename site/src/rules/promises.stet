@@ -1,0 +1,147 @@
+// What the page promises about every grant and every story. Nothing here runs.
+import time
+import ./calendar
+import ./history { History, eve }
+import ./plan { Installment, Plan }
+
+pub proof fn shares_always_add_up(history: History, day: Size) {
+  spec balance = history.balance_on(day)
+  claim balance.vested >= 0 and balance.unvested >= 0 and balance.forfeited >= 0
+  claim balance.vested + balance.unvested + balance.forfeited == history.plan.terms.shares
+}
+
+pub proof fn vested_shares_stay_vested(history: History, earlier: Size, later: Size) {
+  require earlier <= later
+  claim history.balance_on(earlier).vested <= history.balance_on(later).vested
+  decreases later
+
+  if earlier < later { vested_shares_stay_vested(history, earlier, later - 1) }
+}
+
+// Adding, moving or removing events after a day can't change what had vested by then.
+pub proof fn later_events_take_nothing_back(one: History, other: History, day: Size, later: Size) {
+  require one.plan == other.plan, day <= later
+  require every past in 0..=day { one.story.on(past) == other.story.on(past) }
+  claim other.balance_on(day) == one.balance_on(day)
+  claim other.balance_on(later).vested >= one.balance_on(day).vested
+
+  ignores_the_future(one, other, day)
+  vested_shares_stay_vested(other, day, later)
+}
+
+// However much leave they take, and whether or not the company is sold.
+pub proof fn whoever_stays_gets_everything(history: History) {
+  require history.story.departure is none
+  claim history.outcome().vested == history.plan.terms.shares
+
+  forfeits_nothing(history, history.last_day())
+}
+
+pub proof fn only_a_sale_beats_the_cliff(history: History, day: Size) {
+  require history.story.sale is none, day < history.plan.cliff_day()
+  claim history.balance_on(day).vested == 0
+
+  waits(history, min(day, history.last_day()))
+}
+
+// An installment's date depends only on the start and on its own month.
+pub proof fn short_months_shift_nothing(plan: Plan, i: Size) {
+  require i < plan.installments.size
+
+  spec start = plan.terms.start
+  spec date = calendar.date_on(start, plan.installments[i].day)
+  spec months = max((i + 1) * plan.terms.frequency.months, plan.terms.cliff_months)
+  claim date.year * 12 + date.month == start.year * 12 + start.month + months
+  claim date.day == min(start.day, time.days_in_month(date.year, date.month))
+}
+
+// Until a sale, a departure or a hold, what has vested is exactly the installments that are due,
+// each put off by the days for which the clock has been paused.
+pub proof fn installments_vest_when_due(history: History, day: Size) {
+  require day < history.days.size, is_routine(history, day)
+
+  spec standing = history.days[day]
+  claim standing.balance.vested == due_by(history.plan.installments, standing.clock)
+  claim standing.clock == day - history.days[..day + 1].count(past => past.is_paused)
+  claim standing.held == 0 and standing.balance.forfeited == 0
+  claim if standing.is_paused {
+    history.plan.terms.leave == :pauses and history.story.on(day).is_on_leave
+  }
+
+  if day > 0 { installments_vest_when_due(history, day - 1) }
+  adds_one_day(history.plan.installments, standing.clock)
+  none_before(history.plan.installments, 0)
+  starts_at_the_cliff(history.plan)
+}
+
+spec fn is_routine(history: History, day: Int) -> Bool {
+  every past in 0..=day {
+    spec today = history.story.on(past)
+    spec is_held = history.plan.terms.leave == :holds and today.is_on_leave
+    not today.is_sale and today.departure is none and not is_held
+  }
+}
+
+spec fn due_by(installments: [Installment], day: Int) -> Int {
+  installments.sum(installment => if installment.day <= day { installment.shares } else { 0 })
+}
+
+// The lemmas that those rest on.
+
+proof fn adds_one_day(installments: [Installment], day: Int) {
+  require every installment in installments { installment.shares >= 0 }
+  claim due_by(installments, day)
+    == due_by(installments, day - 1)
+      + installments.sum(installment => if installment.day == day { installment.shares } else { 0 })
+  claim due_by(installments, day) <= installments.sum(installment => installment.shares)
+}
+
+proof fn none_before(installments: [Installment], day: Int) {
+  claim if every installment in installments { installment.day >= day } {
+    due_by(installments, day - 1) == 0
+  }
+}
+
+proof fn months_are_in_order(start: time.Date, earlier: Int, later: Int) {
+  require 0 <= earlier <= later <= 120, start.year < 9000
+  claim 0 <= calendar.day_of_month(start, earlier) <= calendar.day_of_month(start, later)
+
+  time.epoch_day_is_monotonic(calendar.months_after(start, earlier), start)
+  time.epoch_day_is_monotonic(
+    calendar.months_after(start, later),
+    calendar.months_after(start, earlier),
+  )
+}
+
+proof fn starts_at_the_cliff(plan: Plan) {
+  claim every installment in plan.installments { 0 <= plan.cliff_day() <= installment.day } by {
+    months_are_in_order(plan.terms.start, plan.terms.cliff_months, installment.month)
+  }
+}
+
+proof fn waits(history: History, day: Size) {
+  require history.story.sale is none, day < history.plan.cliff_day(), day < history.days.size
+
+  spec standing = history.days[day]
+  claim standing.clock <= day and standing.window_end is none
+  claim standing.held == 0 and standing.balance.vested == 0
+
+  if day > 0 { waits(history, day - 1) }
+  starts_at_the_cliff(history.plan)
+}
+
+proof fn ignores_the_future(one: History, other: History, day: Size) {
+  require one.plan == other.plan
+  require every past in 0..=day { one.story.on(past) == other.story.on(past) }
+  claim min(day, one.last_day()) == min(day, other.last_day())
+  claim one.days[min(day, one.last_day())] == other.days[min(day, other.last_day())]
+
+  if day > 0 { ignores_the_future(one, other, day - 1) }
+}
+
+proof fn forfeits_nothing(history: History, day: Size) {
+  require history.story.departure is none, day < history.days.size
+  claim history.days[day].balance.forfeited == 0
+
+  if day > 0 { forfeits_nothing(history, day - 1) }
+}
