@@ -1,0 +1,134 @@
+// Checks the rules against a plain model that shares none of their code. The rules step through
+// the days. The model gives each installment a date, and then applies the sale and the departure.
+import ./story { Departure, Leave, Reason, Story }
+import ./terms { Terms }
+
+data Payment { day: Int, shares: Int }
+
+fn model_day(terms: Terms, from_day: Int, months: Int) -> Int {
+  date = terms.start.plus_days(from_day)?.plus_months(months) else panic("it's in the calendar")
+  time.days_between(terms.start, date)
+}
+
+fn model_weights(terms: Terms) -> List<Int> {
+  var weights = List<Int>()
+  for month in 0..terms.years * 12 by terms.frequency.months {
+    year = month / 12
+    weights.push(match terms.weighting {
+      :even => 1
+      :front_loaded => terms.years - year
+      :back_loaded => year + 1
+      :custom(percents) => percents[year]
+    })
+  }
+
+  weights
+}
+
+// The running total after the first `count` periods.
+fn model_total(terms: Terms, weights: [Int], count: Size) -> Int {
+  (whole, done) = (weights.sum(), weights[..count].sum())
+  floors = weights.map(weight => terms.shares * weight / whole)
+  match terms.rounding {
+    :down => terms.shares * done / whole
+    :nearest => (2 * terms.shares * done + whole) / (2 * whole)
+    :up => (terms.shares * done).ceil_div(whole)
+    :spare_first => if done == 0 { 0 } else { terms.shares - floors[count..].sum() }
+    :spare_last => if done == whole { terms.shares } else { floors[..count].sum() }
+  }
+}
+
+// The first day of each absence, and the first day back.
+fn model_absences(story: Story) -> List<(Int, Int)> {
+  var absences = List<(Int, Int)>()
+  for leave in story.leaves.sorted_by(leave => leave.from) {
+    back = leave.from + leave.days
+    if absences.last() is some((_, end)) and leave.from <= end {
+      absences[absences.size - 1].1 = max(end, back)
+    } else {
+      absences.push((leave.from, back))
+    }
+  }
+
+  absences
+}
+
+fn model_payments(terms: Terms, story: Story) -> List<Payment> {
+  weights = model_weights(terms)
+  List.filled_by(weights.size, i => {
+    var day = model_day(terms, 0, max((i + 1) * terms.frequency.months, terms.cliff_months))
+    for (from, back) in model_absences(story) {
+      pause = from + terms.grace_days
+      if terms.leave == :pauses and pause < back and pause <= day { day += back - pause }
+      if terms.leave == :holds and from <= day < back { day = back }
+    }
+
+    Payment { day, shares: model_total(terms, weights, i + 1) - model_total(terms, weights, i) }
+  })
+}
+
+// The shares that are vested and forfeited at the end of a day.
+fn model_balance(terms: Terms, story: Story, payments: [Payment], day: Int) -> (Int, Int) {
+  worked_until = min(day, story.departure?.day else day)
+  var vested = paid_by(payments, worked_until)
+  if story.sale is some(sale) and sale <= worked_until {
+    released = (terms.shares - paid_by(payments, sale)) * terms.sale_percent / 100
+    vested = min(vested + released, terms.shares)
+  }
+
+  departure = story.departure else return (vested, 0)
+  if day < departure.day { return (vested, 0) }
+  if departure.reason == :let_go and story.sale is some(sale) {
+    if sale <= departure.day <= model_day(terms, sale, terms.window_months) {
+      vested += (terms.shares - vested) * terms.let_go_percent / 100
+    }
+  }
+
+  (vested, terms.shares - vested)
+}
+
+fn paid_by(payments: [Payment], day: Int) -> Int {
+  payments.filter(payment => payment.day <= day).sum(payment => payment.shares)
+}
+
+fn expect_agreement(terms: Terms, story: Story) {
+  (history, payments) = (History(terms, story), model_payments(terms, story))
+  for day in 0..history.days.size + 40 {
+    balance = history.balance_on(day)
+    expect (day, (balance.vested, balance.forfeited))
+      == (day, model_balance(terms, story, payments, day))
+  }
+}
+
+test "the rules agree with the model" (terms: Terms, story: Story) {
+  set_time_limit(2m)
+  expect_agreement(terms, story)
+}
+
+// Events that are drawn from twenty years seldom meet, so these are packed into two.
+type Week = Int where 0 <= it <= 104
+
+test "the rules agree with the model when events crowd together" (
+  terms: Terms,
+  leaves: [(Week, Week); 3],
+  sale: Week,
+  departure: Week?,
+  reason: Reason,
+) {
+  set_time_limit(2m)
+  story = Story {
+    leaves: leaves.map(((from, weeks)) => Leave { from: from * 7, days: weeks * 3 + 1 }),
+    sale: sale * 7,
+    departure: departure.map(week => Departure { day: week * 7, reason }),
+  }
+
+  expect_agreement(terms.with_years(2), story)
+}
+
+test "the largest grant, with the most leave, still finishes" {
+  start = time.Date.of(2199, 12, 31) else panic("that's a date")
+  terms = Terms { shares: 1_000_000_000, start, years: 10, weighting: :back_loaded }
+  leaves = List.filled_by(4, i => Leave { from: i * 800, days: 730 })
+  expect_agreement(terms, Story { leaves })
+  expect History(terms, Story { leaves }).last_day() == 3652 + 4 * 730
+}
