@@ -45,3 +45,11 @@ pub fn History.last_day(self) -> Size { @days.size - 1 }
 pub fn History.balance_on(self, day: Size) -> Balance { @days[min(day, @last_day())].balance }
 
 pub fn History.outcome(self) -> Balance { @balance_on(@last_day()) }
+
+// The day on which the waiting period ends, which a pause puts off. If the history stops before
+// then, it's the day on which it would have.
+pub fn History.cliff_day(self) -> Int {
+  cliff = @plan.cliff_day()
+  @days.find_where(standing => standing.clock >= cliff)
+    else (@last_day() + cliff - @days[@last_day()].clock)
+}

@@ -32,3 +32,7 @@ pub fn Story.on(self, day: Int) -> Happenings {
     departure: if @departure is some(last) and last.day == day { last.reason } else { none },
   }
 }
+
+pub fn Story.last_day(self) -> Int {
+  max(@leaves.map(leave => leave.back()).max() else 0, max(@sale else 0, @departure?.day else 0))
+}

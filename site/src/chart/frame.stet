@@ -1,0 +1,42 @@
+// Where days and shares fall on the chart, as percentages of its width and height.
+import time { Date }
+import ../rules/calendar
+import ../rules/history { History }
+import ../words/say
+
+const most_ticks = 6
+
+pub data Frame { start: Date, months: Int, days: Int, shares: Int }
+
+pub data Tick { key day: Int, date: Text, elapsed: Text }
+
+// Fits the plan and every event, with room to drag one later. It grows half a year at a time, so
+// that a small change doesn't move the whole picture.
+pub fn Frame.around(history: History) -> Frame {
+  terms = history.plan.terms
+  last_day = max(max(history.plan.last_day(), history.last_day()), history.story.last_day())
+  needed = terms.start.months_until(calendar.date_on(terms.start, last_day)) + 2
+  months = needed.ceil_div(6) * 6
+  Frame {
+    start: terms.start,
+    months,
+    days: calendar.day_of_month(terms.start, months),
+    shares: terms.shares,
+  }
+}
+
+pub fn Frame.x(self, day: Int) -> F64 { 100.0 * F64(min(day, @days)) / F64(@days) }
+
+pub fn Frame.width(self, from: Int, to: Int) -> F64 { @x(to) - @x(from) }
+
+// Measured down from the top, where the whole grant is.
+pub fn Frame.y(self, shares: Int) -> F64 { 100.0 * F64(@shares - shares) / F64(@shares) }
+
+pub fn Frame.ticks(self) -> List<Tick> {
+  step = [3, 6, 12, 24, 36].first_where(step => @months <= step * most_ticks) else 48
+  List.filled_by(@months.ceil_div(step), i => Tick {
+    day: calendar.day_of_month(@start, i * step),
+    date: say.month(calendar.months_after(@start, i * step)),
+    elapsed: if i == 0 { "Start" } else { say.months(i * step) },
+  })
+}

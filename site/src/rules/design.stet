@@ -1,0 +1,20 @@
+// Everything that someone sets up on the page.
+import time { Date }
+import ./story { Departure, Leave, Story }
+import ./terms { Terms }
+
+pub data Design { terms: Terms, story: Story = Story {} }
+
+// What a first visit shows. It starts on January 31, so that the short months can be seen, and
+// has one event of each kind.
+pub fn sample(year: Int) -> Design {
+  start = Date.of(year.clamp(terms.first_start_year, terms.last_start_year), 1, 31) else never
+  Design {
+    terms: Terms { shares: 12_000, start, let_go_percent: 50 },
+    story: Story {
+      leaves: [Leave { from: 500, days: 120 }],
+      sale: 880,
+      departure: Departure { day: 1100, reason: :let_go },
+    },
+  }
+}
