@@ -21,7 +21,7 @@
   --leave: light-dark(#4f52bd, #aeb0fa);
 }
 
-body { background: var(--desk) }
+html, body { background: var(--desk) }
 
 .app {
   max-width: 96rem;

@@ -1,5 +1,4 @@
-import ./chart/staircase { Legend, Staircase }
-import ./designer
+import ./chart/chart { Chart }
 
 view Page() {
   <div class="app">
@@ -10,10 +9,7 @@ view Page() {
       </hgroup>
     </header>
     <main>
-      <section class="sheet chart" aria-label="Staircase">
-        <Legend/>
-        <div class="timeline"><Staircase frame={designer.frame} history={designer.history}/></div>
-      </section>
+      <Chart/>
     </main>
   </div>
 }

@@ -40,3 +40,28 @@ pub fn Frame.ticks(self) -> List<Tick> {
     elapsed: if i == 0 { "Start" } else { say.months(i * step) },
   })
 }
+
+// The day that's this far across the chart, where 0.0 is its left edge and 1.0 its right.
+pub fn Frame.day_at(self, fraction: F64) -> Size {
+  (fraction * F64(@days)).round().to_int_clamped(0, @days)
+}
+
+// Where a key moves something that's on `day`, or none for a key that doesn't move it.
+pub fn Frame.day_after_key(self, day: Int, key: Str, shift: Bool) -> Size? {
+  date = calendar.date_on(@start, day)
+  (next_month, last_month) =
+    (day + calendar.day_of_month(date, 1), day + calendar.day_of_month(date, -1))
+  moved = match key {
+    "ArrowRight" | "ArrowUp" => if shift { next_month } else { day + 1 }
+    "ArrowLeft" | "ArrowDown" => if shift { last_month } else { day - 1 }
+    "PageUp" => next_month
+    "PageDown" => last_month
+    "Home" => 0
+    "End" => @days
+    else => return none
+  }
+
+  moved.clamp(0, @days)
+}
+
+pub fn Frame.date_text(self, day: Int) -> Text { say.date(calendar.date_on(@start, day)) }

@@ -7,7 +7,8 @@ import ../words/say
 import ./frame { Frame }
 import ./outline
 
-pub view Staircase(frame: Frame, history: History) {
+// `children` are laid over the plot.
+pub view Staircase(frame: Frame, history: History, children: view()) {
   <div class="plot">
     for percent in [0, 25, 50, 75, 100] {
       <div class="gridline" style.bottom="{percent}%" aria-hidden="true">
@@ -17,6 +18,7 @@ pub view Staircase(frame: Frame, history: History) {
     <Periods frame={frame} history={history}/>
     <Forfeited frame={frame} history={history}/>
     <Steps frame={frame} history={history}/>
+    children()
   </div>
   <div class="axis" aria-hidden="true">
     for tick in frame.ticks() {

@@ -1,0 +1,12 @@
+// In page tests the year is 2027, so the sample grant starts on January 31, 2027. It has 12,000
+// shares, and 250 vest each month.
+import test_tabs { BrowserTab, css }
+
+// The date, and then the vested, unvested, forfeited and granted shares.
+pub fn readout(tab: BrowserTab) -> Text {
+  (tab.texts(css(".readout h2")) + tab.texts(css(".readout dd"))).join(" | ")
+}
+
+pub fn staircase(tab: BrowserTab) -> Text { tab.attribute(css(".plot .vested-line"), "d") else "" }
+
+pub const sample_outcome = "In the end, on Feb 4, 2030 | 10,000 | 0 | 2,000 | 12,000"
