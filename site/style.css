@@ -41,7 +41,13 @@ html, body { background: var(--desk) }
 .masthead h1 { margin: 0; font-size: 1.6rem }
 .masthead p { margin: 0; color: var(--muted-foreground) }
 
-main { display: grid; gap: 1rem; min-width: 0; align-content: start }
+main { display: grid; grid-template-columns: minmax(0, 1fr); gap: 1rem; align-items: start }
+
+@media (width >= 62rem) {
+  main { grid-template-columns: 23rem minmax(0, 1fr); grid-template-rows: auto 1fr }
+  main > * { grid-column: 2 }
+  main > .panel { grid-area: 1 / 1 / span 2 }
+}
 
 .sheet {
   min-width: 0;

@@ -1,4 +1,5 @@
 import ./chart/chart { Chart }
+import ./panel/panel { Panel }
 
 view Page() {
   <div class="app">
@@ -10,6 +11,7 @@ view Page() {
     </header>
     <main>
       <Chart/>
+      <Panel/>
     </main>
   </div>
 }

@@ -1,12 +1,17 @@
-// The design that's on the page, and what follows from it.
+// The design that's on the page, and what follows from it. A gesture, such as a drag, changes the
+// design many times as it goes, and then settles it once.
 import locale
 import ./chart/frame { Frame }
 import ./rules/design { Design, sample }
 import ./rules/history { History }
 import ./rules/story { Story }
+import ./rules/terms { Terms }
 
-var design = sample(locale.local_date(Clock.now())?.year else 2027)
+// The design as it was before the present gesture began.
+pub var settled = sample(locale.local_date(Clock.now())?.year else 2027)
+var unsettled: Design? = none
 
+pub live design = @unsettled else @settled
 pub live terms = @design.terms
 pub live story = @design.story
 pub live history = History(@terms, @story)
@@ -14,3 +19,10 @@ pub live history = History(@terms, @story)
 // The same grant for someone to whom nothing happens.
 pub live uneventful = History(@terms, Story {})
 pub live frame = Frame.around(@history)
+
+pub fn try_terms(next: Terms) { @unsettled = Design { ..@design, terms: next } }
+
+pub fn settle() {
+  @settled = @design
+  @unsettled = none
+}

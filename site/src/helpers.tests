@@ -10,3 +10,9 @@ pub fn readout(tab: BrowserTab) -> Text {
 pub fn staircase(tab: BrowserTab) -> Text { tab.attribute(css(".plot .vested-line"), "d") else "" }
 
 pub const sample_outcome = "In the end, on Feb 4, 2030 | 10,000 | 0 | 2,000 | 12,000"
+
+// Moves a slider and lets go of it.
+pub fn slide(tab: BrowserTab, label: Str, to: Int) {
+  tab.type(label, "{to}")
+  tab.press("enter")
+}

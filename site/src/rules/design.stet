@@ -8,7 +8,7 @@ pub data Design { terms: Terms, story: Story = Story {} }
 // What a first visit shows. It starts on January 31, so that the short months can be seen, and
 // has one event of each kind.
 pub fn sample(year: Int) -> Design {
-  start = Date.of(year.clamp(terms.first_start_year, terms.last_start_year), 1, 31) else never
+  start = Date.of(year.clamp(terms.first_start.year, terms.last_start.year), 1, 31) else never
   Design {
     terms: Terms { shares: 12_000, start, let_go_percent: 50 },
     story: Story {

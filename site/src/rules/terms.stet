@@ -3,14 +3,15 @@ import time { Date }
 import ./rounding { Rounding }
 import ./weighting { Percent, Weighting, stretch }
 
+pub const max_shares = 1_000_000_000
 pub const max_years = 10
 pub const max_window_months = 24
 pub const max_grace_days = 365
-pub const first_start_year = 1970
-pub const last_start_year = 2199
+pub const first_start = Date { year: 1970, month: 1, day: 1 }
+pub const last_start = Date { year: 2199, month: 12, day: 31 }
 
-pub type Shares = Int where 1 <= it <= 1_000_000_000, "Enter whole shares, from 1 to a billion."
-pub type Start = Date where first_start_year <= it.year <= last_start_year
+pub type Shares = Int where 1 <= it <= max_shares
+pub type Start = Date where first_start.year <= it.year <= last_start.year
 pub type Years = Int where 1 <= it <= max_years
 pub type Months = Int where 0 <= it <= 12 * max_years
 pub type WindowMonths = Int where 1 <= it <= max_window_months

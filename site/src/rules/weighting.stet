@@ -1,7 +1,7 @@
 // How a grant is shared out among its years.
 import ./rounding
 
-pub type Percent = Int where 0 <= it <= 100, "Enter a whole percentage, from 0 to 100."
+pub type Percent = Int where 0 <= it <= 100
 
 pub type Weighting = even | front_loaded | back_loaded | custom(List<Percent>)
 

@@ -1,4 +1,4 @@
-// Writes dates, lengths of time and amounts in plain English.
+// Dates, lengths of time and amounts, as people write them in English.
 import time { Date }
 
 pub fn month(date: Date) -> Text { "{time.month_names[date.month - 1][..3]} {date.year}" }
@@ -18,6 +18,18 @@ pub fn months(count: Int) -> Text {
 pub fn counted(count: Int, noun: Str) -> Text {
   "{count.with_commas()} {noun}{if count == 1 { "" } else { "s" }}"
 }
+
+// Reads a whole number, with or without commas. A comma in the wrong place may have been meant as
+// a decimal point, so it's refused.
+pub fn read_number(text: Str) -> Int? {
+  typed = text.trim()
+  number = try typed.replace(",", "").to_int()
+  if typed.has(',') and typed != number.with_commas() { return none }
+  number
+}
+
+expect read_number(" 12,000 ") == 12_000
+expect read_number(each("", "1,5", "1.5", "ten")) is none
 
 expect [months(0), months(1), months(12), months(18), months(24)]
   == ["0 months", "1 month", "1 year", "18 months", "2 years"]
