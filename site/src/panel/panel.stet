@@ -4,6 +4,7 @@ import ../designer
 import ../rules/rounding { Rounding }
 import ../rules/terms { Frequency, LeavePolicy, Terms }
 import ../words/say
+import ./weights { Weights }
 
 pub view Panel() {
   current = designer.terms
@@ -81,6 +82,7 @@ view Pace(current: Terms) {
     >
       view name(frequency) { {frequency_label(frequency)} }
     </Choice>
+    <Weights current={current}/>
     <label>
       "Rounding"
       <select

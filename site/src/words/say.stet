@@ -15,6 +15,12 @@ pub fn months(count: Int) -> Text {
   if count > 0 and count % 12 == 0 { counted(count / 12, "year") } else { counted(count, "month") }
 }
 
+// To a tenth of a percent, which is left off if it's zero.
+pub fn percent(part: Int, whole: Int) -> Text {
+  tenths = (2000 * part + whole) / (2 * whole)
+  if tenths % 10 == 0 { "{tenths / 10}%" } else { "{tenths / 10}.{tenths % 10}%" }
+}
+
 pub fn counted(count: Int, noun: Str) -> Text {
   "{count.with_commas()} {noun}{if count == 1 { "" } else { "s" }}"
 }
@@ -35,3 +41,4 @@ expect [months(0), months(1), months(12), months(18), months(24)]
   == ["0 months", "1 month", "1 year", "18 months", "2 years"]
 
 expect [shares(1), shares(1200)] == ["1 share", "1,200 shares"]
+expect [percent(1, 4), percent(2, 3)] == ["25%", "66.7%"]
