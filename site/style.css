@@ -21,6 +21,10 @@
   --leave: light-dark(#4f52bd, #aeb0fa);
 }
 
+[data-event="leave"] { --event: var(--leave) }
+[data-event="sale"] { --event: var(--early) }
+[data-event="departure"] { --event: var(--forfeited) }
+
 html, body { background: var(--desk) }
 
 .app {

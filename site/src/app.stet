@@ -1,8 +1,10 @@
+import widgets/tooltips
 import ./chart/chart { Chart }
+import ./designer
 import ./panel/panel { Panel }
 
 view Page() {
-  <div class="app">
+  <div class="app" on.keydown.escape={if designer.drag is not none { designer.revert() }}>
     <header class="masthead">
       <hgroup>
         <h1>"Share Grant Designer"</h1>
@@ -13,5 +15,6 @@ view Page() {
       <Chart/>
       <Panel/>
     </main>
+    <tooltips.Tooltips/>
   </div>
 }

@@ -1,6 +1,7 @@
 // The design that's on the page, and what follows from it. A gesture, such as a drag, changes the
 // design many times as it goes, and then settles it once.
 import locale
+import ./chart/drag { Drag }
 import ./chart/frame { Frame }
 import ./rules/design { Design, sample }
 import ./rules/history { History }
@@ -10,6 +11,7 @@ import ./rules/terms { Terms }
 // The design as it was before the present gesture began.
 pub var settled = sample(locale.local_date(Clock.now())?.year else 2027)
 var unsettled: Design? = none
+pub var drag: Drag? = none
 
 pub live design = @unsettled else @settled
 pub live terms = @design.terms
@@ -18,11 +20,32 @@ pub live history = History(@terms, @story)
 
 // The same grant for someone to whom nothing happens.
 pub live uneventful = History(@terms, Story {})
-pub live frame = Frame.around(@history)
+pub live frame = @drag?.frame else Frame.around(@history)
 
 pub fn try_terms(next: Terms) { @unsettled = Design { ..@design, terms: next } }
 
+pub fn try_story(next: Story) { @unsettled = Design { ..@design, story: next } }
+
 pub fn settle() {
   @settled = @design
-  @unsettled = none
+  revert()
+}
+
+pub fn settle_unless_dragging() {
+  if @drag is none { settle() }
+}
+
+// Abandons the present gesture.
+pub fn revert() { (@unsettled, @drag) = (none, none) }
+
+// A second finger takes over from the first, whose event stays where it has got to.
+pub fn grab(next: Drag) {
+  settle()
+  @drag = next
+}
+
+pub fn drag_to(pointer: Int, x: F64) {
+  if @drag is some(held) and held.pointer == pointer {
+    try_story(@story.moved(held.grip, held.day_at(x)))
+  }
 }

@@ -1,5 +1,6 @@
 // The staircase, with the totals above it.
 import ../designer
+import ./flags { Flags, headroom_rem }
 import ./readout { Cursor, Readout }
 import ./staircase { Legend, Staircase }
 
@@ -9,12 +10,17 @@ pub view Chart() {
   (frame, history) = (designer.frame, designer.history)
 
   <section class="sheet chart" aria-label="Staircase">
-    <Readout frame={frame} history={history} cursor={@cursor}/>
-    <Legend/>
-    <div class="timeline">
+    <Readout
+      frame={frame}
+      history={history}
+      cursor={if designer.drag is none { @cursor } else { none }}
+    />
+    <div class="timeline" style.padding-top="{headroom_rem(history.story)}rem">
       <Staircase frame={frame} history={history}>
         <Cursor frame={frame} history={history} day={edit @cursor}/>
+        <Flags frame={frame} history={history}/>
       </Staircase>
     </div>
+    <Legend/>
   </section>
 }

@@ -52,7 +52,7 @@
 
 .period span {
   position: absolute;
-  inset: auto 0 0.3rem;
+  inset: auto 0 0.15rem;
   text-align: center;
   font-size: 0.72rem;
   font-weight: 600;
@@ -61,10 +61,9 @@
 
 .waiting { border-right: 1px dotted var(--muted-foreground); color: var(--muted-foreground) }
 .waiting span { inset: 0.3rem 0 auto }
-.leave { background: color-mix(in srgb, var(--leave) 16%, transparent); color: var(--leave) }
-.window { top: auto; height: 1.6rem; bottom: 1.6rem; border: solid var(--early); border-width: 0 2px 2px; color: var(--early) }
+.leave { background: color-mix(in srgb, var(--leave) 16%, transparent) }
+.window { top: auto; height: 1.6rem; border: solid var(--early); border-width: 0 2px 3px; background: color-mix(in srgb, var(--early-fill) 45%, var(--card)); color: var(--early) }
 
-@container (width < 2.4rem) { .leave span { display: none } }
 @container (width < 3.8rem) { .window span { display: none } }
 @container (width < 5.6rem) { .waiting span { display: none } }
 

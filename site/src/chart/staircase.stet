@@ -77,7 +77,7 @@ view Periods(frame: Frame, history: History) {
     />
   }
   for i, leave in story.leaves key i {
-    <Period frame={frame} class="leave" label="Leave" from={leave.from} to={leave.back()}/>
+    <Period frame={frame} class="leave" label="" from={leave.from} to={leave.back()}/>
   }
 }
 

@@ -43,8 +43,8 @@ pub view Weights(current: Terms) {
 }
 
 view YearRow(year: Size, percent: Percent, exact: Str, shares: Int, is_fixed: Bool) {
-  <label class="year">
-    <span>"Year {year + 1}"</span>
+  <div class="year">
+    <span aria-hidden="true">"Year {year + 1}"</span>
     // This starts from the settled terms, so that sliding back returns what other years gave up.
     <input
       type="range"
@@ -59,5 +59,5 @@ view YearRow(year: Size, percent: Percent, exact: Str, shares: Int, is_fixed: Bo
     />
     <b>{exact}</b>
     <small>{shares.with_commas()}</small>
-  </label>
+  </div>
 }
