@@ -1,0 +1,126 @@
+// Says what each life event did to the grant.
+import ../rules/calendar
+import ../rules/history { History, eve }
+import ../rules/standing
+import ../rules/story { Departure, Grip, Leave }
+import ./say
+
+pub fn describe(history: History, grip: Grip) -> Text {
+  story = history.story
+  sentences = match grip {
+    :leave(i) | :leave_end(i) => of_leave(history, i)
+    :sale => of_sale(history, story.sale else return "")
+    :departure => of_departure(history, story.departure else return "")
+  }
+
+  sentences.join(" ")
+}
+
+fn date(history: History, day: Int) -> Text {
+  say.date(calendar.date_on(history.plan.terms.start, day))
+}
+
+fn too_late(history: History) -> Text {
+  if history.outcome().forfeited == 0 {
+    "Everything has vested by then, so this changes nothing."
+  } else {
+    "This comes after the last day of work, so it changes nothing."
+  }
+}
+
+fn of_leave(history: History, i: Size) -> List<Text> {
+  leaves = history.story.leaves
+  leave = leaves[i]
+  if leave.from > history.last_day() { return [too_late(history)] }
+  effect = match history.plan.terms.leave {
+    :continues => carried_on(history, leave)
+    :pauses => paused(history, leave)
+    :holds => held(history, leave)
+  }
+
+  meeting = leaves.count(other => other.from <= leave.back() and leave.from <= other.back())
+  if meeting == 1 { return [effect] }
+  [effect, "It runs into another leave, so they count as one absence, and no day counts twice."]
+}
+
+fn days_of(history: History, leave: Leave) -> [standing.Standing] {
+  history.days[leave.from..min(leave.back(), history.days.size)]
+}
+
+fn carried_on(history: History, leave: Leave) -> Text {
+  vested = days_of(history, leave).sum(day => day.gains.scheduled)
+  "Vesting carries on, with {say.shares(vested)} falling due during the leave."
+}
+
+fn paused(history: History, leave: Leave) -> Text {
+  count = days_of(history, leave).count(day => day.is_paused)
+  if count == 0 {
+    grace = say.days(history.plan.terms.grace_days)
+    "The clock runs through the first {grace} of an absence, so nothing moves."
+  } else if leave.back() > history.last_day() {
+    "The clock pauses for {say.days(count)}, and the grant ends before the employee is back."
+  } else {
+    "The clock pauses for {say.days(count)}, so every later installment comes that much later."
+  }
+}
+
+fn held(history: History, leave: Leave) -> Text {
+  days_away = history.days[leave.from..].find_where(day => day.days_away == 0)
+  release_day = if days_away is some(count) { leave.from + count } else { history.last_day() }
+  before = eve(history.plan, history.days, release_day)
+  waiting = min(max(before.held, history.days[release_day].held), before.balance.unvested)
+  if waiting == 0 {
+    "No installment falls due during the absence, so nothing is held."
+  } else if days_away is none {
+    "The absence holds up {say.shares(waiting)}, and the grant ends before the employee is back."
+  } else {
+    "The absence holds up {say.shares(waiting)} until {date(history, release_day)}, the first day back."
+  }
+}
+
+fn of_sale(history: History, day: Size) -> List<Text> {
+  if day > history.last_day() { return [too_late(history)] }
+  (terms, released) = (history.plan.terms, history.days[day].gains.at_sale)
+  on_the_day: Text = if released == 0 {
+    "Nothing is released on the day."
+  } else {
+    "The sale releases {say.shares(released)}, which is {terms.sale_percent}% of what was unvested."
+  }
+
+  if terms.let_go_percent == 0 or terms.sale_percent == 100 { return [on_the_day] }
+  end = date(history, standing.window_end(terms, day))
+  [on_the_day, "The employee is protected through {end}."]
+}
+
+fn of_departure(history: History, departure: Departure) -> List<Text> {
+  if departure.day > history.last_day() { return [too_late(history)] }
+  outcome = history.outcome()
+  var sentences: List<Text> = [
+    "The employee keeps {say.shares(outcome.vested)} and forfeits {outcome.forfeited.with_commas()}.",
+  ]
+  if outcome.forfeited > 0
+      and departure.day < history.cliff_day()
+      and history.plan.terms.cliff_months > 0 {
+    sentences.push("The waiting period had {say.days(history.cliff_day() - departure.day)} left.")
+  }
+
+  if protection(history, departure) is some(sentence) { sentences.push(sentence) }
+  sentences
+}
+
+// Says what the terms for being let go after a sale did, or why they did nothing.
+fn protection(history: History, departure: Departure) -> Text? {
+  last = history.days[departure.day]
+  if last.gains.when_let_go > 0 {
+    return "Being let go while protected released {say.shares(last.gains.when_let_go)} early."
+  }
+
+  if history.plan.terms.let_go_percent == 0 or last.balance.forfeited == 0 { return none }
+  match (departure.reason, last.window_end) {
+    (:let_go, none) => "There had been no sale, so there was no protection."
+    (:let_go, some(end)) if end < departure.day =>
+      "The protection had ended {say.days(departure.day - end)} earlier."
+    (:resigns, some(end)) if departure.day <= end => "The protection doesn't cover resigning."
+    else => none
+  }
+}
