@@ -61,5 +61,7 @@ main { display: grid; grid-template-columns: minmax(0, 1fr); gap: 1rem; align-it
   background: var(--card);
 }
 
-.chart { display: grid; gap: 0.9rem }
+.chart { display: grid; grid-template-columns: minmax(0, 1fr); gap: 0.7rem }
 .timeline { padding-inline: 2.3rem 0.5rem }
+.under-chart { display: flex; flex-wrap: wrap; align-items: center; justify-content: space-between; gap: 0.6rem 1rem }
+.under-chart .row { --gap: 0.4rem }

@@ -4,7 +4,7 @@ import ./designer
 import ./panel/panel { Panel }
 
 view Page() {
-  <div class="app" on.keydown.escape={if designer.drag is not none { designer.revert() }}>
+  <div class="app" on.keydown.escape={designer.cancel_drag()}>
     <header class="masthead">
       <hgroup>
         <h1>"Share Grant Designer"</h1>

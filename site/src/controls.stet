@@ -88,8 +88,8 @@ pub view NumberField(
   </label>
 }
 
-// A date passes through nonsense while it's typed, such as the year 20. So the field keeps its own
-// copy, which only counts once it's in range, and is put back if it's left outside.
+// A date passes through others as it's typed, such as one in the year 20. So typing is a gesture,
+// which is undone if it ends out of range. A date that's picked from the calendar settles at once.
 pub view DateField(
   label: Str,
   name: Str? = none,
@@ -99,24 +99,33 @@ pub view DateField(
   on.pick: Date,
 ) {
   var typed: Date? = date
+  var is_typing = false
   var is_refused = false
 
   task follow_date {
     restart on date
 
-    (@typed, @is_refused) = (date, false)
+    @typed = date
+  }
+
+  task forget_refusal {
+    restart on designer.settled
+
+    @is_refused = false
   }
 
   fn enter() {
+    @is_refused = false
     if @typed is some(entered) and first <= entered <= last {
       on.pick(entered)
-      designer.settle()
+      if not @is_typing { designer.settle() }
     }
   }
 
   fn finish() {
-    @is_refused = @typed != date
-    @typed = date
+    is_valid = @typed == date
+    if is_valid { designer.settle() } else { designer.revert() }
+    (@typed, @is_typing, @is_refused) = (date, false, not is_valid)
   }
 
   <label class="field">
@@ -129,7 +138,7 @@ pub view DateField(
       value={edit @typed}
       on.input={enter()}
       on.blur={finish()}
-      on.keydown.enter={finish()}
+      on.keydown={if event.key == "Enter" { finish() } else { @is_typing = true }}
     />
     if @is_refused {
       <small class="danger" role="alert">

@@ -26,20 +26,21 @@ pub fn try_terms(next: Terms) { @unsettled = Design { ..@design, terms: next } }
 
 pub fn try_story(next: Story) { @unsettled = Design { ..@design, story: next } }
 
+// A drag ends only by `drop` or `cancel_drag`, and not by a field that loses the focus to it.
 pub fn settle() {
+  if @drag is not none { return }
   @settled = @design
-  revert()
-}
-
-pub fn settle_unless_dragging() {
-  if @drag is none { settle() }
+  @unsettled = none
 }
 
 // Abandons the present gesture.
-pub fn revert() { (@unsettled, @drag) = (none, none) }
+pub fn revert() {
+  if @drag is none { @unsettled = none }
+}
 
 // A second finger takes over from the first, whose event stays where it has got to.
 pub fn grab(next: Drag) {
+  @drag = none
   settle()
   @drag = next
 }
@@ -48,4 +49,14 @@ pub fn drag_to(pointer: Int, x: F64) {
   if @drag is some(held) and held.pointer == pointer {
     try_story(@story.moved(held.grip, held.day_at(x)))
   }
+}
+
+pub fn drop(pointer: Int) {
+  if @drag?.pointer != pointer { return }
+  @drag = none
+  settle()
+}
+
+pub fn cancel_drag() {
+  if @drag is not none { (@unsettled, @drag) = (none, none) }
 }

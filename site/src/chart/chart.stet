@@ -1,4 +1,5 @@
-// The staircase, with the totals above it.
+// The staircase, with the totals above it and the life events below.
+import ../cards { AddButtons, Cards }
 import ../designer
 import ./flags { Flags, headroom_rem }
 import ./readout { Cursor, Readout }
@@ -21,6 +22,10 @@ pub view Chart() {
         <Flags frame={frame} history={history}/>
       </Staircase>
     </div>
-    <Legend/>
+    <div class="under-chart">
+      <Legend/>
+      <div class="row"><AddButtons/></div>
+    </div>
+    <Cards/>
   </section>
 }

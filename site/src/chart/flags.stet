@@ -15,8 +15,8 @@ const row_rem = 1.95
 pub fn headroom_rem(story: Story) -> F64 { F64(story.events().size) * row_rem + 0.5 }
 
 pub fn icon_for(grip: Grip) -> Drawing {
-  match grip {
-    :leave(_) | :leave_end(_) => icons.pause
+  match grip.kind() {
+    :leave => icons.pause
     :sale => icons.handshake
     :departure => icons.door_open
   }
@@ -83,7 +83,7 @@ view Handle(frame: Frame, grip: Grip, day: Int, label: Str, children: view(), ..
   <div
     class="handle"
     class.held={designer.drag?.grip == grip}
-    data-event={events.kind(grip)}
+    data-event={grip.kind()}
     style.left="{frame.x(day)}%"
     role="slider"
     tabindex="0"
@@ -94,11 +94,11 @@ view Handle(frame: Frame, grip: Grip, day: Int, label: Str, children: view(), ..
     aria-valuetext={frame.date_text(day)}
     on.pointerdown={grab(event)}
     on.pointermove={designer.drag_to(event.id, event.client_x)}
-    on.pointerup={if designer.drag?.pointer == event.id { designer.settle() }}
-    on.pointercancel={if designer.drag?.pointer == event.id { designer.revert() }}
+    on.pointerup={designer.drop(event.id)}
+    on.pointercancel={if designer.drag?.pointer == event.id { designer.cancel_drag() }}
     on.keydown={follow_key(event)}
-    on.keyup={designer.settle_unless_dragging()}
-    on.blur={designer.settle_unless_dragging()}
+    on.keyup={designer.settle()}
+    on.blur={designer.settle()}
     ...
   >
     children()

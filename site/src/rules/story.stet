@@ -40,6 +40,16 @@ pub fn Story.last_day(self) -> Int {
 // A date in a story that can be moved. A leave is known by its position in the list.
 pub type Grip = leave(Size) | leave_end(Size) | sale | departure
 
+pub type Kind = leave | sale | departure
+
+pub fn Grip.kind(self) -> Kind {
+  match self {
+    :leave(_) | :leave_end(_) => :leave
+    :sale => :sale
+    :departure => :departure
+  }
+}
+
 // One grip for each event.
 pub fn Story.events(self) -> List<Grip> {
   var grips = List.filled_by(@leaves.size, i => Grip.leave(i))
@@ -69,6 +79,39 @@ pub fn Story.moved(self, grip: Grip, day: Int) -> Story {
     :leave_end(i) => story.leaves[i].days = (day - @leaves[i].from).clamp(1, max_leave_days)
     :sale => story.sale = allowed
     :departure => if edit story.departure is some(departure) { departure.day = allowed }
+  }
+
+  story
+}
+
+pub fn Story.without(self, grip: Grip) -> Story {
+  var story = self
+  match grip {
+    :leave(i) | :leave_end(i) => if i < @leaves.size { _ = story.leaves.remove(i) }
+    :sale => story.sale = none
+    :departure => story.departure = none
+  }
+
+  story
+}
+
+pub fn Story.has_room_for(self, kind: Kind) -> Bool {
+  match kind {
+    :leave => @leaves.size < max_leaves
+    :sale => @sale is none
+    :departure => @departure is none
+  }
+}
+
+// Adds an event partway through a grant of this many days. Leave comes before a sale, and a sale
+// before a departure, so that each has something to do.
+pub fn Story.with_new(self, kind: Kind, grant_days: Day) -> Story {
+  var story = self
+  if not @has_room_for(kind) { return story }
+  match kind {
+    :leave => story.leaves.push(Leave { from: grant_days * (@leaves.size + 1) / 7, days: 90 })
+    :sale => story.sale = grant_days * 3 / 5
+    :departure => story.departure = Departure { day: grant_days * 3 / 4, reason: :resigns }
   }
 
   story

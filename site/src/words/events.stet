@@ -1,16 +1,6 @@
 // What each life event is called.
 import ../rules/story { Grip, Story }
 
-pub type Kind = leave | sale | departure
-
-pub fn kind(grip: Grip) -> Kind {
-  match grip {
-    :leave(_) | :leave_end(_) => :leave
-    :sale => :sale
-    :departure => :departure
-  }
-}
-
 pub fn title(story: Story, grip: Grip) -> Text {
   match grip {
     :leave(i) | :leave_end(i) => if story.leaves.size == 1 { "Leave" } else { "Leave {i + 1}" }

@@ -1,0 +1,114 @@
+// A card for each life event, which has its exact details and says what it did.
+import icons { Icon }
+import ./chart/flags { icon_for }
+import ./controls { Choice, DateField, NumberField }
+import ./designer
+import ./rules/calendar
+import ./rules/story { Departure, Grip, Kind, Reason, Story }
+import ./words/effects
+import ./words/events
+
+table add_label(kind: Kind) -> Str {
+  :leave     => "Add leave"
+  :sale      => "Add a sale"
+  :departure => "Add a departure"
+}
+
+fn set_story(next: Story) {
+  designer.try_story(next)
+  designer.settle()
+}
+
+pub view AddButtons() {
+  for kind in Kind.all {
+    <button
+      class="small"
+      data-event={kind}
+      disabled={not designer.story.has_room_for(kind)}
+      on.click={set_story(designer.story.with_new(kind, designer.history.plan.last_day()))}
+    >
+      <Icon name={icons.plus}/>
+      {add_label(kind)}
+    </button>
+  }
+}
+
+pub view Cards() {
+  grips = designer.story.events()
+
+  <div class="cards" tabindex="-1">
+    for row, grip in grips key row { <Card grip={grip} current={designer.story}/> }
+    if grips.is_empty() {
+      <p class="muted">
+        "Nothing happens in this story. Add an event, and drag it along the staircase."
+      </p>
+    }
+  </div>
+}
+
+view Card(grip: Grip, current: Story) {
+  day = current.day_of(grip) else return
+  title = events.title(current, grip)
+  start = designer.terms.start
+
+  <article data-event={grip.kind()} aria-label="{title} details">
+    <header>
+      <h3><Icon name={icon_for(grip)}/>{title}</h3>
+      // The next card slides under the pointer, so a double click mustn't count twice.
+      <button
+        class="ghost icon small"
+        aria-label="Remove {title}"
+        data-tip="Remove"
+        on.click={if event.click_count < 2 { set_story(current.without(grip)) }}
+      >
+        <Icon name={icons.x}/>
+      </button>
+    </header>
+    <p>{effects.describe(designer.history, grip)}</p>
+    <div class="details">
+      <DateField
+        label={date_label(grip.kind())}
+        name="{title} date"
+        date={calendar.date_on(start, day)}
+        first={start}
+        last={calendar.date_on(start, story.max_day)}
+        on.pick={designer.try_story(current.moved(grip, calendar.day_on(start, value)))}
+      />
+      if grip is :leave(i) and current.leaves.get(i) is some(leave) {
+        <NumberField
+          label="Days"
+          name="{title} days"
+          amount={leave.days}
+          low={1}
+          high={story.max_leave_days}
+          on.pick={designer.try_story(current.moved(:leave_end(i), day + value))}
+        />
+      }
+      if grip is :departure { <ReasonChoice current={current}/> }
+    </div>
+  </article>
+}
+
+table date_label(kind: Kind) -> Str {
+  :leave     => "First day"
+  :sale      => "Date"
+  :departure => "Last day of work"
+}
+
+view ReasonChoice(current: Story) {
+  departure = current.departure else return
+
+  <Choice
+    label="Why"
+    options={Reason.all}
+    chosen={departure.reason}
+    on.pick={designer.try_story(Story {
+      ..current,
+      departure: Departure { ..departure, reason: value },
+    })}
+  >
+    view name(reason) {
+      if reason == :let_go { "Let go" } else { "Resigns" }
+    }
+  </Choice>
+}
