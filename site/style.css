@@ -48,9 +48,9 @@ html, body { background: var(--desk) }
 main { display: grid; grid-template-columns: minmax(0, 1fr); gap: 1rem; align-items: start }
 
 @media (width >= 62rem) {
-  main { grid-template-columns: 23rem minmax(0, 1fr); grid-template-rows: auto 1fr }
+  main { grid-template-columns: 23rem minmax(0, 1fr); grid-template-rows: auto auto 1fr }
   main > * { grid-column: 2 }
-  main > .panel { grid-area: 1 / 1 / span 2 }
+  main > .panel { grid-area: 1 / 1 / span 3 }
 }
 
 .sheet {
@@ -65,3 +65,6 @@ main { display: grid; grid-template-columns: minmax(0, 1fr); gap: 1rem; align-it
 .timeline { padding-inline: 2.3rem 0.5rem }
 .under-chart { display: flex; flex-wrap: wrap; align-items: center; justify-content: space-between; gap: 0.6rem 1rem }
 .under-chart .row { --gap: 0.4rem }
+
+.sheet > header { display: flex; align-items: center; justify-content: space-between; gap: 1rem; margin-bottom: 0.8rem }
+.sheet > header h2 { margin: 0; font: 700 1.35rem var(--font-heading) }

@@ -2,6 +2,7 @@ import widgets/tooltips
 import ./chart/chart { Chart }
 import ./designer
 import ./panel/panel { Panel }
+import ./schedule { Schedule }
 
 view Page() {
   <div class="app" on.keydown.escape={designer.cancel_drag()}>
@@ -14,6 +15,7 @@ view Page() {
     <main>
       <Chart/>
       <Panel/>
+      <Schedule/>
     </main>
     <tooltips.Tooltips/>
   </div>

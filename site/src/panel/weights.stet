@@ -21,7 +21,7 @@ pub view Weights(current: Terms) {
   <Choice
     label="Yearly weighting"
     options={@options}
-    chosen={current.weighting}
+    chosen={copy current.weighting}
     on.pick={designer.try_terms(Terms { ..current, weighting: value })}
   >
     view name(option) { {label_of(option)} }
