@@ -1,8 +1,10 @@
+import widgets/toasts
 import widgets/tooltips
 import ./chart/chart { Chart }
 import ./designer
 import ./panel/panel { Panel }
 import ./schedule { Schedule }
+import ./summary { Summary }
 
 view Page() {
   <div class="app" on.keydown.escape={designer.cancel_drag()}>
@@ -15,8 +17,10 @@ view Page() {
     <main>
       <Chart/>
       <Panel/>
+      <Summary/>
       <Schedule/>
     </main>
+    <toasts.ToastList/>
     <tooltips.Tooltips/>
   </div>
 }

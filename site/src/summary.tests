@@ -1,0 +1,31 @@
+import test_tabs { css, open_tab }
+import ./helpers { slide }
+
+with test_tabs
+
+test "the summary gives the sample's terms and story" {
+  tab = open_tab("/")
+  expect tab.texts(css(".summary dd")) == [
+    "A grant of 12,000 shares vests over 4 years, starting on Jan 31, 2027. Each year has the same weight.",
+    "It lasts 1 year, and ends on Jan 31, 2028. What has been earned by then, 3,000 shares, vests on that day.",
+    "The rest vests in 36 monthly installments of 250 shares, ending on Jan 31, 2031. A month with no day 31 uses its last day, and later dates don't move.",
+    "The running total is rounded down, so a fraction of a share waits for a later installment.",
+    "The clock pauses. Each day away makes the remaining installments a day later.",
+    "The sale itself releases nothing. An employee who is let go within 1 year is protected, and gets 50% of the shares that are unvested then.",
+    "Vested shares are kept. Any that are still unvested after the last day of work are forfeited.",
+    "Jun 14, 2028. The clock pauses for 120 days, so every later installment comes that much later.",
+    "Jun 29, 2029. Nothing is released on the day. The employee is protected through Jun 29, 2030.",
+    "Feb 4, 2030. The employee keeps 10,000 shares and forfeits 2,000. Being let go while protected released 2,000 shares early.",
+    "Feb 4, 2030. That makes 10,000 vested and 2,000 forfeited, out of 12,000 shares.",
+  ]
+}
+
+test "what's copied is the summary as it now stands" {
+  tab = open_tab("/")
+  slide(tab, "Length", 2)
+  tab.click("Copy summary")
+  expect tab.is_visible("Summary copied.")
+  copied = tab.copied() else ""
+  expect copied.starts_with("THE TERMS\nThe grant: A grant of 12,000 shares vests over 2 years")
+  for text in tab.texts(css(".summary dd")) { expect copied.contains(text) }
+}

@@ -1,0 +1,153 @@
+// A design in plain words. It describes the arithmetic, and gives no advice.
+import ../rules/calendar
+import ../rules/history { History }
+import ../rules/plan { Plan }
+import ../rules/rounding { Rounding }
+import ../rules/terms { Frequency, Terms }
+import ./effects
+import ./events
+import ./say
+
+pub const disclaimer = "This shows how the chosen terms count shares. It isn't tax or legal advice."
+
+pub data Point { key topic: Text, text: Text }
+
+pub fn of_terms(plan: Plan) -> List<Point> {
+  terms = plan.terms
+  [
+    Point { topic: "The grant", text: grant(terms) },
+    Point { topic: "Waiting period", text: waiting_period(plan) },
+    Point { topic: "Installments", text: installments(plan) },
+    Point { topic: "Rounding", text: rounding_rule(terms.rounding) },
+    Point { topic: "During leave", text: during_leave(terms) },
+    Point { topic: "In a sale", text: in_a_sale(terms) },
+    Point {
+      topic: "On leaving",
+      text: "Vested shares are kept. Any that are still unvested after the last day of work are forfeited.",
+    },
+  ]
+}
+
+// The events in the order that they happen, and then how it all ends.
+pub fn of_story(history: History) -> List<Point> {
+  (story, terms, outcome) = (history.story, history.plan.terms, history.outcome())
+  var points = List<Point>()
+  for grip in story.events().sorted_by(grip => story.day_of(grip) else 0) {
+    day = story.day_of(grip) else continue
+    points.push(Point {
+      topic: events.title(story, grip),
+      text: "{date_of(terms, day)}. {effects.describe(history, grip)}",
+    })
+  }
+
+  totals = "{outcome.vested.with_commas()} vested and {outcome.forfeited.with_commas()} forfeited"
+  points.push(Point {
+    topic: "In the end",
+    text: "{date_of(terms, history.last_day())}. That makes {totals}, out of {say.shares(terms.shares)}.",
+  })
+
+  points
+}
+
+pub fn as_text(history: History) -> Text {
+  [
+    "THE TERMS\n{lines(of_terms(history.plan))}",
+    "THE SAMPLE STORY\n{lines(of_story(history))}",
+    Text(disclaimer),
+  ].join("\n\n")
+}
+
+fn lines(points: [Point]) -> Text {
+  points.map(point => "{point.topic}: {point.text}").join("\n")
+}
+
+fn date_of(terms: Terms, day: Int) -> Text { say.date(calendar.date_on(terms.start, day)) }
+
+fn grant(terms: Terms) -> Text {
+  opening = "A grant of {say.shares(terms.shares)} vests over {say.months(terms.years * 12)}, starting on {say.date(terms.start)}."
+  weights = terms.year_weights()
+  if terms.years == 1 { return opening }
+  if weights.min() == weights.max() { return "{opening} Each year has the same weight." }
+  parts = weights.map(weight => say.percent(weight, weights.sum()))
+  "{opening} The years earn {say.list(parts)} of it, in that order."
+}
+
+fn waiting_period(plan: Plan) -> Text {
+  if plan.terms.cliff_months == 0 { return "There's none." }
+  wait = "It lasts {say.months(plan.terms.cliff_months)}, and ends on {date_of(plan.terms, plan.cliff_day())}."
+  due = plan.due_on(plan.cliff_day())
+  if due == 0 {
+    return "{wait} No shares are due by then, so it delays nothing."
+  }
+
+  "{wait} What has been earned by then, {say.shares(due)}, vests on that day."
+}
+
+table adjective(frequency: Frequency) -> Str {
+  :monthly     => "monthly"
+  :quarterly   => "quarterly"
+  :half_yearly => "half-yearly"
+  :yearly      => "yearly"
+}
+
+fn installments(plan: Plan) -> Text {
+  terms = plan.terms
+  later = plan.installments.filter(one => one.month > terms.cliff_months and one.shares > 0)
+  last = later.last() else return "There are none after the waiting period."
+  sizes = later.map(one => one.shares)
+  (smallest, largest) = (sizes.min() else never, sizes.max() else never)
+  size = if smallest == largest {
+    say.shares(largest)
+  } else {
+    "{smallest.with_commas()} to {say.shares(largest)}"
+  }
+
+  subject = if sizes.sum() == terms.shares { "The grant" } else { "The rest" }
+  count = say.counted(later.size, "{adjective(terms.frequency)} installment")
+  ending = "{subject} vests in {count} of {size}, ending on {date_of(terms, last.day)}."
+  if terms.start.day <= 28 { return ending }
+  "{ending} A month with no day {terms.start.day} uses its last day, and later dates don't move."
+}
+
+table rounding_rule(rounding: Rounding) -> Str {
+  :down        => "The running total is rounded down, so a fraction of a share waits for a later installment."
+  :nearest     => "The running total is rounded to the nearest share, and a half is rounded up."
+  :up          => "The running total is rounded up, so a fraction of a share vests ahead of time."
+  :spare_first => "Each installment is rounded down, and the shares left over go in the first."
+  :spare_last  => "Each installment is rounded down, and the shares left over go in the last."
+}
+
+pub fn during_leave(terms: Terms) -> Text {
+  match terms.leave {
+    :continues => "Shares go on vesting as usual."
+    :holds =>
+      "Installments that fall due are held, and vest on the first day back. Later dates don't move."
+    :pauses if terms.grace_days == 0 =>
+      "The clock pauses. Each day away makes the remaining installments a day later."
+    :pauses => "The clock pauses after the first {say.days(terms.grace_days)} of an absence. Each further day away makes the remaining installments a day later."
+  }
+}
+
+pub fn in_a_sale(terms: Terms) -> Text {
+  if terms.sale_percent == 100 {
+    return "All the unvested shares vest on the day of the sale."
+  }
+
+  if terms.sale_percent == 0 and terms.let_go_percent == 0 { return "A sale changes nothing." }
+  var sentences = List<Text>()
+  if terms.sale_percent == 0 {
+    sentences.push("The sale itself releases nothing.")
+  } else {
+    sentences.push("{terms.sale_percent}% of the unvested shares vest on the day, rounded down.")
+    sentences.push("They come off the end of the schedule.")
+  }
+
+  if terms.let_go_percent > 0 {
+    part: Text = if terms.let_go_percent == 100 { "all" } else { "{terms.let_go_percent}%" }
+    sentences.push(
+      "An employee who is let go within {say.months(terms.window_months)} is protected, and gets {part} of the shares that are unvested then."
+    )
+  }
+
+  sentences.join(" ")
+}
