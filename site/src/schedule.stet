@@ -11,8 +11,8 @@ pub view Schedule() {
 
   // The totals are running ones, so the rows only make sense in the order of their dates.
   live columns = [
-    data_table.column("date", "Date", sortable: false),
-    data_table.column("what", "What happens", sortable: false, cell_class: "wrap"),
+    data_table.column("date", "Date", sortable: false, width: 112),
+    data_table.column("what", "What happens", sortable: false, width: 300, cell_class: "wrap"),
     data_table.column("shares", "Shares vesting", sortable: false),
     data_table.column("vested", "Vested", sortable: false),
     data_table.column("unvested", "Unvested", sortable: false),

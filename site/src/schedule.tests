@@ -15,7 +15,7 @@ test "the schedule lists the story, with each day's totals" {
     "Jan 31, 2028 | Waiting period ends | +3,000 | 3,000 | 9,000 | 0",
     "Jun 14, 2028 | Leave starts | – | 3,000 | 9,000 | 0",
     "Oct 12, 2028 | Back from leave | – | 3,000 | 9,000 | 0",
-    "May 31, 2029 | Installment | +3,000 | 6,000 | 6,000 | 0",
+    "May 31, 2029 | Installment, moved from Jan 31, 2029 | +3,000 | 6,000 | 6,000 | 0",
     "Jun 29, 2029 | Company sold | – | 6,000 | 6,000 | 0",
     "Feb 4, 2030 | Let go, releasing 3,000 | +3,000 | 9,000 | 0 | 3,000",
   ]

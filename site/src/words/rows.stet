@@ -6,6 +6,7 @@ import ../rules/calendar
 import ../rules/history { History }
 import ../rules/schedule { Entry, ends_leave, entries, starts_leave }
 import ../rules/story { Kind }
+import ./say
 
 pub data Row {
   date: Date,
@@ -62,13 +63,11 @@ fn happenings(history: History, entry: Entry) -> List<Text> {
 }
 
 fn installment_name(history: History, day: Size) -> Text {
-  if day > 0 and history.days[day - 1].held > 0 {
-    "Held shares vest"
-  } else if history.days[day].clock == history.plan.cliff_day() {
-    "Waiting period ends"
-  } else {
-    "Installment"
-  }
+  if day > 0 and history.days[day - 1].held > 0 { return "Held shares vest" }
+  planned = history.days[day].clock
+  name = if planned == history.plan.cliff_day() { "Waiting period ends" } else { "Installment" }
+  if planned == day { return name }
+  "{name}, moved from {say.date(calendar.date_on(history.plan.terms.start, planned))}"
 }
 
 fn with_release(event: Str, shares: Int) -> Text {
