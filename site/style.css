@@ -68,3 +68,4 @@ main { display: grid; grid-template-columns: minmax(0, 1fr); gap: 1rem; align-it
 
 .sheet > header { display: flex; align-items: center; justify-content: space-between; gap: 1rem; margin-bottom: 0.8rem }
 .sheet > header h2 { margin: 0; font: 700 1.35rem var(--font-heading) }
+.toolbar { --gap: 0.3rem }

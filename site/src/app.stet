@@ -1,3 +1,4 @@
+import widgets/shortcuts { Command }
 import widgets/toasts
 import widgets/tooltips
 import ./chart/chart { Chart }
@@ -5,14 +6,34 @@ import ./designer
 import ./panel/panel { Panel }
 import ./schedule { Schedule }
 import ./summary { Summary }
+import ./toolbar { Toolbar }
+
+type Shortcut = undo | redo
+
+const commands = [
+  Command { id: Shortcut.undo, label: "Undo", keys: "mod+z" },
+  Command { id: Shortcut.redo, label: "Redo", keys: "mod+shift+z" },
+]
 
 view Page() {
-  <div class="app" on.keydown.escape={designer.cancel_drag()}>
+  var listener = shortcuts.Listener()
+
+  fn follow_key(key: KeyEvent) {
+    if key.key == "Escape" { designer.cancel_drag() }
+    match @listener.press(key, commands) {
+      some(:undo) => designer.undo_step()
+      some(:redo) => designer.redo_step()
+      none => {}
+    }
+  }
+
+  <div class="app" on.keydown={follow_key(event)}>
     <header class="masthead">
       <hgroup>
         <h1>"Share Grant Designer"</h1>
         <p>"Set the terms, then drag life events along the staircase to see what they do."</p>
       </hgroup>
+      <Toolbar/>
     </header>
     <main>
       <Chart/>

@@ -1,6 +1,8 @@
 // The design that's on the page, and what follows from it. A gesture, such as a drag, changes the
-// design many times as it goes, and then settles it once.
-import locale
+// design many times as it goes, and then settles it once, which saves it as one step to undo.
+import storage
+import time
+import extra/undo
 import ./chart/drag { Drag }
 import ./chart/frame { Frame }
 import ./rules/design { Design, sample }
@@ -8,10 +10,17 @@ import ./rules/history { History }
 import ./rules/story { Story }
 import ./rules/terms { Terms }
 
-// The design as it was before the present gesture began.
-pub var settled = sample(locale.local_date(Clock.now())?.year else 2027)
+var first_visit = sample(time.date(Clock.now()).year)
+var steps = undo.History<Design>.new()
 var unsettled: Design? = none
 pub var drag: Drag? = none
+
+live saved = storage.slot("design", @first_visit, on.outside_change: start_afresh())
+
+// The design as it was before the present gesture began.
+pub live settled = @saved.value
+pub live can_undo = @steps.can_undo()
+pub live can_redo = @steps.can_redo()
 
 pub live design = @unsettled else @settled
 pub live terms = @design.terms
@@ -22,15 +31,20 @@ pub live history = History(@terms, @story)
 pub live uneventful = History(@terms, Story {})
 pub live frame = @drag?.frame else Frame.around(@history)
 
-pub fn try_terms(next: Terms) { @unsettled = Design { ..@design, terms: next } }
+pub fn try_design(next: Design) {
+  @unsettled = if next == @settled { none } else { next }
+}
 
-pub fn try_story(next: Story) { @unsettled = Design { ..@design, story: next } }
+pub fn try_terms(next: Terms) { try_design(Design { ..@design, terms: next }) }
+
+pub fn try_story(next: Story) { try_design(Design { ..@design, story: next }) }
 
 // A drag ends only by `drop` or `cancel_drag`, and not by a field that loses the focus to it.
 pub fn settle() {
   if @drag is not none { return }
-  @settled = @design
-  @unsettled = none
+  next = @unsettled.take() else return
+  @steps.record(@settled)
+  @saved.set(next)
 }
 
 // Abandons the present gesture.
@@ -58,5 +72,26 @@ pub fn drop(pointer: Int) {
 }
 
 pub fn cancel_drag() {
-  if @drag is not none { (@unsettled, @drag) = (none, none) }
+  if @drag is not none { end_gesture() }
 }
+
+// In the middle of a gesture, it's the gesture that's undone.
+pub fn undo_step() {
+  if @unsettled is not none or @drag is not none { return end_gesture() }
+  var restored = copy @settled
+  if @steps.undo(edit restored) { @saved.set(restored) }
+}
+
+pub fn redo_step() {
+  end_gesture()
+  var restored = copy @settled
+  if @steps.redo(edit restored) { @saved.set(restored) }
+}
+
+// Another tab has saved its own changes, which an undo here would erase.
+fn start_afresh() {
+  end_gesture()
+  @steps.clear()
+}
+
+fn end_gesture() { (@unsettled, @drag) = (none, none) }

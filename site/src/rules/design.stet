@@ -1,9 +1,11 @@
 // Everything that someone sets up on the page.
+import json { Json }
 import time { Date }
 import ./story { Departure, Leave, Story }
 import ./terms { Terms }
 
 pub data Design { terms: Terms, story: Story = Story {} }
+pub Design is Json
 
 // What a first visit shows. It starts on January 31, so that the short months can be seen, and
 // has one event of each kind.

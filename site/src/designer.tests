@@ -1,0 +1,88 @@
+import test_tabs { BrowserTab, css, open_blank_tab, open_tab }
+import ./helpers { readout, sample_outcome, slide }
+
+with test_tabs
+
+test "a design is still there after a reload" {
+  tab = open_tab("/")
+  slide(tab, "Year 1", 70)
+  tab.click("Remove Leave")
+  before = (readout(tab), tab.texts(css(".summary dd")))
+  tab.reload()
+  expect before.0 != sample_outcome
+  expect (readout(tab), tab.texts(css(".summary dd"))) == before
+}
+
+test "changes are undone and redone one at a time" {
+  tab = open_tab("/")
+  tab.click("Month")
+  expect tab.is_disabled("Undo")
+  tab.click("Remove Let go")
+  slide(tab, "Length", 2)
+  tab.press("ctrl+z")
+  expect readout(tab) == "In the end, on May 31, 2031 | 12,000 | 0 | 0 | 12,000"
+  tab.click("Undo")
+  expect readout(tab) == sample_outcome and tab.is_disabled("Undo")
+  tab.press("ctrl+shift+z")
+  tab.click("Redo")
+  expect readout(tab) == "In the end, on May 31, 2029 | 12,000 | 0 | 0 | 12,000"
+  expect tab.is_disabled("Redo")
+}
+
+test "a held key, and a typed date, are each one step" {
+  tab = open_tab("/")
+  tab.focus(css(`.handle[data-event="departure"]`))
+  tab.key_down("right")
+  for _ in 0..3 { tab.key_repeat("right") }
+  tab.key_up("right")
+  tab.type("Let go date", "2029-12-25")
+  tab.click("Undo")
+  expect readout(tab).starts_with("In the end, on Feb 8, 2030")
+  tab.click("Undo")
+  expect readout(tab) == sample_outcome and tab.is_disabled("Undo")
+}
+
+fn drag_departure(tab: BrowserTab, stops: [F64]) {
+  tab.hover(css(`[data-event="departure"] .pin`))
+  tab.pointer_down()
+  for x in stops { tab.point_at("Date to read", x, 40.0) }
+}
+
+test "a whole drag is one step, and an undo in the middle of one only cancels it" {
+  tab = open_tab("/")
+  drag_departure(tab, [300.0, 20.0])
+  tab.pointer_up()
+  drag_departure(tab, [300.0, 500.0])
+  tab.press("ctrl+z")
+  tab.pointer_up()
+  tab.hover(css("h1"))
+  expect readout(tab).ends_with("| 0 | 0 | 12,000 | 12,000")
+  tab.click("Undo")
+  expect readout(tab) == sample_outcome and tab.is_disabled("Undo")
+}
+
+test "two tabs share a design, and neither can undo the other's work" {
+  (first, second) = (open_tab("/"), open_tab("/"))
+  first.click("Remove Let go")
+  slide(second, "Length", 2)
+  expect readout(first) == "In the end, on May 31, 2029 | 12,000 | 0 | 0 | 12,000"
+  expect first.is_disabled("Undo") and second.is_enabled("Undo")
+}
+
+test "a saved design that breaks the rules gives way to the sample" {
+  tab = open_blank_tab()
+  tab.store(
+    :local,
+    "design",
+    `{"terms":{"shares":10,"start":"2027-01-01","years":1,"cliff_months":13}}`,
+  )
+  tab.visit("/")
+  expect readout(tab) == sample_outcome
+}
+
+test "the page goes on working when it can't save" {
+  tab = open_tab("/")
+  tab.set_storage_full(true)
+  tab.click("Remove Let go")
+  expect readout(tab) == "In the end, on May 31, 2031 | 12,000 | 0 | 0 | 12,000"
+}

@@ -1,0 +1,26 @@
+// The buttons that act on the whole design.
+import icons { Icon }
+import ./designer
+
+pub view Toolbar() {
+  <div class="row toolbar">
+    <button
+      class="ghost icon"
+      aria-label="Undo"
+      data-tip="Undo"
+      disabled={not designer.can_undo}
+      on.click={designer.undo_step()}
+    >
+      <Icon name={icons.undo_2}/>
+    </button>
+    <button
+      class="ghost icon"
+      aria-label="Redo"
+      data-tip="Redo"
+      disabled={not designer.can_redo}
+      on.click={designer.redo_step()}
+    >
+      <Icon name={icons.redo_2}/>
+    </button>
+  </div>
+}
