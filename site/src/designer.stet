@@ -19,6 +19,7 @@ live saved = storage.slot("design", @first_visit, on.outside_change: start_afres
 
 // The design as it was before the present gesture began.
 pub live settled = @saved.value
+pub live has_own_work = @settled != @first_visit
 pub live can_undo = @steps.can_undo()
 pub live can_redo = @steps.can_redo()
 
@@ -45,6 +46,12 @@ pub fn settle() {
   next = @unsettled.take() else return
   @steps.record(@settled)
   @saved.set(next)
+}
+
+pub fn replace_design(next: Design) {
+  end_gesture()
+  try_design(next)
+  settle()
 }
 
 // Abandons the present gesture.

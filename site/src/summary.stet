@@ -1,24 +1,14 @@
 // The plain summary.
 import icons { Icon }
-import widgets/toasts
 import ./designer
+import ./sharing
 import ./words/summary { Point, as_text, disclaimer, of_story, of_terms }
-
-pub action copy_text(text: Text, what: Text) {
-  skip if running
-
-  if await Clipboard.write(text) {
-    toasts.show("{what} copied.", kind: :success)
-  } else {
-    toasts.show("This browser wouldn't copy it.", kind: :error)
-  }
-}
 
 pub view Summary() {
   <section class="sheet summary" aria-labelledby="summary-title">
     <header>
       <h2 id="summary-title">"In plain words"</h2>
-      <button class="small" on.click={copy_text(as_text(designer.history), "Summary")}>
+      <button class="small" on.click={sharing.copy_text(as_text(designer.history), "Summary")}>
         <Icon name={icons.copy_icon}/>
         "Copy summary"
       </button>

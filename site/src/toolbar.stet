@@ -1,6 +1,7 @@
 // The buttons that act on the whole design.
 import icons { Icon }
 import ./designer
+import ./sharing
 
 pub view Toolbar() {
   <div class="row toolbar">
@@ -21,6 +22,9 @@ pub view Toolbar() {
       on.click={designer.redo_step()}
     >
       <Icon name={icons.redo_2}/>
+    </button>
+    <button class="primary" on.click={sharing.copy_link()}>
+      <Icon name={icons.link}/>"Copy link"
     </button>
   </div>
 }

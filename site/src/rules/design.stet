@@ -1,4 +1,5 @@
 // Everything that someone sets up on the page.
+import codec
 import json { Json }
 import time { Date }
 import ./story { Departure, Leave, Story }
@@ -19,4 +20,13 @@ pub fn sample(year: Int) -> Design {
       departure: Departure { day: 1100, reason: :let_go },
     },
   }
+}
+
+// A design as text that's safe to put in a link.
+pub fn Design.to_code(self) -> Text { codec.base64_url(json.encode(self)) }
+
+// Returns none if the code is damaged, or holds a design that breaks any limit.
+pub fn from_code(code: Str) -> Design? {
+  bytes = try codec.from_base64_exact(code, codec.base64_url_safe)
+  json.try_decode<Design>(try bytes.utf8())
 }
