@@ -1,10 +1,13 @@
 // The buttons that act on the whole design.
 import icons { Icon }
 import ./designer
+import ./examples { TaleMenu, TemplateMenu }
 import ./sharing
 
 pub view Toolbar() {
   <div class="row toolbar">
+    <TemplateMenu/>
+    <TaleMenu/>
     <button
       class="ghost icon"
       aria-label="Undo"
