@@ -1,9 +1,12 @@
-.panel { display: grid; align-content: start; padding-block: 0 }
-section { display: grid; gap: 0.65rem; min-width: 0; padding-block: 0.85rem 1rem }
-section + section { border-top: 1px solid var(--border) }
-h2 { margin: 0; font-size: 1.15rem }
-label { gap: 0.3rem; font-size: 0.93rem }
-.pair { display: grid; grid-template-columns: 1fr 1.15fr; gap: 0.75rem }
+.panel { padding-block: 0.4rem 0.2rem }
+.panel :global([role="tab"]) { flex: 1; justify-content: center; font-weight: 600 }
+.panel :global([role="tabpanel"]) { margin: 0; padding: 0 }
+.panel :global(section) { display: grid; gap: 0.65rem; min-width: 0; padding-block: 0.85rem 1rem }
+.panel :global(section + section) { border-top: 1px solid var(--border) }
+.panel :global(h2) { margin: 0; font: 700 1.2rem var(--font-heading) }
+.panel :global(label) { gap: 0.3rem; font-size: 0.93rem }
+.panel :global(.pair) { display: grid; grid-template-columns: 1fr 1.15fr; gap: 0.75rem }
+.panel :global(.hint) { margin: 0; font-size: 0.88rem; color: var(--muted-foreground) }
 
 /* The terms scroll by themselves, so that the staircase stays in sight as they're changed. */
 @media (width >= 62rem) {

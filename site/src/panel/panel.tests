@@ -25,7 +25,9 @@ test "rounding decides where the odd shares go" {
   tab = open_tab("/")
   tab.type("Shares", "100")
   tab.press("enter")
-  slide(tab, "Release if then let go", 0)
+  tab.click("Leave and sale")
+  slide(tab, "If then let go (double trigger)", 0)
+  tab.click("Schedule")
 
   // By the last day of work, 32 of 48 installments have vested, which is 66.7 shares.
   for (choice, vested) in [
@@ -41,13 +43,17 @@ test "rounding decides where the odd shares go" {
 
 test "the terms for leave and a sale change the outcome" {
   tab = open_tab("/")
+  tab.click("Leave and sale")
   slide(tab, "Days before it pauses", 60)
+  expect tab.has_text(css(".hint"), "The clock pauses after the first 60 days of an absence.")
   expect readout(tab).ends_with("| 10,250 | 0 | 1,750 | 12,000")
   tab.click("Carries on")
   expect readout(tab).ends_with("| 10,500 | 0 | 1,500 | 12,000")
+  tab.click("Catches up later")
+  expect tab.has_text(css("article p"), "The absence holds up 1,000 shares until Oct 12, 2028")
   slide(tab, "Protected for", 7)
   expect readout(tab).ends_with("| 9,000 | 0 | 3,000 | 12,000")
-  slide(tab, "Release at the sale", 100)
+  slide(tab, "At the sale (single trigger)", 100)
   expect readout(tab) == "In the end, on Jun 29, 2029 | 12,000 | 0 | 0 | 12,000"
 }
 

@@ -1,0 +1,71 @@
+// The controls for what leave and a sale do to a grant.
+import ../controls { Choice, Slider }
+import ../designer
+import ../rules/terms { LeavePolicy, Terms }
+import ../words/say
+import ../words/summary
+
+table leave_label(policy: LeavePolicy) -> Str {
+  :continues => "Carries on"
+  :pauses    => "Pauses"
+  :holds     => "Catches up later"
+}
+
+pub view DuringLeave(current: Terms) {
+  <section>
+    <h2>"During leave"</h2>
+    <Choice
+      label="Vesting"
+      options={LeavePolicy.all}
+      chosen={current.leave}
+      on.pick={designer.try_terms(Terms { ..current, leave: value })}
+    >
+      view name(policy) { {leave_label(policy)} }
+    </Choice>
+    if current.leave == :pauses {
+      <Slider
+        label="Days before it pauses"
+        amount={current.grace_days}
+        shown={if current.grace_days == 0 { "None" } else { say.days(current.grace_days) }}
+        high={terms.max_grace_days}
+        on.pick={designer.try_terms(Terms { ..current, grace_days: value })}
+      />
+    }
+    <p class="hint">{summary.during_leave(current)}</p>
+  </section>
+}
+
+fn release_label(percent: Int) -> Text {
+  if percent == 0 { "None" } else { "{percent}%" }
+}
+
+pub view OnSale(current: Terms) {
+  <section>
+    <h2>"Early release if the company is sold"</h2>
+    <Slider
+      label="At the sale (single trigger)"
+      amount={current.sale_percent}
+      shown={release_label(current.sale_percent)}
+      high={100}
+      on.pick={designer.try_terms(Terms { ..current, sale_percent: value })}
+    />
+    <Slider
+      label="If then let go (double trigger)"
+      amount={current.let_go_percent}
+      shown={release_label(current.let_go_percent)}
+      high={100}
+      on.pick={designer.try_terms(Terms { ..current, let_go_percent: value })}
+    />
+    if current.let_go_percent > 0 {
+      <Slider
+        label="Protected for"
+        amount={current.window_months}
+        shown={say.months(current.window_months)}
+        low={1}
+        high={terms.max_window_months}
+        on.pick={designer.try_terms(Terms { ..current, window_months: value })}
+      />
+    }
+    <p class="hint">{summary.in_a_sale(current)}</p>
+  </section>
+}

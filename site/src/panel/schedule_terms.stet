@@ -1,0 +1,90 @@
+// The controls for the size of a grant and the shape of its schedule.
+import ../controls { Choice, DateField, NumberField, Slider }
+import ../designer
+import ../rules/rounding { Rounding }
+import ../rules/terms { Frequency, Terms }
+import ../words/say
+import ./weights { Weights }
+
+pub view Grant(current: Terms) {
+  <section>
+    <h2>"The grant"</h2>
+    <div class="pair">
+      <NumberField
+        label="Shares"
+        amount={current.shares}
+        low={1}
+        high={terms.max_shares}
+        on.pick={designer.try_terms(Terms { ..current, shares: value })}
+      />
+      <DateField
+        label="Start date"
+        date={current.start}
+        first={terms.first_start}
+        last={terms.last_start}
+        on.pick={designer.try_terms(Terms { ..current, start: value })}
+      />
+    </div>
+    // This starts from the settled terms, so that sliding past a short length and back again
+    // doesn't cut the waiting period.
+    <Slider
+      label="Length"
+      amount={current.years}
+      shown={say.months(current.years * 12)}
+      low={1}
+      high={terms.max_years}
+      on.pick={designer.try_terms(designer.settled.terms.with_years(value))}
+    />
+    <Slider
+      label="Waiting period (cliff)"
+      amount={current.cliff_months}
+      shown={if current.cliff_months == 0 { "None" } else { say.months(current.cliff_months) }}
+      high={current.years * 12}
+      on.pick={designer.try_terms(Terms { ..current, cliff_months: value })}
+    />
+  </section>
+}
+
+table frequency_label(frequency: Frequency) -> Str {
+  :monthly     => "Month"
+  :quarterly   => "Quarter"
+  :half_yearly => "Half year"
+  :yearly      => "Year"
+}
+
+table rounding_label(rounding: Rounding) -> Str {
+  :down        => "Round the running total down"
+  :nearest     => "Round it to the nearest share"
+  :up          => "Round the running total up"
+  :spare_first => "Put spare shares in the first installment"
+  :spare_last  => "Put spare shares in the last installment"
+}
+
+pub view Pace(current: Terms) {
+  <section>
+    <h2>"Installments"</h2>
+    <Choice
+      label="One every"
+      options={Frequency.all}
+      chosen={current.frequency}
+      on.pick={designer.try_terms(Terms { ..current, frequency: value })}
+    >
+      view name(frequency) { {frequency_label(frequency)} }
+    </Choice>
+    <Weights current={current}/>
+    <label>
+      "Rounding"
+      <select
+        value={current.rounding}
+        on.change={
+          designer.try_terms(Terms { ..current, rounding: value })
+          designer.settle()
+        }
+      >
+        for rounding in Rounding.all {
+          <option value={rounding.name}>{rounding_label(rounding)}</option>
+        }
+      </select>
+    </label>
+  </section>
+}
