@@ -42,15 +42,22 @@ html, body { background: var(--desk) }
   padding-block: 0.9rem;
 }
 
+.masthead hgroup { flex: 1 1 20rem }
 .masthead h1 { margin: 0; font-size: 1.6rem }
 .masthead p { margin: 0; color: var(--muted-foreground) }
 
 main { display: grid; grid-template-columns: minmax(0, 1fr); gap: 1rem; align-items: start }
 
 @media (width >= 62rem) {
-  main { grid-template-columns: 23rem minmax(0, 1fr); grid-template-rows: auto auto 1fr }
-  main > * { grid-column: 2 }
-  main > .panel { grid-area: 1 / 1 / span 3 }
+  main { grid-template-columns: 23rem minmax(0, 1fr) }
+  main > :is(.summary, .schedule) { grid-column: 1 / -1 }
+  main > .panel { grid-area: 1 / 1 }
+}
+
+/* Where the schedule fits beside them, the terms stay in sight all the way down the page. */
+@media (width >= 79rem) {
+  main > :is(.summary, .schedule) { grid-column: 2 }
+  main > .panel { grid-row: 1 / span 3 }
 }
 
 .sheet {
@@ -69,3 +76,21 @@ main { display: grid; grid-template-columns: minmax(0, 1fr); gap: 1rem; align-it
 .sheet > header { display: flex; align-items: center; justify-content: space-between; gap: 1rem; margin-bottom: 0.8rem }
 .sheet > header h2 { margin: 0; font: 700 1.35rem var(--font-heading) }
 .toolbar { --gap: 0.3rem }
+
+@media (width < 40rem) {
+  .app { padding-inline: 0.5rem }
+  .masthead hgroup { padding-inline: 0.4rem }
+  .sheet { padding-inline: 0.8rem }
+  .toolbar { --gap: 0; flex: 1 0 100%; justify-content: space-between }
+  .toolbar > button:not(.icon) { gap: 0.2rem; padding-inline: 0.4rem; font-size: 0.85rem }
+}
+
+/* On paper, the summary stands in for the controls. */
+@media print {
+  html, body { background: none }
+  .app { padding: 0 }
+  main { display: block }
+  .sheet { padding-inline: 0; border: 0 }
+  .chart { print-color-adjust: exact; break-inside: avoid }
+  .masthead p, .toolbar, .panel, .sheet button, .cards, .stretcher { display: none !important }
+}

@@ -10,8 +10,8 @@ import ./words/events
 
 table add_label(kind: Kind) -> Str {
   :leave     => "Add leave"
-  :sale      => "Add a sale"
-  :departure => "Add a departure"
+  :sale      => "Add sale"
+  :departure => "Add departure"
 }
 
 fn set_story(next: Story) {

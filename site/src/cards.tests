@@ -42,11 +42,11 @@ test "an event can't be dated before the grant" {
 
 test "events can be removed until none is left, and added again" {
   tab = open_tab("/")
-  expect tab.is_disabled("Add a sale") and tab.is_disabled("Add a departure")
+  expect tab.is_disabled("Add sale") and tab.is_disabled("Add departure")
   for title in ["Leave", "Company sold", "Let go"] { tab.click("Remove {title}") }
   expect tab.has_text(css(".cards"), "Nothing happens in this story.")
   expect readout(tab) == "In the end, on Jan 31, 2031 | 12,000 | 0 | 0 | 12,000"
-  tab.click("Add a departure")
+  tab.click("Add departure")
   expect readout(tab) == "In the end, on Jan 30, 2030 | 8,750 | 0 | 3,250 | 12,000"
 }
 

@@ -6,18 +6,25 @@ import ./designer
 import ./words/rows { Row, rows, to_csv }
 import ./words/say
 
+// The totals are running ones, so the rows can't be sorted out of the order of their dates.
+fn columns_for(granted: Int) -> List<data_table.Column> {
+  // The numbers get all the room that they need, and the words wrap in what's left.
+  width = max(24 + 8 * granted.with_commas().size, 96)
+  rest = 688 - 4 * width
+  [
+    data_table.column("date", "Date", sortable: false, width: 112),
+    data_table.column("what", "What happens", sortable: false, width: rest, cell_class: "wrap"),
+    data_table.column("shares", "That day", sortable: false, width: width, cell_class: "card-top"),
+    data_table.column("vested", "Vested", sortable: false, width: width),
+    data_table.column("unvested", "Unvested", sortable: false, width: width),
+    data_table.column("forfeited", "Forfeited", sortable: false, width: width),
+  ]
+}
+
 pub view Schedule() {
   live listed = rows(designer.history)
 
-  // The totals are running ones, so the rows only make sense in the order of their dates.
-  live columns = [
-    data_table.column("date", "Date", sortable: false, width: 112),
-    data_table.column("what", "What happens", sortable: false, width: 300, cell_class: "wrap"),
-    data_table.column("shares", "Shares vesting", sortable: false),
-    data_table.column("vested", "Vested", sortable: false),
-    data_table.column("unvested", "Unvested", sortable: false),
-    data_table.column("forfeited", "Forfeited", sortable: false),
-  ]
+  live columns = columns_for(designer.terms.shares)
   live table = data_table.table(@listed, row => "{row.date}", @columns, is_paged: false)
 
   <section class="sheet schedule" aria-labelledby="schedule-title">
@@ -31,7 +38,7 @@ pub view Schedule() {
         "Download CSV"
       </button>
     </header>
-    <data_table.Table table={@table} label="Dated schedule" cards={false} class="pin-first rows">
+    <data_table.Table table={@table} label="Dated schedule" class="rows">
       view cell(row, field) { <Cell row={row} field={field}/> }
     </data_table.Table>
   </section>

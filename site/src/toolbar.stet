@@ -26,8 +26,17 @@ pub view Toolbar() {
     >
       <Icon name={icons.redo_2}/>
     </button>
-    <button class="primary" on.click={sharing.copy_link()}>
-      <Icon name={icons.link}/>"Copy link"
+    <button
+      class="ghost icon wide-only"
+      aria-label="Print"
+      data-tip="Print"
+      on.click={Window.print()}
+    >
+      <Icon name={icons.printer}/>
+    </button>
+    <button class="primary" aria-label="Copy link" on.click={sharing.copy_link()}>
+      <Icon name={icons.link}/>
+      <span class="wide-only">"Copy link"</span>
     </button>
   </div>
 }

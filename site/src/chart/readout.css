@@ -4,23 +4,32 @@
   align-items: end;
   justify-content: space-between;
   gap: 0.5rem 1.5rem;
+  container-type: inline-size;
 }
 
 h2 { min-width: 9.5rem; margin: 0; font-size: 1.5rem; line-height: 1.2 }
 h2 small, dt { display: block; font: 500 0.78rem/1.5 var(--font-sans); letter-spacing: 0; color: var(--muted-foreground) }
 
-dl { display: flex; flex-wrap: wrap; gap: 0 2rem; margin: 0 }
-dl div { position: relative; min-width: 4.6rem; text-align: center }
-dd { margin: 0; font-size: 1.5rem; line-height: 1.2; font-weight: 600; font-variant-numeric: tabular-nums }
+/* Every total has room for the whole grant, so that nothing jumps as the numbers change. */
+dl {
+  display: grid;
+  grid-template-columns: repeat(4, minmax(calc(var(--digits) * 1ch), 1fr));
+  gap: 1.2em;
+  margin: 0;
+  font-size: min(1.5rem, 100cqi / (var(--digits) * 2.6 + 3.6));
+}
+
+dl div { position: relative; text-align: center }
+dd { margin: 0; font-size: 1em; line-height: 1.2; font-weight: 600; font-variant-numeric: tabular-nums }
 
 /* The totals are set out as the sum that they are. */
 dl div + div::before {
   content: "+";
   position: absolute;
-  bottom: 0.1rem;
-  left: -1rem;
+  bottom: 0;
+  left: -0.6em;
   translate: -50%;
-  font-size: 1.1rem;
+  line-height: 1.2;
   color: var(--muted-foreground);
 }
 
@@ -43,8 +52,6 @@ dl .granted::before { content: "=" }
 }
 
 @media (width < 40rem) {
-  dl { flex: 1 0 100%; justify-content: space-between; gap: 0 1rem }
-  dl div { min-width: 3.6rem }
-  dl div + div::before { left: -0.65rem; bottom: 0 }
-  h2, dd { font-size: 1.15rem }
+  dl { flex: 1 0 100% }
+  h2 { font-size: 1.15rem }
 }

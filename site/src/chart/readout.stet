@@ -14,7 +14,7 @@ pub view Readout(frame: Frame, history: History, cursor: Size?) {
       </small>
       {frame.date_text(day)}
     </h2>
-    <dl>
+    <dl style.--digits={max(balance.granted.with_commas().size, 6)}>
       <Total class="vested" label="Vested" shares={balance.vested}/>
       <Total class="unvested" label="Unvested" shares={balance.unvested}/>
       <Total class="forfeited" label="Forfeited" shares={balance.forfeited}/>

@@ -1,4 +1,5 @@
 import test_tabs { css, open_tab }
+import ../helpers { staircase }
 
 with test_tabs
 
@@ -8,7 +9,7 @@ test "the first visit draws the sample grant" {
   expect tab.texts(css(".tick span"))[4] == "Jan 2031"
 
   // A quarter vests at the cliff, and being let go takes two thirds to five sixths.
-  line = tab.attribute(css(".vested-line"), "d") else ""
+  line = staircase(tab)
   expect line.starts_with("M0 100H365V75.00H394V72.92")
   expect line.ends_with("H1093V33.33H1100V16.67H1642")
 }

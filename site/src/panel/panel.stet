@@ -1,5 +1,6 @@
 // The controls for a grant's terms, on two tabs so that each fits beside the staircase.
 import widgets/tabs
+import ../chart/staircase { Steps }
 import ../designer
 import ./event_terms { DuringLeave, OnSale }
 import ./schedule_terms { Grant, Pace }
@@ -15,6 +16,7 @@ pub view Panel() {
   current = designer.terms
 
   <aside class="sheet panel" aria-label="Terms">
+    <Thumbnail/>
     <tabs.Tabs
       id="terms"
       aria-label="Terms"
@@ -37,4 +39,17 @@ pub view Panel() {
       }
     </tabs.Panel>
   </aside>
+}
+
+// On a narrow screen the chart is out of sight from here, so a small copy stays above the terms.
+view Thumbnail() {
+  outcome = designer.history.outcome()
+
+  <div class="thumbnail" aria-hidden="true">
+    <div><Steps frame={designer.frame} history={designer.history}/></div>
+    <small>
+      <b>"{outcome.vested.with_commas()} vested"</b>
+      "{outcome.forfeited.with_commas()} forfeited"
+    </small>
+  </div>
 }
