@@ -4,6 +4,7 @@ import ./chart/flags { icon_for }
 import ./controls { Choice, DateField, NumberField }
 import ./designer
 import ./rules/calendar
+import ./rules/design { Design }
 import ./rules/story { Departure, Grip, Kind, Reason, Story }
 import ./words/effects
 import ./words/events
@@ -14,9 +15,9 @@ table add_label(kind: Kind) -> Str {
   :departure => "Add departure"
 }
 
+// This also ends any drag, since the flag that another finger holds may be about to go.
 fn set_story(next: Story) {
-  designer.try_story(next)
-  designer.settle()
+  designer.replace_design(Design { ..designer.design, story: next })
 }
 
 pub view AddButtons() {

@@ -95,6 +95,7 @@ view Handle(frame: Frame, grip: Grip, day: Int, label: Str, children: view(), ..
     on.pointerdown={grab(event)}
     on.pointermove={designer.drag_to(event.id, event.client_x)}
     on.pointerup={designer.drop(event.id)}
+    on.lostpointercapture={designer.drop(event.id)}
     on.pointercancel={if designer.drag?.pointer == event.id { designer.cancel_drag() }}
     on.keydown={follow_key(event)}
     on.keyup={designer.settle()}

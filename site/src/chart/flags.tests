@@ -92,3 +92,13 @@ test "the keys move an event by a day or a month" {
   tab.press("left")
   expect readout(tab) == "In the end, on Mar 3, 2030 | 10,125 | 0 | 1,875 | 12,000"
 }
+
+test "removing an event while it's held doesn't leave the page stuck in a drag" {
+  tab = open_tab("/")
+  hold(tab, departure_pin)
+  point_at_day(tab, 300)
+  tab.press_in("Remove Let go", "enter")
+  tab.pointer_up()
+  tab.reload()
+  expect flags(tab) == ["Leave Jun 14, 2028", "Company sold Jun 29, 2029"]
+}
