@@ -3,6 +3,7 @@ import time
 import ./calendar
 import ./history { History, eve }
 import ./plan { Installment, Plan }
+import ./story { Story }
 
 pub proof fn shares_always_add_up(history: History, day: Size) {
   spec balance = history.balance_on(day)
@@ -21,7 +22,7 @@ pub proof fn vested_shares_stay_vested(history: History, earlier: Size, later: S
 // Adding, moving or removing events after a day can't change what had vested by then.
 pub proof fn later_events_take_nothing_back(one: History, other: History, day: Size, later: Size) {
   require one.plan == other.plan, day <= later
-  require every past in 0..=day { one.story.on(past) == other.story.on(past) }
+  require shares_past(one.story, other.story, day), shares_past(other.story, one.story, day)
   claim other.balance_on(day) == one.balance_on(day)
   claim other.balance_on(later).vested >= one.balance_on(day).vested
 
@@ -72,6 +73,13 @@ pub proof fn installments_vest_when_due(history: History, day: Size) {
   adds_one_day(history.plan.installments, standing.clock)
   none_before(history.plan.installments, 0)
   starts_at_the_cliff(history.plan)
+}
+
+// Whether each event of `one` that has begun by `day` is in `other` too.
+spec fn shares_past(one: Story, other: Story, day: Int) -> Bool {
+  one.leaves.all(leave => leave.from > day or other.leaves.has(leave))
+    and (one.sale is not some(sold) or sold > day or other.sale == one.sale)
+    and (one.departure is not some(left) or left.day > day or other.departure == one.departure)
 }
 
 spec fn is_routine(history: History, day: Int) -> Bool {
