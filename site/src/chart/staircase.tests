@@ -1,4 +1,4 @@
-import test_tabs { css, open_tab }
+import test_tabs { BrowserTab, css, open_tab }
 import ../helpers { staircase }
 
 with test_tabs
@@ -12,4 +12,41 @@ test "the first visit draws the sample grant" {
   line = staircase(tab)
   expect line.starts_with("M0 100H365V75.00H394V72.92")
   expect line.ends_with("H1093V33.33H1100V16.67H1642")
+}
+
+fn path(tab: BrowserTab, name: Str) -> Text { tab.attribute(css(".plot .{name}"), "d") else "" }
+
+test "each layer is drawn from its own shares" {
+  tab = open_tab("/")
+  tab.click("Year")
+  expect path(tab, "planned-line") == "M0 100H365V75.00H731V50.00H1096V25.00H1461V0.00H1642"
+  expect path(tab, "vested-line") == "M0 100H365V75.00H851V50.00H1100V25.00H1642"
+  expect path(tab, "early-area") == "M0 100H365V75.00H851V50.00H1100V25.00H1642V100Z"
+  expect path(tab, "scheduled-area") == "M0 100H365V75.00H851V50.00H1642V100Z"
+}
+
+// The days that an element starts and ends on, on the sample's chart.
+fn days_under(tab: BrowserTab, selector: Str) -> (F64, F64) {
+  (plot, box) = (tab.bounding_box(css(".plot")), tab.bounding_box(css(".plot {selector}")))
+  scale = 1642.0 / plot.width
+  (((box.x - plot.x) * scale).round(), ((box.x + box.width - plot.x) * scale).round())
+}
+
+test "the shaded periods cover their days, and a pause stretches the waiting period" {
+  tab = open_tab("/")
+  expect days_under(tab, ".waiting") == (0.0, 365.0)
+  expect days_under(tab, ".leave") == (500.0, 620.0)
+  expect days_under(tab, ".window") == (880.0, 1245.0)
+  expect days_under(tab, ".forfeited-area") == (1100.0, 1642.0)
+  lost = tab.bounding_box(css(".forfeited-area")).height / tab.bounding_box(css(".plot")).height
+  expect (lost * 120.0).round() == 20.0
+  tab.type("Leave date", "2027-06-01")
+  expect days_under(tab, ".waiting") == (0.0, 485.0)
+}
+
+test "each year's label is over its anniversary" {
+  tab = open_tab("/")
+  plot = tab.bounding_box(css(".plot"))
+  centers = tab.bounding_boxes(css(".tick")).map(tick => tick.x + tick.width / 2.0 - plot.x)
+  expect centers.map(x => (x * 1642.0 / plot.width).round()) == [0.0, 365.0, 731.0, 1096.0, 1461.0]
 }

@@ -85,3 +85,18 @@ test "a start date that's left blank or out of range is put back" {
   expect readout(tab).starts_with("In the end, on Feb 5, 2030")
   expect tab.texts(role(:alert)) == []
 }
+
+test "sliding down to one year and back, without letting go, loses nothing" {
+  tab = open_tab("/")
+  slide(tab, "Waiting period (cliff)", 40)
+  slide(tab, "Year 1", 70)
+  slider = tab.bounding_box("Length")
+  tab.point_at("Length", slider.width / 3.0, slider.height / 2.0)
+  tab.pointer_down()
+  tab.point_at("Length", 0.0, slider.height / 2.0)
+  expect tab.value("Waiting period (cliff)") == "12"
+  tab.point_at("Length", slider.width / 3.0, slider.height / 2.0)
+  tab.pointer_up()
+  expect tab.value("Waiting period (cliff)") == "40"
+  expect tab.texts(css(".year b")) == ["70%", "25%", "5%", "0%"]
+}
