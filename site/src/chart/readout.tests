@@ -22,6 +22,10 @@ test "the pointer reads the totals under it, until it leaves" {
   plot = tab.bounding_box("Date to read")
   tab.point_at("Date to read", plot.width * 380.0 / 1642.0, 10.0)
   expect readout(tab).ends_with("2028 | 3,000 | 9,000 | 0 | 12,000")
+
+  // The cursor's dot is on the first step, three quarters of the way down.
+  dot = tab.bounding_box(css(".cursor i"))
+  expect ((dot.y + dot.height / 2.0 - plot.y) / plot.height * 100.0).round() == 75.0
   tab.hover(css("h1"))
   expect readout(tab) == sample_outcome
 }

@@ -28,3 +28,15 @@ test "sliding a year makes the weights custom, and they still total 100%" {
   slide(tab, "Length", 1)
   expect tab.texts(css(".year b")) == ["100%"] and tab.is_disabled("Year 1")
 }
+
+test "sliding a year up and back, without letting go, returns what the others gave up" {
+  tab = open_tab("/")
+  slider = tab.bounding_box("Year 1")
+  tab.point_at("Year 1", slider.width / 4.0, slider.height / 2.0)
+  tab.pointer_down()
+  tab.point_at("Year 1", slider.width, slider.height / 2.0)
+  expect tab.texts(css(".year b")) == ["100%", "0%", "0%", "0%"]
+  tab.point_at("Year 1", 0.0, slider.height / 2.0)
+  tab.pointer_up()
+  expect tab.texts(css(".year b")) == ["0%", "25%", "25%", "50%"]
+}
