@@ -13,7 +13,7 @@ pub fn months_after(date: Date, months: Int) -> Date {
 pub fn date_on(start: Date, day: Int) -> Date { start.plus_days(day) else beyond_the_calendar() }
 
 pub fn day_on(start: Date, date: Date) -> Int {
-  claim date_on(start, result) == date by { time.epoch_day_round_trip(date) }
+  claim date_on(start, result) == date
 
   time.days_between(start, date)
 }
