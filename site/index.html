@@ -5,6 +5,7 @@
   <meta name="viewport" content="width=device-width, initial-scale=1">
   <title>Share Grant Designer</title>
   <meta name="description" content="Design how an employee share grant vests, and try it against leave, a company sale and leaving.">
+  <link rel="icon" href="/icon.svg">
   %SCRIPTS%
   %STYLES%
 </head>
