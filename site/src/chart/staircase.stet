@@ -67,7 +67,7 @@ view Periods(frame: Frame, history: History) {
   if terms.cliff_months > 0 {
     <Period frame={frame} class="waiting" label="Waiting period" from={0} to={history.cliff_day()}/>
   }
-  if story.sale is some(day) and terms.let_go_percent > 0 {
+  if history.protected_from() is some(day) {
     <Period
       frame={frame}
       class="window"

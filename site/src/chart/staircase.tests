@@ -50,3 +50,10 @@ test "each year's label is over its anniversary" {
   centers = tab.bounding_boxes(css(".tick")).map(tick => tick.x + tick.width / 2.0 - plot.x)
   expect centers.map(x => (x * 1642.0 / plot.width).round()) == [0.0, 365.0, 731.0, 1096.0, 1461.0]
 }
+
+test "a sale after the last day of work protects nobody" {
+  tab = open_tab("/")
+  expect tab.count(css(".window")) == 1
+  tab.type("Company sold date", "2030-02-05")
+  expect tab.count(css(".window")) == 0
+}

@@ -32,6 +32,9 @@ pub view DuringLeave(current: Terms) {
       />
     }
     <p class="hint">{summary.during_leave(current)}</p>
+    if designer.story.leaves.is_empty() {
+      <p class="hint">"Add leave to the staircase to try this."</p>
+    }
   </section>
 }
 
@@ -67,5 +70,8 @@ pub view OnSale(current: Terms) {
       />
     }
     <p class="hint">{summary.in_a_sale(current)}</p>
+    if designer.story.sale is none {
+      <p class="hint">"Add a sale to the staircase to try this."</p>
+    }
   </section>
 }

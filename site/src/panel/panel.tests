@@ -100,3 +100,11 @@ test "sliding down to one year and back, without letting go, loses nothing" {
   expect tab.value("Waiting period (cliff)") == "40"
   expect tab.texts(css(".year b")) == ["70%", "25%", "5%", "0%"]
 }
+
+test "terms that the story doesn't use say which event to add" {
+  tab = open_tab("/")
+  tab.click("Leave and sale")
+  expect not tab.is_visible("Add a sale to the staircase to try this.")
+  tab.click("Remove Company sold")
+  expect tab.is_visible("Add a sale to the staircase to try this.")
+}

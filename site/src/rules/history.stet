@@ -46,6 +46,13 @@ pub fn History.balance_on(self, day: Size) -> Balance { @days[min(day, @last_day
 
 pub fn History.outcome(self) -> Balance { @balance_on(@last_day()) }
 
+// The day of the sale, if it leaves anything for being let go to release.
+pub fn History.protected_from(self) -> Size? {
+  (terms, day) = (@plan.terms, try @story.sale)
+  if day > @last_day() or terms.let_go_percent == 0 or terms.sale_percent == 100 { return none }
+  day
+}
+
 // The day on which the waiting period ends, which a pause puts off. If the history stops before
 // then, it's the day on which it would have.
 pub fn History.cliff_day(self) -> Int {

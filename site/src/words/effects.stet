@@ -87,7 +87,7 @@ fn of_sale(history: History, day: Size) -> List<Text> {
     "The sale releases {say.shares(released)}, which is {terms.sale_percent}% of what was unvested."
   }
 
-  if terms.let_go_percent == 0 or terms.sale_percent == 100 { return [on_the_day] }
+  if history.protected_from() is none { return [on_the_day] }
   end = date(history, standing.window_end(terms, day))
   [on_the_day, "The employee is protected through {end}."]
 }
