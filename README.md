@@ -56,7 +56,6 @@ These hold for all terms and all stories. Most are in
   for the last day of a month that's too short to have it.
 - **Installments vest when they're due.** Until there's a sale, a departure or a held leave, what has
   vested is exactly the planned installments so far, put off by the days that the clock was paused.
-  It only pauses during leave, and only if the terms say so.
 - **Someone who stays gets the whole grant,** whatever leave or sale there is.
 - **Nothing vests before the waiting period ends,** unless there's a sale.
 - **Rounding loses no share.** The three ways of rounding the running total keep it less than one
@@ -68,7 +67,7 @@ The proofs are about calculations that finish. That they always do, without a pa
 
 ## What's only tested
 
-- How many days a leave pauses, what it holds, how much a sale or a dismissal releases, when the rest
+- Which days a leave pauses, what it holds, how much a sale or a dismissal releases, when the rest
   is forfeited, the yearly weights, and which way each rounding goes. These are checked against
   answers worked out by hand, and day by day against a separate plain model on generated designs.
 - All that the page shows and does: the drawing, the summary, the schedule's rows and CSV, dragging,
