@@ -1,5 +1,6 @@
 // Checks the rules against a plain model that shares none of their code. The rules step through
 // the days. The model gives each installment a date, and then applies the sale and the departure.
+import ./helpers { busy_designs }
 import ./story { Departure, Leave, Reason, Story }
 import ./terms { Terms }
 
@@ -123,6 +124,11 @@ test "the rules agree with the model when events crowd together" (
   }
 
   expect_agreement(terms.with_years(2), story)
+}
+
+test "the rules agree with the model when events fall on the same days" (seed: Int) {
+  set_time_limit(2m)
+  for design in busy_designs(seed) { expect_agreement(design.terms, design.story) }
 }
 
 test "the largest grant, with the most leave, still finishes" {
