@@ -12,6 +12,19 @@ test "each card says what its event did" {
   ]
 }
 
+test "leaves that overlap give the delay that the schedule has" {
+  tab = open_tab("/")
+  tab.click("Add leave")
+  for said in tab.texts(css("article p"))[..2] {
+    expect said
+      == "The clock pauses for 203 days, so every later installment comes that much later. It runs into another leave, so they count as one absence, and this is for all of it."
+  }
+
+  // March 31 and 203 days make October 20.
+  expect tab.texts(css(".schedule tbody tr", showing: "moved from Mar 31, 2028"))
+    == ["Oct 20, 2028 Installment, moved from Mar 31, 2028 +250 3,500 8,500 0"]
+}
+
 test "an event's details can be typed, and its flag follows" {
   tab = open_tab("/")
   tab.type("Leave date", "2027-06-01")

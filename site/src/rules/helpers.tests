@@ -68,6 +68,9 @@ fn busy_story(edit rng: random.Rng, terms: Terms) -> Story {
 fn busy_day(edit rng: random.Rng, terms: Terms, story: Story) -> story.Day {
   var days = story.leaves.map(leave => leave.back())
   if story.sale is some(sale) { days.extend([sale, sale + 30]) }
-  for _ in 0..3 { days.push(calendar.day_of_month(terms.start, rng.below(terms.years * 12 + 2))) }
+  for _ in 0..3 {
+    days.push(calendar.day_of_month(terms.start, rng.below(terms.years * 12 + 2)))
+  }
+
   max(one_of(edit rng, days) + one_of(edit rng, [-20, -1, 0, 0, 1]), 0)
 }

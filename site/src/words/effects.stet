@@ -1,8 +1,9 @@
 // Says what each life event did to the grant.
+import ../rules/absence { Absence }
 import ../rules/calendar
 import ../rules/history { History, eve }
 import ../rules/standing
-import ../rules/story { Departure, Grip, Leave }
+import ../rules/story { Departure, Grip }
 import ./say
 
 pub fn describe(history: History, grip: Grip) -> Text {
@@ -32,49 +33,55 @@ fn of_leave(history: History, i: Size) -> List<Text> {
   leaves = history.story.leaves
   leave = leaves[i]
   if leave.from > history.last_day() { return [too_late(history)] }
+  away = absence.around(history, leave.from)
   effect = match history.plan.terms.leave {
-    :continues => carried_on(history, leave)
-    :pauses => paused(history, leave)
-    :holds => held(history, leave)
+    :continues => carried_on(history, away)
+    :pauses => paused(history, away)
+    :holds => held(history, away)
   }
 
   meeting = leaves.count(other => other.from <= leave.back() and leave.from <= other.back())
   if meeting == 1 { return [effect] }
-  [effect, "It runs into another leave, so they count as one absence, and no day counts twice."]
+  [effect, "It runs into another leave, so they count as one absence, and this is for all of it."]
 }
 
-fn days_of(history: History, leave: Leave) -> [standing.Standing] {
-  history.days[leave.from..min(leave.back(), history.days.size)]
-}
-
-fn carried_on(history: History, leave: Leave) -> Text {
-  vested = days_of(history, leave).sum(day => day.gains.scheduled)
+fn carried_on(history: History, away: Absence) -> Text {
+  vested = history.days[away.from..away.until].sum(day => day.gains.scheduled)
   "Vesting carries on, with {say.shares(vested)} falling due during the leave."
 }
 
-fn paused(history: History, leave: Leave) -> Text {
-  count = days_of(history, leave).count(day => day.is_paused)
+fn paused(history: History, away: Absence) -> Text {
+  count = history.days[away.from..away.until].count(day => day.is_paused)
   if count == 0 {
     grace = say.days(history.plan.terms.grace_days)
-    "The clock runs through the first {grace} of an absence, so nothing moves."
-  } else if leave.back() > history.last_day() {
-    "The clock pauses for {say.days(count)}, and the grant ends before the employee is back."
+    return "The clock runs through the first {grace} of an absence, so nothing moves."
+  }
+
+  pause = "The clock pauses for {say.days(count)}"
+  if away.until > history.last_day() {
+    return "{pause}, and the grant ends before the employee is back."
+  }
+
+  // Pauses add up, so the schedule's dates move by this one and all that came before it.
+  delay = history.days[..away.until].count(day => day.is_paused)
+  later: Text = if delay == count { "that much later" } else { "{say.days(delay)} later in all" }
+  if history.days[away.until..].any(day => day.is_paused) {
+    "{pause}, so installments come {later} until the next pause."
   } else {
-    "The clock pauses for {say.days(count)}, so every later installment comes that much later."
+    "{pause}, so every later installment comes {later}."
   }
 }
 
-fn held(history: History, leave: Leave) -> Text {
-  days_away = history.days[leave.from..].find_where(day => day.days_away == 0)
-  release_day = if days_away is some(count) { leave.from + count } else { history.last_day() }
-  before = eve(history.plan, history.days, release_day)
-  waiting = min(max(before.held, history.days[release_day].held), before.balance.unvested)
+fn held(history: History, away: Absence) -> Text {
+  // An early release may have left fewer shares than fell due.
+  left = eve(history.plan, history.days, min(away.until, history.last_day())).balance.unvested
+  waiting = min(history.days[away.until - 1].held, left)
   if waiting == 0 {
     "No installment falls due during the absence, so nothing is held."
-  } else if days_away is none {
+  } else if away.until > history.last_day() {
     "The absence holds up {say.shares(waiting)}, and the grant ends before the employee is back."
   } else {
-    "The absence holds up {say.shares(waiting)} until {date(history, release_day)}, the first day back."
+    "The absence holds up {say.shares(waiting)} until {date(history, away.until)}, the first day back."
   }
 }
 

@@ -1,7 +1,10 @@
 // The grant has 4,800 shares. Day 365 is its cliff, and 100 vest on each of days 394, 425 and 455.
-import ../rules/helpers { standard }
-import ../rules/story { Reason, Story }
+import time { Date }
+import ../rules/helpers { busy_designs, standard }
+import ../rules/story { Leave, Reason, Story }
 import ../rules/terms { Terms }
+import ./reading { days_after, downloaded, figures, on_schedule }
+import ./rows { Row }
 
 const spring_off = Story { leaves: [Leave { from: 390, days: 60 }] }
 
@@ -44,6 +47,22 @@ test "leaves that touch hold their installments until the second ends" {
   expect said.contains("they count as one absence")
 }
 
+test "each of several pauses says how late the installments then are" {
+  leaves = List.filled_by(3, i => Leave { from: 100 * i, days: 10 * (i + 1) })
+  history = History(standard(), Story { leaves })
+  expect history.story.events().map(grip => describe(history, grip)) == [
+    "The clock pauses for 10 days, so installments come that much later until the next pause.",
+    "The clock pauses for 20 days, so installments come 30 days later in all until the next pause.",
+    "The clock pauses for 30 days, so every later installment comes 60 days later in all.",
+  ]
+}
+
+test "a short leave isn't said to move nothing when it's part of a long absence" {
+  story = Story { leaves: [Leave { from: 380, days: 10 }] + spring_off.leaves }
+  expect about_leave(Terms { ..standard(), grace_days: 30 }, story)
+    .starts_with("The clock pauses for 40 days, so every later installment comes that much later.")
+}
+
 test "a sale says what it released, and how long the protection lasts" {
   terms = Terms { ..standard(), sale_percent: 25, let_go_percent: 100 }
   expect describe(History(terms, Story { sale: 370 }), :sale)
@@ -76,4 +95,115 @@ test "every event of any story can be described" (terms: Terms, story: Story) {
   set_time_limit(2m)
   history = History(terms, story)
   for grip in story.events() { expect describe(history, grip).ends_with(".") }
+}
+
+// The rest compares each card with the downloaded schedule, and takes no figure from the history.
+
+// `until` is the first day back, or else the day after the schedule's last row.
+data ListedAbsence { from: Date, until: Date, is_over: Bool }
+
+fn listed_absences(schedule: [Row]) -> List<ListedAbsence> {
+  after_the_end = days_after(schedule[schedule.size - 1].date, 1)
+  schedule.filter(row => row.what.contains("Leave starts")).map(start => {
+    back = schedule.first_where(row => row.date > start.date and row.what.contains("Back from"))
+    ListedAbsence {
+      from: start.date,
+      until: back?.date else after_the_end,
+      is_over: back is not none,
+    }
+  })
+}
+
+fn days_paused(terms: Terms, absence: ListedAbsence) -> Int {
+  max(time.days_between(absence.from, absence.until) - terms.grace_days, 0)
+}
+
+fn expect_pause(said: Str, terms: Terms, schedule: [Row], absence: ListedAbsence) {
+  pauses = listed_absences(schedule).filter(other => days_paused(terms, other) > 0)
+  count = days_paused(terms, absence)
+  if count == 0 {
+    expect said.contains("nothing moves") and figures(said) == [terms.grace_days]
+    return
+  }
+
+  if not absence.is_over {
+    expect said.contains("ends before the employee is back") and figures(said) == [count]
+    return
+  }
+
+  delay = pauses.filter(pause => pause.from <= absence.from).sum(pause => days_paused(terms, pause))
+  expect figures(said) == if delay == count { [count] } else { [count, delay] }
+
+  // Each installment that the card speaks of is listed as moved by just that many days.
+  next = pauses.first_where(pause => pause.from > absence.from)
+  expect said.contains("until the next pause") == (next is not none)
+  for row in schedule.filter(row => row.date >= absence.until and on_schedule(row) > 0) {
+    if next is some(pause) and row.date >= pause.until { break }
+    expect row.what.contains("moved from {say.date(days_after(row.date, -delay))}")
+  }
+}
+
+fn expect_hold(said: Str, terms: Terms, schedule: [Row], absence: ListedAbsence) {
+  (during, last) =
+    (between(schedule, absence), schedule.last_where(row => row.date < absence.until))
+  expect during.all(row => on_schedule(row) == 0)
+
+  // What's held is what someone with no events would have been given, if that much is left.
+  due = between(downloaded(History(terms, Story {})), absence).sum(row => row.shares)
+  final = last else never
+  held = min(due, final.unvested + if absence.is_over { 0 } else { final.forfeited + final.shares })
+  if held == 0 {
+    expect said.contains("nothing is held") and figures(said) == []
+  } else if absence.is_over {
+    expect figures(said) == [held, absence.until.day, absence.until.year]
+    expect said.contains("until {say.date(absence.until)}")
+    back = schedule.first_where(row => row.date == absence.until) else never
+    expect back.what.contains("Held shares vest") and on_schedule(back) >= held
+    expect back.what.contains("Installment") == (on_schedule(back) > held)
+  } else {
+    expect said.contains("ends before the employee is back") and figures(said) == [held]
+  }
+}
+
+fn between(schedule: [Row], absence: ListedAbsence) -> List<Row> {
+  schedule.filter(row => absence.from <= row.date < absence.until)
+}
+
+fn expect_leave(said: Str, terms: Terms, schedule: [Row], leave: Leave) {
+  from = days_after(terms.start, leave.from)
+  absence = listed_absences(schedule).last_where(listed => listed.from <= from) else never
+  if absence.from < from or absence.until > days_after(from, leave.days) {
+    expect said.contains("they count as one absence")
+  }
+
+  match terms.leave {
+    :continues => expect figures(said) == [between(schedule, absence).sum(row => on_schedule(row))]
+    :pauses => expect_pause(said, terms, schedule, absence)
+    :holds => expect_hold(said, terms, schedule, absence)
+  }
+}
+
+fn expect_cards(terms: Terms, story: Story) {
+  history = History(terms, story)
+  schedule = downloaded(history)
+  last = schedule[schedule.size - 1]
+  for grip in story.events() {
+    (said, date) = (describe(history, grip), days_after(terms.start, story.day_of(grip) else never))
+    expect said.ends_with("changes nothing.") == (date > last.date)
+    if date > last.date {
+      expect said.starts_with("Everything has vested") == (last.vested == terms.shares)
+    } else if grip is :leave(i) {
+      expect_leave(said, terms, schedule, story.leaves[i])
+    }
+  }
+}
+
+test "the cards agree with the schedule" (terms: Terms, story: Story) {
+  set_time_limit(2m)
+  expect_cards(terms, story)
+}
+
+test "the cards agree with the schedule when events meet" (seed: Int) {
+  set_time_limit(2m)
+  for design in busy_designs(seed) { expect_cards(design.terms, design.story) }
 }

@@ -3,7 +3,7 @@ import csv
 import fields
 import time { Date }
 import ../rules/calendar
-import ../rules/history { History }
+import ../rules/history { History, eve }
 import ../rules/schedule { Entry, ends_leave, entries, starts_leave }
 import ../rules/story { Kind }
 import ./say
@@ -51,7 +51,9 @@ fn happenings(history: History, entry: Entry) -> List<Text> {
   if day == 0 { said.push("Grant starts") }
   if starts_leave(history, day) { said.push("Leave starts") }
   if ends_leave(history, day) { said.push("Back from leave") }
-  if gains.scheduled > 0 { said.push(installment_name(history, day)) }
+  held = eve(history.plan, history.days, day).held
+  if gains.scheduled > 0 and held > 0 { said.push("Held shares vest") }
+  if gains.scheduled > held { said.push(installment_name(history, day)) }
   if today.is_sale { said.push(with_release("Company sold", gains.at_sale)) }
   match today.departure {
     some(:let_go) => said.push(with_release("Let go", gains.when_let_go))
@@ -63,7 +65,6 @@ fn happenings(history: History, entry: Entry) -> List<Text> {
 }
 
 fn installment_name(history: History, day: Size) -> Text {
-  if day > 0 and history.days[day - 1].held > 0 { return "Held shares vest" }
   planned = history.days[day].clock
   name = if planned == history.plan.cliff_day() { "Waiting period ends" } else { "Installment" }
   if planned == day { return name }

@@ -17,6 +17,12 @@ test "a leave over the cliff holds it until the first day back" {
   ]
 }
 
+test "an installment on the first day back isn't counted as held" {
+  story = Story { leaves: [Leave { from: 390, days: 35 }] }
+  expect lines(Terms { ..standard(), leave: :holds }, story)[3]
+    == "2028-03-31,Back from leave. Held shares vest. Installment,200,1400,3400,0"
+}
+
 test "everything that happens on one day shares a row" {
   terms = Terms { ..standard(), sale_percent: 25, let_go_percent: 50 }
   story = Story { sale: 365, departure: Departure { day: 365, reason: :let_go } }

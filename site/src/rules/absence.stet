@@ -1,0 +1,18 @@
+// An unbroken run of days away. Leaves that overlap or touch make one absence, and it's the absence
+// that pauses the clock or holds shares, so that's what the page has to describe.
+import ./history { History }
+
+// `until` is the first day back, or the day after the history's last, if that ends first.
+pub data Absence { from: Size, until: Size } where from < until
+
+// The absence that includes a day of leave.
+pub fn around(history: History, day: Size) -> Absence {
+  require day < history.days.size
+
+  last_at_work = history.days[..day].find_last_where(standing => standing.days_away == 0)
+  days_left = history.days[day + 1..].find_where(standing => standing.days_away == 0)
+  Absence {
+    from: if last_at_work is some(last) { last + 1 } else { 0 },
+    until: if days_left is some(count) { day + 1 + count } else { history.days.size },
+  }
+}

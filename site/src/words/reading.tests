@@ -1,0 +1,50 @@
+// Reads the page's words and its schedule back, so that tests can compare them.
+import csv
+import time { Date }
+import ../rules/history { History }
+import ./rows { Row, rows, to_csv }
+
+// The schedule as someone who downloads it would read it.
+pub fn downloaded(history: History) -> List<Row> {
+  lines = csv.rows(to_csv(rows(history)), ',') catch _ { panic("the download isn't CSV") }
+  lines[1..].map(cells => {
+    numbers = cells[2..].map(cell => cell.to_int() else panic("that isn't a number"))
+    Row {
+      date: Date.parse(cells[0]) else panic("that isn't a date"),
+      what: cells[1],
+      kind: none,
+      shares: numbers[0],
+      vested: numbers[1],
+      unvested: numbers[2],
+      forfeited: numbers[3],
+    }
+  })
+}
+
+// Every whole number in a text, in order. A date gives its day and its year.
+pub fn figures(text: Str) -> List<Int> {
+  text
+    .replace(",", "")
+    .replace("%", "")
+    .replace(". ", " ")
+    .words()
+    .list()
+    .filter_map(word => { (word.strip_suffix(".") else word).to_int() })
+}
+
+expect figures("It's 25% of 1,200 shares, on Feb 5, 2029. That's 3.") == [25, 1200, 5, 2029, 3]
+
+// The shares that a row says were released by an event, such as "Company sold".
+pub fn released_by(row: Row, event: Str) -> Int {
+  (_, rest) = row.what.cut_text("{event}, releasing ")
+  figures(rest else return 0)[0]
+}
+
+// The shares of a row that weren't released early.
+pub fn on_schedule(row: Row) -> Int {
+  row.shares - released_by(row, "Company sold") - released_by(row, "Let go")
+}
+
+pub fn days_after(date: Date, days: Int) -> Date {
+  date.plus_days(days) else panic("it's in the calendar")
+}
