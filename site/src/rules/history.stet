@@ -48,9 +48,12 @@ pub fn History.outcome(self) -> Balance { @balance_on(@last_day()) }
 
 // The day of the sale, if it leaves anything for being let go to release.
 pub fn History.protected_from(self) -> Size? {
-  (terms, day) = (@plan.terms, try @story.sale)
-  if day > @last_day() or terms.let_go_percent == 0 or terms.sale_percent == 100 { return none }
-  day
+  day = try @story.sale
+  if day > @last_day() or @plan.terms.let_go_percent == 0 { return none }
+
+  // Someone who is let go on the day of the sale was still protected by it.
+  vested_at_sale = @days[day].balance.vested - @days[day].gains.when_let_go
+  if vested_at_sale == @plan.terms.shares { none } else { day }
 }
 
 // The day on which the waiting period ends, which a pause puts off. If the history stops before

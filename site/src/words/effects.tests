@@ -3,7 +3,7 @@ import time { Date }
 import ../rules/helpers { busy_designs, standard }
 import ../rules/story { Leave, Reason, Story }
 import ../rules/terms { Terms }
-import ./reading { days_after, downloaded, figures, on_schedule }
+import ./reading { days_after, downloaded, figures, on_schedule, released_by }
 import ./rows { Row }
 
 const spring_off = Story { leaves: [Leave { from: 390, days: 60 }] }
@@ -69,6 +69,12 @@ test "a sale says what it released, and how long the protection lasts" {
     == "The sale releases 900 shares, which is 25% of what was unvested. The employee is protected through Feb 5, 2029."
   expect describe(History(standard(), Story { sale: 370 }), :sale)
     == "Nothing is released on the day."
+}
+
+test "a sale on the day of the last installment leaves nothing to protect" {
+  terms = Terms { ..standard(), let_go_percent: 100 }
+  expect describe(History(terms, Story { sale: 1461 }), :sale) == "Nothing is released on the day."
+  expect describe(History(terms, Story { sale: 1460 }), :sale).contains("is protected through")
 }
 
 test "a departure says why the protection did or didn't apply" {
@@ -183,6 +189,58 @@ fn expect_leave(said: Str, terms: Terms, schedule: [Row], leave: Leave) {
   }
 }
 
+// The last day of the protection that a sale on this date gives.
+fn protected_through(terms: Terms, sold: Date) -> Date {
+  sold.plus_months(terms.window_months) else panic("it's in the calendar")
+}
+
+fn expect_sale(said: Str, terms: Terms, schedule: [Row]) {
+  row = schedule.first_where(row => row.what.contains("Company sold")) else never
+  released = released_by(row, "Company sold")
+  left = row.unvested + row.forfeited + released_by(row, "Let go")
+  expect released == (released + left) * terms.sale_percent / 100
+
+  var expected: List<Int> = if released == 0 { [] } else { [released, terms.sale_percent] }
+  if terms.let_go_percent > 0 and left > 0 {
+    end = protected_through(terms, row.date)
+    expect said.ends_with("protected through {say.date(end)}.")
+    expected.extend([end.day, end.year])
+  }
+
+  expect figures(said) == expected
+}
+
+fn expect_departure(said: Str, terms: Terms, schedule: [Row]) {
+  last = schedule[schedule.size - 1]
+  var expected: List<Int> = [last.vested, last.forfeited]
+  paused = if terms.leave == :pauses {
+    listed_absences(schedule).sum(absence => days_paused(terms, absence))
+  } else {
+    0
+  }
+
+  cliff = terms.start.plus_months(terms.cliff_months) else panic("it's in the calendar")
+  days_short = time.days_between(last.date, cliff) + paused
+  if terms.cliff_months > 0 and days_short > 0 and last.forfeited > 0 { expected.push(days_short) }
+
+  released = released_by(last, "Let go")
+  if released > 0 { expected.push(released) }
+  end = schedule
+    .first_where(row => row.what.contains("Company sold"))
+    .map(sale => protected_through(terms, sale.date))
+  is_protected = end is some(through) and last.date <= through
+  if released == 0 and terms.let_go_percent > 0 and last.forfeited > 0 {
+    is_let_go = last.what.contains("Let go")
+    expect said.contains("no sale") == (is_let_go and end is none)
+    expect said.contains("doesn't cover resigning") == (not is_let_go and is_protected)
+    if is_let_go and not is_protected and end is some(through) {
+      expected.push(time.days_between(through, last.date))
+    }
+  }
+
+  expect figures(said) == expected
+}
+
 fn expect_cards(terms: Terms, story: Story) {
   history = History(terms, story)
   schedule = downloaded(history)
@@ -192,8 +250,13 @@ fn expect_cards(terms: Terms, story: Story) {
     expect said.ends_with("changes nothing.") == (date > last.date)
     if date > last.date {
       expect said.starts_with("Everything has vested") == (last.vested == terms.shares)
-    } else if grip is :leave(i) {
-      expect_leave(said, terms, schedule, story.leaves[i])
+      continue
+    }
+
+    match grip {
+      :leave(i) | :leave_end(i) => expect_leave(said, terms, schedule, story.leaves[i])
+      :sale => expect_sale(said, terms, schedule)
+      :departure => expect_departure(said, terms, schedule)
     }
   }
 }
