@@ -1,7 +1,7 @@
 // A design in plain words. It describes the arithmetic, and gives no advice.
 import ../rules/calendar
 import ../rules/history { History }
-import ../rules/plan { Plan }
+import ../rules/plan { Installment, Plan }
 import ../rules/rounding { Rounding }
 import ../rules/terms { Frequency, Terms }
 import ./effects
@@ -93,20 +93,32 @@ table adjective(frequency: Frequency) -> Str {
 fn installments(plan: Plan) -> Text {
   terms = plan.terms
   later = plan.installments.filter(one => one.month > terms.cliff_months and one.shares > 0)
-  last = later.last() else return "There are none after the waiting period."
-  sizes = later.map(one => one.shares)
-  (smallest, largest) = (sizes.min() else never, sizes.max() else never)
-  size = if smallest == largest {
-    say.shares(largest)
-  } else {
-    "{smallest.with_commas()} to {say.shares(largest)}"
-  }
-
-  subject = if sizes.sum() == terms.shares { "The grant" } else { "The rest" }
-  count = say.counted(later.size, "{adjective(terms.frequency)} installment")
-  ending = "{subject} vests in {count} of {size}, ending on {date_of(terms, last.day)}."
+  if later.is_empty() { return "There are none after the waiting period." }
+  subject = if later.sum(one => one.shares) == terms.shares { "The grant" } else { "The rest" }
+  ending = "{subject} vests in {series(terms, later)}."
   if terms.start.day <= 28 { return ending }
   "{ending} A month with no day {terms.start.day} uses its last day, and later dates don't move."
+}
+
+// A small grant, or a year with no weight, leaves some dates without a share. The installments that
+// remain are then further apart than the chosen frequency.
+fn series(terms: Terms, later: [Installment]) -> Text {
+  size = spread(later.map(one => one.shares), "share")
+  end = date_of(terms, later[later.size - 1].day)
+  if later.size == 1 { return "1 installment of {size}, on {end}" }
+  gaps = List.filled_by(later.size - 1, i => later[i + 1].month - later[i].month)
+  if gaps.all(gap => gap == terms.frequency.months) {
+    "{later.size} {adjective(terms.frequency)} installments of {size}, ending on {end}"
+  } else {
+    "{later.size} installments of {size}, {spread(gaps, "month")} apart, ending on {end}"
+  }
+}
+
+// Such as "5 months", or "4 to 5 months".
+fn spread(amounts: [Int], noun: Str) -> Text {
+  (smallest, largest) = (amounts.min() else never, amounts.max() else never)
+  most = say.counted(largest, noun)
+  if smallest == largest { most } else { "{smallest.with_commas()} to {most}" }
 }
 
 table rounding_rule(rounding: Rounding) -> Str {

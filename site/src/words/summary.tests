@@ -1,5 +1,8 @@
-import ../rules/helpers { date, standard }
+import time { Date }
+import ../rules/helpers { busy_designs, date, standard }
 import ../rules/story { Leave, Story }
+import ./reading { days_after, downloaded, figures }
+import ./rows { Row }
 
 test "uneven years and installments are spelled out" {
   terms = Terms {
@@ -15,6 +18,16 @@ test "uneven years and installments are spelled out" {
   expect waiting_period(Plan(terms)) == "There's none."
   expect installments(Plan(terms))
     == "The grant vests in 12 quarterly installments of 41 to 125 shares, ending on Mar 15, 2030."
+}
+
+test "installments that skip some dates aren't called monthly" {
+  expect installments(Plan(Terms { ..standard(), shares: 10 })).starts_with(
+    "The rest vests in 8 installments of 1 share, 4 to 5 months apart, ending on Jan 31, 2031."
+  )
+  expect installments(Plan(Terms { ..standard(), weighting: :custom([25, 25, 0, 50]) }))
+    .starts_with("The rest vests in 24 installments of 100 to 200 shares, 1 to 13 months apart,")
+  expect installments(Plan(Terms { ..standard(), shares: 10, rounding: :spare_last }))
+    .starts_with("The grant vests in 1 installment of 10 shares, on Jan 31, 2031.")
 }
 
 test "a waiting period can take in every installment, or none" {
@@ -42,4 +55,130 @@ test "the story is told in the order that it happens" {
 test "any design can be summed up" (terms: Terms, story: Story) {
   set_time_limit(2m)
   expect as_text(History(terms, story)).ends_with("It isn't tax or legal advice.")
+}
+
+// The rest compares the summary with the downloaded schedule.
+
+fn text_on(points: [Point], topic: Str) -> Text {
+  points.first_where(point => point.topic == topic)?.text else panic("there's no such point")
+}
+
+// The rows on which shares vest, for someone to whom nothing happens.
+fn paydays(terms: Terms) -> List<Row> {
+  downloaded(History(terms, Story {})).filter(row => row.shares > 0)
+}
+
+fn month_number(date: Date) -> Int { date.year * 12 + date.month }
+
+// A length in months is given in years if it's a whole number of them.
+fn length_figure(months: Int) -> Int {
+  if months % 12 == 0 { months / 12 } else { months }
+}
+
+fn range_figures(amounts: [Int]) -> List<Int> {
+  (low, high) = (amounts.min() else never, amounts.max() else never)
+  if low == high { [low] } else { [low, high] }
+}
+
+fn expect_waiting_period(said: Str, terms: Terms, cliff: Date, rows: [Row]) {
+  expect rows[0].date >= cliff
+  if terms.cliff_months == 0 {
+    expect said == "There's none."
+    return
+  }
+
+  due: List<Int> = if rows[0].date == cliff { [rows[0].shares] } else { [] }
+  expect figures(said) == [length_figure(terms.cliff_months), cliff.day, cliff.year] + due
+  expect said.contains("ends on {say.date(cliff)}")
+}
+
+fn expect_installments(said: Str, terms: Terms, later: [Row]) {
+  last = later.last() else {
+    expect said == "There are none after the waiting period."
+    return
+  }
+
+  expect said.starts_with("The grant") == (later[0].vested == later[0].shares)
+  expect said.contains("on {say.date(last.date)}.")
+  gaps = List.filled_by(
+    later.size - 1,
+    i => month_number(later[i + 1].date) - month_number(later[i].date),
+  )
+  paces: List<(Str, Int)> = [("monthly", 1), ("quarterly", 3), ("half-yearly", 6), ("yearly", 12)]
+  pace = paces.first_where(((word, _)) => said.contains(" {word} "))
+  if pace is some((_, months)) { expect gaps.size > 0 and gaps.all(gap => gap == months) }
+
+  var expected = [later.size] + range_figures(later.map(row => row.shares))
+  if pace is none and later.size > 1 { expected.extend(range_figures(gaps)) }
+  expected.extend([last.date.day, last.date.year])
+  if terms.start.day > 28 { expected.push(terms.start.day) }
+  expect figures(said) == expected
+}
+
+// With a billion shares and no wait, each year's part of the schedule is its weight, very nearly.
+fn expect_years(said: Str, terms: Terms) {
+  rows = paydays(Terms { ..terms, shares: 1_000_000_000, cliff_months: 0 })
+  percents =
+    said.words().list().filter_map(word => (try word.replace(",", "").strip_suffix("%")).to_float())
+  expect percents.size
+    == if terms.years == 1 or said.contains("the same weight") { 0 } else { terms.years }
+  for year in 0..terms.years {
+    in_year =
+      rows.filter(row => (month_number(row.date) - month_number(terms.start) - 1) / 12 == year)
+    percent = percents.get(year) else (100.0 / F64(terms.years))
+    expect (F64(in_year.sum(row => row.shares)) / 10_000_000.0 - percent).abs() < 0.0501
+  }
+}
+
+fn expect_terms(terms: Terms) {
+  (points, rows) = (of_terms(Plan(terms)), paydays(terms))
+  cliff = terms.start.plus_months(terms.cliff_months) else panic("it's in the calendar")
+  expect_waiting_period(text_on(points, "Waiting period"), terms, cliff, rows)
+  expect_installments(text_on(points, "Installments"), terms, rows.filter(row => row.date > cliff))
+  expect_years(text_on(points, "The grant"), terms)
+  expect figures(text_on(points, "The grant"))[..4]
+    == [rows[rows.size - 1].vested, terms.years, terms.start.day, terms.start.year]
+}
+
+fn expect_story(terms: Terms, story: Story) {
+  history = History(terms, story)
+  (points, last) = (of_story(history), downloaded(history).last() else never)
+  expect points.size == story.events().size + 1
+  for grip in story.events() {
+    date = days_after(terms.start, story.day_of(grip) else never)
+    expect text_on(points, events.title(story, grip))
+      == "{say.date(date)}. {effects.describe(history, grip)}"
+  }
+
+  ending = text_on(points, "In the end")
+  expect ending.starts_with(say.date(last.date))
+  expect figures(ending)[2..] == [last.vested, last.forfeited, terms.shares]
+}
+
+test "the summary agrees with the schedule" (terms: Terms, story: Story) {
+  set_time_limit(2m)
+  expect_terms(terms)
+  expect_story(terms, story)
+}
+
+test "the summary agrees with the schedule when events meet" (seed: Int) {
+  set_time_limit(2m)
+  for design in busy_designs(seed) {
+    expect_terms(design.terms)
+    expect_story(design.terms, design.story)
+  }
+}
+
+test "the words for leave and a sale give the figures that apply, and no others" (terms: Terms) {
+  has_grace = terms.leave == :pauses and terms.grace_days > 0
+  expect figures(during_leave(terms)) == if has_grace { [terms.grace_days] } else { [] }
+
+  var expected = List<Int>()
+  if 0 < terms.sale_percent < 100 { expected.push(terms.sale_percent) }
+  if terms.sale_percent < 100 and terms.let_go_percent > 0 {
+    expected.push(length_figure(terms.window_months))
+    if terms.let_go_percent < 100 { expected.push(terms.let_go_percent) }
+  }
+
+  expect figures(in_a_sale(terms)) == expected
 }
