@@ -2,7 +2,8 @@
 import time
 import ./calendar
 import ./history { History, eve }
-import ./plan { Installment, Plan }
+import ./plan { Installment, Plan, chosen_weights }
+import ./rounding
 import ./story { Story }
 
 pub proof fn shares_always_add_up(history: History, day: Size) {
@@ -43,6 +44,18 @@ pub proof fn only_a_sale_beats_the_cliff(history: History, day: Size) {
   claim history.balance_on(day).vested == 0
 
   waits(history, min(day, history.last_day()))
+}
+
+// However the shares are rounded, a year that was given no weight earns none.
+pub proof fn no_weight_earns_no_shares(plan: Plan, i: Size) {
+  require i < plan.installments.size, chosen_weights(plan.terms)[i] == 0
+  claim plan.installments[i].shares == 0
+
+  spec parts = plan.installments.map(installment => installment.shares)
+  spec weights = chosen_weights(plan.terms)
+  prove rounding.lead(parts, plan.terms.shares, weights, i + 1)
+    == rounding.lead(parts, plan.terms.shares, weights, i) + parts[i] * weights.sum()
+  prove parts[i] == 0 by { cases plan.terms.rounding }
 }
 
 // An installment's date depends only on the start and on its own month.

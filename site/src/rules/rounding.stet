@@ -4,9 +4,40 @@
 // that this leaves over into one part.
 pub type Rounding = down | nearest | up | spare_first | spare_last
 
+// Whether the parts are what this way of rounding promises.
+pub spec fn is_split(parts: [Int], shares: Int, weights: [Int], rounding: Rounding) -> Bool {
+  opaque
+
+  whole = weights.sum()
+  whole > 0 and parts.size == weights.size and parts.sum() == shares and match rounding {
+    :down => every count in 0..=parts.size { -whole < lead(parts, shares, weights, count) <= 0 }
+    :nearest => every count in 0..=parts.size {
+      -whole < 2 * lead(parts, shares, weights, count) <= whole
+    }
+    :up => every count in 0..=parts.size { 0 <= lead(parts, shares, weights, count) < whole }
+    :spare_first => every i, weight in weights {
+      is_first = weight > 0 and every earlier in 0..i { weights[earlier] == 0 }
+      is_first or parts[i] == shares * weight / whole
+    }
+    :spare_last => every i, weight in weights {
+      is_last = weight > 0 and every later in i + 1..weights.size { weights[later] == 0 }
+      is_last or parts[i] == shares * weight / whole
+    }
+  }
+}
+
+// How far the total of the first `count` parts is ahead of the exact one. One share counts as
+// `weights.sum()` here, so that there are no fractions.
+pub spec fn lead(parts: [Int], shares: Int, weights: [Int], count: Int) -> Int {
+  require 0 <= count <= parts.size, count <= weights.size
+
+  parts[..count].sum() * weights.sum() - shares * weights[..count].sum()
+}
+
 // Returns one part for each weight, in proportion to it.
 pub fn split(shares: Int, weights: [Int], rounding: Rounding) -> List<Int> {
   require shares >= 0, weights.all(weight => weight >= 0), weights.sum() > 0
+  claim is_split(result, shares, weights, rounding)
   claim result.size == weights.size and result.sum() == shares
   claim every part in result { part >= 0 }
   claim every i, weight in weights {

@@ -13,12 +13,23 @@ pub fn Weighting.fits(self, years: Int) -> Bool {
   }
 }
 
+// What each choice means, with years counted from 0. Four years that are front-loaded go 4:3:2:1.
+pub spec fn weight_of(weighting: Weighting, years: Int, year: Int) -> Int {
+  match weighting {
+    :even => 1
+    :front_loaded => years - year
+    :back_loaded => year + 1
+    :custom(percents) => percents.get(year) else 0
+  }
+}
+
 // Each year's weight, relative to the others. They aren't percentages, so that three even years
 // get exactly a third each.
 pub fn Weighting.weights(self, years: Size) -> List<Int> {
   require years >= 1, @fits(years)
   claim result.size == years and result.sum() > 0
   claim every weight in result { weight >= 0 }
+  claim every year, weight in result { weight == weight_of(self, years, year) }
 
   match self {
     :even => List.filled(years, 1)
