@@ -1,29 +1,43 @@
 // The rules count days from the start of the grant, which is day 0. This ties those to dates.
 import time { Date }
 
+// Nothing on the page is this far from a grant's start, and these keep every date in the calendar.
+const max_months = 1200
+const max_days = 36_500
+
 // The same day of the month, some months on. In a month that's too short to have that day, it's
 // the last day.
 pub fn months_after(date: Date, months: Int) -> Date {
+  require 1000 <= date.year <= 9000, -max_months <= months <= max_months
+  claim never panics
   claim result.year * 12 + result.month == date.year * 12 + date.month + months
   claim result.day == min(date.day, time.days_in_month(result.year, result.month))
 
-  date.plus_months(months) else beyond_the_calendar()
+  date.plus_months(months) else never
 }
 
-pub fn date_on(start: Date, day: Int) -> Date { start.plus_days(day) else beyond_the_calendar() }
+pub fn date_on(start: Date, day: Int) -> Date {
+  require 1000 <= start.year <= 9000, -max_days <= day <= max_days
+  claim never panics
+  claim time.days_between(start, result) == day
+  claim start.year - 101 <= result.year <= start.year + 101
+
+  proof time.date_round_trip_from_day(time.epoch_day(start) + day)
+  start.plus_days(day) else never
+}
 
 pub fn day_on(start: Date, date: Date) -> Int {
-  claim date_on(start, result) == date
+  claim start.plus_days(result) == date
 
   time.days_between(start, date)
 }
 
 // The day on which this many months have passed.
 pub fn day_of_month(start: Date, months: Int) -> Int {
-  claim date_on(start, result) == months_after(start, months)
+  require 1000 <= start.year <= 9000, -max_months <= months <= max_months
+  claim never panics
+  claim start.plus_days(result) == months_after(start, months)
+  claim if months >= 0 { 28 * months <= result <= 31 * months }
 
   day_on(start, months_after(start, months))
 }
-
-// The limits on a grant's start and on its events keep every date far from the year 9999.
-fn beyond_the_calendar() -> never { panic("a date is outside the calendar") }

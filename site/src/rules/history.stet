@@ -1,8 +1,10 @@
 // Follows a grant through a story, a day at a time, until no share is left unvested.
+must not panic
+
 import ./balance { Balance }
 import ./plan { Plan }
-import ./standing { Standing, opening }
-import ./story { Story }
+import ./standing { Standing, latest_day, opening }
+import ./story { Story, last_day_back }
 import ./terms { Terms }
 
 pub type History {
@@ -10,27 +12,38 @@ pub type History {
   pub readonly story: Story,
   pub readonly days: List<Standing>,
 }
-  claim @days.size > 0
+  claim 0 < @days.size <= latest_day + 1
   claim every day, standing in @days { (standing.balance.unvested == 0) == (day == @days.size - 1) }
   claim every standing in @days { standing.balance.granted == @plan.terms.shares }
+  claim every day, standing in @days { standing.can_precede(day + 1) }
   claim every day, standing in @days {
-    spec before = eve(@plan, @days, day)
-    before.after(@plan, day, @story.on(day)) returns _
-      and before.after(@plan, day, @story.on(day)) == standing
+    eve(@plan, @days, day).after(@plan, day, @story.on(day)) == standing
   }
 
 // How things stood on the night before `day`.
 pub fn eve(plan: Plan, days: [Standing], day: Size) -> Standing {
+  require day <= days.size
+
   if day == 0 { opening(plan) } else { days[day - 1] }
 }
 
 pub fn History.new(terms: Terms, story: Story) -> History {
+  claim never panics
+  claim terminates
   claim result.plan.terms == terms and result.story == story
 
   plan = Plan(terms)
   var days = List<Standing>(), standing = opening(plan)
   while standing.balance.unvested > 0 {
     invariant standing == eve(plan, days, days.size)
+    invariant standing.can_precede(days.size)
+
+    // Once all leave is over, nothing stops the clock or holds a share, so the plan runs out.
+    invariant standing.clock >= days.size - 1 - last_day_back
+    invariant standing.held == 0 or plan.terms.leave == :holds and days.size <= last_day_back
+    invariant standing.balance.unvested == 0
+      or standing.balance.unvested <= terms.shares - plan.due_by(standing.clock) + standing.held
+    decreases latest_day + 1 - days.size
 
     standing = standing.after(plan, days.size, story.on(days.size))
     days.push(standing)

@@ -1,17 +1,20 @@
 // The installments that a grant's terms promise, before anything happens in the employee's life.
 import ./calendar
 import ./rounding
-import ./terms { Terms }
+import ./terms { Months, ShareCount, Terms }
 import ./weighting
 
+// No installment is planned later than this.
+pub const max_day = 31 * 12 * terms.max_years
+
 // `month` and `day` both count from the start of the grant.
-pub data Installment { month: Int, day: Int, shares: Int }
+pub data Installment { month: Months, day: Int, shares: ShareCount }
 
 pub type Plan { pub readonly terms: Terms, pub readonly installments: List<Installment> }
   claim @installments.sum(installment => installment.shares) == @terms.shares
   claim @installments.size == @terms.years * @terms.frequency.per_year
   claim every i, installment in @installments {
-    installment.shares >= 0
+    0 < installment.day <= max_day
       and installment.month == max((i + 1) * @terms.frequency.months, @terms.cliff_months)
       and installment.day == calendar.day_of_month(@terms.start, installment.month)
   }
@@ -47,14 +50,29 @@ pub fn Plan.new(terms: Terms) -> Plan {
 fn period_weights(terms: Terms) -> List<Int> {
   claim result.size == terms.years * terms.frequency.per_year
   claim result == chosen_weights(terms)
+  claim every weight in result { 0 <= weight <= 100 }
+  claim 0 < result.sum() <= 100 * result.size
 
   (weights, per_year) = (terms.year_weights(), terms.frequency.per_year)
-  List.filled_by(terms.years * per_year, period => weights[period / per_year])
+  periods = List.filled_by(terms.years * per_year, period => weights[period / per_year])
+  prove every year, weight in weights { periods[year * per_year] == weight }
+  periods
 }
 
-pub fn Plan.due_on(self, day: Int) -> Int {
-  claim result >= 0
+// The shares that are planned for this day or an earlier one.
+pub spec fn Plan.due_by(self, day: Int) -> Int {
+  claim 0 <= result <= @terms.shares
+  claim if day <= 0 { result == 0 }
+  claim if day >= max_day { result == @terms.shares }
 
+  @installments.sum(installment => if installment.day <= day { installment.shares } else { 0 })
+}
+
+pub fn Plan.due_on(self, day: Int) -> ShareCount {
+  claim result == @due_by(day) - @due_by(day - 1)
+  claim never panics
+
+  proof sum_le(@installments, one => if one.day == day { one.shares } else { 0 }, one => one.shares)
   @installments.sum(installment => if installment.day == day { installment.shares } else { 0 })
 }
 
@@ -70,13 +88,6 @@ pub fn Plan.shares_by_year(self) -> List<Int> {
     total == @installments[year * count..(year + 1) * count].sum(one => one.shares)
   }
 
-  per_year = @terms.frequency.per_year
-  var totals = List<Int>()
-  for year in 0..@terms.years {
-    invariant totals.sum() == @installments[..year * per_year].sum(one => one.shares)
-
-    totals.push(@installments[year * per_year..(year + 1) * per_year].sum(one => one.shares))
-  }
-
-  totals
+  amounts: List<Int> = @installments.map(installment => installment.shares)
+  weighting.yearly_totals(amounts, @terms.years, @terms.frequency.per_year)
 }

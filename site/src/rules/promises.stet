@@ -2,8 +2,9 @@
 import time
 import ./calendar
 import ./history { History, eve }
-import ./plan { Installment, Plan, chosen_weights }
+import ./plan { Plan, chosen_weights }
 import ./rounding
+import ./standing
 import ./story { Story }
 
 pub proof fn shares_always_add_up(history: History, day: Size) {
@@ -75,7 +76,7 @@ pub proof fn installments_vest_when_due(history: History, day: Size) {
   require day < history.days.size, is_routine(history, day)
 
   spec standing = history.days[day]
-  claim standing.balance.vested == due_by(history.plan.installments, standing.clock)
+  claim standing.balance.vested == history.plan.due_by(standing.clock)
   claim standing.clock == day - history.days[..day + 1].count(past => past.is_paused)
   claim standing.held == 0 and standing.balance.forfeited == 0
   claim if standing.is_paused {
@@ -83,9 +84,7 @@ pub proof fn installments_vest_when_due(history: History, day: Size) {
   }
 
   if day > 0 { installments_vest_when_due(history, day - 1) }
-  adds_one_day(history.plan.installments, standing.clock)
-  none_before(history.plan.installments, 0)
-  starts_at_the_cliff(history.plan)
+  one_day(history, day)
 }
 
 // Whether each event of `one` that has begun by `day` is in `other` too.
@@ -103,28 +102,42 @@ spec fn is_routine(history: History, day: Int) -> Bool {
   }
 }
 
-spec fn due_by(installments: [Installment], day: Int) -> Int {
-  installments.sum(installment => if installment.day <= day { installment.shares } else { 0 })
-}
-
 // The lemmas that those rest on.
 
-proof fn adds_one_day(installments: [Installment], day: Int) {
-  require every installment in installments { installment.shares >= 0 }
-  claim due_by(installments, day)
-    == due_by(installments, day - 1)
-      + installments.sum(installment => if installment.day == day { installment.shares } else { 0 })
-  claim due_by(installments, day) <= installments.sum(installment => installment.shares)
-}
+// What one day does, with all of `Standing.after` written out.
+proof fn one_day(history: History, day: Size) {
+  require day < history.days.size
 
-proof fn none_before(installments: [Installment], day: Int) {
-  claim if every installment in installments { installment.day >= day } {
-    due_by(installments, day - 1) == 0
+  spec (terms, today) = (history.plan.terms, history.story.on(day))
+  spec (before, now) = (eve(history.plan, history.days, day), history.days[day])
+  spec due = before.held + history.plan.due_by(now.clock) - history.plan.due_by(before.clock)
+  spec is_waiting = now.is_paused or terms.leave == :holds and today.is_on_leave
+  claim now.days_away == if today.is_on_leave { before.days_away + 1 } else { 0 }
+  claim now.is_paused == (terms.leave == :pauses and now.days_away > terms.grace_days)
+  claim now.clock == if now.is_paused { before.clock } else { before.clock + 1 }
+  claim now.held == if is_waiting { due } else { 0 }
+  claim now.gains.scheduled == if is_waiting { 0 } else { min(due, before.balance.unvested) }
+
+  spec unsold = before.balance.unvested - now.gains.scheduled
+  claim now.gains.at_sale == if today.is_sale { unsold * terms.sale_percent / 100 } else { 0 }
+  claim now.window_end
+    == if today.is_sale { some(standing.window_end(terms, day)) } else { before.window_end }
+
+  spec is_covered = today.departure == :let_go and now.is_in_window(day)
+  claim now.gains.when_let_go
+    == if is_covered { (unsold - now.gains.at_sale) * terms.let_go_percent / 100 } else { 0 }
+  claim now.balance.vested == before.balance.vested + now.gains.total()
+  claim if today.departure is none {
+    now.balance.forfeited == before.balance.forfeited
+  } else {
+    now.balance.unvested == 0
   }
+
+  prove before.after(history.plan, day, today) == now
 }
 
 proof fn months_are_in_order(start: time.Date, earlier: Int, later: Int) {
-  require 0 <= earlier <= later <= 120, start.year < 9000
+  require 0 <= earlier <= later <= 120, 1000 <= start.year < 9000
   claim 0 <= calendar.day_of_month(start, earlier) <= calendar.day_of_month(start, later)
 
   time.epoch_day_is_monotonic(calendar.months_after(start, earlier), start)
@@ -138,6 +151,8 @@ proof fn starts_at_the_cliff(plan: Plan) {
   claim every installment in plan.installments { 0 <= plan.cliff_day() <= installment.day } by {
     months_are_in_order(plan.terms.start, plan.terms.cliff_months, installment.month)
   }
+
+  claim every day in 0..plan.cliff_day() { plan.due_by(day) == 0 }
 }
 
 proof fn waits(history: History, day: Size) {
@@ -148,6 +163,7 @@ proof fn waits(history: History, day: Size) {
   claim standing.held == 0 and standing.balance.vested == 0
 
   if day > 0 { waits(history, day - 1) }
+  one_day(history, day)
   starts_at_the_cliff(history.plan)
 }
 

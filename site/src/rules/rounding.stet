@@ -4,6 +4,9 @@
 // that this leaves over into one part.
 pub type Rounding = down | nearest | up | spare_first | spare_last
 
+// A split multiplies the shares by the weights, and this keeps that product inside an Int.
+const max_factor = 1_000_000_000
+
 // Whether the parts are what this way of rounding promises.
 pub spec fn is_split(parts: [Int], shares: Int, weights: [Int], rounding: Rounding) -> Bool {
   opaque
@@ -36,10 +39,11 @@ pub spec fn lead(parts: [Int], shares: Int, weights: [Int], count: Int) -> Int {
 
 // Returns one part for each weight, in proportion to it.
 pub fn split(shares: Int, weights: [Int], rounding: Rounding) -> List<Int> {
-  require shares >= 0, weights.all(weight => weight >= 0), weights.sum() > 0
+  require 0 <= shares <= max_factor
+  proved require weights.all(weight => weight >= 0), 0 < weights.sum() <= max_factor
   claim is_split(result, shares, weights, rounding)
   claim result.size == weights.size and result.sum() == shares
-  claim every part in result { part >= 0 }
+  claim every part in result { 0 <= part <= shares }
   claim every i, weight in weights {
     if weight == 0 { result[i] == 0 }
   }
@@ -67,6 +71,7 @@ pub fn split(shares: Int, weights: [Int], rounding: Rounding) -> List<Int> {
 // rounding down into rounding to the nearest share, or up.
 fn by_running_total(shares: Int, weights: [Int], head_start: Int) -> List<Int> {
   proved require shares >= 0, weights.all(weight => weight >= 0), 0 <= head_start < weights.sum()
+  proved require shares <= max_factor, weights.sum() <= max_factor
   claim result.size == weights.size and result.sum() == shares
   claim every part in result { part >= 0 }
   claim every i, weight in weights {
@@ -96,6 +101,7 @@ fn by_running_total(shares: Int, weights: [Int], head_start: Int) -> List<Int> {
 fn with_spare(shares: Int, weights: [Int], receiver: Size) -> List<Int> {
   proved require shares >= 0, weights.all(weight => weight >= 0)
   proved require receiver < weights.size, weights[receiver] > 0
+  proved require shares <= max_factor, weights.sum() <= max_factor
   claim result.size == weights.size and result.sum() == shares
   claim every part in result { part >= 0 }
   claim every i, weight in weights {
@@ -106,10 +112,12 @@ fn with_spare(shares: Int, weights: [Int], receiver: Size) -> List<Int> {
   var parts = List<Int>()
   for at, weight in weights {
     invariant parts.sum() * whole <= shares * weights[..at].sum()
+    invariant every part in parts { part >= 0 }
 
     parts.push(shares * weight / whole)
   }
 
+  prove 0 <= parts.sum() <= shares
   parts[receiver] += shares - parts.sum()
   parts
 }

@@ -4,7 +4,10 @@ import ./balance { Balance }
 import ./calendar
 import ./plan { Plan }
 import ./story { Happenings }
-import ./terms { Terms }
+import ./terms { ShareCount, Terms }
+
+// By this day every leave is over, and the clock has since had time to run through any plan.
+pub const latest_day = story.last_day_back + plan.max_day
 
 // How things stand at the end of a day.
 pub data Standing {
@@ -16,12 +19,12 @@ pub data Standing {
   // Shares that have fallen due, and are waiting for the end of a leave.
   held: Size = 0,
   // The last day on which being let go releases shares, once there has been a sale.
-  window_end: Int? = none,
+  window_end: Size? = none,
   gains: Gains = Gains {},
 }
 
 // The shares that vested on one day, by their cause.
-pub data Gains { scheduled: Int = 0, at_sale: Int = 0, when_let_go: Int = 0 }
+pub data Gains { scheduled: ShareCount = 0, at_sale: ShareCount = 0, when_let_go: ShareCount = 0 }
 
 pub fn Gains.early(self) -> Int { @at_sale + @when_let_go }
 
@@ -29,11 +32,20 @@ pub fn Gains.total(self) -> Int { @scheduled + @early() }
 
 pub fn opening(plan: Plan) -> Standing { Standing { balance: Balance(plan.terms.shares) } }
 
+// Whether things could stand like this on the night before `day`.
+pub fn Standing.can_precede(self, day: Size) -> Bool {
+  day <= latest_day + 1
+    and -1 <= @clock < day
+    and 0 <= @days_away <= day
+    and @held <= day * terms.max_shares
+}
+
 // The order favors the employee. An installment or a sale on their last day still counts.
-pub fn Standing.after(self, plan: Plan, day: Int, today: Happenings) -> Standing {
+pub fn Standing.after(self, plan: Plan, day: Size, today: Happenings) -> Standing {
+  require day <= latest_day, @can_precede(day)
+  claim result.can_precede(day + 1)
   claim result.balance.granted == @balance.granted
   claim result.balance.vested == @balance.vested + result.gains.total()
-  claim result.gains.scheduled >= 0 and result.gains.at_sale >= 0 and result.gains.when_let_go >= 0
 
   var next = Standing { ..self, gains: Gains {} }
   next.advance_clock(plan.terms, today.is_on_leave)
@@ -50,12 +62,16 @@ pub fn Standing.after(self, plan: Plan, day: Int, today: Happenings) -> Standing
 pub fn Standing.is_in_window(self, day: Int) -> Bool { @window_end is some(end) and day <= end }
 
 fn Standing.advance_clock(edit self, terms: Terms, is_on_leave: Bool) {
+  require @days_away <= latest_day, @clock <= latest_day
+
   @days_away = if is_on_leave { @days_away + 1 } else { 0 }
   @is_paused = terms.leave == :pauses and @days_away > terms.grace_days
   if not @is_paused { @clock += 1 }
 }
 
 fn Standing.vest_installments(edit self, plan: Plan, is_on_leave: Bool) {
+  require @held <= latest_day * terms.max_shares
+
   if @is_paused { return }
   @held += plan.due_on(@clock)
   if plan.terms.leave == :holds and is_on_leave { return }
@@ -63,12 +79,17 @@ fn Standing.vest_installments(edit self, plan: Plan, is_on_leave: Bool) {
   @held = 0
 }
 
-fn Standing.sell(edit self, terms: Terms, day: Int) {
+fn Standing.sell(edit self, terms: Terms, day: Size) {
+  require day <= latest_day
+
   @gains.at_sale = @balance.release(terms.sale_percent)
   @window_end = window_end(terms, day)
 }
 
-pub fn window_end(terms: Terms, sale_day: Int) -> Int {
+pub fn window_end(terms: Terms, sale_day: Size) -> Size {
+  require sale_day <= latest_day
+  claim sale_day < result <= sale_day + 31 * terms.window_months
+
   sold_on = calendar.date_on(terms.start, sale_day)
   sale_day + calendar.day_of_month(sold_on, terms.window_months)
 }

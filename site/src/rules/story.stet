@@ -4,6 +4,7 @@
 pub const max_day = 7305
 pub const max_leaves = 4
 pub const max_leave_days = 730
+pub const last_day_back = max_day + max_leave_days
 
 pub type Day = Int where 0 <= it <= max_day
 pub type LeaveDays = Int where 1 <= it <= max_leave_days
@@ -76,7 +77,7 @@ pub fn Story.moved(self, grip: Grip, day: Int) -> Story {
   allowed = day.clamp(0, max_day)
   match grip {
     :leave(i) => story.leaves[i].from = allowed
-    :leave_end(i) => story.leaves[i].days = (day - @leaves[i].from).clamp(1, max_leave_days)
+    :leave_end(i) => story.leaves[i].days = (max(day, 0) - @leaves[i].from).clamp(1, max_leave_days)
     :sale => story.sale = allowed
     :departure => if edit story.departure is some(departure) { departure.day = allowed }
   }

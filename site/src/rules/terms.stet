@@ -11,6 +11,7 @@ pub const first_start = Date { year: 1970, month: 1, day: 1 }
 pub const last_start = Date { year: 2199, month: 12, day: 31 }
 
 pub type Shares = Int where 1 <= it <= max_shares
+pub type ShareCount = Int where 0 <= it <= max_shares
 pub type Start = Date where first_start.year <= it.year <= last_start.year
 pub type Years = Int where 1 <= it <= max_years
 pub type Months = Int where 0 <= it <= 12 * max_years
@@ -47,10 +48,19 @@ pub data Terms {
   window_months: WindowMonths = 12,
 } where cliff_months <= years * 12 and weighting.fits(years)
 
-pub fn Terms.year_weights(self) -> List<Int> { @weighting.weights(@years) }
+pub fn Terms.year_weights(self) -> List<Int> {
+  claim result.size == @years and result.sum() > 0
+  claim every weight in result { 0 <= weight <= 100 }
+
+  @weighting.weights(@years)
+}
 
 // The years' weights, as near as whole percentages can come to them.
-pub fn Terms.year_percents(self) -> List<Percent> { stretch(@year_weights(), @years) }
+pub fn Terms.year_percents(self) -> List<Percent> {
+  claim result.size == @years and result.sum() == 100
+
+  stretch(@year_weights(), @years)
+}
 
 // A waiting period that would outlast the grant is cut short, and custom weights keep their shape.
 pub fn Terms.with_years(self, years: Years) -> Terms {
@@ -63,6 +73,8 @@ pub fn Terms.with_years(self, years: Years) -> Terms {
 }
 
 pub fn Terms.with_percent(self, year: Size, wanted: Percent) -> Terms {
+  require year < @years
+
   var percents = @year_percents()
   weighting.set_percent(edit percents, year, wanted)
   Terms { ..self, weighting: :custom(percents) }

@@ -26,9 +26,9 @@ pub spec fn weight_of(weighting: Weighting, years: Int, year: Int) -> Int {
 // Each year's weight, relative to the others. They aren't percentages, so that three even years
 // get exactly a third each.
 pub fn Weighting.weights(self, years: Size) -> List<Int> {
-  require years >= 1, @fits(years)
+  require 1 <= years <= 100, @fits(years)
   claim result.size == years and result.sum() > 0
-  claim every weight in result { weight >= 0 }
+  claim every weight in result { 0 <= weight <= 100 }
   claim every year, weight in result { weight == weight_of(self, years, year) }
 
   match self {
@@ -41,10 +41,40 @@ pub fn Weighting.weights(self, years: Size) -> List<Int> {
 
 // Spreads the same shape over a number of years, as whole percentages that add up to 100.
 pub fn stretch(weights: [Int], years: Size) -> List<Percent> {
+  require 1 <= years <= 100, 1 <= weights.size <= 100
+  proved require weights.all(weight => 0 <= weight <= 100), weights.sum() > 0
+  claim result.size == years and result.sum() == 100
+
   // Cutting each old year into `years` slices lets every new year take the same number of them.
   slices = weights.flat_map(weight => List.filled(years, weight))
-  stretched = slices.chunks(weights.size).map(year => year.sum())
+  prove slices.size == weights.size * years
+  prove every slice in slices { 0 <= slice <= 100 }
+  prove every weight in weights { slices.has(weight) }
+  prove any weight in weights { weight > 0 }
+  prove any slice in slices { slice > 0 }
+  prove slices.sum() > 0
+  prove slices.sum() <= 100 * slices.size
+  stretched = yearly_totals(slices, years, weights.size)
   rounding.split(100, stretched, :nearest).map(percent => Percent(percent))
+}
+
+// Adds up a list that has the same number of amounts for each year.
+pub fn yearly_totals(amounts: [Int], years: Size, per_year: Size) -> List<Int> {
+  proved require amounts.size == years * per_year
+  proved require amounts.all(amount => amount >= 0), amounts.sum() <= Int.max_value()
+  claim result.size == years and result.sum() == amounts.sum()
+  claim every year, total in result {
+    total >= 0 and total == amounts[year * per_year..(year + 1) * per_year].sum()
+  }
+
+  var totals = List<Int>()
+  for year in 0..years {
+    invariant totals.sum() == amounts[..year * per_year].sum()
+
+    totals.push(amounts[year * per_year..(year + 1) * per_year].sum())
+  }
+
+  totals
 }
 
 // Sets one year's percentage, and makes up the difference from the last year backward. Someone who
