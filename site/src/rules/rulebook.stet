@@ -1,0 +1,48 @@
+// README.md's "How shares are counted", as definitions that promises.stet holds the code to. They
+// look at the whole story at once, where the code steps through it, and they must never be merged
+// with that code. Nothing here runs.
+import ./plan { Plan }
+import ./story { Story }
+import ./terms { Terms }
+
+pub spec fn is_away(story: Story, day: Int) -> Bool {
+  any leave in story.leaves { leave.from <= day < leave.from + leave.days }
+}
+
+// The clock stops on each day of an absence that comes after the days allowed.
+pub spec fn is_paused(terms: Terms, story: Story, day: Int) -> Bool {
+  terms.leave == :pauses and every past in day - terms.grace_days..=day { is_away(story, past) }
+}
+
+// How many days have been paused by the end of this one.
+pub spec fn delay(terms: Terms, story: Story, day: Int) -> Int {
+  range_list(0, day + 1).count(past => is_paused(terms, story, past))
+}
+
+pub spec fn is_held(terms: Terms, story: Story, day: Int) -> Bool {
+  terms.leave == :holds and is_away(story, day)
+}
+
+// The installments that have come due by this day. During a hold, that stays at what had come due
+// on the last day at work.
+pub spec fn scheduled(plan: Plan, story: Story, day: Int) -> Int {
+  claim 0 <= result <= plan.terms.shares
+  decreases max(day + 1, 0)
+
+  if day < 0 { return 0 }
+  if is_held(plan.terms, story, day) { return scheduled(plan, story, day - 1) }
+  plan.due_by(day - delay(plan.terms, story, day))
+}
+
+// A sale releases its percentage of what that day's installment leaves unvested, rounded down.
+pub spec fn sale_release(plan: Plan, story: Story) -> Int {
+  sale = story.sale else return 0
+  (plan.terms.shares - scheduled(plan, story, sale)) * plan.terms.sale_percent / 100
+}
+
+// What someone who is still employed has. Installments keep their size after a sale, until the
+// grant runs out.
+pub spec fn earned(plan: Plan, story: Story, day: Int) -> Int {
+  released = if story.sale is some(sale) and sale <= day { sale_release(plan, story) } else { 0 }
+  min(scheduled(plan, story, day) + released, plan.terms.shares)
+}
