@@ -176,3 +176,16 @@ proof fn earnings_never_fall(plan: Plan, story: Story, earlier: Size, later: Siz
     schedule_never_falls(plan, story, later)
   }
 }
+
+proof fn remembers_the_sale(history: History, day: Size) {
+  require day < history.days.size
+  claim history.days[day].window_end
+    == if history.story.sale is some(sale) and sale <= day {
+      some(standing.window_end(history.plan.terms, sale))
+    } else {
+      none
+    }
+
+  if day > 0 { remembers_the_sale(history, day - 1) }
+  one_day(history, day)
+}

@@ -6,7 +6,7 @@ import ./plan { Plan, chosen_weights }
 import ./rounding
 import ./rulebook
 import ./standing
-import ./story { Story }
+import ./story { Departure, Story }
 import ./terms { Terms }
 
 part lemmas
@@ -101,6 +101,57 @@ pub proof fn installments_vest_when_due(history: History, day: Size) {
   one_day(history, last)
   is_employed(history, last)
   earnings_never_fall(history.plan, history.story, last, day)
+}
+
+// From the last day of work on, the employee has what they had earned by the end of it, and any
+// release for being let go while protected. All the rest is forfeited, on that day.
+pub proof fn a_departure_settles_the_grant(history: History, departure: Departure, day: Size) {
+  require history.story.departure == some(departure), day >= departure.day
+
+  spec kept = rulebook.kept(history.plan, history.story, departure)
+  claim history.balance_on(day).vested == kept
+  claim history.balance_on(day).forfeited == history.plan.terms.shares - kept
+
+  spec last = history.last_day()
+  is_employed(history, last)
+  earns_as_agreed(history, last)
+  releases_are_as_agreed(history, last)
+  one_day(history, last)
+  earnings_never_fall(history.plan, history.story, last, departure.day)
+}
+
+// The shares that each day puts down to a sale or a dismissal, which the page reports by cause.
+pub proof fn releases_are_as_agreed(history: History, day: Size) {
+  require day < history.days.size
+
+  spec (plan, story, gains) = (history.plan, history.story, history.days[day].gains)
+  claim gains.at_sale
+    == if story.sale == some(day) { rulebook.sale_release(plan, story) } else { 0 }
+  claim gains.when_let_go
+    == if story.departure is some(departure) and departure.day == day {
+      rulebook.dismissal_release(plan, story, departure)
+    } else {
+      0
+    }
+
+  earns_as_agreed(history, day)
+  one_day(history, day)
+  is_employed(history, day)
+  remembers_the_sale(history, day)
+  if story.sale is some(sale) { protection_ends_on_time(plan.terms, sale, day) }
+}
+
+// The last day of protection, which the page shows and the rules apply.
+pub proof fn protection_ends_on_time(terms: Terms, sale: story.Day, day: Size) {
+  require day <= standing.latest_day
+
+  spec (sold_on, date) = (calendar.date_on(terms.start, sale), calendar.date_on(terms.start, day))
+  claim (day <= standing.window_end(terms, sale))
+    == rulebook.is_within(sold_on, terms.window_months, date)
+
+  spec end = calendar.months_after(sold_on, terms.window_months)
+  prove time.days_between(terms.start, end) == standing.window_end(terms, sale)
+  time.epoch_day_is_monotonic(end, date)
 }
 
 // Whether each event of `one` that has begun by `day` is in `other` too.

@@ -1,8 +1,10 @@
 // README.md's "How shares are counted", as definitions that promises.stet holds the code to. They
 // look at the whole story at once, where the code steps through it, and they must never be merged
 // with that code. Nothing here runs.
+import time { Date }
+import ./calendar
 import ./plan { Plan }
-import ./story { Story }
+import ./story { Departure, Story }
 import ./terms { Terms }
 
 pub spec fn is_away(story: Story, day: Int) -> Bool {
@@ -45,4 +47,31 @@ pub spec fn sale_release(plan: Plan, story: Story) -> Int {
 pub spec fn earned(plan: Plan, story: Story, day: Int) -> Int {
   released = if story.sale is some(sale) and sale <= day { sale_release(plan, story) } else { 0 }
   min(scheduled(plan, story, day) + released, plan.terms.shares)
+}
+
+// Whether `date` is at most this many calendar months after `from`.
+pub spec fn is_within(from: Date, months: Int, date: Date) -> Bool {
+  passed = (date.year - from.year) * 12 + date.month - from.month
+  passed < months or passed == months and date.day <= from.day
+}
+
+// Protection covers being let go, from the day of the sale through the last day of its months.
+// Leave makes no difference to it.
+pub spec fn is_protected(terms: Terms, story: Story, departure: Departure) -> Bool {
+  sale = story.sale else return false
+  (sold_on, left_on) =
+    (calendar.date_on(terms.start, sale), calendar.date_on(terms.start, departure.day))
+  departure.reason == :let_go
+    and sale <= departure.day
+    and is_within(sold_on, terms.window_months, left_on)
+}
+
+// A dismissal releases its percentage of what that day's installment and sale leave unvested.
+pub spec fn dismissal_release(plan: Plan, story: Story, departure: Departure) -> Int {
+  if not is_protected(plan.terms, story, departure) { return 0 }
+  (plan.terms.shares - earned(plan, story, departure.day)) * plan.terms.let_go_percent / 100
+}
+
+pub spec fn kept(plan: Plan, story: Story, departure: Departure) -> Int {
+  earned(plan, story, departure.day) + dismissal_release(plan, story, departure)
 }
