@@ -49,19 +49,7 @@ proof fn starts_at_the_cliff(plan: Plan) {
     months_are_in_order(plan.terms.start, plan.terms.cliff_months, installment.month)
   }
 
-  claim every day in 0..plan.cliff_day() { plan.due_by(day) == 0 }
-}
-
-proof fn waits(history: History, day: Size) {
-  require history.story.sale is none, day < history.plan.cliff_day(), day < history.days.size
-
-  spec standing = history.days[day]
-  claim standing.clock <= day and standing.window_end is none
-  claim standing.held == 0 and standing.balance.vested == 0
-
-  if day > 0 { waits(history, day - 1) }
-  one_day(history, day)
-  starts_at_the_cliff(history.plan)
+  claim every day: Int { day >= plan.cliff_day() or plan.due_by(day) == 0 }
 }
 
 proof fn ignores_the_future(one: History, other: History, day: Size) {
@@ -188,4 +176,47 @@ proof fn remembers_the_sale(history: History, day: Size) {
 
   if day > 0 { remembers_the_sale(history, day - 1) }
   one_day(history, day)
+}
+
+proof fn follows_the_rulebook(history: History, day: Size) {
+  spec (plan, story) = (history.plan, history.story)
+  claim history.balance_on(day).vested
+    == if story.departure is some(left) and left.day <= day {
+      rulebook.kept(plan, story, left)
+    } else {
+      rulebook.earned(plan, story, day)
+    }
+
+  if story.departure is some(left) and left.day <= day {
+    a_departure_settles_the_grant(history, left, day)
+  } else {
+    installments_vest_when_due(history, day)
+  }
+}
+
+proof fn catches_up(plan: Plan, story: Story, day: Int) {
+  require day >= -1
+  claim rulebook.delay(plan.terms, story, day) <= days_off(story, day)
+  claim rulebook.scheduled(plan, story, day) >= plan.due_by(day - days_off(story, day))
+  decreases day + 1
+
+  if day >= 0 {
+    catches_up(plan, story, day - 1)
+    delay_grows(plan.terms, story, day)
+    prove days_off(story, day) == days_off(story, day - 1) + Int(rulebook.is_away(story, day))
+    plan_never_falls(plan, day - days_off(story, day), day - rulebook.delay(plan.terms, story, day))
+  }
+}
+
+proof fn only_leave_moves_the_schedule(plan: Plan, one: Story, other: Story, day: Int) {
+  require day >= -1, one.leaves == other.leaves
+  claim rulebook.delay(plan.terms, one, day) == rulebook.delay(plan.terms, other, day)
+  claim rulebook.scheduled(plan, one, day) == rulebook.scheduled(plan, other, day)
+  decreases day + 1
+
+  if day >= 0 {
+    only_leave_moves_the_schedule(plan, one, other, day - 1)
+    delay_grows(plan.terms, one, day)
+    delay_grows(plan.terms, other, day)
+  }
 }

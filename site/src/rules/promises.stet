@@ -44,11 +44,14 @@ pub proof fn whoever_stays_gets_everything(history: History) {
   forfeits_nothing(history, history.last_day())
 }
 
+// A pause puts off the end of the waiting period too.
 pub proof fn only_a_sale_beats_the_cliff(history: History, day: Size) {
-  require history.story.sale is none, day < history.plan.cliff_day()
+  require history.story.sale is not some(sale) or day < sale
+  require day - rulebook.delay(history.plan.terms, history.story, day) < history.plan.cliff_day()
   claim history.balance_on(day).vested == 0
 
-  waits(history, min(day, history.last_day()))
+  nothing_vests_early_without_a_sale(history, day)
+  starts_at_the_cliff(history.plan)
 }
 
 // However the shares are rounded, a year that was given no weight earns none.
@@ -152,6 +155,84 @@ pub proof fn protection_ends_on_time(terms: Terms, sale: story.Day, day: Size) {
   spec end = calendar.months_after(sold_on, terms.window_months)
   prove time.days_between(terms.start, end) == standing.window_end(terms, sale)
   time.epoch_day_is_monotonic(end, date)
+}
+
+// The rest are about harm. They don't say how shares are counted, but what no way of counting may
+// do.
+
+// Shares only ever vest on the start's day of the month, or the last day of a shorter month, once
+// the days paused are taken off. The exceptions are an early release and the return from a hold.
+pub proof fn paydays_never_drift(history: History, day: Size) {
+  require day < history.days.size, history.days[day].gains.scheduled > 0
+  require not rulebook.is_held(history.plan.terms, history.story, day - 1)
+
+  spec start = history.plan.terms.start
+  spec planned = day - rulebook.delay(history.plan.terms, history.story, day)
+  spec date = calendar.date_on(start, planned)
+  claim date.day == min(start.day, time.days_in_month(date.year, date.month))
+
+  one_day(history, day)
+  the_clock_pauses_as_agreed(history, day)
+  if day > 0 { tracks_what_is_held(history, day - 1) }
+  prove history.plan.due_on(planned) > 0
+  prove any installment in history.plan.installments { installment.day == planned }
+}
+
+// Under any policy, an installment is never later than planned by more than the days taken off.
+pub proof fn leave_costs_no_more_than_its_days(history: History, day: Size) {
+  require history.story.departure is not some(left) or day <= left.day
+  claim history.balance_on(day).vested >= history.plan.due_by(day - days_off(history.story, day))
+
+  follows_the_rulebook(history, day)
+  catches_up(history.plan, history.story, day)
+}
+
+pub proof fn nothing_vests_early_without_a_sale(history: History, day: Size) {
+  require history.story.sale is not some(sale) or day < sale
+
+  spec (plan, story) = (history.plan, history.story)
+  claim history.balance_on(day).vested <= plan.due_by(day - rulebook.delay(plan.terms, story, day))
+  claim history.balance_on(day).vested <= plan.due_by(day)
+
+  follows_the_rulebook(history, day)
+  if story.departure is some(left) and left.day <= day {
+    earnings_never_fall(plan, story, left.day, day)
+  }
+
+  schedule_never_falls(plan, story, day)
+  plan_never_falls(plan, day - rulebook.delay(plan.terms, story, day), day)
+}
+
+// Released shares come off the end of the schedule, but that never leaves the employee behind.
+pub proof fn a_sale_never_costs_a_share(sold: History, unsold: History, day: Size) {
+  require sold.plan == unsold.plan, unsold.story == Story { ..sold.story, sale: none }
+  claim sold.balance_on(day).vested >= unsold.balance_on(day).vested
+
+  follows_the_rulebook(sold, day)
+  follows_the_rulebook(unsold, day)
+  only_leave_moves_the_schedule(sold.plan, sold.story, unsold.story, day)
+  if sold.story.departure is some(left) {
+    only_leave_moves_the_schedule(sold.plan, sold.story, unsold.story, left.day)
+  }
+}
+
+// Whatever the reason for it, leaving loses nothing that staying would have vested by that day.
+pub proof fn the_last_day_of_work_counts(leaving: History, staying: History, departure: Departure) {
+  require leaving.plan == staying.plan, leaving.story.departure == some(departure)
+  require staying.story == Story { ..leaving.story, departure: none }
+  claim leaving.outcome().vested >= staying.balance_on(departure.day).vested
+
+  is_employed(leaving, leaving.last_day())
+  follows_the_rulebook(leaving, departure.day)
+  follows_the_rulebook(staying, departure.day)
+  only_leave_moves_the_schedule(leaving.plan, leaving.story, staying.story, departure.day)
+  if leaving.story.sale is some(sale) {
+    only_leave_moves_the_schedule(leaving.plan, leaving.story, staying.story, sale)
+  }
+}
+
+spec fn days_off(story: Story, day: Int) -> Int {
+  range_list(0, day + 1).count(past => rulebook.is_away(story, past))
 }
 
 // Whether each event of `one` that has begun by `day` is in `other` too.
