@@ -1,14 +1,35 @@
 // The days of a history on which anything happened.
+must not panic
+
 import ./balance { Balance }
 import ./history { History, eve }
+import ./rulebook
 import ./standing { Gains }
 
 pub data Entry { day: Size, gains: Gains, balance: Balance }
+
+// The start, each day on which any total changes, and each day of an event that comes in time.
+pub spec fn is_worth_listing(history: History, day: Size) -> Bool {
+  story = history.story
+  day == 0
+    or day <= history.last_day()
+      and (history.balance_on(day) != history.balance_on(day - 1)
+        or story.sale == some(day)
+        or (story.departure is some(left) and left.day == day)
+        or rulebook.is_away(story, day) != rulebook.is_away(story, day - 1))
+}
 
 pub fn entries(history: History) -> List<Entry> {
   // Every share that vests is listed, once, in order, and beside that day's totals.
   claim result.sum(entry => entry.gains.total()) == history.outcome().vested
   claim every i in 1..result.size { result[i - 1].day < result[i].day }
+  claim every entry in result { is_worth_listing(history, entry.day) }
+  claim every day in 0..history.days.size {
+    if is_worth_listing(history, day) {
+      any entry in result { entry.day == day }
+    }
+  }
+
   claim every entry in result {
     entry.balance == history.balance_on(entry.day) and entry.gains == history.days[entry.day].gains
   }
@@ -18,7 +39,14 @@ pub fn entries(history: History) -> List<Entry> {
     invariant listed.sum(entry => entry.gains.total())
       == eve(history.plan, history.days, day).balance.vested
     invariant every entry in listed { entry.day < day }
+    invariant every past in 0..day {
+      if is_worth_listing(history, past) {
+        any entry in listed { entry.day == past }
+      }
+    }
 
+    prove is_worth_listing(history, day)
+      == (standing.gains.total() > 0 or is_eventful(history, day))
     if standing.gains.total() > 0 or is_eventful(history, day) {
       listed.push(Entry { day, gains: standing.gains, balance: standing.balance })
     }
@@ -27,13 +55,25 @@ pub fn entries(history: History) -> List<Entry> {
   listed
 }
 
-pub fn starts_leave(history: History, day: Size) -> Bool { history.days[day].days_away == 1 }
+pub fn starts_leave(history: History, day: Size) -> Bool {
+  require day < history.days.size
+  claim result
+    == (rulebook.is_away(history.story, day) and not rulebook.is_away(history.story, day - 1))
+
+  history.days[day].days_away == 1
+}
 
 pub fn ends_leave(history: History, day: Size) -> Bool {
+  require day < history.days.size
+  claim result
+    == (rulebook.is_away(history.story, day - 1) and not rulebook.is_away(history.story, day))
+
   day > 0 and history.days[day - 1].days_away > 0 and history.days[day].days_away == 0
 }
 
 fn is_eventful(history: History, day: Size) -> Bool {
+  require day < history.days.size
+
   today = history.story.on(day)
   day == 0
     or today.is_sale

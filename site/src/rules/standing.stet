@@ -44,6 +44,8 @@ pub fn Standing.can_precede(self, day: Size) -> Bool {
 pub fn Standing.after(self, plan: Plan, day: Size, today: Happenings) -> Standing {
   require day <= latest_day, @can_precede(day)
   claim result.can_precede(day + 1)
+  claim result.days_away == if today.is_on_leave { @days_away + 1 } else { 0 }
+  claim if today.departure is none { result.balance.forfeited == @balance.forfeited }
   claim result.balance.granted == @balance.granted
   claim result.balance.vested == @balance.vested + result.gains.total()
 

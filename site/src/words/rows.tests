@@ -1,6 +1,7 @@
-import ../rules/helpers { standard }
+import ../rules/helpers { busy_designs, standard }
 import ../rules/story { Departure, Leave, Story }
 import ../rules/terms { Terms }
+import ./reading { downloaded, on_schedule }
 
 fn lines(terms: Terms, story: Story) -> List<Text> {
   to_csv(rows(History(terms, story))).lines()[1..].map(line => Text(line.trim()))
@@ -44,4 +45,49 @@ test "every row says what happened, and adds up" (terms: Terms, story: Story) {
     expect row.vested == vested and vested + row.unvested + row.forfeited == terms.shares
     expect not row.what.is_empty()
   }
+}
+
+// The figures in the rows are proved. This checks their words and colors, and the download.
+fn expect_rows(terms: Terms, story: Story) {
+  history = History(terms, story)
+  expect downloaded(history) == rows(history).map(row => Row { ..row, kind: none })
+  for row in rows(history) {
+    day = time.days_between(terms.start, row.date)
+    (yesterday, today) = (story.on(day - 1), story.on(day))
+    expect row.what.contains("Grant starts") == (day == 0)
+    expect row.what.contains("Leave starts") == (today.is_on_leave and not yesterday.is_on_leave)
+    expect row.what.contains("Back from leave") == (yesterday.is_on_leave and not today.is_on_leave)
+    expect row.what.contains("Company sold") == today.is_sale
+    expect row.what.contains("Let go") == (today.departure == :let_go)
+    expect row.what.contains("Resigns") == (today.departure == :resigns)
+    expect (row.kind is none)
+      == not ["eave", "sold", "Let go", "Resigns"].any(word => row.what.contains(word))
+    expect (on_schedule(row) > 0)
+      == ["Installment", "Waiting", "Held"].any(word => row.what.contains(word))
+    if row.what.contains("Installment") or row.what.contains("Waiting") {
+      expect_planned(terms, row)
+    }
+  }
+}
+
+// The date that an installment is said to have had is one of the plan's.
+fn expect_planned(terms: Terms, row: Row) {
+  is_moved = row.what.contains("moved from")
+  month = List.filled_by(terms.years * 12 + 1, month => month).first_where(month => {
+    date = terms.start.plus_months(month) else never
+    if is_moved {
+      date < row.date and row.what.contains("moved from {say.date(date)}")
+    } else {
+      date == row.date
+    }
+  }) else panic("no installment was planned for that date")
+
+  expect row.what.contains("Waiting period ends") == (month == terms.cliff_months)
+  expect month == terms.cliff_months
+    or month > terms.cliff_months and month % terms.frequency.months == 0
+}
+
+test "each row names what happened that day, and is downloaded as it's shown" (seed: Int) {
+  set_time_limit(2m)
+  for design in busy_designs(seed) { expect_rows(design.terms, design.story) }
 }

@@ -17,6 +17,8 @@ pub fn months(count: Int) -> Text {
 
 // To a tenth of a percent, which is left off if it's zero.
 pub fn percent(part: Int, whole: Int) -> Text {
+  require 0 <= part <= whole, 1 <= whole <= 1_000_000
+
   tenths = (2000 * part + whole) / (2 * whole)
   if tenths % 10 == 0 { "{tenths / 10}%" } else { "{tenths / 10}.{tenths % 10}%" }
 }
