@@ -1,22 +1,34 @@
 // Where days and shares fall on the chart, as percentages of its width and height.
-import time { Date }
+must not panic
+
+import time
 import ../rules/calendar
 import ../rules/history { History }
+import ../rules/terms { ShareCount, Shares, Start }
 import ../words/say
 
 const most_ticks = 6
 
-pub data Frame { start: Date, months: Int, days: Int, shares: Int }
+// Forty years is more than any story needs.
+pub data Frame { start: Start, months: Size, days: Size, shares: Shares }
+  where months <= 480 and 0 < days <= 480 * 31
 
 pub data Tick { key day: Int, date: Text, elapsed: Text }
 
 // Fits the plan and every event, with room to drag one later. It grows half a year at a time, so
 // that a small change doesn't move the whole picture.
 pub fn Frame.around(history: History) -> Frame {
+  claim terminates
+  claim result.days > history.last_day() and result.days > history.story.last_day()
+
   terms = history.plan.terms
   last_day = max(max(history.plan.last_day(), history.last_day()), history.story.last_day())
   needed = terms.start.months_until(calendar.date_on(terms.start, last_day)) + 2
   months = needed.ceil_div(6) * 6
+  proof time.epoch_day_is_monotonic(
+    calendar.date_on(terms.start, last_day),
+    calendar.months_after(terms.start, months),
+  )
   Frame {
     start: terms.start,
     months,
@@ -30,7 +42,7 @@ pub fn Frame.x(self, day: Int) -> F64 { 100.0 * F64(min(day, @days)) / F64(@days
 pub fn Frame.width(self, from: Int, to: Int) -> F64 { @x(to) - @x(from) }
 
 // Measured down from the top, where the whole grant is.
-pub fn Frame.y(self, shares: Int) -> F64 { 100.0 * F64(@shares - shares) / F64(@shares) }
+pub fn Frame.y(self, shares: ShareCount) -> F64 { 100.0 * F64(@shares - shares) / F64(@shares) }
 
 pub fn Frame.ticks(self) -> List<Tick> {
   step = [3, 6, 12, 24, 36].first_where(step => @months <= step * most_ticks) else 48
@@ -48,6 +60,8 @@ pub fn Frame.day_at(self, fraction: F64) -> Size {
 
 // Where a key moves something that's on `day`, or none for a key that doesn't move it.
 pub fn Frame.day_after_key(self, day: Int, key: Str, shift: Bool) -> Size? {
+  require 0 <= day <= calendar.max_days
+
   date = calendar.date_on(@start, day)
   (next_month, last_month) =
     (day + calendar.day_of_month(date, 1), day + calendar.day_of_month(date, -1))
@@ -64,4 +78,8 @@ pub fn Frame.day_after_key(self, day: Int, key: Str, shift: Bool) -> Size? {
   moved.clamp(0, @days)
 }
 
-pub fn Frame.date_text(self, day: Int) -> Text { say.date(calendar.date_on(@start, day)) }
+pub fn Frame.date_text(self, day: Int) -> Text {
+  require 0 <= day <= calendar.max_days
+
+  say.date(calendar.date_on(@start, day))
+}

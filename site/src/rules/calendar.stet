@@ -3,7 +3,7 @@ import time { Date }
 
 // Nothing on the page is this far from a grant's start, and these keep every date in the calendar.
 const max_months = 1200
-const max_days = 36_500
+pub const max_days = 36_500
 
 // The same day of the month, some months on. In a month that's too short to have that day, it's
 // the last day.
@@ -20,7 +20,7 @@ pub fn date_on(start: Date, day: Int) -> Date {
   require 1000 <= start.year <= 9000, -max_days <= day <= max_days
   claim never panics
   claim time.days_between(start, result) == day
-  claim start.year - 101 <= result.year <= start.year + 101
+  claim (result.year - start.year).abs() <= day.abs() / 365 + 1
 
   proof time.date_round_trip_from_day(time.epoch_day(start) + day)
   start.plus_days(day) else never

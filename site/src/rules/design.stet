@@ -1,4 +1,6 @@
 // Everything that someone sets up on the page.
+must not panic
+
 import codec
 import json { Json }
 import time { Date }

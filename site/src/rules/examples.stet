@@ -1,4 +1,6 @@
 // Common sets of terms to start from, and stories that probe the edges of any terms.
+must not panic
+
 import ./plan { Plan }
 import ./standing { window_end }
 import ./story { Departure, Leave, Story }

@@ -35,6 +35,10 @@ pub fn Story.on(self, day: Int) -> Happenings {
 }
 
 pub fn Story.last_day(self) -> Int {
+  claim 0 <= result <= last_day_back
+  claim every leave in @leaves { leave.from + leave.days <= result }
+  claim (@sale else 0) <= result and (@departure?.day else 0) <= result
+
   max(@leaves.map(leave => leave.back()).max() else 0, max(@sale else 0, @departure?.day else 0))
 }
 

@@ -3,13 +3,13 @@ import ../rules/absence { Absence }
 import ../rules/calendar
 import ../rules/history { History, eve }
 import ../rules/standing
-import ../rules/story { Departure, Grip }
+import ../rules/story { Departure, Grip, Leave }
 import ./say
 
 pub fn describe(history: History, grip: Grip) -> Text {
   story = history.story
   sentences = match grip {
-    :leave(i) | :leave_end(i) => of_leave(history, i)
+    :leave(i) | :leave_end(i) => of_leave(history, story.leaves.get(i) else return "")
     :sale => of_sale(history, story.sale else return "")
     :departure => of_departure(history, story.departure else return "")
   }
@@ -17,7 +17,9 @@ pub fn describe(history: History, grip: Grip) -> Text {
   sentences.join(" ")
 }
 
-fn date(history: History, day: Int) -> Text {
+fn date(history: History, day: Size) -> Text {
+  require day <= calendar.max_days
+
   say.date(calendar.date_on(history.plan.terms.start, day))
 }
 
@@ -29,9 +31,9 @@ fn too_late(history: History) -> Text {
   }
 }
 
-fn of_leave(history: History, i: Size) -> List<Text> {
-  leaves = history.story.leaves
-  leave = leaves[i]
+fn of_leave(history: History, leave: Leave) -> List<Text> {
+  proved require history.story.leaves.has(leave)
+
   if leave.from > history.last_day() { return [too_late(history)] }
   away = absence.around(history, leave.from)
   effect = match history.plan.terms.leave {
@@ -40,17 +42,22 @@ fn of_leave(history: History, i: Size) -> List<Text> {
     :holds => held(history, away)
   }
 
-  meeting = leaves.count(other => other.from <= leave.back() and leave.from <= other.back())
+  meeting =
+    history.story.leaves.count(other => other.from <= leave.back() and leave.from <= other.back())
   if meeting == 1 { return [effect] }
   [effect, "It runs into another leave, so they count as one absence, and this is for all of it."]
 }
 
 fn carried_on(history: History, away: Absence) -> Text {
+  require away.until <= history.days.size
+
   vested = history.days[away.from..away.until].sum(day => day.gains.scheduled)
   "Vesting carries on, with {say.shares(vested)} falling due during the leave."
 }
 
 fn paused(history: History, away: Absence) -> Text {
+  require away.until <= history.days.size
+
   count = history.days[away.from..away.until].count(day => day.is_paused)
   if count == 0 {
     grace = say.days(history.plan.terms.grace_days)
@@ -73,6 +80,8 @@ fn paused(history: History, away: Absence) -> Text {
 }
 
 fn held(history: History, away: Absence) -> Text {
+  require away.until <= history.days.size
+
   // An early release may have left fewer shares than fell due.
   left = eve(history.plan, history.days, min(away.until, history.last_day())).balance.unvested
   waiting = min(history.days[away.until - 1].held, left)
@@ -117,6 +126,8 @@ fn of_departure(history: History, departure: Departure) -> List<Text> {
 
 // Says what the terms for being let go after a sale did, or why they did nothing.
 fn protection(history: History, departure: Departure) -> Text? {
+  require departure.day < history.days.size
+
   last = history.days[departure.day]
   if last.gains.when_let_go > 0 {
     return "Being let go while protected released {say.shares(last.gains.when_let_go)} early."

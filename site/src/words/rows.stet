@@ -62,6 +62,8 @@ pub fn rows(history: History) -> List<Row> {
 }
 
 pub fn to_csv(rows: [Row]) -> Text {
+  claim terminates
+
   var writer = csv.Writer.for_people(',')
   writer.write_row(["Date", "What happens", "Shares vesting", "Vested", "Unvested", "Forfeited"])
   for row in rows {

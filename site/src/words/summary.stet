@@ -1,4 +1,6 @@
 // A design in plain words. It describes the arithmetic, and gives no advice.
+must not panic
+
 import ../rules/calendar
 import ../rules/history { History }
 import ../rules/plan { Installment, Plan }
@@ -50,6 +52,9 @@ pub fn of_story(history: History) -> List<Point> {
 }
 
 pub fn as_text(history: History) -> Text {
+  claim never panics
+  claim terminates
+
   [
     "THE TERMS\n{lines(of_terms(history.plan))}",
     "THE SAMPLE STORY\n{lines(of_story(history))}",
@@ -61,14 +66,19 @@ fn lines(points: [Point]) -> Text {
   points.map(point => "{point.topic}: {point.text}").join("\n")
 }
 
-fn date_of(terms: Terms, day: Int) -> Text { say.date(calendar.date_on(terms.start, day)) }
+fn date_of(terms: Terms, day: Int) -> Text {
+  require 0 <= day <= calendar.max_days
+
+  say.date(calendar.date_on(terms.start, day))
+}
 
 fn grant(terms: Terms) -> Text {
   opening = "A grant of {say.shares(terms.shares)} vests over {say.months(terms.years * 12)}, starting on {say.date(terms.start)}."
   weights = terms.year_weights()
   if terms.years == 1 { return opening }
   if weights.min() == weights.max() { return "{opening} Each year has the same weight." }
-  parts = weights.map(weight => say.percent(weight, weights.sum()))
+  whole = weights.sum()
+  parts = weights.map(weight => say.percent(weight, whole))
   "{opening} The years earn {say.list(parts)} of it, in that order."
 }
 
@@ -103,6 +113,8 @@ fn installments(plan: Plan) -> Text {
 // A small grant, or a year with no weight, leaves some dates without a share. The installments that
 // remain are then further apart than the chosen frequency.
 fn series(terms: Terms, later: [Installment]) -> Text {
+  require later.size > 0, 0 <= later[later.size - 1].day <= plan.max_day
+
   size = spread(later.map(one => one.shares), "share")
   end = date_of(terms, later[later.size - 1].day)
   if later.size == 1 { return "1 installment of {size}, on {end}" }
@@ -116,6 +128,8 @@ fn series(terms: Terms, later: [Installment]) -> Text {
 
 // Such as "5 months", or "4 to 5 months".
 fn spread(amounts: [Int], noun: Str) -> Text {
+  require amounts.size > 0
+
   (smallest, largest) = (amounts.min() else never, amounts.max() else never)
   most = say.counted(largest, noun)
   if smallest == largest { most } else { "{smallest.with_commas()} to {most}" }
