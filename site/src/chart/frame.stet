@@ -1,7 +1,6 @@
 // Where days and shares fall on the chart, as percentages of its width and height.
 must not panic
 
-import time
 import ../rules/calendar
 import ../rules/history { History }
 import ../rules/terms { ShareCount, Shares, Start }
@@ -25,10 +24,6 @@ pub fn Frame.around(history: History) -> Frame {
   last_day = max(max(history.plan.last_day(), history.last_day()), history.story.last_day())
   needed = terms.start.months_until(calendar.date_on(terms.start, last_day)) + 2
   months = needed.ceil_div(6) * 6
-  proof time.epoch_day_is_monotonic(
-    calendar.date_on(terms.start, last_day),
-    calendar.months_after(terms.start, months),
-  )
   Frame {
     start: terms.start,
     months,

@@ -22,7 +22,6 @@ pub fn date_on(start: Date, day: Int) -> Date {
   claim time.days_between(start, result) == day
   claim (result.year - start.year).abs() <= day.abs() / 365 + 1
 
-  proof time.date_round_trip_from_day(time.epoch_day(start) + day)
   start.plus_days(day) else never
 }
 

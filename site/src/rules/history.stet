@@ -36,6 +36,7 @@ pub fn History.new(terms: Terms, story: Story) -> History {
   var days = List<Standing>(), standing = opening(plan)
   while standing.balance.unvested > 0 {
     invariant standing == eve(plan, days, days.size)
+    invariant every day in 1..days.size { days[day - 1].balance.unvested > 0 }
     invariant standing.can_precede(days.size)
 
     // Once all leave is over, nothing stops the clock or holds a share, so the plan runs out.

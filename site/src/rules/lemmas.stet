@@ -1,7 +1,7 @@
 // The steps by which the promises are proved.
 part of promises
 
-// What one day does, with all of `Standing.after` written out.
+// What one day does, beyond what `Standing.after` claims.
 proof fn one_day(history: History, day: Size) {
   require day < history.days.size
 
@@ -15,14 +15,9 @@ proof fn one_day(history: History, day: Size) {
   claim now.held == if is_waiting { due } else { 0 }
   claim now.gains.scheduled == if is_waiting { 0 } else { min(due, before.balance.unvested) }
 
-  spec unsold = before.balance.unvested - now.gains.scheduled
-  claim now.gains.at_sale == if today.is_sale { unsold * terms.sale_percent / 100 } else { 0 }
   claim now.window_end
     == if today.is_sale { some(standing.window_end(terms, day)) } else { before.window_end }
 
-  spec is_covered = today.departure == :let_go and now.is_in_window(day)
-  claim now.gains.when_let_go
-    == if is_covered { (unsold - now.gains.at_sale) * terms.let_go_percent / 100 } else { 0 }
   claim now.balance.vested == before.balance.vested + now.gains.total()
   claim if today.departure is none {
     now.balance.forfeited == before.balance.forfeited
@@ -33,22 +28,8 @@ proof fn one_day(history: History, day: Size) {
   prove before.after(history.plan, day, today) == now
 }
 
-proof fn months_are_in_order(start: time.Date, earlier: Int, later: Int) {
-  require 0 <= earlier <= later <= 120, 1000 <= start.year < 9000
-  claim 0 <= calendar.day_of_month(start, earlier) <= calendar.day_of_month(start, later)
-
-  time.epoch_day_is_monotonic(calendar.months_after(start, earlier), start)
-  time.epoch_day_is_monotonic(
-    calendar.months_after(start, later),
-    calendar.months_after(start, earlier),
-  )
-}
-
 proof fn starts_at_the_cliff(plan: Plan) {
-  claim every installment in plan.installments { 0 <= plan.cliff_day() <= installment.day } by {
-    months_are_in_order(plan.terms.start, plan.terms.cliff_months, installment.month)
-  }
-
+  claim every installment in plan.installments { 0 <= plan.cliff_day() <= installment.day }
   claim every day: Int { day >= plan.cliff_day() or plan.due_by(day) == 0 }
 }
 
@@ -78,7 +59,6 @@ proof fn counts_days_away(history: History, day: Size) {
   claim history.story.on(day).is_on_leave == rulebook.is_away(story, day)
 
   if day > 0 { counts_days_away(history, day - 1) }
-  one_day(history, day)
 }
 
 proof fn delay_grows(terms: Terms, story: Story, day: Int) {
@@ -103,7 +83,6 @@ proof fn tracks_what_is_held(history: History, day: Size) {
 
   if day > 0 { tracks_what_is_held(history, day - 1) }
   one_day(history, day)
-  counts_days_away(history, day)
   the_clock_pauses_as_agreed(history, day)
 }
 
@@ -146,7 +125,6 @@ proof fn schedule_never_falls(plan: Plan, story: Story, day: Int) {
     <= plan.due_by(day - rulebook.delay(plan.terms, story, day))
 
   if day > 0 { schedule_never_falls(plan, story, day - 1) }
-  delay_grows(plan.terms, story, day)
   plan_never_falls(
     plan,
     day - 1 - rulebook.delay(plan.terms, story, day - 1),
@@ -175,7 +153,6 @@ proof fn remembers_the_sale(history: History, day: Size) {
     }
 
   if day > 0 { remembers_the_sale(history, day - 1) }
-  one_day(history, day)
 }
 
 proof fn follows_the_rulebook(history: History, day: Size) {
@@ -202,8 +179,6 @@ proof fn catches_up(plan: Plan, story: Story, day: Int) {
 
   if day >= 0 {
     catches_up(plan, story, day - 1)
-    delay_grows(plan.terms, story, day)
-    prove days_off(story, day) == days_off(story, day - 1) + Int(rulebook.is_away(story, day))
     plan_never_falls(plan, day - days_off(story, day), day - rulebook.delay(plan.terms, story, day))
   }
 }

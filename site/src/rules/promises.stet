@@ -63,7 +63,6 @@ pub proof fn no_weight_earns_no_shares(plan: Plan, i: Size) {
   spec weights = chosen_weights(plan.terms)
   prove rounding.lead(parts, plan.terms.shares, weights, i + 1)
     == rounding.lead(parts, plan.terms.shares, weights, i) + parts[i] * weights.sum()
-  prove parts[i] == 0 by { cases plan.terms.rounding }
 }
 
 // An installment's date depends only on the start and on its own month.
@@ -89,7 +88,6 @@ pub proof fn the_clock_pauses_as_agreed(history: History, day: Size) {
   if day > 0 { the_clock_pauses_as_agreed(history, day - 1) }
   one_day(history, day)
   counts_days_away(history, day)
-  delay_grows(terms, story, day)
 }
 
 // On every day before a departure, what has vested is exactly the installments that are due, each
@@ -101,8 +99,6 @@ pub proof fn installments_vest_when_due(history: History, day: Size) {
 
   spec last = min(day, history.last_day())
   earns_as_agreed(history, last)
-  one_day(history, last)
-  is_employed(history, last)
   earnings_never_fall(history.plan, history.story, last, day)
 }
 
@@ -119,7 +115,6 @@ pub proof fn a_departure_settles_the_grant(history: History, departure: Departur
   is_employed(history, last)
   earns_as_agreed(history, last)
   releases_are_as_agreed(history, last)
-  one_day(history, last)
   earnings_never_fall(history.plan, history.story, last, departure.day)
 }
 
@@ -151,10 +146,6 @@ pub proof fn protection_ends_on_time(terms: Terms, sale: story.Day, day: Size) {
   spec (sold_on, date) = (calendar.date_on(terms.start, sale), calendar.date_on(terms.start, day))
   claim (day <= standing.window_end(terms, sale))
     == rulebook.is_within(sold_on, terms.window_months, date)
-
-  spec end = calendar.months_after(sold_on, terms.window_months)
-  prove time.days_between(terms.start, end) == standing.window_end(terms, sale)
-  time.epoch_day_is_monotonic(end, date)
 }
 
 // The rest are about harm. They don't say how shares are counted, but what no way of counting may
@@ -200,7 +191,6 @@ pub proof fn nothing_vests_early_without_a_sale(history: History, day: Size) {
   }
 
   schedule_never_falls(plan, story, day)
-  plan_never_falls(plan, day - rulebook.delay(plan.terms, story, day), day)
 }
 
 // Released shares come off the end of the schedule, but that never leaves the employee behind.

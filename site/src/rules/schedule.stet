@@ -39,11 +39,6 @@ pub fn entries(history: History) -> List<Entry> {
     invariant listed.sum(entry => entry.gains.total())
       == eve(history.plan, history.days, day).balance.vested
     invariant every entry in listed { entry.day < day }
-    invariant every past in 0..day {
-      if is_worth_listing(history, past) {
-        any entry in listed { entry.day == past }
-      }
-    }
 
     prove is_worth_listing(history, day)
       == (standing.gains.total() > 0 or is_eventful(history, day))

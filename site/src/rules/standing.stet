@@ -49,6 +49,17 @@ pub fn Standing.after(self, plan: Plan, day: Size, today: Happenings) -> Standin
   claim result.balance.granted == @balance.granted
   claim result.balance.vested == @balance.vested + result.gains.total()
 
+  // Each release takes its percentage of what's left after all that came before it that day.
+  spec unsold = @balance.unvested - result.gains.scheduled
+  claim result.gains.at_sale
+    == if today.is_sale { unsold * plan.terms.sale_percent / 100 } else { 0 }
+  claim result.gains.when_let_go
+    == if today.departure == :let_go and result.is_in_window(day) {
+      (unsold - result.gains.at_sale) * plan.terms.let_go_percent / 100
+    } else {
+      0
+    }
+
   var next = Standing { ..self, gains: Gains {} }
   next.advance_clock(plan.terms, today.is_on_leave)
   next.vest_installments(plan, today.is_on_leave)
