@@ -28,9 +28,12 @@ Real plans differ on these points, and this page makes one choice for each.
 - Each installment is dated from the start of the grant. A grant from January 31 vests on
   February 28, and then on March 31.
 - Installments that fall in the waiting period vest together on its last day.
+- An installment that comes to no shares isn't listed or counted, so a small grant's may be further
+  apart than the chosen frequency. The summary then says how far.
 - A pause adds the days paused to each later installment's own date, so those dates may no longer
   share a day of the month. The schedule says where each one moved from.
-- Leaves that overlap or touch are one absence, with one allowance of days before the pause.
+- Leaves that overlap or touch are one absence, with one allowance of days before the pause. Each of
+  their cards describes the whole absence.
 - Installments that are held during leave count as unvested, so leaving before the return forfeits
   them, apart from any early release.
 - An early release is a percentage of the shares that are unvested that day, rounded down. It comes
@@ -46,32 +49,69 @@ years.
 ## What's proved
 
 These hold for all terms and all stories. Most are in
-[promises.stet](site/src/rules/promises.stet).
+[promises.stet](site/src/rules/promises.stet). Those about amounts hold the code to
+[rulebook.stet](site/src/rules/rulebook.stet), which restates the list above as definitions. A proof
+can't tell whether those are the rules that a real plan has.
+
+**The brief's three promises**
 
 - **The shares add up.** On every day, the vested, unvested and forfeited shares are whole numbers,
   none is negative, and they total the grant.
 - **Vested shares are never taken back.** Their number never falls from one day to a later one.
   Adding, moving or removing events that begin after a day doesn't change that day's totals.
 - **A short month shifts nothing.** Each installment is planned for the start's day of the month, or
-  for the last day of a month that's too short to have it.
-- **Installments vest when they're due.** Until there's a sale, a departure or a held leave, what has
-  vested is exactly the planned installments so far, put off by the days that the clock was paused.
-- **Someone who stays gets the whole grant,** whatever leave or sale there is.
-- **Nothing vests before the waiting period ends,** unless there's a sale.
-- **Rounding loses no share.** The three ways of rounding the running total keep it less than one
-  share from the exact figure.
-- **The schedule's entries** are in order, have each day's own totals, and account for every share
-  that vests.
+  for the last day of a month that's too short to have it. Shares really vest only on such dates,
+  put off by the days paused, apart from an early release and the first day back from a hold.
 
-The proofs are about calculations that finish. That they always do, without a panic, is only tested.
+**What the employee gets, and when**
+
+- **Installments follow the chosen weights and rounding.** The running total is rounded down, to the
+  nearest share or up, as chosen. Or each installment is rounded down, and the spare shares go in
+  the first or the last that has any weight. A year with no weight earns nothing.
+- **The clock pauses** only if the terms say so, and then on just those days of an absence that come
+  after the days allowed.
+- **Installments vest when they're due.** On every day before a departure, what has vested is exactly
+  the installments so far, put off by any pause or hold, and what a sale released, up to the whole
+  grant. Nothing is forfeited.
+- **A sale releases** its percentage of the shares that are unvested that day, rounded down.
+- **Being let go releases** its own percentage in the same way, from the day of a sale through the
+  last day of protection, and at no other time. Resigning releases nothing.
+- **A departure forfeits all the rest** on its own day, and no total changes after it.
+
+**What can't happen**
+
+- Someone who stays never ends with less than the whole grant, whatever leave or sale there is.
+- Until there's a sale, nothing vests ahead of the plan, or before the waiting period ends.
+- Leave never makes an installment later by more than the days taken off, for someone still employed.
+- A sale never leaves the employee with fewer vested shares, on any day, than no sale would.
+- Leaving never loses a share that staying would have vested by the last day of work.
+
+**The schedule and the calculations**
+
+- **The schedule's rows** are the start, each day on which a total changes, and each day on which a
+  sale, a departure or either end of an absence falls, up to the day when nothing is left unvested.
+  They're in order, and each has its own date's totals and the shares that vested that day.
+- **The calculations finish.** Working out the history, the rows, the CSV, the summary with each
+  event's card, and the staircase's extent and path always ends, without a panic.
+- **Nothing in rules/ or words/ can panic** when it's called as it requires, which includes reading a
+  damaged link. Where a view makes the call, what it requires is only checked at run time.
+
+The proofs take Stet's libraries, such as its calendar, as given, and assume that there's enough
+memory. They stop at the values that the views are handed.
 
 ## What's only tested
 
-- Which days a leave pauses, what it holds, how much a sale or a dismissal releases, when the rest
-  is forfeited, the yearly weights, and which way each rounding goes. These are checked against
-  answers worked out by hand, and day by day against a separate plain model on generated designs.
-- All that the page shows and does: the drawing, the summary, the schedule's rows and CSV, dragging,
-  undo, saving and links. Page tests read these back.
+- **The words.** On generated designs, the figures on the cards and in the summary are compared with
+  the downloaded schedule or with the terms, and each row's description with the story. Most of
+  those designs have events that fall on the same days. The wording is checked on examples.
+- **The CSV and the staircase's steps** are compared with the rows, on generated designs too.
+- **Editing a design:** moving, adding and removing events, the common terms and sample stories, and
+  that custom weights keep their shape when the length changes. So is that a link reads back the same.
+- **All that the page shows and does:** the drawing and its shaded periods, the table, dragging, undo,
+  saving and links, and that no view or handler panics. Page tests read these back.
+
+The totals are also checked against answers worked out by hand, and day by day against a separate
+plain model. That guards against a mistake that the code and the rulebook share.
 
 Picking a date from the browser's own calendar has no test, since the test browser can only type one.
 
@@ -79,7 +119,7 @@ Picking a date from the browser's own calendar has no test, since the test brows
 
 | In site/src | What it has |
 |-|-|
-| rules/ | The terms, the plan and the day-by-day history, with their claims. It has no vars or views. |
+| rules/ | The terms, the plan and the day-by-day history, with their claims and proofs. It has no vars or views. |
 | words/ | The summary, each event's effect and the schedule's rows, as plain functions. |
 | designer.stet | The design on the page, with its gestures, saving and undo. |
 | chart/, panel/ and the rest | The views. |
