@@ -1,5 +1,5 @@
 import test_tabs { BrowserTab, css, open_blank_tab, open_tab }
-import ./helpers { readout, sample_outcome, slide }
+import ./helpers { push, readout, sample_outcome, slide }
 
 with test_tabs
 
@@ -11,6 +11,42 @@ test "a design is still there after a reload" {
   tab.reload()
   expect before.0 != sample_outcome
   expect (readout(tab), tab.texts(css(".summary dd"))) == before
+}
+
+test "a date that's just been typed is still there after a reload" {
+  tab = open_tab("/")
+  tab.type("Start date", "2027-06-15")
+  tab.reload()
+  expect tab.value("Start date") == "2027-06-15"
+}
+
+test "a date that's picked from the browser's calendar is used, and is there after a reload" {
+  tab = open_tab("/")
+
+  // Only a real browser has a calendar, and asking for the layout moves this test to one.
+  _ = tab.bounding_box("Start date")
+  tab.press_in("Start date", "space")
+
+  // The calendar takes a moment to open, and until then this key changes nothing.
+  for _ in 0..200 {
+    if tab.value("Start date") != "2027-01-31" { break }
+    tab.press("right")
+  }
+
+  tab.press("enter")
+  picked = tab.value("Start date")
+  expect picked.starts_with("2027-02-") and readout(tab) != sample_outcome
+  tab.reload()
+  expect tab.value("Start date") == picked
+}
+
+test "a slider whose touch was interrupted is where it was left after a reload" {
+  tab = open_tab("/")
+  push(tab, "Length", 0.34, 0.78)
+  tab.cancel_touch()
+  expect tab.value("Length") == "8"
+  tab.reload()
+  expect tab.value("Length") == "8"
 }
 
 test "changes are undone and redone one at a time" {

@@ -9,10 +9,20 @@ pub fn readout(tab: BrowserTab) -> Text {
 
 pub fn staircase(tab: BrowserTab) -> Text { tab.attribute(css(".plot .vested-line"), "d") else "" }
 
+// The summary, which gives all the terms and the whole story.
+pub fn summary(tab: BrowserTab) -> List<Text> { tab.texts(css(".summary dd")) }
+
 pub const sample_outcome = "In the end, on Feb 4, 2030 | 10,000 | 0 | 2,000 | 12,000"
 
 // Moves a slider and lets go of it.
 pub fn slide(tab: BrowserTab, label: Str, to: Int) {
   tab.type(label, "{to}")
   tab.press("enter")
+}
+
+// Pushes a slider with a finger, and stays on it. The places go from 0.0 at its left end to 1.0.
+pub fn push(tab: BrowserTab, label: Str, from: F64, to: F64, finger: Int = 1) {
+  box = tab.bounding_box(label)
+  tab.finger_down(label, box.width * from, box.height / 2.0, finger: finger)
+  tab.finger_move(label, box.width * to, box.height / 2.0, finger: finger)
 }
