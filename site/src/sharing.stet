@@ -46,7 +46,7 @@ action open_link(code: Text) {
     return
   }
 
-  if shared == designer.settled { return }
+  if shared == designer.design { return }
   if designer.has_own_work and not await is_replacement_wanted() { return }
   designer.replace_design(shared)
 }
