@@ -1,5 +1,5 @@
 import test_tabs { BrowserTab, css, open_blank_tab, open_tab }
-import ./helpers { push, readout, sample_outcome, slide }
+import ./helpers { push, readout, sample_outcome, slide, summary }
 
 with test_tabs
 
@@ -76,6 +76,23 @@ test "a held key, and a typed date, are each one step" {
   expect readout(tab).starts_with("In the end, on Feb 8, 2030")
   tab.click("Undo")
   expect readout(tab) == sample_outcome and tab.is_disabled("Undo")
+}
+
+test "touching a slider keeps the date that was just typed" {
+  tab = open_tab("/")
+  tab.type("Start date", "2027-06-15")
+  push(tab, "Length", 0.34, 0.78)
+  tab.finger_up()
+  expect summary(tab)[0].contains("over 8 years, starting on Jun 15, 2027")
+}
+
+test "a year can be weighted after an interrupted touch has added it" {
+  tab = open_tab("/")
+  push(tab, "Length", 0.34, 0.78)
+  tab.cancel_touch()
+  push(tab, "Year 7", 0.15, 1.0)
+  tab.finger_up()
+  expect tab.texts(css(".year b")) == ["0%", "0%", "0%", "0%", "0%", "0%", "100%", "0%"]
 }
 
 fn drag_departure(tab: BrowserTab, stops: [F64]) {
