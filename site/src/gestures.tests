@@ -46,6 +46,18 @@ fn start(tab: BrowserTab, gesture: Gesture) {
   }
 }
 
+fn finish(tab: BrowserTab, gesture: Gesture) {
+  match gesture {
+    :type_start | :type_last_day => tab.focus("Date to read")
+    :hold_key_on_flag => tab.key_up("left")
+    :drag_flag => tab.finger_up(finger: 2)
+    :push_length => tab.finger_up(finger: 3)
+    :push_cliff => tab.finger_up(finger: 4)
+    :push_year => tab.finger_up(finger: 5)
+    :choose_frequency | :enter_shares => {}
+  }
+}
+
 test "whatever the page shows is saved, even in the middle of a gesture" {
   tab = open_whole_page()
   sample = summary(tab)
@@ -53,4 +65,27 @@ test "whatever the page shows is saved, even in the middle of a gesture" {
   shown = summary(tab)
   expect shown != sample
   expect summary(open_tab("/")) == shown
+}
+
+test "a gesture does the same, and is undone alone, whether or not the one before it has ended" {
+  set_time_limit(5m)
+  (tab, first) = (open_whole_page(), each(Gesture.all))
+  sample = summary(tab)
+  for second in Gesture.all.filter(gesture => gesture != first) {
+    start(tab, first)
+    after_first = summary(tab)
+    start(tab, second)
+    finish(tab, second)
+    finish(tab, first)
+    after_both = summary(tab)
+    tab.click("Undo")
+    expect summary(tab) == after_first
+
+    // This time the first gesture is over.
+    start(tab, second)
+    finish(tab, second)
+    expect summary(tab) == after_both and after_both != after_first
+    for _ in 0..2 { tab.click("Undo") }
+    expect summary(tab) == sample
+  }
 }
