@@ -1,5 +1,5 @@
-// The form controls. Each tells its parent of a new value, and settles the design once the person
-// has finished with it.
+// The form controls. Each begins a gesture, tells its parent of a new value, and settles the design
+// once the person has finished with it.
 import time { Date }
 import ./designer
 import ./words/say
@@ -14,8 +14,11 @@ pub view Slider(label: Str, amount: Int, shown: Str, low: Int = 0, high: Int, on
       min={low}
       max={high}
       value={amount}
-      on.input={on.pick(value)}
-      on.change={designer.settle()}
+      on.input={
+        designer.begin(label)
+        on.pick(value)
+      }
+      on.change={designer.settle(label)}
     />
   </label>
 }
@@ -34,8 +37,9 @@ pub view Choice<T: Equal + Owned + Copy>(
         <button
           aria-pressed={chosen == option}
           on.click={
+            designer.begin(label)
             on.pick(option)
-            designer.settle()
+            designer.settle(label)
           }
         >
           name(option)
@@ -65,8 +69,9 @@ pub view NumberField(
   fn enter(text: Str) {
     @is_refused = false
     if say.read_number(text) is some(number) and low <= number <= high {
+      designer.begin(name else label)
       on.pick(number)
-      designer.settle()
+      designer.settle(name else label)
     } else {
       @is_refused = true
     }
@@ -117,14 +122,15 @@ pub view DateField(
   fn enter() {
     @is_refused = false
     if @typed is some(entered) and first <= entered <= last {
+      designer.begin(name else label)
       on.pick(entered)
-      if not @is_typing { designer.settle() }
+      if not @is_typing { designer.settle(name else label) }
     }
   }
 
   fn finish() {
     is_valid = @typed == date
-    if is_valid { designer.settle() } else { designer.revert() }
+    if is_valid { designer.settle(name else label) } else { designer.revert(name else label) }
     (@typed, @is_typing, @is_refused) = (date, false, not is_valid)
   }
 

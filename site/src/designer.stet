@@ -10,10 +10,12 @@ import ./rules/history { History }
 import ./rules/story { Story }
 import ./rules/terms { Terms }
 
+// A control is known by its label. A drag has none, so no blur or key can end it by mistake.
+data Gesture { before: Design, control: Text? = none, drag: Drag? = none }
+
 var first_visit = sample(time.date(Clock.now()).year)
 var steps = undo.History<Design>.new()
-var before_gesture: Design? = none
-pub var drag: Drag? = none
+var gesture: Gesture? = none
 
 live saved = storage.slot("design", @first_visit, on.outside_change: start_afresh())
 
@@ -21,10 +23,11 @@ live saved = storage.slot("design", @first_visit, on.outside_change: start_afres
 pub live design = @saved.value
 
 // The design as it was before the present gesture began.
-pub live settled = @before_gesture else @design
+pub live settled = @gesture?.before else @design
+pub live drag = @gesture?.drag
 pub live has_own_work = @design != @first_visit
-pub live can_undo = @steps.can_undo()
-pub live can_redo = @steps.can_redo()
+pub live can_undo = @steps.can_undo() or @design != @settled
+pub live can_redo = @steps.can_redo() and @design == @settled
 
 pub live terms = @design.terms
 pub live story = @design.story
@@ -34,38 +37,37 @@ pub live history = History(@terms, @story)
 pub live uneventful = History(@terms, Story {})
 pub live frame = @drag?.frame else Frame.around(@history)
 
-pub fn try_design(next: Design) {
-  @before_gesture = @settled
-  if next != @design { @saved.set(next) }
+// A control calls this before each change. It settles any other control's gesture, since a browser
+// doesn't always say that one has ended: a finger takes no focus, and a touch can be interrupted.
+pub fn begin(control: Str) {
+  if @gesture?.control == control { return }
+  keep_gesture()
+  @gesture = Gesture { before: @design, control }
 }
 
-pub fn try_terms(next: Terms) { try_design(Design { ..@design, terms: next }) }
+pub fn try_terms(next: Terms) { show(Design { ..@design, terms: next }) }
 
-pub fn try_story(next: Story) { try_design(Design { ..@design, story: next }) }
+pub fn try_story(next: Story) { show(Design { ..@design, story: next }) }
 
-// A drag ends only by `drop` or `cancel_drag`, and not by a field that loses the focus to it.
-pub fn settle() {
-  if @drag is not none { return }
-  if @settled != @design { @steps.record(@settled) }
-  @before_gesture = none
+pub fn settle(control: Str) {
+  if @gesture?.control == control { keep_gesture() }
 }
 
+pub fn revert(control: Str) {
+  if @gesture?.control == control { abandon_gesture() }
+}
+
+// Makes a change that's a whole step by itself.
 pub fn replace_design(next: Design) {
-  end_gesture()
-  try_design(next)
-  settle()
-}
-
-// Abandons the present gesture.
-pub fn revert() {
-  if @drag is none { end_gesture() }
+  keep_gesture()
+  if next != @design { @steps.record(@design) }
+  show(next)
 }
 
 // A second finger takes over from the first, whose event stays where it has got to.
 pub fn grab(next: Drag) {
-  @drag = none
-  settle()
-  @drag = next
+  keep_gesture()
+  @gesture = Gesture { before: @design, drag: next }
 }
 
 pub fn drag_to(pointer: Int, x: F64) {
@@ -75,37 +77,44 @@ pub fn drag_to(pointer: Int, x: F64) {
 }
 
 pub fn drop(pointer: Int) {
-  if @drag?.pointer != pointer { return }
-  @drag = none
-  settle()
+  if @drag?.pointer == pointer { keep_gesture() }
 }
 
 pub fn cancel_drag() {
-  if @drag is not none { end_gesture() }
+  if @drag is not none { abandon_gesture() }
 }
 
-// In the middle of a gesture, it's the gesture that's undone.
+// In the middle of a drag, this only cancels it.
 pub fn undo_step() {
-  is_in_gesture = @settled != @design or @drag is not none
-  end_gesture()
-  if is_in_gesture { return }
+  if @drag is not none { return abandon_gesture() }
+  keep_gesture()
   var restored = copy @design
-  if @steps.undo(edit restored) { @saved.set(restored) }
+  if @steps.undo(edit restored) { show(restored) }
 }
 
 pub fn redo_step() {
-  end_gesture()
+  cancel_drag()
+  keep_gesture()
   var restored = copy @design
-  if @steps.redo(edit restored) { @saved.set(restored) }
+  if @steps.redo(edit restored) { show(restored) }
 }
 
 // Another tab has saved its own changes, which an undo here would erase.
 fn start_afresh() {
-  (@before_gesture, @drag) = (none, none)
+  @gesture = none
   @steps.clear()
 }
 
-fn end_gesture() {
-  try_design(@settled)
-  (@before_gesture, @drag) = (none, none)
+fn show(next: Design) {
+  if next != @design { @saved.set(next) }
+}
+
+fn keep_gesture() {
+  if @design != @settled { @steps.record(@settled) }
+  @gesture = none
+}
+
+fn abandon_gesture() {
+  show(@settled)
+  @gesture = none
 }

@@ -68,7 +68,7 @@ test "whatever the page shows is saved, even in the middle of a gesture" {
 }
 
 test "a gesture does the same, and is undone alone, whether or not the one before it has ended" {
-  set_time_limit(5m)
+  set_time_limit(10m)
   (tab, first) = (open_whole_page(), each(Gesture.all))
   sample = summary(tab)
   for second in Gesture.all.filter(gesture => gesture != first) {

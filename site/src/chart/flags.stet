@@ -77,6 +77,7 @@ view Handle(frame: Frame, grip: Grip, day: Int, label: Str, children: view(), ..
   fn follow_key(key: KeyEvent) {
     moved = frame.day_after_key(day, key.key, key.shift) else return
     key.prevent_default()
+    designer.begin(label)
     designer.try_story(designer.story.moved(grip, moved))
   }
 
@@ -98,8 +99,8 @@ view Handle(frame: Frame, grip: Grip, day: Int, label: Str, children: view(), ..
     on.lostpointercapture={designer.drop(event.id)}
     on.pointercancel={if designer.drag?.pointer == event.id { designer.cancel_drag() }}
     on.keydown={follow_key(event)}
-    on.keyup={designer.settle()}
-    on.blur={designer.settle()}
+    on.keyup={designer.settle(label)}
+    on.blur={designer.settle(label)}
     ...
   >
     children()

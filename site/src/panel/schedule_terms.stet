@@ -77,8 +77,9 @@ pub view Pace(current: Terms) {
       <select
         value={current.rounding}
         on.change={
+          designer.begin("Rounding")
           designer.try_terms(Terms { ..current, rounding: value })
-          designer.settle()
+          designer.settle("Rounding")
         }
       >
         for rounding in Rounding.all {

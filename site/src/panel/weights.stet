@@ -43,19 +43,24 @@ pub view Weights(current: Terms) {
 }
 
 view YearRow(year: Size, percent: Percent, exact: Str, shares: Int, is_fixed: Bool) {
+  label = "Year {year + 1}"
+
   <div class="year">
-    <span aria-hidden="true">"Year {year + 1}"</span>
+    <span aria-hidden="true">{label}</span>
     // This starts from the settled terms, so that sliding back returns what other years gave up.
     <input
       type="range"
-      aria-label="Year {year + 1}"
+      aria-label={label}
       aria-valuetext="{exact}, {say.shares(shares)}"
       min="0"
       max="100"
       disabled={is_fixed}
       value={percent}
-      on.input={designer.try_terms(designer.settled.terms.with_percent(year, value))}
-      on.change={designer.settle()}
+      on.input={
+        designer.begin(label)
+        designer.try_terms(designer.settled.terms.with_percent(year, value))
+      }
+      on.change={designer.settle(label)}
     />
     <b>{exact}</b>
     <small>{shares.with_commas()}</small>
