@@ -53,6 +53,16 @@ test "an event can't be dated before the grant" {
   expect readout(tab) == sample_outcome
 }
 
+test "a half-typed date is put back when a flag is grabbed" {
+  tab = open_tab("/")
+
+  // On its way to the year 20, the field holds December 5, 2030.
+  tab.type("Let go date", "2030-12-05")
+  tab.type("Let go date", "0020-12-05")
+  tab.click(css(`[data-event="sale"] .flag`))
+  expect tab.value("Let go date") == "2030-02-04" and readout(tab) == sample_outcome
+}
+
 test "events can be removed until none is left, and added again" {
   tab = open_tab("/")
   expect tab.is_disabled("Add sale") and tab.is_disabled("Add departure")
