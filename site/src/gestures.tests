@@ -89,3 +89,20 @@ test "a gesture does the same, and is undone alone, whether or not the one befor
     expect summary(tab) == sample
   }
 }
+
+test "a date that isn't allowed changes nothing, whatever is done next" {
+  set_time_limit(5m)
+  (tab, field) = (open_whole_page(), each("Start date", "Leave date", "Company sold date"))
+  for refused in ["", "1969-03-05"] {
+    for next in [Gesture.drag_flag, Gesture.push_cliff, Gesture.choose_frequency] {
+      sample = summary(tab)
+      tab.type(field, "2029-03-05")
+      tab.type(field, refused)
+      expect summary(tab) == sample
+      start(tab, next)
+      finish(tab, next)
+      tab.click("Undo")
+      expect summary(tab) == sample and tab.is_disabled("Undo")
+    }
+  }
+}
