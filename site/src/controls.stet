@@ -94,7 +94,8 @@ pub view NumberField(
 }
 
 // A date passes through others as it's typed, such as one in the year 20. So typing is a gesture,
-// which is undone if it ends out of range. A date that's picked from the calendar settles at once.
+// which is put back whenever the field is out of range. A date that's clicked in the calendar
+// settles at once.
 pub view DateField(
   label: Str,
   name: Str? = none,
@@ -106,11 +107,13 @@ pub view DateField(
   var typed: Date? = date
   var is_typing = false
   var is_refused = false
+  live allowed = if @typed is some(entered) and first <= entered <= last { @typed } else { none }
 
   task follow_date {
     restart on date
 
-    @typed = date
+    // Putting the date back mustn't overwrite what's half typed.
+    if not @is_typing or @allowed is not none { @typed = date }
   }
 
   task forget_refusal {
@@ -121,17 +124,15 @@ pub view DateField(
 
   fn enter() {
     @is_refused = false
-    if @typed is some(entered) and first <= entered <= last {
-      designer.begin(name else label)
-      on.pick(entered)
-      if not @is_typing { designer.settle(name else label) }
-    }
+    entered = @allowed else return designer.revert(name else label)
+    designer.begin(name else label)
+    on.pick(entered)
+    if not @is_typing { designer.settle(name else label) }
   }
 
   fn finish() {
-    is_valid = @typed == date
-    if is_valid { designer.settle(name else label) } else { designer.revert(name else label) }
-    (@typed, @is_typing, @is_refused) = (date, false, not is_valid)
+    designer.settle(name else label)
+    (@typed, @is_typing, @is_refused) = (date, false, @allowed is none)
   }
 
   <label class="field">
