@@ -72,6 +72,17 @@ test "a number of shares that makes no sense is refused, with the reason" {
   expect readout(tab).ends_with("| 20,000 | 0 | 4,000 | 24,000")
 }
 
+test "the click that leaves a refused number still counts" {
+  tab = open_tab("/")
+  tab.type("Shares", "many")
+
+  // Asking for the layout moves this test to a browser in which a click can miss.
+  _ = tab.bounding_box("Quarter")
+  tab.click("Quarter")
+  expect tab.attribute("Quarter", "aria-pressed") == "true"
+  expect tab.texts(role(:alert)) == ["Enter a whole number from 1 to 1,000,000,000."]
+}
+
 test "a start date that's left blank or out of range is put back" {
   tab = open_tab("/")
   for typed in ["", "0020-01-31"] {
