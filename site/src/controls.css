@@ -5,3 +5,16 @@
 input { width: 100%; min-width: 0 }
 .segmented { display: flex; width: 100% }
 .segmented button { flex: auto; padding-inline: 0.3rem }
+
+.field { position: relative }
+
+.field small {
+  position: absolute;
+  inset: calc(100% + 0.2rem) 0 auto;
+  z-index: 3;
+  padding: 0.3rem 0.5rem;
+  border: 1px solid;
+  border-radius: 0.4rem;
+  background: var(--card);
+  pointer-events: none;
+}

@@ -85,11 +85,9 @@ pub view NumberField(
       value={amount.with_commas()}
       on.change={enter(value)}
     />
-    if @is_refused {
-      <small class="danger" role="alert">
-        "Enter a whole number from {low.with_commas()} to {high.with_commas()}."
-      </small>
-    }
+    <Refusal is_shown={edit @is_refused}>
+      "Enter a whole number from {low.with_commas()} to {high.with_commas()}."
+    </Refusal>
   </label>
 }
 
@@ -114,11 +112,6 @@ pub view DateField(
 
     // Putting the date back mustn't overwrite what's half typed.
     if not @is_typing or @allowed is not none { @typed = date }
-  }
-
-  task forget_refusal {
-    restart on designer.settled
-
     @is_refused = false
   }
 
@@ -147,10 +140,21 @@ pub view DateField(
       on.blur={finish()}
       on.keydown={if event.key == "Enter" { finish() } else { @is_typing = true }}
     />
-    if @is_refused {
-      <small class="danger" role="alert">
-        "Enter a date from {say.date(first)} to {say.date(last)}."
-      </small>
-    }
+    <Refusal is_shown={edit @is_refused}>
+      "Enter a date from {say.date(first)} to {say.date(last)}."
+    </Refusal>
   </label>
+}
+
+// This often appears in the middle of a click elsewhere, so it floats over what's below its field
+// and moves nothing. Since it hides what's there, it goes by itself.
+view Refusal(edit is_shown: Bool, children: view()) {
+  task fade {
+    run while @is_shown
+
+    await sleep(8s)
+    @is_shown = false
+  }
+
+  if @is_shown { <small class="danger" role="alert">children()</small> }
 }

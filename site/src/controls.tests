@@ -1,4 +1,4 @@
-import test_tabs { css, open_tab }
+import test_tabs { css, open_tab, role, wait }
 
 with test_tabs
 
@@ -13,4 +13,14 @@ test "refusing an entry moves no control" {
     expect tab.is_visible(css(`label:focus-within [role="alert"]`))
     expect tab.bounding_boxes(controls) == before
   }
+}
+
+test "a refusal goes by itself" {
+  tab = open_tab("/")
+  tab.type(each("Shares", "Start date"), "")
+  tab.press("enter")
+  wait(7s)
+  expect tab.count(role(:alert)) == 1
+  wait(2s)
+  expect tab.count(role(:alert)) == 0
 }
