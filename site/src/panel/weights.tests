@@ -40,3 +40,17 @@ test "sliding a year up and back, without letting go, returns what the others ga
   tab.pointer_up()
   expect tab.texts(css(".year b")) == ["0%", "25%", "25%", "50%"]
 }
+
+test "sliding a year up and back to where it was leaves three even years with a third each" {
+  tab = open_tab("/")
+  slide(tab, "Length", 3)
+  slider = tab.bounding_box("Year 1")
+  (start, middle) = (slider.width * 0.345, slider.height / 2.0)
+  tab.point_at("Year 1", start, middle)
+  tab.pointer_down()
+  tab.point_at("Year 1", slider.width, middle)
+  tab.point_at("Year 1", start, middle)
+  tab.pointer_up()
+  expect tab.value("Year 1") == "33"
+  expect tab.texts(css(".year small")) == ["4,000", "4,000", "4,000"]
+}
