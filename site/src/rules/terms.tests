@@ -16,3 +16,9 @@ test "setting one year's percentage starts from the weights that were chosen" {
   terms = Terms { ..standard(), weighting: :back_loaded }
   expect terms.with_percent(0, 5).weighting == :custom([5, 20, 30, 45])
 }
+
+// A slider that's put back asks for the value that it had.
+test "asking for what a slider already shows changes nothing" (terms: Terms) {
+  expect terms.with_years(terms.years) == terms
+  for year, percent in terms.year_percents() { expect terms.with_percent(year, percent) == terms }
+}
