@@ -75,7 +75,9 @@ pub fn Terms.with_years(self, years: Years) -> Terms {
 pub fn Terms.with_percent(self, year: Size, wanted: Percent) -> Terms {
   require year < @years
 
+  // Whole percentages can't say a third, so the weights only become custom if one of them changes.
   var percents = @year_percents()
+  if percents[year] == wanted { return self }
   weighting.set_percent(edit percents, year, wanted)
   Terms { ..self, weighting: :custom(percents) }
 }
