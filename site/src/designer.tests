@@ -122,6 +122,22 @@ test "two tabs share a design, and neither can undo the other's work" {
   expect first.is_disabled("Undo") and second.is_enabled("Undo")
 }
 
+test "putting back a gesture doesn't erase what another tab has saved since it began" {
+  (first, second) = (open_tab("/"), open_tab("/"))
+  first.type("Start date", "2027-06-15")
+  slide(second, "Length", 2)
+  first.type("Start date", "")
+  for tab in [first, second] { expect summary(tab)[0].contains("over 2 years") }
+}
+
+test "a date that's just been typed can be undone at once, and rules out an earlier redo" {
+  tab = open_tab("/")
+  tab.click("Quarter")
+  tab.click("Undo")
+  tab.type("Start date", "2027-06-15")
+  expect tab.is_enabled("Undo") and tab.is_disabled("Redo")
+}
+
 test "a saved design that breaks the rules gives way to the sample" {
   tab = open_blank_tab()
   tab.store(
