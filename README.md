@@ -11,6 +11,29 @@ It's written in Stet, whose pages are experimental, and it has only been tried i
     stet prove          # proves the claims
     stet release        # writes the site to site/dist
 
+## Open questions
+
+The brief doesn't settle these. The first three are results that every proof allows. Their examples
+are of a four-year monthly grant with a one-year wait.
+
+1. **Should taking leave ever earn more shares?** It can, when a sale releases only part of a grant.
+   Shares that leave has put off count as unvested, so they swell the release, and then still vest
+   in full. With 4,800 shares and 50% at a sale on the day after the wait would have ended, someone
+   who resigns two weeks later keeps 3,000. Had they taken two days of paused leave, they'd keep
+   3,600. A hold does the same. The alternative is to take a release evenly from all the remaining
+   installments, and not off the end.
+2. **Should leaving during a hold forfeit the held shares?** It does, even for someone who is let go.
+   After a year's leave that began just before the wait ended, a last day of work on the first day
+   back keeps 2,300 of 4,800 shares, and one a day earlier keeps none. The alternative is that held
+   shares vest on leaving.
+3. **May spare shares outweigh the yearly weights?** They all go in one installment, so 100 shares
+   weighted 10%, 20%, 30% and 40%, with the spare ones first, come to 28, 12, 24 and 36. The summary
+   still gives the percentages. The alternative is one spare share to each installment.
+4. **Should a link have a checksum?** One that's cut short is refused, but one with a changed
+   character can open as another design.
+5. **Should the page say when its saved design can't be read?** It shows the sample without a word,
+   and keeps the old text in the browser's storage. Only a hand or another version could write one.
+
 ## Using it
 
 - **Terms** are on two tabs. *Common terms* has six sets to start from.
@@ -19,7 +42,9 @@ It's written in Stet, whose pages are experimental, and it has only been tried i
 - **Point at the staircase** to read the totals on any day.
 - **Take it away** as a copied summary, a CSV file, a printout or a link.
 
-There's no server. The design is saved in the browser, with undo, and a link carries it after the `#`.
+There's no server. Each change is saved in the browser as it's shown, and a link carries the design
+after the `#`. A whole drag, slide or typed date is one step to undo. While a date's field is blank or
+out of range, the design keeps the date that it had.
 
 ## How shares are counted
 
@@ -97,7 +122,8 @@ can't tell whether those are the rules that a real plan has.
   damaged link. Where a view makes the call, what it requires is only checked at run time.
 
 The proofs take Stet's libraries, such as its calendar, as given, and assume that there's enough
-memory. They stop at the values that the views are handed.
+memory. They take the months in each frequency from the code's own table, which is only tested. They
+stop at the values that the views are handed.
 
 ## What's only tested
 
@@ -108,12 +134,11 @@ memory. They stop at the values that the views are handed.
 - **Editing a design:** moving, adding and removing events, the common terms and sample stories, and
   that custom weights keep their shape when the length changes. So is that a link reads back the same.
 - **All that the page shows and does:** the drawing and its shaded periods, the table, dragging, undo,
-  saving and links, and that no view or handler panics. Page tests read these back.
+  saving and links, and that no view or handler panics. Page tests read these back. They also leave
+  each kind of gesture unfinished, to see that it's saved and that the next one doesn't disturb it.
 
 The totals are also checked against answers worked out by hand, and day by day against a separate
 plain model. That guards against a mistake that the code and the rulebook share.
-
-Picking a date from the browser's own calendar has no test, since the test browser can only type one.
 
 ## The code
 

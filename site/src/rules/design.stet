@@ -27,7 +27,8 @@ pub fn sample(year: Int) -> Design {
 // A design as text that's safe to put in a link.
 pub fn Design.to_code(self) -> Text { codec.base64_url(json.encode(self)) }
 
-// Returns none if the code is damaged, or holds a design that breaks any limit.
+// Returns none if the code is cut short or can't be read, or holds a design that breaks any limit.
+// It has no checksum, so a changed character can give another design.
 pub fn from_code(code: Str) -> Design? {
   bytes = try codec.from_base64_exact(code, codec.base64_url_safe)
   json.try_decode<Design>(try bytes.utf8())
