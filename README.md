@@ -11,29 +11,6 @@ It's written in Stet, whose pages are experimental, and it has only been tried i
     stet prove          # proves the claims
     stet release        # writes the site to site/dist
 
-## Open questions
-
-The brief doesn't settle these. The first three are results that every proof allows. Their examples
-are of a four-year monthly grant with a one-year wait.
-
-1. **Should taking leave ever earn more shares?** It can, when a sale releases only part of a grant.
-   Shares that leave has put off count as unvested, so they swell the release, and then still vest
-   in full. With 4,800 shares and 50% at a sale on the day after the wait would have ended, someone
-   who resigns two weeks later keeps 3,000. Had they taken two days of paused leave, they'd keep
-   3,600. A hold does the same. The alternative is to take a release evenly from all the remaining
-   installments, and not off the end.
-2. **Should leaving during a hold forfeit the held shares?** It does, even for someone who is let go.
-   After a year's leave that began just before the wait ended, a last day of work on the first day
-   back keeps 2,300 of 4,800 shares, and one a day earlier keeps none. The alternative is that held
-   shares vest on leaving.
-3. **May spare shares outweigh the yearly weights?** They all go in one installment, so 100 shares
-   weighted 10%, 20%, 30% and 40%, with the spare ones first, come to 28, 12, 24 and 36. The summary
-   still gives the percentages. The alternative is one spare share to each installment.
-4. **Should a link have a checksum?** One that's cut short is refused, but one with a changed
-   character can open as another design.
-5. **Should the page say when its saved design can't be read?** It shows the sample without a word,
-   and keeps the old text in the browser's storage. Only a hand or another version could write one.
-
 ## Using it
 
 - **Terms** are on two tabs. *Common terms* has six sets to start from.
@@ -55,21 +32,27 @@ Real plans differ on these points, and this page makes one choice for each.
 - Installments that fall in the waiting period vest together on its last day.
 - An installment that comes to no shares isn't listed or counted, so a small grant's may be further
   apart than the chosen frequency. The summary then says how far.
-- A pause adds the days paused to each later installment's own date, so those dates may no longer
+- Spare shares all go in one installment, so they can outweigh the yearly weights. 100 shares
+  weighted 10%, 20%, 30% and 40%, monthly and with the spare ones first, come to 28, 12, 24 and 36.
+- A pause moves each later installment day for day from its own date, so those dates may no longer
   share a day of the month. The schedule says where each one moved from.
 - Leaves that overlap or touch are one absence, with one allowance of days before the pause. Each of
   their cards describes the whole absence.
 - Installments that are held during leave count as unvested, so leaving before the return forfeits
-  them, apart from any early release.
+  them, whatever the reason, apart from any early release. The summary says so under *During leave*.
 - An early release is a percentage of the shares that are unvested that day, rounded down. It comes
   off the end of the schedule, so the next installments keep their size.
+- Shares that leave has put off are unvested too, so leave can swell a sale's release, and someone
+  who leaves soon afterward can keep more than if they'd taken none. When a sale releases shares, its
+  card and the summary say how many of the unvested ones leave had put off, if any.
 - Protection after a sale includes its last day, runs on through leave, and doesn't cover resigning.
 - On a single day, an installment comes first, then a sale, and then a departure.
 - Events are kept as days since the start, so they move with the start date.
 
 A grant has up to a billion shares, lasts 1 to 10 whole years, and starts between 1970 and 2199. A
 story has up to four leaves of up to 730 days, one sale and one departure, all starting within 20
-years.
+years. A link has no checksum: one that's cut short is refused, but one with a changed character can
+open as another design.
 
 ## What's proved
 
