@@ -1,6 +1,6 @@
 // In page tests the year is 2027, so the sample grant starts on January 31, 2027. It has 12,000
 // shares, and 250 vest each month.
-import test_tabs { BrowserTab, css }
+import test_tabs { BrowserTab, css, open_blank_tab }
 
 // The date, and then the vested, unvested, forfeited and granted shares.
 pub fn readout(tab: BrowserTab) -> Text {
@@ -26,3 +26,21 @@ pub fn push(tab: BrowserTab, label: Str, from: F64, to: F64, finger: Int = 1) {
   tab.finger_down(label, box.width * from, box.height / 2.0, finger: finger)
   tab.finger_move(label, box.width * to, box.height / 2.0, finger: finger)
 }
+
+// Puts a finger on a slider, and moves it straight up, which scrolls the page.
+pub fn scroll_from(tab: BrowserTab, label: Str, at: F64) {
+  box = tab.bounding_box(label)
+  tab.finger_down(label, box.width * at, box.height / 2.0)
+  tab.finger_move(label, box.width * at, box.height / 2.0 - 200.0)
+  tab.finger_up()
+}
+
+pub fn open_on_phone() -> BrowserTab {
+  tab = open_blank_tab()
+  tab.add_touch_screen()
+  tab.resize(390, 844)
+  tab.visit("/")
+  tab
+}
+
+pub fn year_weights(tab: BrowserTab) -> Text { tab.texts(css(".year b")).join(" ") }
