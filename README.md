@@ -23,6 +23,9 @@ There's no server. Each change is saved in the browser as it's shown, and a link
 after the `#`. A whole drag, slide or typed date is one step to undo. While a date's field is blank or
 out of range, the design keeps the date that it had.
 
+A touch on a slider that turns into a scroll, or is interrupted, is put back and leaves no step to
+undo. The exception is when another change has been finished, or typed, while that finger was down.
+
 ## How shares are counted
 
 Real plans differ on these points, and this page makes one choice for each.

@@ -4,23 +4,74 @@ import time { Date }
 import ./designer
 import ./words/say
 
+type Finger = lifted | down | canceled
+
 pub view Slider(label: Str, amount: Int, shown: Str, low: Int = 0, high: Int, on.pick: Int) {
   <label class="slider">
     <span>{label}<b aria-hidden="true">{shown}</b></span>
-    <input
-      type="range"
-      aria-label={label}
-      aria-valuetext={shown}
-      min={low}
-      max={high}
-      value={amount}
-      on.input={
-        designer.begin(label)
-        on.pick(value)
-      }
-      on.change={designer.settle(label)}
+    <Track
+      label={label}
+      amount={amount}
+      shown={shown}
+      low={low}
+      high={high}
+      on.pick={on.pick(value)}
     />
   </label>
+}
+
+// The part of a slider that moves. A browser moves it as soon as a finger lands, and may go on
+// reporting changes after it has taken that touch for a scroll.
+pub view Track(
+  label: Str,
+  amount: Int,
+  shown: Str,
+  low: Int = 0,
+  high: Int,
+  is_disabled: Bool = false,
+  on.pick: Int,
+) {
+  var finger = Finger.lifted
+
+  fn move(to: Int) {
+    match @finger {
+      :lifted => designer.begin(label)
+      :down => designer.begin_touch(label)
+      :canceled => return
+    }
+
+    on.pick(to)
+  }
+
+  fn cancel() {
+    if @finger != :down { return }
+    @finger = :canceled
+    designer.cancel_touch()
+  }
+
+  fn lift() {
+    @finger = :lifted
+    designer.settle(label)
+  }
+
+  <input
+    type="range"
+    aria-label={label}
+    aria-valuetext={shown}
+    min={low}
+    max={high}
+    disabled={is_disabled}
+    value={amount}
+    on.input={move(value)}
+    on.change={designer.settle(label)}
+    on.touchstart={@finger = :down}
+    on.pointercancel={cancel()}
+    on.touchend={lift()}
+    on.touchcancel={
+      cancel()
+      lift()
+    }
+  />
 }
 
 pub view Choice<T: Equal + Owned + Copy>(

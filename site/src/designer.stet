@@ -11,7 +11,16 @@ import ./rules/story { Story }
 import ./rules/terms { Terms }
 
 // A control is known by its label. A drag has none, so no blur or key can end it by mistake.
-data Gesture { before: Design, control: Text? = none, drag: Drag? = none }
+data Gesture {
+  before: Design,
+  control: Text? = none,
+  drag: Drag? = none,
+  // How things stood before the fingers that are now on sliders. A second finger settles the
+  // first's gesture, but an interruption cancels both, so it has to take back that step too.
+  untouched: Snapshot? = none,
+}
+
+data Snapshot { design: Design, steps: undo.History<Design> }
 
 var first_visit = sample(time.date(Clock.now()).year)
 var steps = undo.History<Design>.new()
@@ -38,11 +47,27 @@ pub live uneventful = History(@terms, Story {})
 pub live frame = @drag?.frame else Frame.around(@history)
 
 // A control calls this before each change. It settles any other control's gesture, since a browser
-// doesn't always say that one has ended: a finger takes no focus, and a touch can be interrupted.
+// doesn't always say that one has ended: a finger takes no focus.
 pub fn begin(control: Str) {
   if @gesture?.control == control { return }
   keep_gesture()
   @gesture = Gesture { before: @design, control }
+}
+
+// A slider calls this in place of `begin` while a finger is on it.
+pub fn begin_touch(control: Str) {
+  if @gesture?.control == control and @gesture?.untouched is not none { return }
+  earlier = copy @gesture?.untouched
+  keep_gesture()
+  @gesture = Gesture { before: @design, control, untouched: earlier else snapshot() }
+}
+
+// The browser has taken the touch for a scroll, or something has interrupted it.
+pub fn cancel_touch() {
+  untouched = copy (@gesture?.untouched else return)
+  @steps = untouched.steps
+  @gesture = Gesture { before: untouched.design }
+  abandon_gesture()
 }
 
 pub fn try_terms(next: Terms) { show(Design { ..@design, terms: next }) }
@@ -50,7 +75,12 @@ pub fn try_terms(next: Terms) { show(Design { ..@design, terms: next }) }
 pub fn try_story(next: Story) { show(Design { ..@design, story: next }) }
 
 pub fn settle(control: Str) {
-  if @gesture?.control == control { keep_gesture() }
+  if @gesture?.control == control { return keep_gesture() }
+
+  // An earlier finger has finished, so its change is no longer one to put back.
+  if @gesture is some(later) and later.untouched is not none {
+    @gesture = Gesture { ..later, untouched: snapshot() }
+  }
 }
 
 pub fn revert(control: Str) {
@@ -66,8 +96,9 @@ pub fn replace_design(next: Design) {
 
 // A second finger takes over from the first, whose event stays where it has got to.
 pub fn grab(next: Drag) {
+  untouched = copy @gesture?.untouched
   keep_gesture()
-  @gesture = Gesture { before: @design, drag: next }
+  @gesture = Gesture { before: @design, drag: next, untouched }
 }
 
 pub fn drag_to(pointer: Int, x: F64) {
@@ -104,6 +135,8 @@ fn start_afresh() {
   @gesture = none
   @steps.clear()
 }
+
+fn snapshot() -> Snapshot { Snapshot { design: @settled, steps: @steps } }
 
 fn show(next: Design) {
   if next != @design { @saved.set(next) }

@@ -40,13 +40,14 @@ test "a date that's picked from the browser's calendar is used, and is there aft
   expect tab.value("Start date") == picked
 }
 
-test "a slider whose touch was interrupted is where it was left after a reload" {
+test "a slider whose touch was interrupted is put back, and still is after a reload" {
   tab = open_tab("/")
   push(tab, "Length", 0.34, 0.78)
+  expect tab.value("Length") == "8"
   tab.cancel_touch()
-  expect tab.value("Length") == "8"
+  expect tab.value("Length") == "4"
   tab.reload()
-  expect tab.value("Length") == "8"
+  expect tab.value("Length") == "4"
 }
 
 test "changes are undone and redone one at a time" {
@@ -86,12 +87,12 @@ test "touching a slider keeps the date that was just typed" {
   expect summary(tab)[0].contains("over 8 years, starting on Jun 15, 2027")
 }
 
-test "a year can be weighted after an interrupted touch has added it" {
+test "a year can be weighted after an unfinished touch has added it" {
   tab = open_tab("/")
+  tab.resize(1280, 1200)
   push(tab, "Length", 0.34, 0.78)
-  tab.cancel_touch()
-  push(tab, "Year 7", 0.15, 1.0)
-  tab.finger_up()
+  push(tab, "Year 7", 0.15, 1.0, finger: 2)
+  tab.finger_up(finger: 2)
   expect tab.texts(css(".year b")) == ["0%", "0%", "0%", "0%", "0%", "0%", "100%", "0%"]
 }
 

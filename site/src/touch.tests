@@ -38,7 +38,7 @@ type Touch = scroll | interrupted_tap | interrupted_slide | tap | slide
 fn touch(tab: BrowserTab, slider: Str, kind: Touch) {
   match kind {
     :scroll => return scroll_from(tab, slider, 0.9)
-    :interrupted_tap | :tap => push(tab, slider, 0.9, 0.9)
+    :interrupted_tap | :tap => tab.finger_down(slider, tab.bounding_box(slider).width * 0.9, 12.0)
     :interrupted_slide | :slide => push(tab, slider, 0.02, 0.9)
   }
 

@@ -11,6 +11,5 @@
   font-variant-numeric: tabular-nums;
 }
 
-.year input { width: 100%; min-width: 0 }
 .year b { color: var(--primary-text); font-weight: 600; text-align: end }
 .year small { text-align: end }

@@ -1,5 +1,5 @@
 // The controls for how much of the grant each year earns.
-import ../controls { Choice }
+import ../controls { Choice, Track }
 import ../designer
 import ../rules/terms { Terms }
 import ../rules/weighting { Percent, Weighting }
@@ -48,19 +48,13 @@ view YearRow(year: Size, percent: Percent, exact: Str, shares: Int, is_fixed: Bo
   <div class="year">
     <span aria-hidden="true">{label}</span>
     // This starts from the settled terms, so that sliding back returns what other years gave up.
-    <input
-      type="range"
-      aria-label={label}
-      aria-valuetext="{exact}, {say.shares(shares)}"
-      min="0"
-      max="100"
-      disabled={is_fixed}
-      value={percent}
-      on.input={
-        designer.begin(label)
-        designer.try_terms(designer.settled.terms.with_percent(year, value))
-      }
-      on.change={designer.settle(label)}
+    <Track
+      label={label}
+      amount={percent}
+      shown="{exact}, {say.shares(shares)}"
+      high={100}
+      is_disabled={is_fixed}
+      on.pick={designer.try_terms(designer.settled.terms.with_percent(year, value))}
     />
     <b>{exact}</b>
     <small>{shares.with_commas()}</small>
