@@ -26,6 +26,11 @@ out of range, the design keeps the date that it had.
 A touch on a slider that turns into a scroll, or is interrupted, is put back and leaves no step to
 undo. The exception is when another change has been finished, or typed, while that finger was down.
 
+A shorter length can cut the waiting period, and any other length spreads custom weights. While only
+*Length* is changed, each length is worked out from the terms before its first move, so going back
+restores them. Any other change, even to an event or in another tab, starts afresh from what's shown,
+and so do Undo, Redo and a reload. A gesture that's put back, or changes nothing, doesn't.
+
 ## How shares are counted
 
 Real plans differ on these points, and this page makes one choice for each.

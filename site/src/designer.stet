@@ -20,11 +20,16 @@ data Gesture {
   untouched: Snapshot? = none,
 }
 
-data Snapshot { design: Design, steps: undo.History<Design> }
+data Snapshot { design: Design, steps: undo.History<Design>, length_basis: Terms? }
+
+pub const length_control = "Length"
 
 var first_visit = sample(time.date(Clock.now()).year)
 var steps = undo.History<Design>.new()
 var gesture: Gesture? = none
+
+// The terms before Length was first moved, for as long as it has made every step since.
+var length_basis: Terms? = none
 
 live saved = storage.slot("design", @first_visit, on.outside_change: start_afresh())
 
@@ -33,6 +38,7 @@ pub live design = @saved.value
 
 // The design as it was before the present gesture began.
 pub live settled = @gesture?.before else @design
+pub live before_length = @length_basis else @settled.terms
 pub live drag = @gesture?.drag
 pub live has_own_work = @design != @first_visit
 pub live can_undo = @steps.can_undo() or @design != @settled
@@ -65,7 +71,7 @@ pub fn begin_touch(control: Str) {
 // The browser has taken the touch for a scroll, or something has interrupted it.
 pub fn cancel_touch() {
   untouched = copy (@gesture?.untouched else return)
-  @steps = untouched.steps
+  (@steps, @length_basis) = (untouched.steps, untouched.length_basis)
   @gesture = Gesture { before: untouched.design }
   abandon_gesture()
 }
@@ -90,8 +96,9 @@ pub fn revert(control: Str) {
 // Makes a change that's a whole step by itself.
 pub fn replace_design(next: Design) {
   keep_gesture()
-  if next != @design { @steps.record(@design) }
+  @gesture = Gesture { before: @design }
   show(next)
+  keep_gesture()
 }
 
 // A second finger takes over from the first, whose event stays where it has got to.
@@ -120,30 +127,41 @@ pub fn undo_step() {
   if @drag is not none { return abandon_gesture() }
   keep_gesture()
   var restored = copy @design
-  if @steps.undo(edit restored) { show(restored) }
+  if @steps.undo(edit restored) { return_to(restored) }
 }
 
 pub fn redo_step() {
   cancel_drag()
   keep_gesture()
   var restored = copy @design
-  if @steps.redo(edit restored) { show(restored) }
+  if @steps.redo(edit restored) { return_to(restored) }
+}
+
+fn return_to(restored: Design) {
+  @length_basis = none
+  show(restored)
 }
 
 // Another tab has saved its own changes, which an undo here would erase.
 fn start_afresh() {
-  @gesture = none
+  (@gesture, @length_basis) = (none, none)
   @steps.clear()
 }
 
-fn snapshot() -> Snapshot { Snapshot { design: @settled, steps: @steps } }
+fn snapshot() -> Snapshot {
+  Snapshot { design: @settled, steps: @steps, length_basis: @length_basis }
+}
 
 fn show(next: Design) {
   if next != @design { @saved.set(next) }
 }
 
 fn keep_gesture() {
-  if @design != @settled { @steps.record(@settled) }
+  if @design != @settled {
+    @steps.record(@settled)
+    @length_basis = if @gesture?.control == length_control { @before_length } else { none }
+  }
+
   @gesture = none
 }
 

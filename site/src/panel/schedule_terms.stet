@@ -25,15 +25,15 @@ pub view Grant(current: Terms) {
         on.pick={designer.try_terms(Terms { ..current, start: value })}
       />
     </div>
-    // This starts from the settled terms, so that sliding past a short length and back again
-    // doesn't cut the waiting period.
+    // This starts from the terms that were chosen, so that trying another length and coming back
+    // doesn't cut the waiting period or spread the weights.
     <Slider
-      label="Length"
+      label={designer.length_control}
       amount={current.years}
       shown={say.months(current.years * 12)}
       low={1}
       high={terms.max_years}
-      on.pick={designer.try_terms(designer.settled.terms.with_years(value))}
+      on.pick={designer.try_terms(designer.before_length.with_years(value))}
     />
     <Slider
       label="Waiting period (cliff)"
