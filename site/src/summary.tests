@@ -1,5 +1,5 @@
-import test_tabs { css, open_tab }
-import ./helpers { slide }
+import test_tabs { BrowserTab, css, open_tab }
+import ./helpers { slide, summary }
 
 with test_tabs
 
@@ -28,4 +28,33 @@ test "what's copied is the summary as it now stands" {
   copied = tab.copied() else ""
   expect copied.starts_with("THE TERMS\nThe grant: A grant of 12,000 shares vests over 2 years")
   for text in tab.texts(css(".summary dd")) { expect copied.contains(text) }
+}
+
+fn enter_shares(tab: BrowserTab, shares: Int) {
+  tab.type("Shares", "{shares}")
+  tab.press("enter")
+}
+
+test "spare shares are counted, and the years are said to earn what their sliders show" {
+  tab = open_tab("/")
+  enter_shares(tab, 100)
+  tab.click("More late")
+  tab.type("Rounding", "Put spare shares in the first installment")
+  expect tab.texts(css(".year small")) == ["28", "12", "24", "36"]
+  expect summary(tab)[0].ends_with("The years' weights are 10%, 20%, 30% and 40%, in that order.")
+  expect summary(tab)[3]
+    == "Each installment is rounded down. 28 shares are left over, and go in the first installment. The years earn 28, 12, 24 and 36 shares, in that order."
+
+  enter_shares(tab, 1000)
+  tab.click("Even")
+  tab.type("Rounding", "Put spare shares in the last installment")
+  expect summary(tab)[0].ends_with("Each year has the same weight.")
+  expect summary(tab)[3]
+    == "Each installment is rounded down. 40 shares are left over, and go in the last installment. The years earn 240, 240, 240 and 280 shares, in that order."
+
+  enter_shares(tab, 4800)
+  expect summary(tab)[3]
+    == "Each installment is rounded down, and the shares left over go in the last."
+  tab.click("More late")
+  expect summary(tab)[0].ends_with("The years earn 10%, 20%, 30% and 40% of it, in that order.")
 }
