@@ -115,19 +115,64 @@ fn expect_installments(said: Str, terms: Terms, later: [Row]) {
   expect figures(said) == expected
 }
 
+// The year, counted from 0, in which a row's shares are earned if there's no wait.
+fn year_of(terms: Terms, row: Row) -> Int {
+  (month_number(row.date) - month_number(terms.start) - 1) / 12
+}
+
+fn earned_by_year(terms: Terms) -> List<Int> {
+  rows = paydays(Terms { ..terms, cliff_months: 0 })
+  List.filled_by(
+    terms.years,
+    year => rows.filter(row => year_of(terms, row) == year).sum(row => row.shares),
+  )
+}
+
 // With a billion shares and no wait, each year's part of the schedule is its weight, very nearly.
 fn expect_years(said: Str, terms: Terms) {
-  rows = paydays(Terms { ..terms, shares: 1_000_000_000, cliff_months: 0 })
   percents =
     said.words().list().filter_map(word => (try word.replace(",", "").strip_suffix("%")).to_float())
   expect percents.size
     == if terms.years == 1 or said.contains("the same weight") { 0 } else { terms.years }
-  for year in 0..terms.years {
-    in_year =
-      rows.filter(row => (month_number(row.date) - month_number(terms.start) - 1) / 12 == year)
+  for year, shares in earned_by_year(Terms { ..terms, shares: 1_000_000_000 }) {
     percent = percents.get(year) else (100.0 / F64(terms.years))
-    expect (F64(in_year.sum(row => row.shares)) / 10_000_000.0 - percent).abs() < 0.0501
+    expect (F64(shares) / 10_000_000.0 - percent).abs() < 0.0501
   }
+}
+
+// At the grant's real size, either each year earns its weight to within a share, or the summary
+// says what each does earn, and doesn't say that they earn their weights.
+fn expect_rounding(said: Str, grant: Str, terms: Terms) {
+  (weights, earned) = (terms.year_weights(), earned_by_year(terms))
+  spare = spare_on_schedule(terms)
+  expect grant.contains("weights are") == (grant.contains("%") and spare > 0)
+  expect grant.contains("earn") == (grant.contains("%") and spare == 0)
+  if spare == 0 {
+    expect figures(said) == []
+    for year, shares in earned {
+      expect (shares * weights.sum() - terms.shares * weights[year]).abs() < weights.sum()
+    }
+
+    return
+  }
+
+  expect figures(said) == if terms.years == 1 { [spare] } else { [spare] + earned }
+  expect said.contains("in the first") == (terms.rounding == :spare_first)
+  expect said.contains("in the last") == (terms.rounding == :spare_last)
+}
+
+// What the first or the last installment has, beyond its own part of the grant.
+fn spare_on_schedule(terms: Terms) -> Int {
+  rows = paydays(Terms { ..terms, cliff_months: 0 })
+  row = match terms.rounding {
+    :spare_first => rows[0]
+    :spare_last => rows[rows.size - 1]
+    else => return 0
+  }
+
+  weights = terms.year_weights()
+  own = terms.shares * weights[year_of(terms, row)] / (weights.sum() * terms.frequency.per_year)
+  row.shares - own
 }
 
 fn expect_terms(terms: Terms) {
@@ -136,6 +181,7 @@ fn expect_terms(terms: Terms) {
   expect_waiting_period(text_on(points, "Waiting period"), terms, cliff, rows)
   expect_installments(text_on(points, "Installments"), terms, rows.filter(row => row.date > cliff))
   expect_years(text_on(points, "The grant"), terms)
+  expect_rounding(text_on(points, "Rounding"), text_on(points, "The grant"), terms)
   expect figures(text_on(points, "The grant"))[..4]
     == [rows[rows.size - 1].vested, terms.years, terms.start.day, terms.start.year]
 }
