@@ -42,6 +42,8 @@ Real plans differ on these points, and this page makes one choice for each.
   apart than the chosen frequency. The summary then says how far.
 - Spare shares all go in one installment, so they can outweigh the yearly weights. 100 shares
   weighted 10%, 20%, 30% and 40%, monthly and with the spare ones first, come to 28, 12, 24 and 36.
+  When any are left over, the summary says how many, lists what each year of a longer grant earns,
+  and calls the percentages weights.
 - A pause moves each later installment day for day from its own date, so those dates may no longer
   share a day of the month. The schedule says where each one moved from.
 - Leaves that overlap or touch are one absence, with one allowance of days before the pause. Each of

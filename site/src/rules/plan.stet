@@ -91,3 +91,12 @@ pub fn Plan.shares_by_year(self) -> List<Int> {
   amounts: List<Int> = @installments.map(installment => installment.shares)
   weighting.yearly_totals(amounts, @terms.years, @terms.frequency.per_year)
 }
+
+// The shares that are left over once each installment has been rounded down. Rounding the running
+// total leaves none over.
+pub fn Plan.spare_shares(self) -> Int {
+  if @terms.rounding is :down | :nearest | :up { return 0 }
+  weights = period_weights(@terms)
+  whole = weights.sum()
+  @terms.shares - weights.sum(weight => @terms.shares * weight / whole)
+}

@@ -17,10 +17,10 @@ pub data Point { key topic: Text, text: Text }
 pub fn of_terms(plan: Plan) -> List<Point> {
   terms = plan.terms
   [
-    Point { topic: "The grant", text: grant(terms) },
+    Point { topic: "The grant", text: grant(plan) },
     Point { topic: "Waiting period", text: waiting_period(plan) },
     Point { topic: "Installments", text: installments(plan) },
-    Point { topic: "Rounding", text: rounding_rule(terms.rounding) },
+    Point { topic: "Rounding", text: how_rounded(plan) },
     Point { topic: "During leave", text: during_leave(terms) },
     Point { topic: "In a sale", text: in_a_sale(terms) },
     Point {
@@ -72,14 +72,21 @@ fn date_of(terms: Terms, day: Int) -> Text {
   say.date(calendar.date_on(terms.start, day))
 }
 
-fn grant(terms: Terms) -> Text {
+fn grant(plan: Plan) -> Text {
+  terms = plan.terms
   opening = "A grant of {say.shares(terms.shares)} vests over {say.months(terms.years * 12)}, starting on {say.date(terms.start)}."
   weights = terms.year_weights()
   if terms.years == 1 { return opening }
   if weights.min() == weights.max() { return "{opening} Each year has the same weight." }
   whole = weights.sum()
-  parts = weights.map(weight => say.percent(weight, whole))
-  "{opening} The years earn {say.list(parts)} of it, in that order."
+  parts = say.list(weights.map(weight => say.percent(weight, whole)))
+
+  // Spare shares all go to one year, so the years then don't earn their percentages.
+  if plan.spare_shares() > 0 {
+    return "{opening} The years' weights are {parts}, in that order."
+  }
+
+  "{opening} The years earn {parts} of it, in that order."
 }
 
 fn waiting_period(plan: Plan) -> Text {
@@ -141,6 +148,17 @@ table rounding_rule(rounding: Rounding) -> Str {
   :up          => "The running total is rounded up, so a fraction of a share vests ahead of time."
   :spare_first => "Each installment is rounded down, and the shares left over go in the first."
   :spare_last  => "Each installment is rounded down, and the shares left over go in the last."
+}
+
+fn how_rounded(plan: Plan) -> Text {
+  spare = plan.spare_shares()
+  if spare == 0 { return rounding_rule(plan.terms.rounding) }
+  (are, go) = if spare == 1 { ("is", "goes") } else { ("are", "go") }
+  end = if plan.terms.rounding == :spare_first { "first" } else { "last" }
+  rule = "Each installment is rounded down. {say.shares(spare)} {are} left over, and {go} in the {end} installment."
+  if plan.terms.years == 1 { return rule }
+  earned = plan.shares_by_year().map(shares => shares.with_commas())
+  "{rule} The years earn {say.list(earned)} shares, in that order."
 }
 
 pub fn during_leave(terms: Terms) -> Text {

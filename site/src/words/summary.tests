@@ -14,7 +14,7 @@ test "uneven years and installments are spelled out" {
     weighting: :back_loaded,
   }
 
-  expect grant(terms).ends_with("The years earn 16.7%, 33.3% and 50% of it, in that order.")
+  expect grant(Plan(terms)).ends_with("The years earn 16.7%, 33.3% and 50% of it, in that order.")
   expect waiting_period(Plan(terms)) == "There's none."
   expect installments(Plan(terms))
     == "The grant vests in 12 quarterly installments of 41 to 125 shares, ending on Mar 15, 2030."
@@ -28,6 +28,11 @@ test "installments that skip some dates aren't called monthly" {
     .starts_with("The rest vests in 24 installments of 100 to 200 shares, 1 to 13 months apart,")
   expect installments(Plan(Terms { ..standard(), shares: 10, rounding: :spare_last }))
     .starts_with("The grant vests in 1 installment of 10 shares, on Jan 31, 2031.")
+}
+
+test "a grant of one year gives its spare share, and no list of years" {
+  expect how_rounded(Plan(Terms { ..standard(), shares: 13, years: 1, rounding: :spare_last }))
+    == "Each installment is rounded down. 1 share is left over, and goes in the last installment."
 }
 
 test "a waiting period can take in every installment, or none" {
