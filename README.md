@@ -23,6 +23,10 @@ There's no server. Each change is saved in the browser as it's shown, and a link
 after the `#`. A whole drag, slide or typed date is one step to undo. While a date's field is blank or
 out of range, the design keeps the date that it had.
 
+If the saved design can't be read, the page shows the sample and says so, until the message is
+dismissed or the design is changed. Each visit says so again until there's been a change. The old text
+then stays in the browser's storage, under `design.unread`.
+
 A touch on a slider that turns into a scroll, or is interrupted, is put back and leaves no step to
 undo. The exception is when another change has been finished, or typed, while that finger was down.
 

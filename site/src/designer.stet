@@ -3,6 +3,7 @@
 import storage
 import time
 import extra/undo
+import widgets/toasts
 import ./chart/drag { Drag }
 import ./chart/frame { Frame }
 import ./rules/design { Design, sample }
@@ -22,6 +23,7 @@ data Gesture {
 
 data Snapshot { design: Design, steps: undo.History<Design>, length_basis: Terms? }
 
+const storage_key = "design"
 pub const length_control = "Length"
 
 var first_visit = sample(time.date(Clock.now()).year)
@@ -31,7 +33,11 @@ var gesture: Gesture? = none
 // The terms before Length was first moved, for as long as it has made every step since.
 var length_basis: Terms? = none
 
-live saved = storage.slot("design", @first_visit, on.outside_change: start_afresh())
+// Saved text that couldn't be read, once the page has saved a design over it.
+var unread: Text? = none
+var is_report_dismissed = false
+
+live saved = storage.slot(storage_key, @first_visit, on.outside_change: start_afresh())
 
 // The page has no design but the saved one, so it can't show a change that a reload would lose.
 pub live design = @saved.value
@@ -51,6 +57,19 @@ pub live history = History(@terms, @story)
 // The same grant for someone to whom nothing happens.
 pub live uneventful = History(@terms, Story {})
 pub live frame = @drag?.frame else Frame.around(@history)
+
+task report_unreadable {
+  run while @saved.is_unreadable and @design == @first_visit and not @is_report_dismissed
+
+  // Unlike a plain toast, one with a button goes when this task stops.
+  _ = await toasts.show_with_button(
+    "Your saved design couldn't be read, so this is the sample.",
+    "OK",
+    kind: :warning,
+    duration: 0s,
+  )
+  @is_report_dismissed = true
+}
 
 // A control calls this before each change. It settles any other control's gesture, since a browser
 // doesn't always say that one has ended: a finger takes no focus.
@@ -144,7 +163,7 @@ fn return_to(restored: Design) {
 
 // Another tab has saved its own changes, which an undo here would erase.
 fn start_afresh() {
-  (@gesture, @length_basis) = (none, none)
+  (@gesture, @length_basis, @unread) = (none, none, none)
   @steps.clear()
 }
 
@@ -153,7 +172,9 @@ fn snapshot() -> Snapshot {
 }
 
 fn show(next: Design) {
-  if next != @design { @saved.set(next) }
+  if next == @design { return }
+  if @saved.is_unreadable { @unread = Storage.get(:local, storage_key) }
+  @saved.set(next)
 }
 
 fn keep_gesture() {
@@ -168,4 +189,9 @@ fn keep_gesture() {
 fn abandon_gesture() {
   show(@settled)
   @gesture = none
+
+  // If the sample was never changed, it mustn't stay saved as though it were the person's own.
+  if @unread is some(text) and not @can_undo and not @can_redo {
+    _ = Storage.set(:local, storage_key, text)
+  }
 }

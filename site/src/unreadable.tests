@@ -24,7 +24,8 @@ test "a saved design that can't be read is reported, until the design is changed
   expect tab.stored(:local, "design.unread") == "nonsense"
 }
 
-test "any text that isn't a design is reported and kept, whenever it's stored" {
+test "any text that isn't a design is reported and kept" {
+  set_time_limit(2m)
   text = each(
     "",
     "null",
@@ -39,7 +40,11 @@ test "any text that isn't a design is reported and kept, whenever it's stored" {
     expect not tab.is_visible(message) and tab.stored(:local, "design") == text
     tab.click("Quarter")
     expect tab.stored(:local, "design.unread") == text
+
+    // A page that's open keeps its own design, so there's nothing to report until it's reloaded.
     tab.store(:local, "design", text)
+    expect summary(tab)[2].contains("quarterly") and not tab.is_visible(message)
+    tab.reload()
   }
 }
 
