@@ -1,5 +1,5 @@
-import test_tabs { css, open_tab, role }
-import ./helpers { readout, sample_outcome }
+import test_tabs { BrowserTab, css, open_tab, role }
+import ./helpers { readout, sample_outcome, slide, summary }
 
 with test_tabs
 
@@ -80,4 +80,60 @@ test "there's room for four leaves, and a double click removes only one" {
   tab.double_click("Remove Leave 1")
   expect tab.texts(css("article h3")) == ["Leave 1", "Leave 2", "Leave 3", "Company sold", "Let go"]
   expect tab.value("Leave 1 days") == "90"
+}
+
+// A grant of 4,800 shares from Jan 1, 2027, where a sale releases half of what's unvested.
+fn open_with_leave_and_sale(policy: Str, from: Str, days: Int, sold: Str) -> BrowserTab {
+  tab = open_tab("/")
+  for (field, text) in [
+    ("Shares", "4800"),
+    ("Start date", "2027-01-01"),
+    ("Leave date", from),
+    ("Leave days", "{days}"),
+    ("Company sold date", sold),
+  ] {
+    tab.type(field, text)
+    tab.press("enter")
+  }
+
+  tab.click("Leave and sale")
+  tab.click(policy)
+  slide(tab, "At the sale (single trigger)", 50)
+  slide(tab, "If then let go (double trigger)", 0)
+  tab
+}
+
+fn expect_sale(tab: BrowserTab, date: Str, said: Str) {
+  expect tab.texts(css(`article[data-event="sale"] p`)) == [said]
+  expect summary(tab).has("{date}. {said}")
+}
+
+test "a sale says how many of the unvested shares a pause had put off" {
+  tab = open_with_leave_and_sale("Pauses", "2027-06-01", 2, "2028-01-02")
+  tab.type("Let go date", "2028-01-16")
+  tab.click(role(:button, "Resigns"))
+  expect_sale(
+    tab,
+    "Jan 2, 2028",
+    "The sale releases 2,400 shares, which is 50% of what was unvested. Leave had put off 1,200 of the unvested shares.",
+  )
+  expect readout(tab) == "In the end, on Jan 16, 2028 | 3,600 | 0 | 1,200 | 4,800"
+  tab.type("Company sold date", "2028-01-03")
+  expect_sale(
+    tab,
+    "Jan 3, 2028",
+    "The sale releases 1,800 shares, which is 50% of what was unvested.",
+  )
+  expect readout(tab) == "In the end, on Jan 16, 2028 | 3,000 | 0 | 1,800 | 4,800"
+}
+
+test "a sale says how many of the unvested shares were being held" {
+  tab = open_with_leave_and_sale("Catches up later", "2027-12-20", 120, "2028-03-15")
+  expect_sale(
+    tab,
+    "Mar 15, 2028",
+    "The sale releases 2,400 shares, which is 50% of what was unvested. Leave had put off 1,400 of the unvested shares.",
+  )
+  expect tab.texts(css(".schedule tbody tr", showing: "Apr 18, 2028"))
+    == ["Apr 18, 2028 Back from leave. Held shares vest +1,500 3,900 900 0"]
 }

@@ -60,6 +60,15 @@ pub fn History.balance_on(self, day: Size) -> Balance { @days[min(day, @last_day
 
 pub fn History.outcome(self) -> Balance { @balance_on(@last_day()) }
 
+// How many of the shares that the sale found unvested would have vested by the end of its day, if
+// there had been no leave.
+pub fn History.put_off_at_sale(self, day: Size) -> Int {
+  require day < @days.size
+
+  planned = @plan.installments.sum(one => if one.day <= day { one.shares } else { 0 })
+  planned - (@days[day].balance.vested - @days[day].gains.early())
+}
+
 // The day of the sale, if it leaves anything for being let go to release.
 pub fn History.protected_from(self) -> Size? {
   day = try @story.sale

@@ -103,9 +103,18 @@ fn of_sale(history: History, day: Size) -> List<Text> {
     "The sale releases {say.shares(released)}, which is {terms.sale_percent}% of what was unvested."
   }
 
-  if history.protected_from() is none { return [on_the_day] }
-  end = date(history, standing.window_end(terms, day))
-  [on_the_day, "The employee is protected through {end}."]
+  var sentences: List<Text> = [on_the_day]
+  put_off = history.put_off_at_sale(day)
+  if released > 0 and put_off > 0 {
+    sentences.push("Leave had put off {put_off.with_commas()} of the unvested shares.")
+  }
+
+  if history.protected_from() is not none {
+    end = date(history, standing.window_end(terms, day))
+    sentences.push("The employee is protected through {end}.")
+  }
+
+  sentences
 }
 
 fn of_departure(history: History, departure: Departure) -> List<Text> {

@@ -201,6 +201,12 @@ fn expect_sale(said: Str, terms: Terms, schedule: [Row]) {
   expect released == (released + left) * terms.sale_percent / 100
 
   var expected: List<Int> = if released == 0 { [] } else { [released, terms.sale_percent] }
+
+  // What leave put off is what someone with no events had by then, and this employee didn't.
+  on_time = downloaded(History(terms, Story {})).filter(other => other.date <= row.date)
+  put_off = on_time.sum(other => other.shares) - (terms.shares - released - left)
+  expect said.contains("Leave had put off") == (released > 0 and put_off > 0)
+  if released > 0 and put_off > 0 { expected.push(put_off) }
   if terms.let_go_percent > 0 and left > 0 {
     end = protected_through(terms, row.date)
     expect said.ends_with("protected through {say.date(end)}.")
