@@ -58,3 +58,16 @@ test "spare shares are counted, and the years are said to earn what their slider
   tab.click("More late")
   expect summary(tab)[0].ends_with("The years earn 10%, 20%, 30% and 40% of it, in that order.")
 }
+
+test "a hold says that leaving forfeits the held shares, even when nothing happens in the story" {
+  tab = open_tab("/")
+  for item in ["Sample stories", "Stays to the end", "Leave and sale", "Catches up later"] {
+    tab.click(item)
+  }
+
+  expect summary(tab)[4].ends_with(
+    "Someone who leaves before returning forfeits the held shares, whatever the reason, apart from any early release."
+  )
+  tab.click("Pauses")
+  expect not summary(tab)[4].contains("forfeits")
+}

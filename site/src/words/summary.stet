@@ -164,8 +164,7 @@ fn how_rounded(plan: Plan) -> Text {
 pub fn during_leave(terms: Terms) -> Text {
   match terms.leave {
     :continues => "Shares go on vesting as usual."
-    :holds =>
-      "Installments that fall due are held, and vest on the first day back. Later dates don't move."
+    :holds => "Installments that fall due are held, and vest on the first day back. Later dates don't move. Someone who leaves before returning forfeits the held shares, whatever the reason, apart from any early release."
     :pauses if terms.grace_days == 0 =>
       "The clock pauses. Each day away makes the remaining installments a day later."
     :pauses => "The clock pauses after the first {say.days(terms.grace_days)} of an absence. Each further day away makes the remaining installments a day later."

@@ -223,6 +223,7 @@ test "the summary agrees with the schedule when events meet" (seed: Int) {
 test "the words for leave and a sale give the figures that apply, and no others" (terms: Terms) {
   has_grace = terms.leave == :pauses and terms.grace_days > 0
   expect figures(during_leave(terms)) == if has_grace { [terms.grace_days] } else { [] }
+  expect during_leave(terms).contains("forfeits") == (terms.leave == :holds)
 
   var expected = List<Int>()
   if 0 < terms.sale_percent < 100 { expected.push(terms.sale_percent) }
