@@ -90,12 +90,15 @@ can't tell whether those are the rules that a real plan has.
 - **Installments follow the chosen weights and rounding.** The running total is rounded down, to the
   nearest share or up, as chosen. Or each installment is rounded down, and the spare shares go in
   the first or the last that has any weight. A year with no weight earns nothing.
+- **The count of spare shares** is just what that first or last installment has beyond its own part.
 - **The clock pauses** only if the terms say so, and then on just those days of an absence that come
   after the days allowed.
 - **Installments vest when they're due.** On every day before a departure, what has vested is exactly
   the installments so far, put off by any pause or hold, and what a sale released, up to the whole
   grant. Nothing is forfeited.
 - **A sale releases** its percentage of the shares that are unvested that day, rounded down.
+- **The count of shares that leave had put off** at a sale is the installments planned by the end of
+  that day, less those that had vested. It's never more than was unvested, and is zero with no leave.
 - **Being let go releases** its own percentage in the same way, from the day of a sale through the
   last day of protection, and at no other time. Resigning releases nothing.
 - **A departure forfeits all the rest** on its own day, and no total changes after it.
@@ -126,13 +129,16 @@ stop at the values that the views are handed.
 
 - **The words.** On generated designs, the figures on the cards and in the summary are compared with
   the downloaded schedule or with the terms, and each row's description with the story. Most of
-  those designs have events that fall on the same days. The wording is checked on examples.
+  those designs have events that fall on the same days. That includes when spare shares, and shares
+  that leave put off, are mentioned. The wording is checked on examples.
 - **The CSV and the staircase's steps** are compared with the rows, on generated designs too.
 - **Editing a design:** moving, adding and removing events, the common terms and sample stories, and
   that custom weights keep their shape when the length changes. So is that a link reads back the same.
 - **All that the page shows and does:** the drawing and its shaded periods, the table, dragging, undo,
   saving and links, and that no view or handler panics. Page tests read these back. They also leave
   each kind of gesture unfinished, to see that it's saved and that the next one doesn't disturb it.
+  They scroll from every slider and interrupt it, move *Length* after each kind of other change, and
+  open saved text that can't be read. Touches are Chromium's simulated ones, and not a real phone's.
 
 The totals are also checked against answers worked out by hand, and day by day against a separate
 plain model. That guards against a mistake that the code and the rulebook share.

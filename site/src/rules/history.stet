@@ -64,6 +64,7 @@ pub fn History.outcome(self) -> Balance { @balance_on(@last_day()) }
 // there had been no leave.
 pub fn History.put_off_at_sale(self, day: Size) -> Int {
   require day < @days.size
+  proved require @story.sale == some(day)
 
   planned = @plan.installments.sum(one => if one.day <= day { one.shares } else { 0 })
   planned - (@days[day].balance.vested - @days[day].gains.early())

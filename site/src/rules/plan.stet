@@ -94,9 +94,10 @@ pub fn Plan.shares_by_year(self) -> List<Int> {
 
 // The shares that are left over once each installment has been rounded down. Rounding the running
 // total leaves none over.
-pub fn Plan.spare_shares(self) -> Int {
+pub fn Plan.spare_shares(self) -> ShareCount {
+  claim never panics
+
   if @terms.rounding is :down | :nearest | :up { return 0 }
-  weights = period_weights(@terms)
-  whole = weights.sum()
-  @terms.shares - weights.sum(weight => @terms.shares * weight / whole)
+  parts = rounding.rounded_down(@terms.shares, period_weights(@terms))
+  @terms.shares - parts.sum()
 }

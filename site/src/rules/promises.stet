@@ -65,6 +65,19 @@ pub proof fn no_weight_earns_no_shares(plan: Plan, i: Size) {
     == rounding.lead(parts, plan.terms.shares, weights, i) + parts[i] * weights.sum()
 }
 
+// The shares that the page says are left over are what the first or the last installment with any
+// weight has, beyond its own part of the grant.
+pub proof fn spare_shares_are_counted(plan: Plan, i: Size) {
+  spec (terms, weights) = (plan.terms, chosen_weights(plan.terms))
+
+  require i < weights.size, weights[i] > 0
+  require terms.rounding == :spare_first and weights[..i].all(weight => weight == 0)
+    or terms.rounding == :spare_last and weights[i + 1..].all(weight => weight == 0)
+
+  claim plan.installments[i].shares
+    == terms.shares * weights[i] / weights.sum() + plan.spare_shares()
+}
+
 // An installment's date depends only on the start and on its own month.
 pub proof fn short_months_shift_nothing(plan: Plan, i: Size) {
   require i < plan.installments.size
@@ -137,6 +150,21 @@ pub proof fn releases_are_as_agreed(history: History, day: Size) {
   is_employed(history, day)
   remembers_the_sale(history, day)
   if story.sale is some(sale) { protection_ends_on_time(plan.terms, sale, day) }
+}
+
+// The shares that the page says leave had put off are those by which the employee was behind the
+// plan when the sale came. They're among the unvested ones, and without leave there are none.
+pub proof fn put_off_shares_are_counted(history: History, sale: Size) {
+  require sale < history.days.size, history.story.sale == some(sale)
+
+  spec (plan, story, put_off) = (history.plan, history.story, history.put_off_at_sale(sale))
+  claim put_off == plan.due_by(sale) - rulebook.scheduled(plan, story, sale)
+  claim 0 <= put_off <= plan.terms.shares - rulebook.scheduled(plan, story, sale)
+  claim if story.leaves.is_empty() { put_off == 0 }
+
+  earns_as_agreed(history, sale)
+  schedule_never_falls(plan, story, sale)
+  catches_up(plan, story, sale)
 }
 
 // The last day of protection, which the page shows and the rules apply.

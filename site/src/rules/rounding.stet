@@ -108,6 +108,19 @@ fn with_spare(shares: Int, weights: [Int], receiver: Size) -> List<Int> {
     if i != receiver { result[i] == shares * weight / weights.sum() }
   }
 
+  var parts = rounded_down(shares, weights)
+  parts[receiver] += shares - parts.sum()
+  parts
+}
+
+// Each weight's part, without its fraction of a share.
+pub fn rounded_down(shares: Int, weights: [Int]) -> List<Int> {
+  proved require 0 <= shares <= max_factor
+  proved require weights.all(weight => weight >= 0), 0 < weights.sum() <= max_factor
+  claim result.size == weights.size and 0 <= result.sum() <= shares
+  claim every part in result { part >= 0 }
+  claim every i, weight in weights { result[i] == shares * weight / weights.sum() }
+
   whole = weights.sum()
   var parts = List<Int>()
   for at, weight in weights {
@@ -117,7 +130,5 @@ fn with_spare(shares: Int, weights: [Int], receiver: Size) -> List<Int> {
     parts.push(shares * weight / whole)
   }
 
-  prove 0 <= parts.sum() <= shares
-  parts[receiver] += shares - parts.sum()
   parts
 }

@@ -95,6 +95,8 @@ fn held(history: History, away: Absence) -> Text {
 }
 
 fn of_sale(history: History, day: Size) -> List<Text> {
+  proved require history.story.sale == some(day)
+
   if day > history.last_day() { return [too_late(history)] }
   (terms, released) = (history.plan.terms, history.days[day].gains.at_sale)
   on_the_day: Text = if released == 0 {
