@@ -103,3 +103,14 @@ test "an interruption puts back what each finger did, unless that finger had lif
   tab.click("Undo")
   expect readout(tab) == sample_outcome and tab.is_disabled("Undo")
 }
+
+test "a finger that goes on moving after the browser has taken it changes nothing" {
+  tab = open_on_phone()
+  push(tab, "Length", 0.34, 0.78)
+  tab.fire_event("Length", "pointercancel")
+  tab.finger_move("Length", 2.0, 12.0)
+  tab.finger_up()
+  expect tab.value("Length") == "4" and readout(tab) == sample_outcome and tab.is_disabled("Undo")
+  tab.press_in("Length", "right")
+  expect tab.value("Length") == "5"
+}
