@@ -13,10 +13,13 @@ It's written in Stet, whose pages are experimental, and it has only been tried i
 
 ## Using it
 
-- **Terms** are on two tabs. *Common terms* has six sets to start from.
+- **Terms** are on three tabs. *Common terms* has six sets to start from.
 - **Events** are the flags. Drag one, type its date on its card, or move it with the arrow keys: a
   day at a time, or a month with Shift. Escape cancels a drag. *Sample stories* tries the edge cases.
-- **Point at the staircase** to read the totals on any day.
+- **Add leave** puts the new leave after the others, without touching them. If they run to the end
+  of the 20 years, it takes the latest gap that it fits in.
+- **Point at the staircase** to read the totals on any day. Its axis gives percentages and shares,
+  with a ≈ where a line falls between two whole shares.
 - **Take it away** as a copied summary, a CSV file, a printout or a link.
 
 There's no server. Each change is saved in the browser as it's shown, and a link carries the design
@@ -53,15 +56,51 @@ Real plans differ on these points, and this page makes one choice for each.
 - Leaves that overlap or touch are one absence, with one allowance of days before the pause. Each of
   their cards describes the whole absence.
 - Installments that are held during leave count as unvested, so leaving before the return forfeits
-  them, whatever the reason, apart from any early release. The summary says so under *During leave*.
-- An early release is a percentage of the shares that are unvested that day, rounded down. It comes
+  them under Forfeit, apart from any early release. The summary says so under *During leave*.
+- A sale or protection releases a percentage of what's unvested that day, rounded down. It comes
   off the end of the schedule, so the next installments keep their size.
 - Shares that leave has put off are unvested too, so leave can swell a sale's release, and someone
   who leaves soon afterward can keep more than if they'd taken none. When a sale releases shares, its
   card and the summary say how many of the unvested ones leave had put off, if any.
-- Protection after a sale includes its last day, runs on through leave, and doesn't cover resigning.
+- Protection after a sale includes its last day, runs on through leave, and covers only Let go.
 - On a single day, an installment comes first, then a sale, and then a departure.
 - Events are kept as days since the start, so they move with the start date.
+
+### Leaving
+
+Resigns and Dismissed for cause always forfeit what's unvested. Let go, Retires, and Death or
+disability each have one of these terms.
+
+- **Forfeit** releases nothing.
+- **Pro rata** waives the waiting period. It owes each completed period's installment, and the next
+  one's times the days served in that period over all its days, rounded down. Periods follow the
+  frequency from the start, even those that earn nothing.
+- **Extra months** adds 1 to 24 to the whole months served, and owes what the plan vests in that many,
+  so the waiting period still applies. A month is served on the start's day of the month, or a shorter
+  month's last day. Each time this term is chosen, it starts at 12.
+- **Everything** owes the whole grant.
+- **Keep vesting** forfeits nothing, and installments go on. Any absence ends with the last day of
+  work, without a row, and held shares vest the next day. Later leave does nothing and has no rows,
+  though it's still drawn. A later sale releases its percentage, and protects nobody.
+
+Paused days aren't served, but other days of leave are. On the last day of work, after any installment
+and sale, the term releases what's owed less the installments that have vested, up to what's unvested.
+A sale's release isn't deducted. Except under Keep vesting, the rest is then forfeited.
+
+Someone who is let go while protected gets the larger of the two releases, and a tie is put down to
+protection. Under Keep vesting, protection's release comes off the end, and the rest goes on vesting.
+
+*Executive* gives Let go 12 extra months, Retires Pro rata, and Death or disability Everything. The
+other common terms, the first screen, and links and saved designs from before there were such terms
+have Forfeit throughout.
+
+These must always hold:
+
+- Leaving later for the same reason never ends with fewer shares, unless protection has run out.
+- No term gives fewer vested shares than Forfeit on any day, or changes any day before the departure.
+- Old links and saved designs have the same schedule as before.
+
+### Limits
 
 A grant has up to a billion shares, lasts 1 to 10 whole years, and starts between 1970 and 2199. A
 story has up to four leaves of up to 730 days, one sale and one departure, all starting within 20
