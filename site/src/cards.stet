@@ -1,7 +1,7 @@
 // A card for each life event, which has its exact details and says what it did.
 import icons { Icon }
 import ./chart/flags { icon_for }
-import ./controls { Choice, DateField, NumberField }
+import ./controls { DateField, NumberField }
 import ./designer
 import ./rules/calendar
 import ./rules/design { Design }
@@ -99,17 +99,18 @@ table date_label(kind: Kind) -> Str {
 view ReasonChoice(current: Story) {
   departure = current.departure else return
 
-  <Choice
-    label="Why"
-    options={Reason.all}
-    chosen={departure.reason}
-    on.pick={designer.try_story(Story {
-      ..current,
-      departure: Departure { ..departure, reason: value },
-    })}
-  >
-    view name(reason) {
-      if reason == :let_go { "Let go" } else { "Resigns" }
-    }
-  </Choice>
+  <label class="reason">
+    "Why"
+    <select
+      value={departure.reason}
+      on.change={set_story(Story {
+        ..current,
+        departure: Departure { ..departure, reason: value },
+      })}
+    >
+      for reason in Reason.all {
+        <option value={reason.name}>{events.reason_name(reason)}</option>
+      }
+    </select>
+  </label>
 }

@@ -31,7 +31,7 @@ test "an event's details can be typed, and its flag follows" {
   tab.type("Leave days", "365")
   tab.press("enter")
   tab.type("Let go date", "2029-01-29")
-  tab.click(role(:button, "Resigns"))
+  tab.type("Why", "Resigns")
   expect tab.texts(css(".flag"))
     == ["Leave Jun 1, 2027", "Company sold Jun 29, 2029", "Resigns Jan 29, 2029"]
   expect tab.has_text(css("article p"), "The waiting period had 1 day left.")
@@ -111,7 +111,7 @@ fn expect_sale(tab: BrowserTab, date: Str, said: Str) {
 test "a sale says how many of the unvested shares a pause had put off" {
   tab = open_with_leave_and_sale("Pauses", "2027-06-01", 2, "2028-01-02")
   tab.type("Let go date", "2028-01-16")
-  tab.click(role(:button, "Resigns"))
+  tab.type("Why", "Resigns")
   expect_sale(
     tab,
     "Jan 2, 2028",
@@ -136,4 +136,17 @@ test "a sale says how many of the unvested shares were being held" {
   )
   expect tab.texts(css(".schedule tbody tr", showing: "Apr 18, 2028"))
     == ["Apr 18, 2028 Back from leave. Held shares vest +1,500 3,900 900 0"]
+}
+
+test "the flag, the card, the summary, the schedule and the download name the reason" {
+  (tab, reason) =
+    (open_tab("/"), each("Resigns", "Dismissed for cause", "Retires", "Death or disability"))
+  tab.type("Why", reason)
+  expect tab.texts(css(".flag"))[2] == "{reason} Feb 4, 2030"
+  expect tab.texts(css("article h3"))[2] == reason and tab.texts(css(".summary dt"))[9] == reason
+  expect tab.texts(css(".schedule tbody tr")).last() == "Feb 4, 2030 {reason} – 8,000 0 4,000"
+  tab.click("Download CSV")
+  expect tab.downloads()[0].text().trim().ends_with("2030-02-04,{reason},0,8000,0,4000")
+  tab.click("Undo")
+  expect readout(tab) == sample_outcome and tab.value("Why") == "let_go"
 }

@@ -11,7 +11,7 @@ pub type LeaveDays = Int where 1 <= it <= max_leave_days
 
 pub data Leave { from: Day, days: LeaveDays }
 
-pub type Reason = resigns | let_go
+pub type Reason = resigns | for_cause | let_go | retires | death_or_disability
 
 // `day` is the last day of work.
 pub data Departure { day: Day, reason: Reason }

@@ -3,7 +3,7 @@ import ../rules/absence { Absence }
 import ../rules/calendar
 import ../rules/history { History, eve }
 import ../rules/standing
-import ../rules/story { Departure, Grip, Leave }
+import ../rules/story { Departure, Grip, Leave, Reason }
 import ./say
 
 pub fn describe(history: History, grip: Grip) -> Text {
@@ -149,7 +149,16 @@ fn protection(history: History, departure: Departure) -> Text? {
     (:let_go, none) => "There had been no sale, so there was no protection."
     (:let_go, some(end)) if end < departure.day =>
       "The protection had ended {say.days(departure.day - end)} earlier."
-    (:resigns, some(end)) if departure.day <= end => "The protection doesn't cover resigning."
+    (reason, some(end)) if reason != :let_go and departure.day <= end =>
+      "The protection doesn't cover {leaving_by(reason)}."
     else => none
   }
+}
+
+table leaving_by(reason: Reason) -> Str {
+  :resigns             => "resigning"
+  :for_cause           => "dismissal for cause"
+  :let_go              => "being let go"
+  :retires             => "retiring"
+  :death_or_disability => "death or disability"
 }

@@ -84,6 +84,12 @@ test "a departure says why the protection did or didn't apply" {
     .ends_with("3,500. The protection had ended 1 day earlier.")
   expect about_leaving(399, :resigns, 370)
     .ends_with("3,500. The protection doesn't cover resigning.")
+  expect about_leaving(399, :for_cause, 370)
+    .ends_with("3,500. The protection doesn't cover dismissal for cause.")
+  expect about_leaving(399, :retires, 370)
+    .ends_with("3,500. The protection doesn't cover retiring.")
+  expect about_leaving(399, :death_or_disability, 370)
+    .ends_with("3,500. The protection doesn't cover death or disability.")
   expect about_leaving(369, :let_go, 370)
     .ends_with("There had been no sale, so there was no protection.")
   expect about_leaving(360, :resigns, none)
@@ -238,7 +244,8 @@ fn expect_departure(said: Str, terms: Terms, schedule: [Row]) {
   if released == 0 and terms.let_go_percent > 0 and last.forfeited > 0 {
     is_let_go = last.what.contains("Let go")
     expect said.contains("no sale") == (is_let_go and end is none)
-    expect said.contains("doesn't cover resigning") == (not is_let_go and is_protected)
+    expect said.contains("doesn't cover") == (not is_let_go and is_protected)
+    expect said.contains("cover resigning") == (last.what.contains("Resigns") and is_protected)
     if is_let_go and not is_protected and end is some(through) {
       expected.push(time.days_between(through, last.date))
     }

@@ -1,10 +1,18 @@
 // What each life event is called.
-import ../rules/story { Grip, Story }
+import ../rules/story { Grip, Reason, Story }
 
 pub fn title(story: Story, grip: Grip) -> Text {
   match grip {
     :leave(i) | :leave_end(i) => if story.leaves.size == 1 { "Leave" } else { "Leave {i + 1}" }
     :sale => "Company sold"
-    :departure => if story.departure?.reason == :let_go { "Let go" } else { "Resigns" }
+    :departure => reason_name(story.departure?.reason else return "")
   }
+}
+
+pub table reason_name(reason: Reason) -> Str {
+  :resigns             => "Resigns"
+  :for_cause           => "Dismissed for cause"
+  :let_go              => "Let go"
+  :retires             => "Retires"
+  :death_or_disability => "Death or disability"
 }

@@ -2,6 +2,7 @@
 import csv
 import time { Date }
 import ../rules/history { History }
+import ../rules/story { Reason }
 import ./rows { Row, rows, to_csv }
 
 // The schedule as someone who downloads it would read it.
@@ -39,6 +40,14 @@ pub fn released_by(row: Row, event: Str) -> Int {
   (_, rest) = row.what.cut_text("{event}, releasing ")
   figures(rest else return 0)[0]
 }
+
+pub const reason_names: List<(Reason, Text)> = [
+  (:resigns, "Resigns"),
+  (:for_cause, "Dismissed for cause"),
+  (:let_go, "Let go"),
+  (:retires, "Retires"),
+  (:death_or_disability, "Death or disability"),
+]
 
 // The shares of a row that weren't released early.
 pub fn on_schedule(row: Row) -> Int {

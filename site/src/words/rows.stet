@@ -8,6 +8,7 @@ import ../rules/calendar
 import ../rules/history { History, eve }
 import ../rules/schedule { Entry, ends_leave, entries, is_worth_listing, starts_leave }
 import ../rules/story { Kind }
+import ./events
 import ./say
 
 pub data Row {
@@ -87,10 +88,8 @@ fn happenings(history: History, entry: Entry) -> List<Text> {
   if gains.scheduled > 0 and held > 0 { said.push("Held shares vest") }
   if gains.scheduled > held { said.push(installment_name(history, day)) }
   if today.is_sale { said.push(with_release("Company sold", gains.at_sale)) }
-  match today.departure {
-    some(:let_go) => said.push(with_release("Let go", gains.when_let_go))
-    some(:resigns) => said.push("Resigns")
-    none => {}
+  if today.departure is some(reason) {
+    said.push(with_release(events.reason_name(reason), gains.when_let_go))
   }
 
   said

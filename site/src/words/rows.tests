@@ -1,7 +1,7 @@
 import ../rules/helpers { busy_designs, standard }
 import ../rules/story { Departure, Leave, Story }
 import ../rules/terms { Terms }
-import ./reading { downloaded, on_schedule }
+import ./reading { downloaded, on_schedule, reason_names }
 
 fn lines(terms: Terms, story: Story) -> List<Text> {
   to_csv(rows(History(terms, story))).lines()[1..].map(line => Text(line.trim()))
@@ -58,10 +58,12 @@ fn expect_rows(terms: Terms, story: Story) {
     expect row.what.contains("Leave starts") == (today.is_on_leave and not yesterday.is_on_leave)
     expect row.what.contains("Back from leave") == (yesterday.is_on_leave and not today.is_on_leave)
     expect row.what.contains("Company sold") == today.is_sale
-    expect row.what.contains("Let go") == (today.departure == :let_go)
-    expect row.what.contains("Resigns") == (today.departure == :resigns)
+    for (reason, name) in reason_names {
+      expect row.what.contains(name) == (today.departure == reason)
+    }
+
     expect (row.kind is none)
-      == not ["eave", "sold", "Let go", "Resigns"].any(word => row.what.contains(word))
+      == (today.departure is none and not ["eave", "sold"].any(word => row.what.contains(word)))
     expect (on_schedule(row) > 0)
       == ["Installment", "Waiting", "Held"].any(word => row.what.contains(word))
     if row.what.contains("Installment") or row.what.contains("Waiting") {
