@@ -12,7 +12,7 @@ test "the summary gives the sample's terms and story" {
     "The running total is rounded down, so a fraction of a share waits for a later installment.",
     "The clock pauses. Each day away makes the remaining installments a day later.",
     "The sale itself releases nothing. An employee who is let go within 1 year is protected, and gets 50% of the shares that are unvested then.",
-    "Vested shares are kept. Any that are still unvested after the last day of work are forfeited.",
+    "Vested shares are kept. Someone who resigns, is dismissed for cause, is let go, retires or leaves through death or disability forfeits any shares that are still unvested after the last day of work.",
     "Jun 14, 2028. The clock pauses for 120 days, so every later installment comes that much later.",
     "Jun 29, 2029. Nothing is released on the day. The employee is protected through Jun 29, 2030.",
     "Feb 4, 2030. The employee keeps 10,000 shares and forfeits 2,000. Being let go while protected released 2,000 shares early.",

@@ -24,10 +24,8 @@ pub fn Balance.vest(edit self, due: Size) -> ShareCount {
   shares
 }
 
-// Vests a part of the unvested shares, rounded down, and returns how many that was.
-pub fn Balance.release(edit self, percent: Percent) -> ShareCount {
-  @vest(@unvested * percent / 100)
-}
+// A part of the unvested shares, rounded down.
+pub fn Balance.part(self, percent: Percent) -> ShareCount { @unvested * percent / 100 }
 
 pub fn Balance.forfeit(edit self) {
   @forfeited += @unvested

@@ -4,7 +4,7 @@ import ./calendar
 import ./design { Design }
 import ./rounding { Rounding }
 import ./story { Departure, Leave, Reason, Story }
-import ./terms { Frequency, LeavePolicy, Terms }
+import ./terms { Frequency, LeavePolicy, LeavingTerm, Terms }
 import ./weighting { Weighting }
 
 pub fn date(text: Str) -> Date { Date.parse(text) else panic("that isn't a date") }
@@ -28,6 +28,8 @@ fn one_of<T: Copy + Owned>(edit rng: random.Rng, choices: [T]) -> T {
   choices[rng.below(choices.size)]
 }
 
+pub const leaving_terms: List<LeavingTerm> = [:forfeit, :everything]
+
 fn busy_terms(edit rng: random.Rng) -> Terms {
   weightings: List<Weighting> = [:even, :front_loaded, :back_loaded, :custom([60, 0, 40])]
   terms = Terms {
@@ -43,6 +45,9 @@ fn busy_terms(edit rng: random.Rng) -> Terms {
     sale_percent: one_of(edit rng, [0, 25, 90, 100]),
     let_go_percent: one_of(edit rng, [0, 33, 100]),
     window_months: one_of(edit rng, [1, 6, 24]),
+    if_let_go: one_of(edit rng, leaving_terms),
+    if_retires: one_of(edit rng, leaving_terms),
+    if_death_or_disability: one_of(edit rng, leaving_terms),
   }
 
   terms.with_years(1 + rng.below(3))

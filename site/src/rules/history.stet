@@ -66,8 +66,7 @@ pub fn History.put_off_at_sale(self, day: Size) -> Int {
   require day < @days.size
   proved require @story.sale == some(day)
 
-  planned = @plan.installments.sum(one => if one.day <= day { one.shares } else { 0 })
-  planned - (@days[day].balance.vested - @days[day].gains.early())
+  @plan.total_by(day) - (@days[day].balance.vested - @days[day].gains.early())
 }
 
 // The day of the sale, if it leaves anything for being let go to release.
@@ -76,7 +75,7 @@ pub fn History.protected_from(self) -> Size? {
   if day > @last_day() or @plan.terms.let_go_percent == 0 { return none }
 
   // Someone who is let go on the day of the sale was still protected by it.
-  vested_at_sale = @days[day].balance.vested - @days[day].gains.when_let_go
+  vested_at_sale = @days[day].balance.vested - @days[day].gains.on_leaving()
   if vested_at_sale == @plan.terms.shares { none } else { day }
 }
 

@@ -68,6 +68,13 @@ pub spec fn Plan.due_by(self, day: Int) -> Int {
   @installments.sum(installment => if installment.day <= day { installment.shares } else { 0 })
 }
 
+pub fn Plan.total_by(self, day: Int) -> ShareCount {
+  claim result == @due_by(day)
+  claim never panics
+
+  @installments.sum(installment => if installment.day <= day { installment.shares } else { 0 })
+}
+
 pub fn Plan.due_on(self, day: Int) -> ShareCount {
   claim result == @due_by(day) - @due_by(day - 1)
   claim never panics

@@ -2,7 +2,7 @@
 // the days. The model gives each installment a date, and then applies the sale and the departure.
 import ./helpers { busy_designs }
 import ./story { Departure, Leave, Reason, Story }
-import ./terms { Terms }
+import ./terms { LeavingTerm, Terms }
 
 data Payment { day: Int, shares: Int }
 
@@ -79,13 +79,30 @@ fn model_balance(terms: Terms, story: Story, payments: [Payment], day: Int) -> (
 
   departure = story.departure else return (vested, 0)
   if day < departure.day { return (vested, 0) }
+  unvested = terms.shares - vested
+  var release = 0
   if departure.reason == :let_go and story.sale is some(sale) {
     if sale <= departure.day <= model_day(terms, sale, terms.window_months) {
-      vested += (terms.shares - vested) * terms.let_go_percent / 100
+      release = unvested * terms.let_go_percent / 100
     }
   }
 
+  owed = model_owed(terms, departure)
+  vested += max(release, min(owed - paid_by(payments, departure.day), unvested))
   (vested, terms.shares - vested)
+}
+
+fn model_term(terms: Terms, reason: Reason) -> LeavingTerm {
+  if reason == :let_go { return terms.if_let_go }
+  if reason == :retires { return terms.if_retires }
+  if reason == :death_or_disability { terms.if_death_or_disability } else { :forfeit }
+}
+
+fn model_owed(terms: Terms, departure: Departure) -> Int {
+  match model_term(terms, departure.reason) {
+    :forfeit => 0
+    :everything => terms.shares
+  }
 }
 
 fn paid_by(payments: [Payment], day: Int) -> Int {

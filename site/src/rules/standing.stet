@@ -2,8 +2,9 @@
 // before, so nothing that happens later can reach back and change it.
 import ./balance { Balance }
 import ./calendar
+import ./leaving
 import ./plan { Plan }
-import ./story { Happenings }
+import ./story { Happenings, Reason }
 import ./terms { ShareCount, Terms }
 
 // By this day every leave is over, and the clock has since had time to run through any plan.
@@ -24,9 +25,18 @@ pub data Standing {
 }
 
 // The shares that vested on one day, by their cause.
-pub data Gains { scheduled: ShareCount = 0, at_sale: ShareCount = 0, when_let_go: ShareCount = 0 }
+pub data Gains {
+  scheduled: ShareCount = 0,
+  at_sale: ShareCount = 0,
+  // A leaver's release is put down to protection after a sale, or else to the term for their
+  // reason.
+  when_let_go: ShareCount = 0,
+  by_term: ShareCount = 0,
+}
 
-pub fn Gains.early(self) -> Int { @at_sale + @when_let_go }
+pub fn Gains.on_leaving(self) -> Int { @when_let_go + @by_term }
+
+pub fn Gains.early(self) -> Int { @at_sale + @on_leaving() }
 
 pub fn Gains.total(self) -> Int { @scheduled + @early() }
 
@@ -53,22 +63,19 @@ pub fn Standing.after(self, plan: Plan, day: Size, today: Happenings) -> Standin
   spec unsold = @balance.unvested - result.gains.scheduled
   claim result.gains.at_sale
     == if today.is_sale { unsold * plan.terms.sale_percent / 100 } else { 0 }
-  claim result.gains.when_let_go
-    == if today.departure == :let_go and result.is_in_window(day) {
-      (unsold - result.gains.at_sale) * plan.terms.let_go_percent / 100
-    } else {
-      0
-    }
+  spec protected = if today.departure == :let_go and result.is_in_window(day) {
+    (unsold - result.gains.at_sale) * plan.terms.let_go_percent / 100
+  } else {
+    0
+  }
+
+  claim result.gains.when_let_go == if result.gains.by_term > protected { 0 } else { protected }
 
   var next = Standing { ..self, gains: Gains {} }
   next.advance_clock(plan.terms, today.is_on_leave)
   next.vest_installments(plan, today.is_on_leave)
   if today.is_sale { next.sell(plan.terms, day) }
-  if today.departure == :let_go and next.is_in_window(day) {
-    next.gains.when_let_go = next.balance.release(plan.terms.let_go_percent)
-  }
-
-  if today.departure is not none { next.balance.forfeit() }
+  if today.departure is some(reason) { next.depart(plan, day, reason) }
   next
 }
 
@@ -95,8 +102,26 @@ fn Standing.vest_installments(edit self, plan: Plan, is_on_leave: Bool) {
 fn Standing.sell(edit self, terms: Terms, day: Size) {
   require day <= latest_day
 
-  @gains.at_sale = @balance.release(terms.sale_percent)
+  @gains.at_sale = @balance.vest(@balance.part(terms.sale_percent))
   @window_end = window_end(terms, day)
+}
+
+fn Standing.depart(edit self, plan: Plan, day: Size, reason: Reason) {
+  term = plan.terms.on_leaving(reason)
+  is_protected = reason == :let_go and @is_in_window(day)
+  by_protection = if is_protected { @balance.part(plan.terms.let_go_percent) } else { 0 }
+  by_term = match leaving.owed_ahead(plan, term, @clock) {
+    some(ahead) => min(@held + ahead, @balance.unvested)
+    none => 0
+  }
+
+  if by_term > by_protection {
+    @gains.by_term = @balance.vest(by_term)
+  } else {
+    @gains.when_let_go = @balance.vest(by_protection)
+  }
+
+  @balance.forfeit()
 }
 
 pub fn window_end(terms: Terms, sale_day: Size) -> Size {

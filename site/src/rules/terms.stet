@@ -1,6 +1,7 @@
 // The terms that a plan administrator chooses.
 import time { Date }
 import ./rounding { Rounding }
+import ./story { Reason }
 import ./weighting { Percent, Weighting, stretch }
 
 pub const max_shares = 1_000_000_000
@@ -29,6 +30,9 @@ pub table Frequency | months: Int | per_year: Int {
 // employee is back.
 pub type LeavePolicy = continues | pauses | holds
 
+// What someone who leaves gets of the shares that are still unvested.
+pub type LeavingTerm = forfeit | everything
+
 pub data Terms {
   shares: Shares,
   start: Start,
@@ -46,7 +50,19 @@ pub data Terms {
   // The part that's released to someone who is let go within `window_months` of a sale.
   let_go_percent: Percent = 0,
   window_months: WindowMonths = 12,
+  if_let_go: LeavingTerm = :forfeit,
+  if_retires: LeavingTerm = :forfeit,
+  if_death_or_disability: LeavingTerm = :forfeit,
 } where cliff_months <= years * 12 and weighting.fits(years)
+
+pub fn Terms.on_leaving(self, reason: Reason) -> LeavingTerm {
+  match reason {
+    :resigns | :for_cause => :forfeit
+    :let_go => @if_let_go
+    :retires => @if_retires
+    :death_or_disability => @if_death_or_disability
+  }
+}
 
 pub fn Terms.year_weights(self) -> List<Int> {
   claim result.size == @years and result.sum() > 0

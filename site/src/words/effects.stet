@@ -4,6 +4,7 @@ import ../rules/calendar
 import ../rules/history { History, eve }
 import ../rules/standing
 import ../rules/story { Departure, Grip, Leave, Reason }
+import ./events
 import ./say
 
 pub fn describe(history: History, grip: Grip) -> Text {
@@ -87,11 +88,19 @@ fn held(history: History, away: Absence) -> Text {
   waiting = min(history.days[away.until - 1].held, left)
   if waiting == 0 {
     "No installment falls due during the absence, so nothing is held."
+  } else if is_settled_by_term(history, away) {
+    "The absence holds up {say.shares(waiting)} until {date(history, away.until - 1)}, the last day of work."
   } else if away.until > history.last_day() {
     "The absence holds up {say.shares(waiting)}, and the grant ends before the employee is back."
   } else {
     "The absence holds up {say.shares(waiting)} until {date(history, away.until)}, the first day back."
   }
+}
+
+// Whether the absence ends with a departure whose term releases the held shares.
+fn is_settled_by_term(history: History, away: Absence) -> Bool {
+  history.story.on(away.until - 1).departure is some(reason)
+    and history.plan.terms.on_leaving(reason) != :forfeit
 }
 
 fn of_sale(history: History, day: Size) -> List<Text> {
@@ -131,8 +140,32 @@ fn of_departure(history: History, departure: Departure) -> List<Text> {
     sentences.push("The waiting period had {say.days(history.cliff_day() - departure.day)} left.")
   }
 
-  if protection(history, departure) is some(sentence) { sentences.push(sentence) }
+  // Whichever made the release is told first.
+  (by_term, by_protection) = (term_release(history, departure), protection(history, departure))
+  is_protected = history.days[departure.day].gains.when_let_go > 0
+  for said in if is_protected { [by_protection, by_term] } else { [by_term, by_protection] } {
+    if said is some(sentence) { sentences.push(sentence) }
+  }
+
   sentences
+}
+
+// Says what the term for this reason released.
+fn term_release(history: History, departure: Departure) -> Text? {
+  require departure.day < history.days.size
+
+  (last, term) = (history.days[departure.day], history.plan.terms.on_leaving(departure.reason))
+  did: Text = if last.gains.when_let_go > 0 {
+    "would have released no more"
+  } else {
+    "released {say.shares(last.gains.by_term)}"
+  }
+
+  release = "The {events.term_name(term)} term {did}"
+  match term {
+    :forfeit => none
+    :everything => "{release}."
+  }
 }
 
 // Says what the terms for being let go after a sale did, or why they did nothing.
@@ -144,7 +177,12 @@ fn protection(history: History, departure: Departure) -> Text? {
     return "Being let go while protected released {say.shares(last.gains.when_let_go)} early."
   }
 
-  if history.plan.terms.let_go_percent == 0 or last.balance.forfeited == 0 { return none }
+  if history.plan.terms.let_go_percent == 0 { return none }
+  if departure.reason == :let_go and last.is_in_window(departure.day) and last.gains.by_term > 0 {
+    return "The protection would have released fewer, so it adds nothing."
+  }
+
+  if last.balance.forfeited == 0 { return none }
   match (departure.reason, last.window_end) {
     (:let_go, none) => "There had been no sale, so there was no protection."
     (:let_go, some(end)) if end < departure.day =>

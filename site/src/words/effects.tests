@@ -3,7 +3,9 @@ import time { Date }
 import ../rules/helpers { busy_designs, standard }
 import ../rules/story { Leave, Reason, Story }
 import ../rules/terms { Terms }
-import ./reading { days_after, downloaded, figures, on_schedule, released_by }
+import ./reading {
+  days_after, downloaded, figures, on_schedule, reason_in, released_by, released_on_leaving,
+}
 import ./rows { Row }
 
 const spring_off = Story { leaves: [Leave { from: 390, days: 60 }] }
@@ -96,6 +98,15 @@ test "a departure says why the protection did or didn't apply" {
     == "The employee keeps 0 shares and forfeits 4,800. The waiting period had 5 days left."
 }
 
+test "Everything releases what's unvested, and a tie is put down to protection" {
+  story = Story { sale: 370, departure: Departure { day: 399, reason: :let_go } }
+  terms = Terms { ..standard(), if_let_go: :everything, let_go_percent: 99 }
+  expect describe(History(terms, story), :departure)
+    == "The employee keeps 4,800 shares and forfeits 0. The Everything term released 3,500 shares. The protection would have released fewer, so it adds nothing."
+  expect describe(History(Terms { ..terms, let_go_percent: 100 }, story), :departure)
+    == "The employee keeps 4,800 shares and forfeits 0. Being let go while protected released 3,500 shares early. The Everything term would have released no more."
+}
+
 test "an event that comes too late says so" {
   expect about_leaving(1462, :resigns, none)
     == "Everything has vested by then, so this changes nothing."
@@ -172,6 +183,9 @@ fn expect_hold(said: Str, terms: Terms, schedule: [Row], absence: ListedAbsence)
     back = schedule.first_where(row => row.date == absence.until) else never
     expect back.what.contains("Held shares vest") and on_schedule(back) >= held
     expect back.what.contains("Installment") == (on_schedule(back) > held)
+  } else if reason_in(final) is some(reason) and terms.on_leaving(reason) != :forfeit {
+    expect figures(said) == [held, final.date.day, final.date.year] and final.shares >= held
+    expect said.contains("until {say.date(final.date)}, the last day of work")
   } else {
     expect said.contains("ends before the employee is back") and figures(said) == [held]
   }
@@ -203,7 +217,7 @@ fn protected_through(terms: Terms, sold: Date) -> Date {
 fn expect_sale(said: Str, terms: Terms, schedule: [Row]) {
   row = schedule.first_where(row => row.what.contains("Company sold")) else never
   released = released_by(row, "Company sold")
-  left = row.unvested + row.forfeited + released_by(row, "Let go")
+  left = row.unvested + row.forfeited + released_on_leaving(row)
   expect released == (released + left) * terms.sale_percent / 100
 
   var expected: List<Int> = if released == 0 { [] } else { [released, terms.sale_percent] }
@@ -235,14 +249,21 @@ fn expect_departure(said: Str, terms: Terms, schedule: [Row]) {
   days_short = time.days_between(last.date, cliff) + paused
   if terms.cliff_months > 0 and days_short > 0 and last.forfeited > 0 { expected.push(days_short) }
 
-  released = released_by(last, "Let go")
-  if released > 0 { expected.push(released) }
   end = schedule
     .first_where(row => row.what.contains("Company sold"))
     .map(sale => protected_through(terms, sale.date))
   is_protected = end is some(through) and last.date <= through
-  if released == 0 and terms.let_go_percent > 0 and last.forfeited > 0 {
-    is_let_go = last.what.contains("Let go")
+  (released, is_let_go) = (released_on_leaving(last), last.what.contains("Let go"))
+  term = terms.on_leaving(reason_in(last) else never)
+  percent = if is_let_go and is_protected { terms.let_go_percent } else { 0 }
+  by_protection =
+    released > 0 and released == (released + last.unvested + last.forfeited) * percent / 100
+  expect said.contains("while protected released") == by_protection
+  expect said.contains("term released") == (term != :forfeit and not by_protection)
+  expect said.contains("would have released fewer")
+    == (percent > 0 and released > 0 and not by_protection)
+  if by_protection or term != :forfeit { expected.push(released) }
+  if not by_protection and terms.let_go_percent > 0 and last.forfeited > 0 {
     expect said.contains("no sale") == (is_let_go and end is none)
     expect said.contains("doesn't cover") == (not is_let_go and is_protected)
     expect said.contains("cover resigning") == (last.what.contains("Resigns") and is_protected)

@@ -1,5 +1,6 @@
-// What each life event is called.
+// What each life event is called, and each term for leaving.
 import ../rules/story { Grip, Reason, Story }
+import ../rules/terms { LeavingTerm }
 
 pub fn title(story: Story, grip: Grip) -> Text {
   match grip {
@@ -15,4 +16,11 @@ pub table reason_name(reason: Reason) -> Str {
   :let_go              => "Let go"
   :retires             => "Retires"
   :death_or_disability => "Death or disability"
+}
+
+pub fn term_name(term: LeavingTerm) -> Str {
+  match term {
+    :forfeit => "Forfeit"
+    :everything => "Everything"
+  }
 }

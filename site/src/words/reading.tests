@@ -49,9 +49,17 @@ pub const reason_names: List<(Reason, Text)> = [
   (:death_or_disability, "Death or disability"),
 ]
 
+pub fn reason_in(row: Row) -> Reason? {
+  (try reason_names.first_where(((_, name)) => row.what.contains(name))).0
+}
+
+pub fn released_on_leaving(row: Row) -> Int {
+  reason_names.sum(((_, name)) => released_by(row, name))
+}
+
 // The shares of a row that weren't released early.
 pub fn on_schedule(row: Row) -> Int {
-  row.shares - released_by(row, "Company sold") - released_by(row, "Let go")
+  row.shares - released_by(row, "Company sold") - released_on_leaving(row)
 }
 
 pub fn days_after(date: Date, days: Int) -> Date {

@@ -89,7 +89,7 @@ fn happenings(history: History, entry: Entry) -> List<Text> {
   if gains.scheduled > held { said.push(installment_name(history, day)) }
   if today.is_sale { said.push(with_release("Company sold", gains.at_sale)) }
   if today.departure is some(reason) {
-    said.push(with_release(events.reason_name(reason), gains.when_let_go))
+    said.push(with_release(events.reason_name(reason), gains.on_leaving()))
   }
 
   said

@@ -23,9 +23,9 @@ pub fn percent(part: Int, whole: Int) -> Text {
   if tenths % 10 == 0 { "{tenths / 10}%" } else { "{tenths / 10}.{tenths % 10}%" }
 }
 
-pub fn list(items: [Text]) -> Text {
+pub fn list(items: [Text], joiner: Str = "and") -> Text {
   if items.size < 2 { return items.join("") }
-  "{items[..items.size - 1].join(", ")} and {items[items.size - 1]}"
+  "{items[..items.size - 1].join(", ")} {joiner} {items[items.size - 1]}"
 }
 
 pub fn counted(count: Int, noun: Str) -> Text {

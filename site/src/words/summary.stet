@@ -5,7 +5,8 @@ import ../rules/calendar
 import ../rules/history { History }
 import ../rules/plan { Installment, Plan }
 import ../rules/rounding { Rounding }
-import ../rules/terms { Frequency, Terms }
+import ../rules/story { Reason }
+import ../rules/terms { Frequency, LeavingTerm, Terms }
 import ./effects
 import ./events
 import ./say
@@ -23,10 +24,7 @@ pub fn of_terms(plan: Plan) -> List<Point> {
     Point { topic: "Rounding", text: how_rounded(plan) },
     Point { topic: "During leave", text: during_leave(terms) },
     Point { topic: "In a sale", text: in_a_sale(terms) },
-    Point {
-      topic: "On leaving",
-      text: "Vested shares are kept. Any that are still unvested after the last day of work are forfeited.",
-    },
+    Point { topic: "On leaving", text: on_leaving(terms) },
   ]
 }
 
@@ -164,11 +162,20 @@ fn how_rounded(plan: Plan) -> Text {
 pub fn during_leave(terms: Terms) -> Text {
   match terms.leave {
     :continues => "Shares go on vesting as usual."
-    :holds => "Installments that fall due are held, and vest on the first day back. Later dates don't move. Someone who leaves before returning forfeits the held shares, whatever the reason, apart from any early release."
+    :holds => "Installments that fall due are held, and vest on the first day back. Later dates don't move. {held_on_leaving(terms)}"
     :pauses if terms.grace_days == 0 =>
       "The clock pauses. Each day away makes the remaining installments a day later."
     :pauses => "The clock pauses after the first {say.days(terms.grace_days)} of an absence. Each further day away makes the remaining installments a day later."
   }
+}
+
+fn held_on_leaving(terms: Terms) -> Text {
+  forfeiting = reasons_with(terms, :forfeit)
+  if forfeiting.size == Reason.all.size {
+    return "Someone who leaves before returning forfeits the held shares, whatever the reason, apart from any early release."
+  }
+
+  "Someone who {any_of(forfeiting)} before returning forfeits the held shares, apart from any early release. Any other leaver keeps them."
 }
 
 pub fn in_a_sale(terms: Terms) -> Text {
@@ -192,5 +199,48 @@ pub fn in_a_sale(terms: Terms) -> Text {
     )
   }
 
+  if 0 < terms.let_go_percent < 100 and terms.if_let_go != :forfeit {
+    sentences.push(
+      "If the {events.term_name(terms.if_let_go)} term releases more, they get that instead."
+    )
+  }
+
   sentences.join(" ")
+}
+
+// Reasons that have the same term share a sentence.
+fn on_leaving(terms: Terms) -> Text {
+  var sentences: List<Text> = ["Vested shares are kept."]
+  for reason in Reason.all {
+    term = terms.on_leaving(reason)
+    alike = reasons_with(terms, term)
+    if alike.first() == reason { sentences.push(leaving_rule(alike, term)) }
+  }
+
+  sentences.join(" ")
+}
+
+pub fn leaving_rule(reasons: [Reason], term: LeavingTerm) -> Text {
+  outcome: Text = match term {
+    :forfeit => "forfeits any shares that are still unvested after the last day of work."
+    :everything => "gets everything that's unvested, on the last day of work."
+  }
+
+  "Someone who {any_of(reasons)} {outcome}"
+}
+
+fn reasons_with(terms: Terms, term: LeavingTerm) -> List<Reason> {
+  Reason.all.filter(reason => terms.on_leaving(reason) == term)
+}
+
+fn any_of(reasons: [Reason]) -> Text {
+  say.list(reasons.map(reason => Text(verb(reason))), joiner: "or")
+}
+
+table verb(reason: Reason) -> Str {
+  :resigns             => "resigns"
+  :for_cause           => "is dismissed for cause"
+  :let_go              => "is let go"
+  :retires             => "retires"
+  :death_or_disability => "leaves through death or disability"
 }

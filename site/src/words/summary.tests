@@ -51,6 +51,25 @@ test "each kind of early release is described" {
   expect both.contains("within 18 months is protected, and gets all of the shares")
 }
 
+test "held shares and protection are described as the terms for leaving have them" {
+  terms = Terms { ..standard(), leave: :holds, let_go_percent: 50, if_let_go: :everything }
+  expect during_leave(terms).ends_with(
+    "Someone who resigns, is dismissed for cause, retires or leaves through death or disability before returning forfeits the held shares, apart from any early release. Any other leaver keeps them."
+  )
+  expect in_a_sale(terms).ends_with("If the Everything term releases more, they get that instead.")
+}
+
+test "On leaving gives each reason once, with its own term" (terms: Terms) {
+  sentences = on_leaving(terms).split_text("Someone who").list()
+  for i, word in ["resigns", "for cause", "let go", "retires", "death or disability"] {
+    [said] = sentences.filter(sentence => sentence.contains(word)) else panic("it's given once")
+    expect said.contains(match terms.on_leaving(Reason.all[i]) {
+      :forfeit => "forfeits any shares"
+      :everything => "gets everything"
+    })
+  }
+}
+
 test "the story is told in the order that it happens" {
   story = Story { leaves: [Leave { from: 900, days: 5 }, Leave { from: 9, days: 5 }], sale: 400 }
   expect of_story(History(standard(), story)).map(point => point.topic)
