@@ -40,3 +40,15 @@ pub fn day_of_month(start: Date, months: Int) -> Int {
 
   day_on(start, months_after(start, months))
 }
+
+// How many whole months have passed by this day.
+pub fn months_by(start: Date, day: Size) -> Size {
+  require 1000 <= start.year <= 9000, day < 28 * max_months
+  claim never panics
+  claim 28 * result <= day
+  claim day_of_month(start, result) <= day < day_of_month(start, result + 1)
+
+  date = date_on(start, day)
+  months = (date.year - start.year) * 12 + date.month - start.month
+  if day_of_month(start, months) <= day { months } else { months - 1 }
+}

@@ -12,6 +12,15 @@ pub fn date(text: Str) -> Date { Date.parse(text) else panic("that isn't a date"
 // Four years with a one-year wait, and 100 shares a month, from the last day of a long month.
 pub fn standard() -> Terms { Terms { shares: 4800, start: date("2027-01-31") } }
 
+// The same from New Year's Day, and a date as a day of that grant.
+pub fn from_new_year() -> Terms { Terms { ..standard(), start: date("2027-01-01") } }
+
+pub fn day_for(text: Str) -> story.Day { calendar.day_on(from_new_year().start, date(text)) }
+
+pub fn left_on(text: Str, reason: Reason) -> Story {
+  Story { departure: Departure { day: day_for(text), reason } }
+}
+
 // A generated Story seldom has events that meet. In these short grants, most events fall on or
 // beside an installment, or another event.
 pub fn busy_designs(seed: Int) -> List<Design> {
@@ -28,7 +37,7 @@ fn one_of<T: Copy + Owned>(edit rng: random.Rng, choices: [T]) -> T {
   choices[rng.below(choices.size)]
 }
 
-pub const leaving_terms: List<LeavingTerm> = [:forfeit, :everything]
+pub const leaving_terms: List<LeavingTerm> = [:forfeit, :pro_rata, :everything]
 
 fn busy_terms(edit rng: random.Rng) -> Terms {
   weightings: List<Weighting> = [:even, :front_loaded, :back_loaded, :custom([60, 0, 40])]

@@ -87,7 +87,7 @@ fn model_balance(terms: Terms, story: Story, payments: [Payment], day: Int) -> (
     }
   }
 
-  owed = model_owed(terms, departure)
+  owed = model_owed(terms, story, departure)
   vested += max(release, min(owed - paid_by(payments, departure.day), unvested))
   (vested, terms.shares - vested)
 }
@@ -98,9 +98,30 @@ fn model_term(terms: Terms, reason: Reason) -> LeavingTerm {
   if reason == :death_or_disability { terms.if_death_or_disability } else { :forfeit }
 }
 
-fn model_owed(terms: Terms, departure: Departure) -> Int {
+fn model_served(terms: Terms, story: Story, last_day: Int) -> Int {
+  if terms.leave != :pauses { return last_day }
+  paused = model_absences(story)
+    .sum(((from, back)) => max(min(back, last_day + 1) - from - terms.grace_days, 0))
+  max(last_day - paused, 0)
+}
+
+fn model_pro_rata(terms: Terms, served: Int) -> Int {
+  (weights, months) = (model_weights(terms), terms.frequency.months)
+  for i in 0..weights.size {
+    (from, to) = (model_day(terms, 0, i * months), model_day(terms, 0, (i + 1) * months))
+    if served >= to { continue }
+    (before, after) = (model_total(terms, weights, i), model_total(terms, weights, i + 1))
+    return before + (after - before) * (served - from) / (to - from)
+  }
+
+  terms.shares
+}
+
+fn model_owed(terms: Terms, story: Story, departure: Departure) -> Int {
+  served = model_served(terms, story, departure.day)
   match model_term(terms, departure.reason) {
     :forfeit => 0
+    :pro_rata => model_pro_rata(terms, served)
     :everything => terms.shares
   }
 }

@@ -31,7 +31,7 @@ pub table Frequency | months: Int | per_year: Int {
 pub type LeavePolicy = continues | pauses | holds
 
 // What someone who leaves gets of the shares that are still unvested.
-pub type LeavingTerm = forfeit | everything
+pub type LeavingTerm = forfeit | pro_rata | everything
 
 pub data Terms {
   shares: Shares,

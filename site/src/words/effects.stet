@@ -2,6 +2,8 @@
 import ../rules/absence { Absence }
 import ../rules/calendar
 import ../rules/history { History, eve }
+import ../rules/leaving
+import ../rules/plan { Plan }
 import ../rules/standing
 import ../rules/story { Departure, Grip, Leave, Reason }
 import ./events
@@ -137,7 +139,9 @@ fn of_departure(history: History, departure: Departure) -> List<Text> {
   if outcome.forfeited > 0
       and departure.day < history.cliff_day()
       and history.plan.terms.cliff_months > 0 {
-    sentences.push("The waiting period had {say.days(history.cliff_day() - departure.day)} left.")
+    wait = "The waiting period had {say.days(history.cliff_day() - departure.day)} left"
+    is_waived = history.plan.terms.on_leaving(departure.reason) == :pro_rata
+    sentences.push(if is_waived { "{wait}, and is waived." } else { "{wait}." })
   }
 
   // Whichever made the release is told first.
@@ -164,8 +168,22 @@ fn term_release(history: History, departure: Departure) -> Text? {
   release = "The {events.term_name(term)} term {did}"
   match term {
     :forfeit => none
+    :pro_rata => "{release}, for {periods_served(history.plan, last.clock)}."
     :everything => "{release}."
   }
+}
+
+fn periods_served(plan: Plan, clock: Int) -> Text {
+  require clock <= standing.latest_day
+
+  served = leaving.progress(plan.terms, clock)
+
+  // A hold can outlast the plan, and then there's no next period.
+  if served.periods >= plan.installments.size {
+    return say.counted(plan.installments.size, "completed period")
+  }
+
+  "{say.counted(served.periods, "completed period")} and {served.days} of {say.days(served.out_of)}"
 }
 
 // Says what the terms for being let go after a sale did, or why they did nothing.

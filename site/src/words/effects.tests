@@ -2,7 +2,7 @@
 import time { Date }
 import ../rules/helpers { busy_designs, standard }
 import ../rules/story { Leave, Reason, Story }
-import ../rules/terms { Terms }
+import ../rules/terms { LeavingTerm, Terms }
 import ./reading {
   days_after, downloaded, figures, on_schedule, reason_in, released_by, released_on_leaving,
 }
@@ -236,6 +236,22 @@ fn expect_sale(said: Str, terms: Terms, schedule: [Row]) {
   expect figures(said) == expected
 }
 
+// What a term says of the time served, for someone whose clock has reached this date.
+fn service_figures(terms: Terms, term: LeavingTerm, reached: Date) -> List<Int> {
+  var months = 0
+  while month_end(terms, months + 1) <= reached { months += 1 }
+  if term != :pro_rata { return [] }
+  length = terms.frequency.months
+  if months >= terms.years * 12 { return [terms.years * 12 / length] }
+  periods = months / length
+  (from, to) = (month_end(terms, periods * length), month_end(terms, (periods + 1) * length))
+  [periods, time.days_between(from, reached), time.days_between(from, to)]
+}
+
+fn month_end(terms: Terms, months: Int) -> Date {
+  terms.start.plus_months(months) else panic("it's in the calendar")
+}
+
 fn expect_departure(said: Str, terms: Terms, schedule: [Row]) {
   last = schedule[schedule.size - 1]
   var expected: List<Int> = [last.vested, last.forfeited]
@@ -263,6 +279,7 @@ fn expect_departure(said: Str, terms: Terms, schedule: [Row]) {
   expect said.contains("would have released fewer")
     == (percent > 0 and released > 0 and not by_protection)
   if by_protection or term != :forfeit { expected.push(released) }
+  expected.extend(service_figures(terms, term, max(days_after(last.date, -paused), terms.start)))
   if not by_protection and terms.let_go_percent > 0 and last.forfeited > 0 {
     expect said.contains("no sale") == (is_let_go and end is none)
     expect said.contains("doesn't cover") == (not is_let_go and is_protected)

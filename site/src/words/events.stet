@@ -21,6 +21,7 @@ pub table reason_name(reason: Reason) -> Str {
 pub fn term_name(term: LeavingTerm) -> Str {
   match term {
     :forfeit => "Forfeit"
+    :pro_rata => "Pro rata"
     :everything => "Everything"
   }
 }

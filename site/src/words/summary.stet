@@ -217,12 +217,24 @@ fn on_leaving(terms: Terms) -> Text {
     if alike.first() == reason { sentences.push(leaving_rule(alike, term)) }
   }
 
+  if Reason.all.any(reason => terms.on_leaving(reason) is :pro_rata) {
+    sentences.push(
+      if terms.leave == :pauses {
+        "Paused days don't count as served."
+      } else {
+        "Days of leave count as served."
+      }
+    )
+    if terms.sale_percent > 0 { sentences.push("What a sale released isn't deducted.") }
+  }
+
   sentences.join(" ")
 }
 
 pub fn leaving_rule(reasons: [Reason], term: LeavingTerm) -> Text {
   outcome: Text = match term {
     :forfeit => "forfeits any shares that are still unvested after the last day of work."
+    :pro_rata => "gets shares pro rata, with no waiting period: each completed period's installment, and part of the next for the days served, rounded down. The rest is forfeited."
     :everything => "gets everything that's unvested, on the last day of work."
   }
 

@@ -65,6 +65,7 @@ test "On leaving gives each reason once, with its own term" (terms: Terms) {
     [said] = sentences.filter(sentence => sentence.contains(word)) else panic("it's given once")
     expect said.contains(match terms.on_leaving(Reason.all[i]) {
       :forfeit => "forfeits any shares"
+      :pro_rata => "pro rata, with no waiting period"
       :everything => "gets everything"
     })
   }
