@@ -37,7 +37,9 @@ fn one_of<T: Copy + Owned>(edit rng: random.Rng, choices: [T]) -> T {
   choices[rng.below(choices.size)]
 }
 
-pub const leaving_terms: List<LeavingTerm> = [:forfeit, :pro_rata, :everything]
+pub const leaving_terms: List<LeavingTerm> = [
+  :forfeit, :pro_rata, :extra_months(1), :extra_months(8), :everything,
+]
 
 fn busy_terms(edit rng: random.Rng) -> Terms {
   weightings: List<Weighting> = [:even, :front_loaded, :back_loaded, :custom([60, 0, 40])]

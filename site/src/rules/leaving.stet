@@ -11,6 +11,9 @@ pub fn owed_ahead(plan: Plan, term: LeavingTerm, clock: Int) -> ShareCount? {
   owed = match term {
     :forfeit => return none
     :pro_rata => pro_rata(plan, clock)
+    :extra_months(extra) => plan.total_by(
+      calendar.day_of_month(plan.terms.start, months_served(plan.terms, clock) + extra)
+    )
     :everything => plan.terms.shares
   }
 

@@ -117,11 +117,19 @@ fn model_pro_rata(terms: Terms, served: Int) -> Int {
   terms.shares
 }
 
+fn model_extra_months(terms: Terms, served: Int, extra: Int) -> Int {
+  var months = extra
+  while model_day(terms, 0, months - extra + 1) <= served { months += 1 }
+  if months < terms.cliff_months { return 0 }
+  model_total(terms, model_weights(terms), min(months, terms.years * 12) / terms.frequency.months)
+}
+
 fn model_owed(terms: Terms, story: Story, departure: Departure) -> Int {
   served = model_served(terms, story, departure.day)
   match model_term(terms, departure.reason) {
     :forfeit => 0
     :pro_rata => model_pro_rata(terms, served)
+    :extra_months(extra) => model_extra_months(terms, served, extra)
     :everything => terms.shares
   }
 }

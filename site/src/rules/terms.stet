@@ -8,6 +8,7 @@ pub const max_shares = 1_000_000_000
 pub const max_years = 10
 pub const max_window_months = 24
 pub const max_grace_days = 365
+pub const max_extra_months = 24
 pub const first_start = Date { year: 1970, month: 1, day: 1 }
 pub const last_start = Date { year: 2199, month: 12, day: 31 }
 
@@ -18,6 +19,7 @@ pub type Years = Int where 1 <= it <= max_years
 pub type Months = Int where 0 <= it <= 12 * max_years
 pub type WindowMonths = Int where 1 <= it <= max_window_months
 pub type GraceDays = Int where 0 <= it <= max_grace_days
+pub type ExtraMonths = Int where 1 <= it <= max_extra_months
 
 pub table Frequency | months: Int | per_year: Int {
   monthly           | 1           | 12
@@ -31,7 +33,7 @@ pub table Frequency | months: Int | per_year: Int {
 pub type LeavePolicy = continues | pauses | holds
 
 // What someone who leaves gets of the shares that are still unvested.
-pub type LeavingTerm = forfeit | pro_rata | everything
+pub type LeavingTerm = forfeit | pro_rata | extra_months(ExtraMonths) | everything
 
 pub data Terms {
   shares: Shares,

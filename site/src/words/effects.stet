@@ -169,6 +169,10 @@ fn term_release(history: History, departure: Departure) -> Text? {
   match term {
     :forfeit => none
     :pro_rata => "{release}, for {periods_served(history.plan, last.clock)}."
+    :extra_months(extra) => {
+      served = leaving.months_served(history.plan.terms, last.clock)
+      "{release}, for {say.counted(served, "whole month")} served and {say.counted(extra, "extra month")}."
+    }
     :everything => "{release}."
   }
 }

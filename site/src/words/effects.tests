@@ -240,6 +240,7 @@ fn expect_sale(said: Str, terms: Terms, schedule: [Row]) {
 fn service_figures(terms: Terms, term: LeavingTerm, reached: Date) -> List<Int> {
   var months = 0
   while month_end(terms, months + 1) <= reached { months += 1 }
+  if term is :extra_months(extra) { return [months, extra] }
   if term != :pro_rata { return [] }
   length = terms.frequency.months
   if months >= terms.years * 12 { return [terms.years * 12 / length] }

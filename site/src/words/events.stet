@@ -22,6 +22,7 @@ pub fn term_name(term: LeavingTerm) -> Str {
   match term {
     :forfeit => "Forfeit"
     :pro_rata => "Pro rata"
+    :extra_months(_) => "Extra months"
     :everything => "Everything"
   }
 }

@@ -1,7 +1,8 @@
 // Leavers worked out by hand. The grant has 4,800 shares from Jan 1, 2027, and earns 100 a month.
-import ../rules/helpers { day_for, from_new_year, left_on }
+import ../rules/calendar
+import ../rules/helpers { date, day_for, from_new_year, left_on }
 import ../rules/history { History }
-import ../rules/story { Leave, Story }
+import ../rules/story { Departure, Leave, Reason, Story }
 import ../rules/terms { Terms }
 import ./effects { describe }
 import ./summary
@@ -58,4 +59,48 @@ test "a period that earns nothing still counts as one" {
     .ends_with("released 0 shares, for 23 completed periods and 15 of 31 days.")
   expect card(terms, left_on("2029-01-16", :retires))
     .ends_with("released 48 shares, for 24 completed periods and 15 of 31 days.")
+}
+
+test "extra months have to reach the end of the waiting period" {
+  terms = Terms { ..from_new_year(), if_let_go: :extra_months(3) }
+  expect card(terms, left_on("2027-09-30", :let_go))
+    == "The employee keeps 0 shares and forfeits 4,800. The waiting period had 93 days left. The Extra months term released 0 shares, for 8 whole months served and 3 extra months."
+  expect card(terms, left_on("2027-10-01", :let_go))
+    == "The employee keeps 1,200 shares and forfeits 3,600. The waiting period had 92 days left. The Extra months term released 1,200 shares, for 9 whole months served and 3 extra months."
+}
+
+test "a short month is served on its last day" {
+  terms = Terms { ..from_new_year(), start: date("2027-01-31"), if_let_go: :extra_months(1) }
+  (last_day, kept, months) = each(("2029-02-27", "2,500", 24), ("2029-02-28", "2,600", 25))
+  day = calendar.day_on(terms.start, date(last_day))
+  said = card(terms, Story { departure: Departure { day, reason: :let_go } })
+  expect said.starts_with("The employee keeps {kept} shares")
+  expect said.ends_with("released 100 shares, for {months} whole months served and 1 extra month.")
+}
+
+fn after_a_sale(reason: Reason, extra: terms.ExtraMonths) -> Text {
+  terms = Terms {
+    ..from_new_year(),
+    sale_percent: 25,
+    let_go_percent: 50,
+    if_let_go: :extra_months(extra),
+    if_retires: :pro_rata,
+  }
+
+  card(terms, Story { ..left_on("2029-03-10", reason), sale: day_for("2029-01-15") })
+}
+
+test "being let go gets the larger release, and a sale's isn't deducted" {
+  expect after_a_sale(:let_go, 12)
+    == "The employee keeps 4,400 shares and forfeits 400. The Extra months term released 1,200 shares, for 26 whole months served and 12 extra months. The protection would have released fewer, so it adds nothing."
+  for extra in [6, 8] {
+    expect after_a_sale(:let_go, extra)
+      == "The employee keeps 4,000 shares and forfeits 800. Being let go while protected released 800 shares early. The Extra months term would have released no more, for 26 whole months served and {extra} extra months."
+  }
+
+  expect after_a_sale(:let_go, 24).starts_with(
+    "The employee keeps 4,800 shares and forfeits 0. The Extra months term released 1,600 shares,"
+  )
+  expect after_a_sale(:retires, 12)
+    == "The employee keeps 3,229 shares and forfeits 1,571. The Pro rata term released 29 shares, for 26 completed periods and 9 of 31 days. The protection doesn't cover retiring."
 }

@@ -217,7 +217,7 @@ fn on_leaving(terms: Terms) -> Text {
     if alike.first() == reason { sentences.push(leaving_rule(alike, term)) }
   }
 
-  if Reason.all.any(reason => terms.on_leaving(reason) is :pro_rata) {
+  if Reason.all.any(reason => terms.on_leaving(reason) is :pro_rata | :extra_months(_)) {
     sentences.push(
       if terms.leave == :pauses {
         "Paused days don't count as served."
@@ -235,6 +235,7 @@ pub fn leaving_rule(reasons: [Reason], term: LeavingTerm) -> Text {
   outcome: Text = match term {
     :forfeit => "forfeits any shares that are still unvested after the last day of work."
     :pro_rata => "gets shares pro rata, with no waiting period: each completed period's installment, and part of the next for the days served, rounded down. The rest is forfeited."
+    :extra_months(extra) => "has {say.counted(extra, "extra month")} added to the whole months served, and gets what the plan vests in that many. The waiting period still applies, and the rest is forfeited."
     :everything => "gets everything that's unvested, on the last day of work."
   }
 

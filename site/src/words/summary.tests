@@ -66,6 +66,7 @@ test "On leaving gives each reason once, with its own term" (terms: Terms) {
     expect said.contains(match terms.on_leaving(Reason.all[i]) {
       :forfeit => "forfeits any shares"
       :pro_rata => "pro rata, with no waiting period"
+      :extra_months(extra) => "has {extra} extra month"
       :everything => "gets everything"
     })
   }
