@@ -3,7 +3,7 @@
 import ./history { History }
 import ./rulebook { is_away }
 
-// `until` is the first day back, or the day after the history's last, if that ends first.
+// `until` is the first day back, unless the job or the history ends first. Then it's the day after.
 pub data Absence { from: Size, until: Size } where from < until
 
 // The absence that includes a day of leave.

@@ -38,7 +38,7 @@ fn one_of<T: Copy + Owned>(edit rng: random.Rng, choices: [T]) -> T {
 }
 
 pub const leaving_terms: List<LeavingTerm> = [
-  :forfeit, :pro_rata, :extra_months(1), :extra_months(8), :everything,
+  :forfeit, :pro_rata, :extra_months(1), :extra_months(8), :everything, :keep_vesting,
 ]
 
 fn busy_terms(edit rng: random.Rng) -> Terms {

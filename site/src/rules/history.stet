@@ -72,7 +72,7 @@ pub fn History.put_off_at_sale(self, day: Size) -> Int {
 // The day of the sale, if it leaves anything for being let go to release.
 pub fn History.protected_from(self) -> Size? {
   day = try @story.sale
-  if day > @last_day() or @plan.terms.let_go_percent == 0 { return none }
+  if day > @last_day() or @story.has_left(day) or @plan.terms.let_go_percent == 0 { return none }
 
   // Someone who is let go on the day of the sale was still protected by it.
   vested_at_sale = @days[day].balance.vested - @days[day].gains.on_leaving()

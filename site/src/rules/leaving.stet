@@ -9,7 +9,7 @@ pub fn owed_ahead(plan: Plan, term: LeavingTerm, clock: Int) -> ShareCount? {
   require clock <= latest_day
 
   owed = match term {
-    :forfeit => return none
+    :forfeit | :keep_vesting => return none
     :pro_rata => pro_rata(plan, clock)
     :extra_months(extra) => plan.total_by(
       calendar.day_of_month(plan.terms.start, months_served(plan.terms, clock) + extra)

@@ -43,7 +43,9 @@ fn model_total(terms: Terms, weights: [Int], count: Size) -> Int {
 fn model_absences(story: Story) -> List<(Int, Int)> {
   var absences = List<(Int, Int)>()
   for leave in story.leaves.sorted_by(leave => leave.from) {
-    back = leave.from + leave.days
+    var back = leave.from + leave.days
+    if story.departure is some(departure) { back = min(back, departure.day + 1) }
+    if back <= leave.from { continue }
     if absences.last() is some((_, end)) and leave.from <= end {
       absences[absences.size - 1].1 = max(end, back)
     } else {
@@ -68,18 +70,20 @@ fn model_payments(terms: Terms, story: Story) -> List<Payment> {
   })
 }
 
-// The shares that are vested and forfeited at the end of a day.
-fn model_balance(terms: Terms, story: Story, payments: [Payment], day: Int) -> (Int, Int) {
-  worked_until = min(day, story.departure?.day else day)
-  var vested = paid_by(payments, worked_until)
-  if story.sale is some(sale) and sale <= worked_until {
+// The shares that installments and a sale have vested by the end of a day.
+fn model_earned(terms: Terms, story: Story, payments: [Payment], day: Int) -> Int {
+  vested = paid_by(payments, day)
+  if story.sale is some(sale) and sale <= day {
     released = (terms.shares - paid_by(payments, sale)) * terms.sale_percent / 100
-    vested = min(vested + released, terms.shares)
+    return min(vested + released, terms.shares)
   }
 
-  departure = story.departure else return (vested, 0)
-  if day < departure.day { return (vested, 0) }
-  unvested = terms.shares - vested
+  vested
+}
+
+fn model_release(terms: Terms, story: Story, payments: [Payment]) -> Int {
+  departure = story.departure else return 0
+  unvested = terms.shares - model_earned(terms, story, payments, departure.day)
   var release = 0
   if departure.reason == :let_go and story.sale is some(sale) {
     if sale <= departure.day <= model_day(terms, sale, terms.window_months) {
@@ -88,8 +92,26 @@ fn model_balance(terms: Terms, story: Story, payments: [Payment], day: Int) -> (
   }
 
   owed = model_owed(terms, story, departure)
-  vested += max(release, min(owed - paid_by(payments, departure.day), unvested))
-  (vested, terms.shares - vested)
+  max(release, min(owed - paid_by(payments, departure.day), unvested))
+}
+
+// The shares that are vested and forfeited at the end of a day.
+fn model_balance(
+  terms: Terms,
+  story: Story,
+  payments: [Payment],
+  release: Int,
+  day: Int,
+) -> (Int, Int) {
+  earned = model_earned(terms, story, payments, day)
+  departure = story.departure else return (earned, 0)
+  if day < departure.day { return (earned, 0) }
+  if model_term(terms, departure.reason) == :keep_vesting {
+    return (min(earned + release, terms.shares), 0)
+  }
+
+  kept = model_earned(terms, story, payments, departure.day) + release
+  (kept, terms.shares - kept)
 }
 
 fn model_term(terms: Terms, reason: Reason) -> LeavingTerm {
@@ -127,7 +149,7 @@ fn model_extra_months(terms: Terms, served: Int, extra: Int) -> Int {
 fn model_owed(terms: Terms, story: Story, departure: Departure) -> Int {
   served = model_served(terms, story, departure.day)
   match model_term(terms, departure.reason) {
-    :forfeit => 0
+    :forfeit | :keep_vesting => 0
     :pro_rata => model_pro_rata(terms, served)
     :extra_months(extra) => model_extra_months(terms, served, extra)
     :everything => terms.shares
@@ -140,10 +162,11 @@ fn paid_by(payments: [Payment], day: Int) -> Int {
 
 fn expect_agreement(terms: Terms, story: Story) {
   (history, payments) = (History(terms, story), model_payments(terms, story))
+  release = model_release(terms, story, payments)
   for day in 0..history.days.size + 40 {
     balance = history.balance_on(day)
     expect (day, (balance.vested, balance.forfeited))
-      == (day, model_balance(terms, story, payments, day))
+      == (day, model_balance(terms, story, payments, release, day))
   }
 }
 

@@ -7,8 +7,17 @@ import ./plan { Plan }
 import ./story { Departure, Story }
 import ./terms { Terms }
 
+// Any absence ends with the last day of work.
 pub spec fn is_away(story: Story, day: Int) -> Bool {
+  if story.departure is some(left) and left.day < day { return false }
   any leave in story.leaves { leave.from <= day < leave.from + leave.days }
+}
+
+// Someone who has left doesn't come back.
+pub spec fn is_first_day_back(story: Story, day: Int) -> Bool {
+  is_away(story, day - 1)
+    and not is_away(story, day)
+    and (story.departure is not some(left) or day <= left.day)
 }
 
 // The clock stops on each day of an absence that comes after the days allowed.

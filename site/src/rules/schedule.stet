@@ -16,7 +16,8 @@ pub spec fn is_worth_listing(history: History, day: Size) -> Bool {
       and (history.balance_on(day) != history.balance_on(day - 1)
         or story.sale == some(day)
         or (story.departure is some(left) and left.day == day)
-        or rulebook.is_away(story, day) != rulebook.is_away(story, day - 1))
+        or (rulebook.is_away(story, day) and not rulebook.is_away(story, day - 1))
+        or rulebook.is_first_day_back(story, day))
 }
 
 pub fn entries(history: History) -> List<Entry> {
@@ -60,9 +61,9 @@ pub fn starts_leave(history: History, day: Size) -> Bool {
 
 pub fn ends_leave(history: History, day: Size) -> Bool {
   require day < history.days.size
-  claim result
-    == (rulebook.is_away(history.story, day - 1) and not rulebook.is_away(history.story, day))
+  claim result == rulebook.is_first_day_back(history.story, day)
 
+  if history.story.has_left(day) { return false }
   day > 0 and history.days[day - 1].days_away > 0 and history.days[day].days_away == 0
 }
 

@@ -121,7 +121,7 @@ fn Standing.depart(edit self, plan: Plan, day: Size, reason: Reason) {
     @gains.when_let_go = @balance.vest(by_protection)
   }
 
-  @balance.forfeit()
+  if term != :keep_vesting { @balance.forfeit() }
 }
 
 pub fn window_end(terms: Terms, sale_day: Size) -> Size {

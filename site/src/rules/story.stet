@@ -26,9 +26,12 @@ pub data Happenings { is_on_leave: Bool, is_sale: Bool, departure: Reason? }
 // The first day back at work.
 pub fn Leave.back(self) -> Int { @from + @days }
 
+// Whether this day is after the last day of work.
+pub fn Story.has_left(self, day: Int) -> Bool { @departure is some(last) and last.day < day }
+
 pub fn Story.on(self, day: Int) -> Happenings {
   Happenings {
-    is_on_leave: @leaves.any(leave => leave.from <= day < leave.back()),
+    is_on_leave: not @has_left(day) and @leaves.any(leave => leave.from <= day < leave.back()),
     is_sale: @sale is some(sold) and sold == day,
     departure: if @departure is some(last) and last.day == day { last.reason } else { none },
   }

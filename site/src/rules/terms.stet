@@ -33,7 +33,7 @@ pub table Frequency | months: Int | per_year: Int {
 pub type LeavePolicy = continues | pauses | holds
 
 // What someone who leaves gets of the shares that are still unvested.
-pub type LeavingTerm = forfeit | pro_rata | extra_months(ExtraMonths) | everything
+pub type LeavingTerm = forfeit | pro_rata | extra_months(ExtraMonths) | everything | keep_vesting
 
 pub data Terms {
   shares: Shares,

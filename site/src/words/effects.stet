@@ -6,6 +6,7 @@ import ../rules/leaving
 import ../rules/plan { Plan }
 import ../rules/standing
 import ../rules/story { Departure, Grip, Leave, Reason }
+import ../rules/terms { LeavingTerm }
 import ./events
 import ./say
 
@@ -26,11 +27,13 @@ fn date(history: History, day: Size) -> Text {
   say.date(calendar.date_on(history.plan.terms.start, day))
 }
 
+const after_leaving = "This comes after the last day of work, so it changes nothing."
+
 fn too_late(history: History) -> Text {
   if history.outcome().forfeited == 0 {
     "Everything has vested by then, so this changes nothing."
   } else {
-    "This comes after the last day of work, so it changes nothing."
+    after_leaving
   }
 }
 
@@ -38,6 +41,7 @@ fn of_leave(history: History, leave: Leave) -> List<Text> {
   proved require history.story.leaves.has(leave)
 
   if leave.from > history.last_day() { return [too_late(history)] }
+  if history.story.has_left(leave.from) { return [after_leaving] }
   away = absence.around(history, leave.from)
   effect = match history.plan.terms.leave {
     :continues => carried_on(history, away)
@@ -45,10 +49,26 @@ fn of_leave(history: History, leave: Leave) -> List<Text> {
     :holds => held(history, away)
   }
 
-  meeting =
-    history.story.leaves.count(other => other.from <= leave.back() and leave.from <= other.back())
-  if meeting == 1 { return [effect] }
-  [effect, "It runs into another leave, so they count as one absence, and this is for all of it."]
+  var sentences: List<Text> = [effect]
+  var meeting =
+    history.story.leaves.filter(other => other.from <= leave.back() and leave.from <= other.back())
+  if ending_term(history, away) == :keep_vesting {
+    sentences.push("The absence ends with the last day of work.")
+    meeting.retain(other => other.from < away.until)
+  }
+
+  if meeting.size > 1 {
+    sentences.push(
+      "It runs into another leave, so they count as one absence, and this is for all of it."
+    )
+  }
+
+  sentences
+}
+
+// The term of the departure that an absence ends with, if there is one.
+fn ending_term(history: History, away: Absence) -> LeavingTerm? {
+  history.plan.terms.on_leaving(try history.story.on(away.until - 1).departure)
 }
 
 fn carried_on(history: History, away: Absence) -> Text {
@@ -90,19 +110,17 @@ fn held(history: History, away: Absence) -> Text {
   waiting = min(history.days[away.until - 1].held, left)
   if waiting == 0 {
     "No installment falls due during the absence, so nothing is held."
-  } else if is_settled_by_term(history, away) {
+  } else if away.until > history.last_day()
+      and ending_term(history, away) is some(term)
+      and term != :forfeit {
     "The absence holds up {say.shares(waiting)} until {date(history, away.until - 1)}, the last day of work."
   } else if away.until > history.last_day() {
     "The absence holds up {say.shares(waiting)}, and the grant ends before the employee is back."
+  } else if history.story.has_left(away.until) {
+    "The absence holds up {say.shares(waiting)} until {date(history, away.until)}."
   } else {
     "The absence holds up {say.shares(waiting)} until {date(history, away.until)}, the first day back."
   }
-}
-
-// Whether the absence ends with a departure whose term releases the held shares.
-fn is_settled_by_term(history: History, away: Absence) -> Bool {
-  history.story.on(away.until - 1).departure is some(reason)
-    and history.plan.terms.on_leaving(reason) != :forfeit
 }
 
 fn of_sale(history: History, day: Size) -> List<Text> {
@@ -174,6 +192,9 @@ fn term_release(history: History, departure: Departure) -> Text? {
       "{release}, for {say.counted(served, "whole month")} served and {say.counted(extra, "extra month")}."
     }
     :everything => "{release}."
+    :keep_vesting if last.balance.unvested == 0 =>
+      "Nothing was left unvested for the Keep vesting term."
+    :keep_vesting => "The Keep vesting term released 0 shares, and lets the last {last.balance.unvested.with_commas()} go on vesting until {date(history, history.last_day())}."
   }
 }
 

@@ -122,17 +122,22 @@ test "every event of any story can be described" (terms: Terms, story: Story) {
 
 // The rest compares each card with the downloaded schedule, and takes no figure from the history.
 
-// `until` is the first day back, or else the day after the schedule's last row.
+// `until` is the first day back, or else the day after the departure or the schedule's last row.
 data ListedAbsence { from: Date, until: Date, is_over: Bool }
 
+fn departure_row(schedule: [Row]) -> Row? {
+  schedule.first_where(row => reason_in(row) is not none)
+}
+
 fn listed_absences(schedule: [Row]) -> List<ListedAbsence> {
-  after_the_end = days_after(schedule[schedule.size - 1].date, 1)
+  last = schedule[schedule.size - 1]
+  after_the_end = days_after(departure_row(schedule)?.date else last.date, 1)
   schedule.filter(row => row.what.contains("Leave starts")).map(start => {
     back = schedule.first_where(row => row.date > start.date and row.what.contains("Back from"))
     ListedAbsence {
       from: start.date,
       until: back?.date else after_the_end,
-      is_over: back is not none,
+      is_over: back is not none or after_the_end <= last.date,
     }
   })
 }
@@ -181,6 +186,7 @@ fn expect_hold(said: Str, terms: Terms, schedule: [Row], absence: ListedAbsence)
     expect figures(said) == [held, absence.until.day, absence.until.year]
     expect said.contains("until {say.date(absence.until)}")
     back = schedule.first_where(row => row.date == absence.until) else never
+    expect said.contains("the first day back") == back.what.contains("Back from leave")
     expect back.what.contains("Held shares vest") and on_schedule(back) >= held
     expect back.what.contains("Installment") == (on_schedule(back) > held)
   } else if reason_in(final) is some(reason) and terms.on_leaving(reason) != :forfeit {
@@ -227,7 +233,8 @@ fn expect_sale(said: Str, terms: Terms, schedule: [Row]) {
   put_off = on_time.sum(other => other.shares) - (terms.shares - released - left)
   expect said.contains("Leave had put off") == (released > 0 and put_off > 0)
   if released > 0 and put_off > 0 { expected.push(put_off) }
-  if terms.let_go_percent > 0 and left > 0 {
+  is_employed = row.date <= (departure_row(schedule)?.date else row.date)
+  if terms.let_go_percent > 0 and left > 0 and is_employed {
     end = protected_through(terms, row.date)
     expect said.ends_with("protected through {say.date(end)}.")
     expected.extend([end.day, end.year])
@@ -254,8 +261,8 @@ fn month_end(terms: Terms, months: Int) -> Date {
 }
 
 fn expect_departure(said: Str, terms: Terms, schedule: [Row]) {
-  last = schedule[schedule.size - 1]
-  var expected: List<Int> = [last.vested, last.forfeited]
+  (last, final) = (departure_row(schedule) else never, schedule[schedule.size - 1])
+  var expected: List<Int> = [final.vested, final.forfeited]
   paused = if terms.leave == :pauses {
     listed_absences(schedule).sum(absence => days_paused(terms, absence))
   } else {
@@ -276,11 +283,17 @@ fn expect_departure(said: Str, terms: Terms, schedule: [Row]) {
   by_protection =
     released > 0 and released == (released + last.unvested + last.forfeited) * percent / 100
   expect said.contains("while protected released") == by_protection
-  expect said.contains("term released") == (term != :forfeit and not by_protection)
+  expect said.contains("term released")
+    == (last.unvested > 0 or (term is not :forfeit | :keep_vesting) and not by_protection)
+  expect said.contains("Nothing was left") == (term == :keep_vesting and last.unvested == 0)
   expect said.contains("would have released fewer")
     == (percent > 0 and released > 0 and not by_protection)
-  if by_protection or term != :forfeit { expected.push(released) }
+  if by_protection or term is not :forfeit | :keep_vesting { expected.push(released) }
   expected.extend(service_figures(terms, term, max(days_after(last.date, -paused), terms.start)))
+  if last.unvested > 0 {
+    expected.extend([0, last.unvested, final.date.day, final.date.year])
+  }
+
   if not by_protection and terms.let_go_percent > 0 and last.forfeited > 0 {
     expect said.contains("no sale") == (is_let_go and end is none)
     expect said.contains("doesn't cover") == (not is_let_go and is_protected)
@@ -299,9 +312,16 @@ fn expect_cards(terms: Terms, story: Story) {
   last = schedule[schedule.size - 1]
   for grip in story.events() {
     (said, date) = (describe(history, grip), days_after(terms.start, story.day_of(grip) else never))
-    expect said.ends_with("changes nothing.") == (date > last.date)
-    if date > last.date {
-      expect said.starts_with("Everything has vested") == (last.vested == terms.shares)
+    deadline = if grip.kind() == :leave {
+      departure_row(schedule)?.date else last.date
+    } else {
+      last.date
+    }
+
+    expect said.ends_with("changes nothing.") == (date > deadline)
+    if date > deadline {
+      expect said.starts_with("Everything has vested")
+        == (date > last.date and last.vested == terms.shares)
       continue
     }
 

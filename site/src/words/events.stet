@@ -24,5 +24,6 @@ pub fn term_name(term: LeavingTerm) -> Str {
     :pro_rata => "Pro rata"
     :extra_months(_) => "Extra months"
     :everything => "Everything"
+    :keep_vesting => "Keep vesting"
   }
 }

@@ -5,6 +5,7 @@ import ../rules/history { History }
 import ../rules/story { Departure, Leave, Reason, Story }
 import ../rules/terms { Terms }
 import ./effects { describe }
+import ./rows { rows }
 import ./summary
 
 fn card(terms: Terms, story: Story) -> Text { describe(History(terms, story), :departure) }
@@ -103,4 +104,87 @@ test "being let go gets the larger release, and a sale's isn't deducted" {
   )
   expect after_a_sale(:retires, 12)
     == "The employee keeps 3,229 shares and forfeits 1,571. The Pro rata term released 29 shares, for 26 completed periods and 9 of 31 days. The protection doesn't cover retiring."
+}
+
+// The schedule from the departure on.
+fn rows_on_leaving(history: History) -> List<Text> {
+  last_day = calendar.date_on(history.plan.terms.start, history.story.departure?.day else never)
+  rows(history)
+    .filter(row => row.date >= last_day)
+    .map(row => "{row.date} {row.what} +{row.shares} = {row.vested}")
+}
+
+fn retires_while_away(leave: terms.LeavePolicy, second_leave: Str = "2029-03-01") -> History {
+  leaves = [
+    Leave { from: day_for("2028-06-01"), days: 100 },
+    Leave { from: day_for(second_leave), days: 90 },
+  ]
+  History(
+    Terms { ..from_new_year(), leave, if_retires: :keep_vesting },
+    Story { ..left_on("2028-06-10", :retires), leaves },
+  )
+}
+
+test "under Keep vesting, a pause ends with the last day of work" {
+  history = retires_while_away(:pauses)
+  listed = rows_on_leaving(history)
+  expect listed[..3] == [
+    "2028-06-10 Retires +0 = 1600",
+    "2028-06-11 Installment, moved from Jun 1, 2028 +100 = 1700",
+    "2028-07-11 Installment, moved from Jul 1, 2028 +100 = 1800",
+  ]
+  expect listed.last() == "2031-01-11 Installment, moved from Jan 1, 2031 +100 = 4800"
+  expect listed.size == 33 and not listed.any(row => row.contains("eave"))
+  expect history.story.events().map(grip => describe(history, grip)) == [
+    "The clock pauses for 10 days, so every later installment comes that much later. The absence ends with the last day of work.",
+    "This comes after the last day of work, so it changes nothing.",
+    "The employee keeps 4,800 shares and forfeits 0. The Keep vesting term released 0 shares, and lets the last 3,200 go on vesting until Jan 11, 2031.",
+  ]
+}
+
+test "under Keep vesting, held shares vest the day after the last day of work" {
+  history = retires_while_away(:holds, second_leave: each("2029-03-01", "2028-06-11"))
+  listed = rows_on_leaving(history)
+  expect listed[..3] == [
+    "2028-06-10 Retires +0 = 1600",
+    "2028-06-11 Held shares vest +100 = 1700",
+    "2028-07-01 Installment +100 = 1800",
+  ]
+  expect listed.last() == "2031-01-01 Installment +100 = 4800"
+  expect listed.size == 33 and not listed.any(row => row.contains("eave"))
+  expect describe(history, :leave(0))
+    == "The absence holds up 100 shares until Jun 11, 2028. The absence ends with the last day of work."
+}
+
+test "a sale releases shares to someone who has left and keeps vesting, but doesn't protect them" {
+  terms = Terms {
+    ..from_new_year(),
+    sale_percent: 50,
+    let_go_percent: 50,
+    if_let_go: :keep_vesting,
+    if_retires: :keep_vesting,
+  }
+
+  story = Story {
+    ..left_on("2028-06-10", each(Reason.retires, Reason.let_go)),
+    sale: day_for("2030-01-20"),
+  }
+
+  history = History(terms, story)
+  expect rows_on_leaving(history).has("2030-01-20 Company sold, releasing 600 +600 = 4200")
+  expect rows_on_leaving(history).last() == "2030-07-01 Installment +100 = 4800"
+  expect history.protected_from() is none
+  expect not summary.of_story(history).any(point => point.text.contains("protect"))
+}
+
+test "under Keep vesting, protection's release comes off the end" {
+  terms = Terms { ..from_new_year(), let_go_percent: 50, if_let_go: :keep_vesting }
+  story = Story { ..left_on("2029-03-10", :let_go), sale: day_for("2029-01-15") }
+  listed = rows_on_leaving(History(terms, story))
+  expect listed[..2]
+    == ["2029-03-10 Let go, releasing 1,100 +1100 = 3700", "2029-04-01 Installment +100 = 3800"]
+  expect listed.last() == "2030-02-01 Installment +100 = 4800"
+  expect card(terms, story)
+    == "The employee keeps 4,800 shares and forfeits 0. Being let go while protected released 1,100 shares early. The Keep vesting term released 0 shares, and lets the last 1,100 go on vesting until Feb 1, 2030."
+  expect summary.in_a_sale(terms).ends_with("Those come off the end, and the rest go on vesting.")
 }

@@ -56,7 +56,10 @@ fn expect_rows(terms: Terms, story: Story) {
     (yesterday, today) = (story.on(day - 1), story.on(day))
     expect row.what.contains("Grant starts") == (day == 0)
     expect row.what.contains("Leave starts") == (today.is_on_leave and not yesterday.is_on_leave)
-    expect row.what.contains("Back from leave") == (yesterday.is_on_leave and not today.is_on_leave)
+    is_employed = day <= (story.departure?.day else day)
+    expect row.what.contains("Back from leave")
+      == (is_employed and yesterday.is_on_leave and not today.is_on_leave)
+    expect is_employed or not row.what.contains("eave")
     expect row.what.contains("Company sold") == today.is_sale
     for (reason, name) in reason_names {
       expect row.what.contains(name) == (today.departure == reason)

@@ -199,7 +199,9 @@ pub fn in_a_sale(terms: Terms) -> Text {
     )
   }
 
-  if 0 < terms.let_go_percent < 100 and terms.if_let_go != :forfeit {
+  if 0 < terms.let_go_percent < 100 and terms.if_let_go == :keep_vesting {
+    sentences.push("Those come off the end, and the rest go on vesting.")
+  } else if 0 < terms.let_go_percent < 100 and terms.if_let_go != :forfeit {
     sentences.push(
       "If the {events.term_name(terms.if_let_go)} term releases more, they get that instead."
     )
@@ -228,6 +230,10 @@ fn on_leaving(terms: Terms) -> Text {
     if terms.sale_percent > 0 { sentences.push("What a sale released isn't deducted.") }
   }
 
+  if terms.sale_percent > 0 and not reasons_with(terms, :keep_vesting).is_empty() {
+    sentences.push("A later sale still releases shares to someone who keeps vesting.")
+  }
+
   sentences.join(" ")
 }
 
@@ -237,6 +243,7 @@ pub fn leaving_rule(reasons: [Reason], term: LeavingTerm) -> Text {
     :pro_rata => "gets shares pro rata, with no waiting period: each completed period's installment, and part of the next for the days served, rounded down. The rest is forfeited."
     :extra_months(extra) => "has {say.counted(extra, "extra month")} added to the whole months served, and gets what the plan vests in that many. The waiting period still applies, and the rest is forfeited."
     :everything => "gets everything that's unvested, on the last day of work."
+    :keep_vesting => "keeps vesting, and forfeits nothing. Any absence ends with the last day of work, and later leave does nothing."
   }
 
   "Someone who {any_of(reasons)} {outcome}"

@@ -68,6 +68,7 @@ test "On leaving gives each reason once, with its own term" (terms: Terms) {
       :pro_rata => "pro rata, with no waiting period"
       :extra_months(extra) => "has {extra} extra month"
       :everything => "gets everything"
+      :keep_vesting => "keeps vesting, and forfeits nothing"
     })
   }
 }
