@@ -1,5 +1,5 @@
 import test_tabs { BrowserTab, css, open_tab }
-import ./helpers { readout, sample_outcome }
+import ./helpers { chosen_terms, readout, sample_outcome, summary }
 
 with test_tabs
 
@@ -21,6 +21,28 @@ test "each set of common terms gives the sample story its own ending" {
     pick(tab, "Common terms", title)
     expect tab.texts(css(".readout .vested dd")) == [vested]
   }
+}
+
+test "of the common terms, only Executive gives leavers anything" {
+  tab = open_tab("/")
+  tab.click("Leaving")
+  pick(tab, "Common terms", "Executive")
+  expect chosen_terms(tab) == ["Extra months", "Pro rata", "Everything"]
+  expect summary(tab)[6]
+    == [
+      "Vested shares are kept.",
+      "Someone who resigns or is dismissed for cause forfeits any shares that are still unvested after the last day of work.",
+      "Someone who is let go has 12 extra months added to the whole months served, and gets what the plan vests in that many. The waiting period still applies, and the rest is forfeited.",
+      "Someone who retires gets shares pro rata, with no waiting period: each completed period's installment, and part of the next for the days served, rounded down. The rest is forfeited.",
+      "Someone who leaves through death or disability gets everything that's unvested, on the last day of work.",
+      "Paused days don't count as served. What a sale released isn't deducted.",
+    ].join(" ")
+  pick(
+    tab,
+    "Common terms",
+    each("Classic", "Back-loaded", "Front-loaded", "All at once", "Advisor"),
+  )
+  expect chosen_terms(tab) == ["Forfeit", "Forfeit", "Forfeit"]
 }
 
 test "a sample story replaces the events, and can be undone" {

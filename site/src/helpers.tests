@@ -44,3 +44,10 @@ pub fn open_on_phone() -> BrowserTab {
 }
 
 pub fn year_weights(tab: BrowserTab) -> Text { tab.texts(css(".year b")).join(" ") }
+
+// These need the Leaving tab to be open.
+pub fn choose_term(tab: BrowserTab, reason: Str, term: Str) { tab.type("{reason} term", term) }
+
+pub fn chosen_terms(tab: BrowserTab) -> List<Text> {
+  ["Let go", "Retires", "Death or disability"].map(reason => tab.value("{reason} term"))
+}

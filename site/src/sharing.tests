@@ -1,5 +1,6 @@
-import test_tabs { BrowserTab, open_tab, role }
-import ./helpers { readout, sample_outcome, slide }
+import codec
+import test_tabs { BrowserTab, css, open_blank_tab, open_tab, role }
+import ./helpers { chosen_terms, readout, sample_outcome, slide }
 
 with test_tabs
 
@@ -40,4 +41,29 @@ test "a damaged link says so, and changes nothing" {
   tab = open_tab(link_to_two_years()[..60])
   expect tab.is_visible("That link is damaged or incomplete, so it wasn't opened.")
   expect readout(tab) == sample_outcome
+}
+
+// The sample with yearly installments, as the page wrote it before there were terms for leaving.
+const old_design = `{"terms":{"shares":12000,"start":"2027-01-31","years":4,"cliff_months":12,"frequency":"yearly","weighting":"even","rounding":"down","leave":"pauses","grace_days":0,"sale_percent":0,"let_go_percent":50,"window_months":12},"story":{"leaves":[{"from":500,"days":120}],"sale":880,"departure":{"day":1100,"reason":"let_go"}}}`
+
+test "an old link or saved design has Forfeit throughout, and the schedule that it had" {
+  tab = open_blank_tab()
+  if each(true, false) {
+    tab.store(:local, "design", old_design)
+    tab.visit("/")
+  } else {
+    tab.visit("/#design={codec.base64_url(old_design)}")
+  }
+
+  tab.click("Leaving")
+  expect chosen_terms(tab) == ["Forfeit", "Forfeit", "Forfeit"]
+  expect tab.texts(css(".schedule tbody tr")) == [
+    "Jan 31, 2027 Grant starts – 0 12,000 0",
+    "Jan 31, 2028 Waiting period ends +3,000 3,000 9,000 0",
+    "Jun 14, 2028 Leave starts – 3,000 9,000 0",
+    "Oct 12, 2028 Back from leave – 3,000 9,000 0",
+    "May 31, 2029 Installment, moved from Jan 31, 2029 +3,000 6,000 6,000 0",
+    "Jun 29, 2029 Company sold – 6,000 6,000 0",
+    "Feb 4, 2030 Let go, releasing 3,000 +3,000 9,000 0 3,000",
+  ]
 }

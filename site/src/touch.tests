@@ -1,7 +1,7 @@
 // A browser moves a slider as soon as a finger lands on it, before it knows what the touch is for.
 import test_tabs { BrowserTab, css, open_tab }
 import ./helpers {
-  open_on_phone, push, readout, sample_outcome, scroll_from, summary, year_weights,
+  choose_term, open_on_phone, push, readout, sample_outcome, scroll_from, summary, year_weights,
 }
 
 with test_tabs
@@ -30,6 +30,7 @@ const sliders_by_tab: List<(Text, List<Text>)> = [
       "Protected for",
     ],
   ),
+  ("Leaving", ["Extra months (Retires)"]),
 ]
 
 type Touch = scroll | interrupted_tap | interrupted_slide | tap | slide
@@ -53,6 +54,12 @@ fn state(tab: BrowserTab, slider: Str) -> (List<Text>, Text, Bool, Bool) {
 test "on every slider, only a finished touch changes the design or its steps" {
   set_time_limit(10m)
   (tab, (title, sliders)) = (open_on_phone(), each(sliders_by_tab))
+  if title == "Leaving" {
+    tab.click(title)
+    choose_term(tab, "Retires", "Extra months")
+    tab.click("Schedule")
+  }
+
   tab.click("Quarter")
   tab.click("Undo")
   tab.click(title)

@@ -1,13 +1,15 @@
-// The controls for a grant's terms, on two tabs so that each fits beside the staircase.
+// The controls for a grant's terms, on three tabs so that each fits beside the staircase.
 import widgets/tabs
 import ../chart/staircase { Steps }
 import ../designer
 import ./event_terms { DuringLeave, OnSale }
+import ./leaving_terms { OnLeaving }
 import ./schedule_terms { Grant, Pace }
 
 table Tab  | title: Str {
   schedule | "Schedule"
   events   | "Leave and sale"
+  leaving  | "Leaving"
 }
 
 pub view Panel() {
@@ -36,6 +38,7 @@ pub view Panel() {
           <DuringLeave current={current}/>
           <OnSale current={current}/>
         }
+        :leaving => <OnLeaving current={current}/>
       }
     </tabs.Panel>
   </aside>

@@ -24,7 +24,15 @@ pub fn Template.applied_to(self, current: Terms) -> Terms {
     :front_loaded => Terms { ..base, cliff_months: 0, weighting: :front_loaded }
     :all_at_once => Terms { ..base, years: 3, cliff_months: 36, frequency: :yearly }
     :advisor => Terms { ..base, years: 2, cliff_months: 3, leave: :continues, sale_percent: 100 }
-    :executive => Terms { ..base, frequency: :quarterly, sale_percent: 25, let_go_percent: 100 }
+    :executive => Terms {
+      ..base,
+      frequency: :quarterly,
+      sale_percent: 25,
+      let_go_percent: 100,
+      if_let_go: :extra_months(12),
+      if_retires: :pro_rata,
+      if_death_or_disability: :everything,
+    }
   }
 }
 
