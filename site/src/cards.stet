@@ -87,6 +87,9 @@ view Card(grip: Grip, current: Story) {
       }
       if grip is :departure { <ReasonChoice current={current}/> }
     </div>
+    if grip is :departure and current.departure is some(departure) {
+      <Outcomes departure={departure}/>
+    }
   </article>
 }
 
@@ -113,4 +116,18 @@ view ReasonChoice(current: Story) {
       }
     </select>
   </label>
+}
+
+view Outcomes(departure: Departure) {
+  <div class="outcomes">
+    <h4>"Shares in the end, for this last day"</h4>
+    <dl>
+      for reason in Reason.all {
+        <div class.chosen={reason == departure.reason}>
+          <dt>{events.reason_name(reason)}</dt>
+          <dd>{designer.history.outcome_for(departure.day, reason).with_commas()}</dd>
+        </div>
+      }
+    </dl>
+  </div>
 }

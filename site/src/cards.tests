@@ -1,5 +1,5 @@
 import test_tabs { BrowserTab, css, open_tab, role }
-import ./helpers { readout, sample_outcome, slide, summary }
+import ./helpers { choose_term, readout, sample_outcome, slide, summary }
 
 with test_tabs
 
@@ -149,4 +149,19 @@ test "the flag, the card, the summary, the schedule and the download name the re
   expect tab.downloads()[0].text().trim().ends_with("2030-02-04,{reason},0,8000,0,4000")
   tab.click("Undo")
   expect readout(tab) == sample_outcome and tab.value("Why") == "let_go"
+}
+
+test "the departure's card lists what each reason would end with" {
+  tab = open_tab("/")
+  tab.click("Leaving")
+  choose_term(tab, "Retires", "Pro rata")
+  choose_term(tab, "Death or disability", "Everything")
+  (reasons, outcomes) = (tab.texts(css(".outcomes dt")), tab.texts(css(".outcomes dd")))
+  expect reasons == ["Resigns", "Dismissed for cause", "Let go", "Retires", "Death or disability"]
+  expect outcomes == ["8,000", "8,000", "10,000", "8,056", "12,000"]
+  for i, reason in reasons {
+    tab.type("Why", reason)
+    expect tab.texts(css(".readout .vested dd")) == [outcomes[i]]
+    expect tab.texts(css(".outcomes dd")) == outcomes and tab.texts(css(".chosen dt")) == [reason]
+  }
 }

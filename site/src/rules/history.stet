@@ -4,8 +4,8 @@ must not panic
 import ./balance { Balance }
 import ./plan { Plan }
 import ./standing { Standing, latest_day, opening }
-import ./story { Story, last_day_back }
-import ./terms { Terms }
+import ./story { Happenings, Reason, Story, last_day_back }
+import ./terms { ShareCount, Terms }
 
 pub type History {
   pub readonly plan: Plan,
@@ -59,6 +59,15 @@ pub fn History.last_day(self) -> Size { @days.size - 1 }
 pub fn History.balance_on(self, day: Size) -> Balance { @days[min(day, @last_day())].balance }
 
 pub fn History.outcome(self) -> Balance { @balance_on(@last_day()) }
+
+// The shares that would vest in the end, if the departure on this day were for this reason. The
+// days before it would be the same, so only that one is worked out again.
+pub fn History.outcome_for(self, day: Size, reason: Reason) -> ShareCount {
+  if day > @last_day() { return @outcome().vested }
+  today = Happenings { ..@story.on(day), departure: reason }
+  balance = eve(@plan, @days, day).after(@plan, day, today).balance
+  balance.vested + balance.unvested
+}
 
 // How many of the shares that the sale found unvested would have vested by the end of its day, if
 // there had been no leave.

@@ -1,5 +1,5 @@
 // In these, day 365 is the cliff, and the next installments are on days 394, 425, 455 and 486.
-import ./helpers { standard }
+import ./helpers { busy_designs, standard }
 import ./story { Departure, Leave, Reason }
 
 fn vested_on(history: History, days: [Size]) -> List<Int> {
@@ -81,4 +81,16 @@ test "a second trigger needs a sale, and then a dismissal within the window" {
 test "a sale after the last day of work brings nothing back" {
   terms = Terms { ..standard(), sale_percent: 100 }
   expect kept_and_lost(terms, leaving(369, :let_go, sale: 370)) == (1200, 3600)
+}
+
+test "the outcome for another reason is that of the whole story with that reason" (seed: Int) {
+  set_time_limit(2m)
+  for design in busy_designs(seed) {
+    day = design.story.departure?.day else continue
+    history = History(design.terms, design.story)
+    for reason in Reason.all {
+      story = Story { ..design.story, departure: Departure { day, reason } }
+      expect history.outcome_for(day, reason) == History(design.terms, story).outcome().vested
+    }
+  }
 }
