@@ -12,9 +12,20 @@ test "each card says what its event did" {
   ]
 }
 
+test "a new leave comes after the sample's, and doesn't run into it" {
+  tab = open_tab("/")
+  tab.click("Add leave")
+  expect tab.value("Leave 2 date") == "2028-11-11"
+  expect tab.texts(css("article p"))[..2] == [
+    "The clock pauses for 120 days, so installments come that much later until the next pause.",
+    "The clock pauses for 90 days, so every later installment comes 210 days later in all.",
+  ]
+}
+
 test "leaves that overlap give the delay that the schedule has" {
   tab = open_tab("/")
   tab.click("Add leave")
+  tab.type("Leave 2 date", "2028-03-23")
   for said in tab.texts(css("article p"))[..2] {
     expect said
       == "The clock pauses for 203 days, so every later installment comes that much later. It runs into another leave, so they count as one absence, and this is for all of it."

@@ -26,6 +26,9 @@ pub data Happenings { is_on_leave: Bool, is_sale: Bool, departure: Reason? }
 // The first day back at work.
 pub fn Leave.back(self) -> Int { @from + @days }
 
+// Whether two leaves overlap or touch.
+pub fn Leave.meets(self, other: Leave) -> Bool { other.from <= @back() and @from <= other.back() }
+
 // Whether this day is after the last day of work.
 pub fn Story.has_left(self, day: Int) -> Bool { @departure is some(last) and last.day < day }
 
@@ -117,10 +120,23 @@ pub fn Story.with_new(self, kind: Kind, grant_days: Day) -> Story {
   var story = self
   if not @has_room_for(kind) { return story }
   match kind {
-    :leave => story.leaves.push(Leave { from: grant_days * (@leaves.size + 1) / 7, days: 90 })
+    :leave => story.leaves.push(@next_leave(grant_days * (@leaves.size + 1) / 7))
     :sale => story.sale = grant_days * 3 / 5
     :departure => story.departure = Departure { day: grant_days * 3 / 4, reason: :resigns }
   }
 
   story
+}
+
+// A leave that starts on `wanted`, or a month after the others if that's later. Where that would be
+// too late, it takes the latest place in which it meets none of them.
+fn Story.next_leave(self, wanted: Day) -> Leave {
+  claim if @leaves.all(other => other.from + other.days < max_day) {
+    every other in @leaves { result.from > other.from + other.days }
+  }
+
+  after_the_others = @leaves.map(other => other.back() + 30).max() else 0
+  var leave = Leave { from: min(max(wanted, after_the_others), max_day), days: 90 }
+  while leave.from > 0 and @leaves.any(other => other.meets(leave)) { leave.from -= 1 }
+  leave
 }

@@ -15,3 +15,16 @@ test "moving an event that isn't there does nothing" {
   expect one_leave.moved(each(Grip.leave(1), Grip.leave_end(1), Grip.sale, Grip.departure), 9)
     == one_leave
 }
+
+test "a new leave goes after the others, or in the latest gap if there's no room there" {
+  (back, expected) = each((130, 417), (620, 650), (7304, 7305), (7305, 7184))
+  story = Story { leaves: [Leave { from: back - 30, days: 30 }] }
+  expect story.with_new(:leave, 1461).leaves[1] == Leave { from: expected, days: 90 }
+}
+
+test "a new leave has a day of work on each side" (story: Story, grant_days: Day) {
+  added = story.with_new(:leave, grant_days).leaves.get(story.leaves.size) else return
+  for other in story.leaves {
+    expect added.from > other.back() or added.back() < other.from
+  }
+}

@@ -50,8 +50,7 @@ fn of_leave(history: History, leave: Leave) -> List<Text> {
   }
 
   var sentences: List<Text> = [effect]
-  var meeting =
-    history.story.leaves.filter(other => other.from <= leave.back() and leave.from <= other.back())
+  var meeting = history.story.leaves.filter(other => other.meets(leave))
   if ending_term(history, away) == :keep_vesting {
     sentences.push("The absence ends with the last day of work.")
     meeting.retain(other => other.from < away.until)
