@@ -16,7 +16,11 @@ pub view Chart() {
       history={history}
       cursor={if designer.drag is none { @cursor } else { none }}
     />
-    <div class="timeline" style.padding-top="{headroom_rem(history.story)}rem">
+    <div
+      class="timeline"
+      style.padding-top="{headroom_rem(history.story)}rem"
+      style.--label-length={frame.levels().map(level => level.shares.char_count()).max() else 0}
+    >
       <Staircase frame={frame} history={history}>
         <Cursor frame={frame} history={history} day={edit @cursor}/>
         <Flags frame={frame} history={history}/>

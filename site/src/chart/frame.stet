@@ -14,6 +14,8 @@ pub data Frame { start: Start, months: Size, days: Size, shares: Shares }
 
 pub data Tick { key day: Int, date: Text, elapsed: Text }
 
+pub data Level { key percent: Int, shares: Text }
+
 // Fits the plan and every event, with room to drag one later. It grows half a year at a time, so
 // that a small change doesn't move the whole picture.
 pub fn Frame.around(history: History) -> Frame {
@@ -45,6 +47,17 @@ pub fn Frame.ticks(self) -> List<Tick> {
     day: calendar.day_of_month(@start, i * step),
     date: say.month(calendar.months_after(@start, i * step)),
     elapsed: if i == 0 { "Start" } else { say.months(i * step) },
+  })
+}
+
+// A line at each quarter of the grant, which may fall between two whole shares.
+pub fn Frame.levels(self) -> List<Level> {
+  List.filled_by(5, quarters => {
+    nearest = ((@shares * quarters + 2) / 4).with_commas()
+    Level {
+      percent: 25 * quarters,
+      shares: if @shares * quarters % 4 == 0 { nearest } else { "≈{nearest}" },
+    }
   })
 }
 

@@ -10,13 +10,20 @@
   border-top: 1px solid var(--border);
 }
 
-.gridline span {
+.gridline div {
   position: absolute;
   right: calc(100% + 0.4rem);
+  display: grid;
+  justify-items: end;
   translate: 0 -50%;
-  font-size: 0.72rem;
+  font-size: var(--axis-font);
+  line-height: 1.2;
+  white-space: nowrap;
   color: var(--muted-foreground);
 }
+
+/* The lowest label stands above its line, clear of the first date. */
+.gridline:first-child div { translate: 0 -85% }
 
 .steps {
   position: absolute;
@@ -78,14 +85,14 @@
   display: grid;
   justify-items: center;
   translate: -50%;
-  font-size: 0.72rem;
+  font-size: var(--axis-font);
   line-height: 1.25;
   white-space: nowrap;
   color: var(--muted-foreground);
 }
 
 .tick::before { content: ""; height: 0.3rem; border-left: 1px solid }
-.tick b { color: var(--foreground); font-weight: 600 }
+.tick b, .gridline b { color: var(--foreground); font-weight: 600 }
 
 .legend {
   display: flex;
@@ -104,7 +111,3 @@
 .legend .early::before { background: var(--early-fill) }
 .legend .forfeited::before { background: var(--forfeited-hatch) }
 .legend .planned::before { height: 0; border-top: 1.5px dashed }
-
-@media (width < 40rem) {
-  .tick { font-size: 0.62rem }
-}

@@ -10,9 +10,9 @@ import ./outline
 // `children` are laid over the plot.
 pub view Staircase(frame: Frame, history: History, children: view()) {
   <div class="plot">
-    for percent in [0, 25, 50, 75, 100] {
-      <div class="gridline" style.bottom="{percent}%" aria-hidden="true">
-        <span>"{percent}%"</span>
+    for level in frame.levels() {
+      <div class="gridline" style.bottom="{level.percent}%" aria-hidden="true">
+        <div><b>"{level.percent}%"</b><span>{level.shares}</span></div>
       </div>
     }
     <Periods frame={frame} history={history}/>

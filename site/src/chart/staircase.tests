@@ -57,3 +57,16 @@ test "a sale after the last day of work protects nobody" {
   tab.type("Company sold date", "2030-02-05")
   expect tab.count(css(".window")) == 0
 }
+
+test "the axis gives shares beside its percentages, and has room for them" {
+  tab = open_tab("/")
+  tab.resize(each(390, 1280), 900)
+  expect tab.texts(css(".gridline b")) == ["0%", "25%", "50%", "75%", "100%"]
+  expect tab.texts(css(".gridline span")) == ["0", "3,000", "6,000", "9,000", "12,000"]
+  tab.type("Shares", "999999999")
+  tab.press("enter")
+  expect tab.texts(css(".gridline span"))
+    == ["0", "≈250,000,000", "≈500,000,000", "≈749,999,999", "999,999,999"]
+  edge = tab.bounding_box(css(".chart")).x
+  expect tab.bounding_boxes(css(".gridline span")).all(label => label.x > edge)
+}
