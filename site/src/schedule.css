@@ -7,3 +7,38 @@ b { color: var(--vested); font-weight: 600 }
 @media (width >= 40rem) {
   .rows :global(td) { padding-block: 0.35rem; height: auto }
 }
+
+/* On a phone, what happens runs on from the date, and the totals share the line below. The row is
+   set as text, so that long words can use the whole of a second line. */
+@media (width < 40rem) {
+  .rows :global(tbody tr) { position: relative; display: block; padding-block: 0.45rem; line-height: 1.35 }
+  .rows :global(tbody td) { display: inline; padding: 0; font-size: 0.85rem }
+  .rows :global(tbody td)::before { display: none }
+  .rows :global(tbody td:first-child) { display: inline-block; width: auto; margin-right: 0.5rem }
+
+  /* Short words stay together. Long ones shrink to fit two lines, as far as they can still be read. */
+  .what { font-size: 0.8rem; white-space: nowrap }
+
+  .what.long {
+    font-size: clamp(0.6rem, (200vw - 14rem - var(--digits) * 0.5rem) / var(--letters) * 2, 0.8rem);
+    font-weight: 400;
+    white-space: normal;
+  }
+
+  /* This keeps the first line's end free for that day's shares. */
+  .rows :global(tbody tr)::before { content: ""; float: right; width: calc((var(--digits) + 1) * 0.5rem); height: 1rem }
+  .rows :global(tbody td.card-top) { position: absolute; top: 0.5rem; right: 0 }
+  .rows :global(tbody td.wrap)::after { content: ""; display: block }
+
+  .rows :global(tbody td.total) {
+    display: inline-block;
+    width: auto;
+    min-width: 31%;
+    padding-right: 0.5em;
+    font-size: min(0.8rem, (100vw - 3rem) / (16.5 + var(--digits)));
+    text-align: start;
+  }
+
+  .rows :global(tbody td.total:last-child) { min-width: 0; padding: 0 }
+  .rows :global(tbody td.total)::before { display: inline; float: none; width: auto; margin: 0 0.3em 0 0; padding: 0; font-size: inherit }
+}

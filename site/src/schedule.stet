@@ -15,9 +15,9 @@ fn columns_for(granted: Int) -> List<data_table.Column> {
     data_table.column("date", "Date", sortable: false, width: 112),
     data_table.column("what", "What happens", sortable: false, width: rest, cell_class: "wrap"),
     data_table.column("shares", "That day", sortable: false, width: width, cell_class: "card-top"),
-    data_table.column("vested", "Vested", sortable: false, width: width),
-    data_table.column("unvested", "Unvested", sortable: false, width: width),
-    data_table.column("forfeited", "Forfeited", sortable: false, width: width),
+    data_table.column("vested", "Vested", sortable: false, width: width, cell_class: "total"),
+    data_table.column("unvested", "Unvested", sortable: false, width: width, cell_class: "total"),
+    data_table.column("forfeited", "Forfeited", sortable: false, width: width, cell_class: "total"),
   ]
 }
 
@@ -38,7 +38,12 @@ pub view Schedule() {
         "Download CSV"
       </button>
     </header>
-    <data_table.Table table={@table} label="Dated schedule" class="rows">
+    <data_table.Table
+      table={@table}
+      label="Dated schedule"
+      class="rows"
+      style.--digits={designer.terms.shares.with_commas().size}
+    >
       view cell(row, field) { <Cell row={row} field={field}/> }
     </data_table.Table>
   </section>
@@ -47,7 +52,14 @@ pub view Schedule() {
 view Cell(row: Row, field: Str) {
   match field {
     "date" => "{say.date(row.date)}"
-    "what" => <span class="what" data-event={row.kind}>{row.what}</span>
+    "what" => <span
+      class="what"
+      class.long={row.what.size > 40}
+      style.--letters={row.what.size}
+      data-event={row.kind}
+    >
+      {row.what}
+    </span>
     "shares" => if row.shares > 0 { <b>"+{row.shares.with_commas()}"</b> } else { "–" }
     "vested" => "{row.vested.with_commas()}"
     "unvested" => "{row.unvested.with_commas()}"

@@ -1,5 +1,5 @@
 import test_tabs { BrowserTab, css, open_tab }
-import ./helpers { slide }
+import ./helpers { open_on_phone, slide }
 
 with test_tabs
 
@@ -39,4 +39,28 @@ test "the download has every row" {
   // There's a header, the start, 21 days with installments, and 4 with events.
   expect lines.size == 27
   expect lines[26] == `2030-02-04,"Let go, releasing 2,000",2000,10000,0,2000`
+}
+
+// A row of two lines is some 61 pixels high, and each further line adds 21.
+fn expect_three_lines(tab: BrowserTab) {
+  expect tab.bounding_boxes(css(".schedule tbody tr")).filter(row => row.height > 90.0) == []
+  for totals in tab.bounding_boxes(css(".schedule td.total")).chunks(3) {
+    expect totals[0].y == totals[2].y and totals[2].x + totals[2].width < 390.0
+  }
+
+  expect not tab.overflows_horizontally(css("html"))
+}
+
+test "on a phone, a row has all its figures in three lines at most" {
+  tab = open_on_phone()
+  expect shown_rows(tab)[2] == "Feb 29, 2028 | Installment | +250 | 3,250 | 8,750 | 0"
+  expect_three_lines(tab)
+
+  tab.type("Shares", "1000000000")
+  for item in ["Common terms", "Executive"] { tab.click(item) }
+  for field in ["Company sold date", "Let go date"] { tab.type(field, "2029-05-31") }
+  tab.type("Why", "Dismissed for cause")
+  expect tab.texts(css(".schedule .what")).last()
+    == "Installment, moved from Jan 31, 2029. Company sold, releasing 125,000,000. Dismissed for cause"
+  expect_three_lines(tab)
 }
