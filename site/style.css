@@ -69,7 +69,15 @@ main { display: grid; grid-template-columns: minmax(0, 1fr); gap: 1rem; align-it
 }
 
 .chart { display: grid; grid-template-columns: minmax(0, 1fr); gap: 0.7rem }
-.timeline { --axis-font: 0.72rem; padding-inline: max(2.3rem, 0.4rem + var(--label-length) * 0.54 * var(--axis-font)) 0.5rem }
+
+/* The axis is as wide as its labels. A phone can't spare that, so long ones reach over the plot. */
+.timeline {
+  --axis-font: 0.72rem;
+  --axis-limit: 6rem;
+  --axis-width: clamp(2.3rem, 0.4rem + var(--label-length) * 0.54 * var(--axis-font), var(--axis-limit));
+  padding-inline: var(--axis-width) 0.5rem;
+}
+
 .under-chart { display: flex; flex-wrap: wrap; align-items: center; justify-content: space-between; gap: 0.6rem 1rem }
 .under-chart .row { --gap: 0.4rem }
 
@@ -81,7 +89,7 @@ main { display: grid; grid-template-columns: minmax(0, 1fr); gap: 1rem; align-it
   .app { padding-inline: 0.5rem }
   .masthead hgroup { padding-inline: 0.4rem }
   .sheet { padding-inline: 0.8rem }
-  .timeline { --axis-font: 0.62rem }
+  .timeline { --axis-font: 0.62rem; --axis-limit: 2.8rem }
   .toolbar { --gap: 0; flex: 1 0 100%; justify-content: space-between }
   .toolbar > button:not(.icon) { gap: 0.2rem; padding-inline: 0.4rem; font-size: 0.85rem }
 }

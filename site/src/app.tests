@@ -20,6 +20,16 @@ test "nothing sticks out sideways, even with the largest design" {
   }
 }
 
+test "the longest flag fits beside the widest axis, on the narrowest phone" {
+  tab = open_tab("/")
+  tab.resize(320, 800)
+  tab.type("Shares", "1000000000")
+  tab.type("Let go date", "2027-01-31")
+  tab.type("Why", "Dismissed for cause")
+  tab.click("Leaving")
+  expect not tab.overflows_horizontally(css("html"))
+}
+
 test "on a phone, a small staircase stays in sight while the terms are changed" {
   tab = open_tab("/")
   expect not tab.is_visible(css(".thumbnail"))

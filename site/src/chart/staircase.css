@@ -12,8 +12,11 @@
 
 .gridline div {
   position: absolute;
-  right: calc(100% + 0.4rem);
+  left: calc(-1 * var(--axis-width));
+  z-index: 1;
   display: grid;
+  min-width: calc(var(--axis-width) - 0.4rem);
+  background: var(--card);
   justify-items: end;
   translate: 0 -50%;
   font-size: var(--axis-font);
