@@ -52,3 +52,8 @@ pub fn months_by(start: Date, day: Size) -> Size {
   months = (date.year - start.year) * 12 + date.month - start.month
   if day_of_month(start, months) <= day { months } else { months - 1 }
 }
+
+pub proof fn months_are_in_order(start: Date, one: Int, other: Int) {
+  require 1000 <= start.year <= 9000, 0 <= one <= max_months, 0 <= other <= max_months
+  claim (one <= other) == (day_of_month(start, one) <= day_of_month(start, other))
+}

@@ -16,6 +16,10 @@ pub type History {
   claim every day, standing in @days { (standing.balance.unvested == 0) == (day == @days.size - 1) }
   claim every standing in @days { standing.balance.granted == @plan.terms.shares }
   claim every day, standing in @days { standing.can_precede(day + 1) }
+  claim every day, standing in @days { standing.can_follow(eve(@plan, @days, day), @story.on(day)) }
+  claim every day, standing in @days {
+    standing.follows(eve(@plan, @days, day), @plan, day, @story.on(day))
+  }
   claim every day, standing in @days {
     eve(@plan, @days, day).after(@plan, day, @story.on(day)) == standing
   }
@@ -38,6 +42,11 @@ pub fn History.new(terms: Terms, story: Story) -> History {
     invariant standing == eve(plan, days, days.size)
     invariant every day in 1..days.size { days[day - 1].balance.unvested > 0 }
     invariant standing.can_precede(days.size)
+    invariant every day, past in days {
+      past.follows(eve(plan, days, day), plan, day, story.on(day))
+    }
+
+    invariant every day, past in days { past.can_follow(eve(plan, days, day), story.on(day)) }
 
     // Once all leave is over, nothing stops the clock or holds a share, so the plan runs out.
     invariant standing.clock >= days.size - 1 - last_day_back

@@ -72,6 +72,7 @@ pub fn Plan.total_by(self, day: Int) -> ShareCount {
   claim result == @due_by(day)
   claim never panics
 
+  proof sum_le(@installments, one => if one.day <= day { one.shares } else { 0 }, one => one.shares)
   @installments.sum(installment => if installment.day <= day { installment.shares } else { 0 })
 }
 

@@ -2,11 +2,12 @@
 import time
 import ./calendar
 import ./history { History, eve }
+import ./leaving { longer_service_is_owed_no_less, owes_what_is_due }
 import ./plan { Plan, chosen_weights }
 import ./rounding
 import ./rulebook
 import ./standing
-import ./story { Departure, Story }
+import ./story { Departure, Reason, Story }
 import ./terms { Terms }
 
 part lemmas
@@ -36,9 +37,11 @@ pub proof fn later_events_take_nothing_back(one: History, other: History, day: S
   vested_shares_stay_vested(other, day, later)
 }
 
-// However much leave they take, and whether or not the company is sold.
+// However much leave they take, and whether or not the company is sold. The same goes for someone
+// who leaves under Keep vesting.
 pub proof fn whoever_stays_gets_everything(history: History) {
-  require history.story.departure is none
+  require history.story.departure is not some(left)
+    or rulebook.keeps_vesting(history.plan.terms, left)
   claim history.outcome().vested == history.plan.terms.shares
 
   forfeits_nothing(history, history.last_day())
@@ -47,6 +50,7 @@ pub proof fn whoever_stays_gets_everything(history: History) {
 // A pause puts off the end of the waiting period too.
 pub proof fn only_a_sale_beats_the_cliff(history: History, day: Size) {
   require history.story.sale is not some(sale) or day < sale
+  require not has_term_released(history, day)
   require day - rulebook.delay(history.plan.terms, history.story, day) < history.plan.cliff_day()
   claim history.balance_on(day).vested == 0
 
@@ -115,41 +119,44 @@ pub proof fn installments_vest_when_due(history: History, day: Size) {
   earnings_never_fall(history.plan, history.story, last, day)
 }
 
-// From the last day of work on, the employee has what they had earned by the end of it, and any
-// release for being let go while protected. All the rest is forfeited, on that day.
+// From the last day of work on, the employee has what they had earned by the end of it, and the
+// larger of protection's release and their term's. All the rest is forfeited on that day, or else
+// goes on vesting.
 pub proof fn a_departure_settles_the_grant(history: History, departure: Departure, day: Size) {
   require history.story.departure == some(departure), day >= departure.day
 
-  spec kept = rulebook.kept(history.plan, history.story, departure)
+  spec kept = rulebook.kept(history.plan, history.story, departure, day)
   claim history.balance_on(day).vested == kept
-  claim history.balance_on(day).forfeited == history.plan.terms.shares - kept
+  claim history.balance_on(day).forfeited
+    == if rulebook.keeps_vesting(history.plan.terms, departure) {
+      0
+    } else {
+      history.plan.terms.shares - kept
+    }
 
-  spec last = history.last_day()
-  is_employed(history, last)
+  spec last = min(day, history.last_day())
+  is_still_vesting(history, last)
   earns_as_agreed(history, last)
   releases_are_as_agreed(history, last)
-  earnings_never_fall(history.plan, history.story, last, departure.day)
+  one_day(history, last)
+  earnings_never_fall(history.plan, history.story, last, day)
+  if last < departure.day {
+    earnings_never_fall(history.plan, history.story, last, departure.day)
+  }
 }
 
-// The shares that each day puts down to a sale or a dismissal, which the page reports by cause.
+// The shares that each day puts down to a sale or a departure, which the page reports by cause.
 pub proof fn releases_are_as_agreed(history: History, day: Size) {
   require day < history.days.size
 
   spec (plan, story, gains) = (history.plan, history.story, history.days[day].gains)
   claim gains.at_sale
     == if story.sale == some(day) { rulebook.sale_release(plan, story) } else { 0 }
-  claim gains.when_let_go
-    == if story.departure is some(departure) and departure.day == day {
-      rulebook.dismissal_release(plan, story, departure)
-    } else {
-      0
-    }
+  claim gains.when_let_go == rulebook.leaving_releases(plan, story, day).0
+  claim gains.by_term == rulebook.leaving_releases(plan, story, day).1
 
   earns_as_agreed(history, day)
-  one_day(history, day)
-  is_employed(history, day)
-  remembers_the_sale(history, day)
-  if story.sale is some(sale) { protection_ends_on_time(plan.terms, sale, day) }
+  leaves_as_agreed(history, day)
 }
 
 // The shares that the page says leave had put off are those by which the employee was behind the
@@ -165,6 +172,32 @@ pub proof fn put_off_shares_are_counted(history: History, sale: Size) {
   earns_as_agreed(history, sale)
   schedule_never_falls(plan, story, sale)
   catches_up(plan, story, sale)
+}
+
+// What the departure's card lists for a reason is how the whole story would end with that reason.
+pub proof fn other_reasons_end_as_listed(
+  history: History,
+  other: History,
+  departure: Departure,
+  reason: Reason,
+) {
+  require history.plan == other.plan, history.story.departure == some(departure)
+
+  spec instead = Departure { ..departure, reason }
+
+  require other.story == Story { ..history.story, departure: instead }
+
+  claim history.outcome_for(departure.day, reason) == other.outcome().vested
+
+  spec day = departure.day
+  if day > 0 { ignores_the_future(history, other, day - 1) }
+  if day <= other.last_day() {
+    prove eve(other.plan, other.days, day).after(other.plan, day, other.story.on(day))
+      == other.days[day]
+    one_day(other, day)
+    is_still_vesting(other, day)
+    if rulebook.keeps_vesting(other.plan.terms, instead) { whoever_stays_gets_everything(other) }
+  }
 }
 
 // The last day of protection, which the page shows and the rules apply.
@@ -208,6 +241,7 @@ pub proof fn leave_costs_no_more_than_its_days(history: History, day: Size) {
 
 pub proof fn nothing_vests_early_without_a_sale(history: History, day: Size) {
   require history.story.sale is not some(sale) or day < sale
+  require not has_term_released(history, day)
 
   spec (plan, story) = (history.plan, history.story)
   claim history.balance_on(day).vested <= plan.due_by(day - rulebook.delay(plan.terms, story, day))
@@ -228,9 +262,9 @@ pub proof fn a_sale_never_costs_a_share(sold: History, unsold: History, day: Siz
 
   follows_the_rulebook(sold, day)
   follows_the_rulebook(unsold, day)
-  only_leave_moves_the_schedule(sold.plan, sold.story, unsold.story, day)
+  only_leave_moves_the_schedule(sold.plan, sold.story, unsold.plan, unsold.story, day)
   if sold.story.departure is some(left) {
-    only_leave_moves_the_schedule(sold.plan, sold.story, unsold.story, left.day)
+    only_leave_moves_the_schedule(sold.plan, sold.story, unsold.plan, unsold.story, left.day)
   }
 }
 
@@ -240,13 +274,99 @@ pub proof fn the_last_day_of_work_counts(leaving: History, staying: History, dep
   require staying.story == Story { ..leaving.story, departure: none }
   claim leaving.outcome().vested >= staying.balance_on(departure.day).vested
 
-  is_employed(leaving, leaving.last_day())
+  vested_shares_stay_vested(leaving, departure.day, max(departure.day, leaving.last_day()))
   follows_the_rulebook(leaving, departure.day)
   follows_the_rulebook(staying, departure.day)
-  only_leave_moves_the_schedule(leaving.plan, leaving.story, staying.story, departure.day)
-  if leaving.story.sale is some(sale) {
-    only_leave_moves_the_schedule(leaving.plan, leaving.story, staying.story, sale)
+  earn_alike(leaving.plan, leaving.story, staying.plan, staying.story, departure.day)
+}
+
+pub proof fn leaving_later_never_costs_a_share(
+  one: History,
+  other: History,
+  earlier: Departure,
+  later: Departure,
+) {
+  spec (plan, terms) = (one.plan, one.plan.terms)
+
+  require other.plan == plan, one.story.departure == some(earlier)
+  require other.story == Story { ..one.story, departure: later }
+  require earlier.reason == later.reason, earlier.day <= later.day
+
+  // The exception is that protection runs out between the two days.
+  require rulebook.is_protected(terms, other.story, later)
+    or not rulebook.is_protected(terms, one.story, earlier)
+    or terms.let_go_percent == 0
+
+  claim other.outcome().vested >= one.outcome().vested
+
+  ends_as_agreed(one, earlier)
+  ends_as_agreed(other, later)
+  earn_alike(plan, one.story, plan, other.story, earlier.day)
+  only_leave_moves_the_schedule(plan, one.story, plan, other.story, earlier.day)
+  if one.story.sale is some(sale) and sale <= earlier.day {
+    only_leave_moves_the_schedule(plan, one.story, plan, other.story, sale)
   }
+
+  earnings_never_fall(plan, other.story, earlier.day, later.day)
+  service_never_falls(terms, other.story, earlier.day, later.day)
+  longer_service_is_owed_no_less(
+    plan,
+    rulebook.term_for(terms, later.reason),
+    rulebook.days_served(terms, one.story, earlier.day),
+    rulebook.days_served(terms, other.story, later.day),
+  )
+  protection_never_falls(
+    terms.shares,
+    terms.let_go_percent,
+    rulebook.earned(plan, one.story, earlier.day),
+    rulebook.earned(plan, other.story, later.day),
+  )
+}
+
+pub proof fn no_term_is_worse_than_forfeit(chosen: History, plain: History, day: Size) {
+  require plain.plan.terms == with_forfeit(chosen.plan.terms), plain.story == chosen.story
+  require plain.plan.installments == chosen.plan.installments
+  claim chosen.balance_on(day).vested >= plain.balance_on(day).vested
+  claim if chosen.story.departure is not some(left) or day < left.day {
+    chosen.balance_on(day) == plain.balance_on(day)
+  }
+
+  spec story = chosen.story
+  earn_alike(chosen.plan, story, plain.plan, story, day)
+  if story.departure is some(left) and left.day <= day {
+    a_departure_settles_the_grant(chosen, left, day)
+    a_departure_settles_the_grant(plain, left, day)
+    earn_alike(chosen.plan, story, plain.plan, story, left.day)
+    earnings_never_fall(chosen.plan, story, left.day, day)
+  } else {
+    installments_vest_when_due(chosen, day)
+    installments_vest_when_due(plain, day)
+  }
+}
+
+// Under any other term, a leaver ends with every installment that had fallen due.
+pub proof fn only_forfeit_loses_held_shares(history: History, departure: Departure) {
+  spec (plan, story) = (history.plan, history.story)
+  spec term = rulebook.term_for(plan.terms, departure.reason)
+  spec clock = departure.day - rulebook.delay(plan.terms, story, departure.day)
+
+  require story.departure == some(departure), term != :forfeit
+
+  claim history.outcome().vested >= plan.due_by(clock)
+
+  ends_as_agreed(history, departure)
+  if term != :keep_vesting { owes_what_is_due(plan, term, clock) }
+}
+
+// Whether the employee has left by this day, under a term that releases shares.
+spec fn has_term_released(history: History, day: Int) -> Bool {
+  history.story.departure is some(left)
+    and left.day <= day
+    and rulebook.term_for(history.plan.terms, left.reason) is not :forfeit | :keep_vesting
+}
+
+spec fn with_forfeit(terms: Terms) -> Terms {
+  Terms { ..terms, if_let_go: :forfeit, if_retires: :forfeit, if_death_or_disability: :forfeit }
 }
 
 spec fn days_off(story: Story, day: Int) -> Int {

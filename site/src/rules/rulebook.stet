@@ -4,8 +4,8 @@
 import time { Date }
 import ./calendar
 import ./plan { Plan }
-import ./story { Departure, Story }
-import ./terms { Terms }
+import ./story { Departure, Reason, Story }
+import ./terms { LeavingTerm, Terms }
 
 // Any absence ends with the last day of work.
 pub spec fn is_away(story: Story, day: Int) -> Bool {
@@ -51,7 +51,7 @@ pub spec fn sale_release(plan: Plan, story: Story) -> Int {
   (plan.terms.shares - scheduled(plan, story, sale)) * plan.terms.sale_percent / 100
 }
 
-// What someone who is still employed has. Installments keep their size after a sale, until the
+// What installments and a sale have vested. Installments keep their size after a sale, until the
 // grant runs out.
 pub spec fn earned(plan: Plan, story: Story, day: Int) -> Int {
   released = if story.sale is some(sale) and sale <= day { sale_release(plan, story) } else { 0 }
@@ -75,12 +75,85 @@ pub spec fn is_protected(terms: Terms, story: Story, departure: Departure) -> Bo
     and is_within(sold_on, terms.window_months, left_on)
 }
 
-// A dismissal releases its percentage of what that day's installment and sale leave unvested.
+// Protection offers its percentage of what that day's installment and sale leave unvested.
 pub spec fn dismissal_release(plan: Plan, story: Story, departure: Departure) -> Int {
   if not is_protected(plan.terms, story, departure) { return 0 }
   (plan.terms.shares - earned(plan, story, departure.day)) * plan.terms.let_go_percent / 100
 }
 
-pub spec fn kept(plan: Plan, story: Story, departure: Departure) -> Int {
-  earned(plan, story, departure.day) + dismissal_release(plan, story, departure)
+pub spec fn term_for(terms: Terms, reason: Reason) -> LeavingTerm {
+  if reason == :let_go { return terms.if_let_go }
+  if reason == :retires { return terms.if_retires }
+  if reason == :death_or_disability { terms.if_death_or_disability } else { :forfeit }
+}
+
+// What one period has earned after this many days: none of its installment, a part of it, or all.
+pub spec fn period_part(plan: Plan, i: Int, served: Int) -> Int {
+  if not (0 <= i < plan.installments.size) { return 0 }
+  (start, months, shares) =
+    (plan.terms.start, plan.terms.frequency.months, plan.installments[i].shares)
+  (from, until) =
+    (calendar.day_of_month(start, i * months), calendar.day_of_month(start, (i + 1) * months))
+  if served < from { return 0 }
+  if served >= until { shares } else { shares * (served - from) / (until - from) }
+}
+
+pub spec fn pro_rata(plan: Plan, served: Int) -> Int {
+  opaque
+
+  range_list(0, plan.installments.size).sum(i => period_part(plan, i, served))
+}
+
+// An installment is owed once all but the extra months before it have been served.
+pub spec fn with_extra_months(plan: Plan, extra: terms.ExtraMonths, served: Int) -> Int {
+  opaque
+
+  plan.installments.sum(
+    one => if calendar.day_of_month(plan.terms.start, max(one.month - extra, 0)) <= served {
+      one.shares
+    } else {
+      0
+    }
+  )
+}
+
+pub spec fn owed(plan: Plan, term: LeavingTerm, served: Int) -> Int {
+  match term {
+    :forfeit | :keep_vesting => 0
+    :pro_rata => pro_rata(plan, served)
+    :extra_months(extra) => with_extra_months(plan, extra, served)
+    :everything => plan.terms.shares
+  }
+}
+
+pub spec fn days_served(terms: Terms, story: Story, day: Int) -> Int {
+  max(day - delay(terms, story, day), 0)
+}
+
+// A term offers what it owes less the installments that have vested, up to what's unvested.
+pub spec fn term_release(plan: Plan, story: Story, departure: Departure) -> Int {
+  (term, day) = (term_for(plan.terms, departure.reason), departure.day)
+  unpaid = owed(plan, term, days_served(plan.terms, story, day)) - scheduled(plan, story, day)
+  min(max(unpaid, 0), plan.terms.shares - earned(plan, story, day))
+}
+
+// What a day puts down to protection, and what to a term. The larger wins, and a tie is
+// protection's.
+pub spec fn leaving_releases(plan: Plan, story: Story, day: Int) -> (Int, Int) {
+  departure = story.departure else return (0, 0)
+  if departure.day != day { return (0, 0) }
+  (by_protection, by_term) =
+    (dismissal_release(plan, story, departure), term_release(plan, story, departure))
+  if by_protection >= by_term { (by_protection, 0) } else { (0, by_term) }
+}
+
+pub spec fn keeps_vesting(terms: Terms, departure: Departure) -> Bool {
+  term_for(terms, departure.reason) == :keep_vesting
+}
+
+// What a leaver has on their last day of work, or a later one.
+pub spec fn kept(plan: Plan, story: Story, departure: Departure, day: Int) -> Int {
+  release = max(dismissal_release(plan, story, departure), term_release(plan, story, departure))
+  vests_until = if keeps_vesting(plan.terms, departure) { day } else { departure.day }
+  min(earned(plan, story, vests_until) + release, plan.terms.shares)
 }

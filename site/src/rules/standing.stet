@@ -4,6 +4,7 @@ import ./balance { Balance }
 import ./calendar
 import ./leaving
 import ./plan { Plan }
+import ./rulebook
 import ./story { Happenings, Reason }
 import ./terms { ShareCount, Terms }
 
@@ -50,26 +51,69 @@ pub fn Standing.can_precede(self, day: Size) -> Bool {
     and @held <= day * terms.max_shares
 }
 
-// The order favors the employee. An installment or a sale on their last day still counts.
-pub fn Standing.after(self, plan: Plan, day: Size, today: Happenings) -> Standing {
-  require day <= latest_day, @can_precede(day)
-  claim result.can_precede(day + 1)
-  claim result.days_away == if today.is_on_leave { @days_away + 1 } else { 0 }
-  claim if today.departure is none { result.balance.forfeited == @balance.forfeited }
-  claim result.balance.granted == @balance.granted
-  claim result.balance.vested == @balance.vested + result.gains.total()
+// What the schedule and the staircase rely on, from one day to the next.
+pub spec fn Standing.can_follow(self, before: Standing, today: Happenings) -> Bool {
+  @days_away == (if today.is_on_leave { before.days_away + 1 } else { 0 })
+    and @balance.vested == before.balance.vested + @gains.total()
+    and (today.departure is not none or @balance.forfeited == before.balance.forfeited)
+}
 
-  // Each release takes its percentage of what's left after all that came before it that day.
-  spec unsold = @balance.unvested - result.gains.scheduled
-  claim result.gains.at_sale
-    == if today.is_sale { unsold * plan.terms.sale_percent / 100 } else { 0 }
-  spec protected = if today.departure == :let_go and result.is_in_window(day) {
-    (unsold - result.gains.at_sale) * plan.terms.let_go_percent / 100
+// The rest of what a day does, which the promises rely on.
+pub spec fn Standing.follows(
+  self,
+  before: Standing,
+  plan: Plan,
+  day: Size,
+  today: Happenings,
+) -> Bool {
+  opaque
+
+  terms = plan.terms
+  due = before.held + plan.due_by(@clock) - plan.due_by(before.clock)
+  is_waiting = @is_paused or terms.leave == :holds and today.is_on_leave
+  term = if today.departure is some(reason) { some(rulebook.term_for(terms, reason)) } else { none }
+
+  // Each release comes from what's left after all that came before it that day.
+  unsold = before.balance.unvested - @gains.scheduled
+  left = unsold - @gains.at_sale
+  by_protection = if today.departure == :let_go and @is_in_window(day) {
+    left * terms.let_go_percent / 100
   } else {
     0
   }
 
-  claim result.gains.when_let_go == if result.gains.by_term > protected { 0 } else { protected }
+  by_term = if term is some(chosen) and chosen is not :forfeit | :keep_vesting {
+    min(@held + rulebook.owed(plan, chosen, max(@clock, 0)) - plan.due_by(@clock), left)
+  } else {
+    0
+  }
+
+  day <= latest_day
+    and @is_paused == (terms.leave == :pauses and @days_away > terms.grace_days)
+    and @clock == (if @is_paused { before.clock } else { before.clock + 1 })
+    and @held == (if is_waiting { due } else { 0 })
+    and @window_end
+      == (if today.is_sale { some(window_end(terms, day)) } else { before.window_end })
+    and @gains.scheduled == (if is_waiting { 0 } else { min(due, before.balance.unvested) })
+    and @gains.at_sale == (if today.is_sale { unsold * terms.sale_percent / 100 } else { 0 })
+    and @gains.when_let_go == (if by_term > by_protection { 0 } else { by_protection })
+    and @gains.by_term == (if by_term > by_protection { by_term } else { 0 })
+    and if term is none or term == :keep_vesting {
+      @balance.forfeited == before.balance.forfeited
+    } else {
+      @balance.unvested == 0
+    }
+}
+
+// The order favors the employee. An installment or a sale on their last day still counts.
+pub fn Standing.after(self, plan: Plan, day: Size, today: Happenings) -> Standing {
+  require day <= latest_day, @can_precede(day)
+  claim never panics
+  claim terminates
+  claim result.can_precede(day + 1)
+  claim result.can_follow(self, today)
+  claim result.balance.granted == @balance.granted
+  claim result.follows(self, plan, day, today)
 
   var next = Standing { ..self, gains: Gains {} }
   next.advance_clock(plan.terms, today.is_on_leave)
@@ -107,6 +151,8 @@ fn Standing.sell(edit self, terms: Terms, day: Size) {
 }
 
 fn Standing.depart(edit self, plan: Plan, day: Size, reason: Reason) {
+  require @clock <= latest_day
+
   term = plan.terms.on_leaving(reason)
   is_protected = reason == :let_go and @is_in_window(day)
   by_protection = if is_protected { @balance.part(plan.terms.let_go_percent) } else { 0 }
