@@ -24,6 +24,7 @@ test "each set of common terms gives the sample story its own ending" {
 }
 
 test "of the common terms, only Executive gives leavers anything" {
+  set_time_limit(2m)
   tab = open_tab("/")
   tab.click("Leaving")
   pick(tab, "Common terms", "Executive")

@@ -14,6 +14,8 @@ test "a code that breaks a limit is refused" {
     (`"cliff_months":12`, `"cliff_months":49`),
     (`"even"`, `{"custom":[25,25,25,24]}`),
     (`"even"`, `{"custom":[50,50]}`),
+    (`"if_retires":"forfeit"`, `"if_retires":{"extra_months":0}`),
+    (`"if_retires":"forfeit"`, `"if_retires":{"extra_months":25}`),
     (`"sale":880`, `"sale":-1`),
     (`"days":120`, `"days":731`),
   )

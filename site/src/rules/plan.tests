@@ -36,3 +36,15 @@ test "any terms can be planned, and end on their last day" (terms: Terms) {
   expect plan.installments.last()?.day == plan.last_day()
   expect plan.shares_by_year().size == terms.years
 }
+
+// The proof that no term is worse than Forfeit starts from this.
+test "the terms for leaving change no installment" (terms: Terms) {
+  plain = Terms {
+    ..terms,
+    if_let_go: :forfeit,
+    if_retires: :forfeit,
+    if_death_or_disability: :forfeit,
+  }
+
+  expect Plan(plain).installments == Plan(terms).installments
+}

@@ -1,6 +1,6 @@
 // Checks the rules against a plain model that shares none of their code. The rules step through
 // the days. The model gives each installment a date, and then applies the sale and the departure.
-import ./helpers { busy_designs }
+import ./helpers { busy_designs, leaving_terms }
 import ./story { Departure, Leave, Reason, Story }
 import ./terms { LeavingTerm, Terms }
 
@@ -206,4 +206,23 @@ test "the largest grant, with the most leave, still finishes" {
   leaves = List.filled_by(4, i => Leave { from: i * 800, days: 730 })
   expect_agreement(terms, Story { leaves })
   expect History(terms, Story { leaves }).last_day() == 3652 + 4 * 730
+}
+
+test "the largest grant can be left under any term, during its last leave" {
+  start = time.Date.of(2199, 12, 31) else panic("that's a date")
+  terms = Terms {
+    shares: 1_000_000_000,
+    start,
+    years: 10,
+    sale_percent: 10,
+    let_go_percent: 10,
+    if_let_go: each(leaving_terms),
+  }
+
+  leaves = List.filled_by(4, i => Leave { from: i * 1500, days: 730 })
+  expect_agreement(terms, Story {
+    leaves,
+    sale: 4900,
+    departure: Departure { day: 5000, reason: :let_go },
+  })
 }
