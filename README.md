@@ -22,6 +22,9 @@ It's written in Stet, whose pages are experimental, and it has only been tried i
   with a ≈ where a line falls between two whole shares.
 - **Take it away** as a copied summary, a CSV file, a printout or a link.
 
+On a phone, a row of the schedule takes two or three lines. Long words are set smaller to fit, down to
+a size that can still be read, so a day with three or more things on it can run to another line.
+
 There's no server. Each change is saved in the browser as it's shown, and a link carries the design
 after the `#`. A whole drag, slide or typed date is one step to undo. While a date's field is blank or
 out of range, the design keeps the date that it had.
@@ -122,7 +125,7 @@ can't tell whether those are the rules that a real plan has.
   Adding, moving or removing events that begin after a day doesn't change that day's totals.
 - **A short month shifts nothing.** Each installment is planned for the start's day of the month, or
   for the last day of a month that's too short to have it. Shares really vest only on such dates,
-  put off by the days paused, apart from an early release and the first day back from a hold.
+  put off by the days paused, apart from an early release and the day after a hold ends.
 
 **What the employee gets, and when**
 
@@ -138,17 +141,28 @@ can't tell whether those are the rules that a real plan has.
 - **A sale releases** its percentage of the shares that are unvested that day, rounded down.
 - **The count of shares that leave had put off** at a sale is the installments planned by the end of
   that day, less those that had vested. It's never more than was unvested, and is zero with no leave.
-- **Being let go releases** its own percentage in the same way, from the day of a sale through the
-  last day of protection, and at no other time. Resigning releases nothing.
-- **A departure forfeits all the rest** on its own day, and no total changes after it.
+- **Protection offers** its own percentage in the same way, to someone who is let go from the day of
+  a sale through the last day of protection, and to nobody else.
+- **Each reason's term offers** what it owes less the installments that have vested, up to what's
+  unvested. The leaver gets the larger offer, and a tie is put down to protection.
+- **A departure forfeits all the rest** on its own day, and no total changes after it. Under Keep
+  vesting it forfeits nothing, and installments and a later sale go on, with no more leave.
+- **The shares listed for each reason** are what the whole story would end with for that reason.
 
 **What can't happen**
 
-- Someone who stays never ends with less than the whole grant, whatever leave or sale there is.
-- Until there's a sale, nothing vests ahead of the plan, or before the waiting period ends.
+- Someone who stays, or keeps vesting, never ends with less than the whole grant, whatever leave or
+  sale there is.
+- Nothing vests ahead of the plan, or before the waiting period ends, until there's a sale or a
+  departure under Pro rata, Extra months or Everything.
 - Leave never makes an installment later by more than the days taken off, for someone still employed.
 - A sale never leaves the employee with fewer vested shares, on any day, than no sale would.
 - Leaving never loses a share that staying would have vested by the last day of work.
+- Leaving later for the same reason never ends with fewer shares, unless protection runs out between
+  the two days.
+- No term gives fewer vested shares than Forfeit on any day, or changes a total before the departure.
+  That's for the same planned installments. That these terms don't alter those is only tested.
+- Under any term but Forfeit, a leaver never loses an installment that was being held.
 
 **The schedule and the calculations**
 
@@ -169,8 +183,11 @@ stop at the values that the views are handed.
 - **The words.** On generated designs, the figures on the cards and in the summary are compared with
   the downloaded schedule or with the terms, and each row's description with the story. Most of
   those designs have events that fall on the same days. That includes when spare shares, and shares
-  that leave put off, are mentioned. The wording is checked on examples.
+  that leave put off, are mentioned, and the periods, days and months that a leaver is said to have
+  served. The wording is checked on examples.
 - **The CSV and the staircase's steps** are compared with the rows, on generated designs too.
+- **Old links and saved designs.** One that the earlier page wrote opens with Forfeit throughout, and
+  with the schedule that it had.
 - **Editing a design:** moving, adding and removing events, the common terms and sample stories, and
   that custom weights keep their shape when the length changes. So is that a link reads back the same.
 - **All that the page shows and does:** the drawing and its shaded periods, the table, dragging, undo,
