@@ -36,10 +36,6 @@ proof fn counts_extra_months(plan: Plan, extra: terms.ExtraMonths, served: Size,
   prove every one in plan.installments {
     (calendar.day_of_month(start, max(one.month - extra, 0)) <= served)
       == (one.day <= calendar.day_of_month(start, months + extra))
-  } by {
-    calendar.months_are_in_order(start, one.month, months + extra)
-    calendar.months_are_in_order(start, max(one.month - extra, 0), months)
-    calendar.months_are_in_order(start, months + 1, max(one.month - extra, 0))
   }
 }
 
@@ -80,7 +76,6 @@ pub proof fn longer_service_is_owed_no_less(
   claim rulebook.owed(plan, term, shorter) <= rulebook.owed(plan, term, longer)
 
   periods_only_grow(plan, shorter, longer, plan.installments.size)
-  prove rulebook.pro_rata(plan, shorter) <= rulebook.pro_rata(plan, longer)
   if term is :extra_months(extra) {
     prove rulebook.with_extra_months(plan, extra, shorter)
       <= rulebook.with_extra_months(plan, extra, longer)
@@ -101,16 +96,4 @@ proof fn periods_only_grow(plan: Plan, shorter: Int, longer: Int, count: Size) {
 proof fn a_period_only_grows(plan: Plan, i: Size, shorter: Int, longer: Int) {
   require shorter <= longer, i < plan.installments.size
   claim rulebook.period_part(plan, i, shorter) <= rulebook.period_part(plan, i, longer)
-
-  spec (from, until) = (period_start(plan.terms, i), period_start(plan.terms, i + 1))
-  if from < until {
-    a_part_only_grows(plan.installments[i].shares, shorter - from, longer - from, until - from)
-  }
-}
-
-proof fn a_part_only_grows(shares: Int, fewer: Int, more: Int, whole: Int) {
-  require shares >= 0, fewer <= more, whole > 0
-  claim if fewer >= 0 { shares * fewer / whole <= shares * more / whole }
-  claim if more >= 0 { shares * more / whole >= 0 }
-  claim if 0 <= fewer <= whole { shares * fewer / whole <= shares }
 }

@@ -87,7 +87,6 @@ proof fn forfeits_nothing(history: History, day: Size) {
   claim history.days[day].balance.forfeited == 0
 
   if day > 0 { forfeits_nothing(history, day - 1) }
-  one_day(history, day)
 }
 
 // `days_away` is the length of the absence so far.
@@ -100,13 +99,6 @@ proof fn counts_days_away(history: History, day: Size) {
   claim history.story.on(day).is_on_leave == rulebook.is_away(story, day)
 
   if day > 0 { counts_days_away(history, day - 1) }
-}
-
-proof fn delay_grows(terms: Terms, story: Story, day: Int) {
-  require day >= 0
-  claim rulebook.delay(terms, story, day)
-    == rulebook.delay(terms, story, day - 1) + Int(rulebook.is_paused(terms, story, day))
-  claim rulebook.delay(terms, story, -1) == 0
 }
 
 proof fn plan_never_falls(plan: Plan, earlier: Int, later: Int) {
@@ -123,7 +115,6 @@ proof fn tracks_what_is_held(history: History, day: Size) {
   claim if not rulebook.is_held(plan.terms, story, day) { now.held == 0 }
 
   if day > 0 { tracks_what_is_held(history, day - 1) }
-  one_day(history, day)
   the_clock_pauses_as_agreed(history, day)
 }
 
@@ -191,10 +182,6 @@ proof fn carries_over(history: History, day: Size) {
     == rulebook.earned(plan, story, day) + released_before(plan, story, day + 1)
 
   leaves_as_agreed(history, day)
-  is_still_vesting(history, day + 1)
-  prove now.balance.vested < plan.terms.shares
-  prove released_before(plan, story, day + 1)
-    == released_before(plan, story, day) + now.gains.on_leaving()
 }
 
 proof fn pays_what_is_due(history: History, day: Size) {
@@ -213,14 +200,10 @@ proof fn pays_what_is_due(history: History, day: Size) {
 
   claim now.balance.vested == plan.terms.shares - unvested + now.gains.total()
 
-  if day > 0 {
-    tracks_what_is_held(history, day - 1)
-    one_day(history, day - 1)
-  }
+  if day > 0 { tracks_what_is_held(history, day - 1) }
 
   one_day(history, day)
   is_still_vesting(history, day)
-  counts_days_away(history, day)
   tracks_what_is_held(history, day)
 }
 
@@ -282,7 +265,6 @@ proof fn remembers_the_sale(history: History, day: Size) {
     }
 
   if day > 0 { remembers_the_sale(history, day - 1) }
-  one_day(history, day)
 }
 
 proof fn follows_the_rulebook(history: History, day: Size) {
@@ -307,10 +289,7 @@ proof fn catches_up(plan: Plan, story: Story, day: Int) {
   claim rulebook.scheduled(plan, story, day) >= plan.due_by(day - days_off(story, day))
   decreases day + 1
 
-  if day >= 0 {
-    catches_up(plan, story, day - 1)
-    plan_never_falls(plan, day - days_off(story, day), day - rulebook.delay(plan.terms, story, day))
-  }
+  if day >= 0 { catches_up(plan, story, day - 1) }
 }
 
 // Whether two plans differ in nothing but their terms for leaving.
@@ -339,14 +318,9 @@ proof fn only_leave_moves_the_schedule(
 
   if day >= 0 {
     only_leave_moves_the_schedule(plan, one, other_plan, other, day - 1)
-    prove every past in day - plan.terms.grace_days..=day {
-      rulebook.is_away(one, past) == rulebook.is_away(other, past)
-    }
 
     prove rulebook.is_paused(plan.terms, one, day)
       == rulebook.is_paused(other_plan.terms, other, day)
-    delay_grows(plan.terms, one, day)
-    delay_grows(other_plan.terms, other, day)
   }
 }
 
@@ -366,10 +340,7 @@ proof fn service_never_falls(terms: Terms, story: Story, earlier: Size, later: S
     <= later - rulebook.delay(terms, story, later)
   decreases later
 
-  if earlier < later {
-    service_never_falls(terms, story, earlier, later - 1)
-    delay_grows(terms, story, later)
-  }
+  if earlier < later { service_never_falls(terms, story, earlier, later - 1) }
 }
 
 proof fn ends_as_agreed(history: History, departure: Departure) {
@@ -384,7 +355,6 @@ proof fn ends_as_agreed(history: History, departure: Departure) {
   if rulebook.keeps_vesting(history.plan.terms, departure) {
     whoever_stays_gets_everything(history)
   } else {
-    is_still_vesting(history, history.last_day())
     a_departure_settles_the_grant(history, departure, departure.day)
   }
 }

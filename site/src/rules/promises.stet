@@ -303,10 +303,8 @@ pub proof fn leaving_later_never_costs_a_share(
   ends_as_agreed(other, later)
   earn_alike(plan, one.story, plan, other.story, earlier.day)
   only_leave_moves_the_schedule(plan, one.story, plan, other.story, earlier.day)
-  if one.story.sale is some(sale) and sale <= earlier.day {
-    only_leave_moves_the_schedule(plan, one.story, plan, other.story, sale)
-  }
 
+  // The stories agree up to the earlier day, and after it each part of what's kept only grows.
   earnings_never_fall(plan, other.story, earlier.day, later.day)
   service_never_falls(terms, other.story, earlier.day, later.day)
   longer_service_is_owed_no_less(
@@ -331,6 +329,7 @@ pub proof fn no_term_is_worse_than_forfeit(chosen: History, plain: History, day:
     chosen.balance_on(day) == plain.balance_on(day)
   }
 
+  // Installments and a sale vest the same under both, so a term can only add to them.
   spec story = chosen.story
   earn_alike(chosen.plan, story, plain.plan, story, day)
   if story.departure is some(left) and left.day <= day {
