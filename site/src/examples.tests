@@ -36,6 +36,7 @@ test "of the common terms, only Executive gives leavers anything" {
       "Someone who is let go has 12 extra months added to the whole months served, and gets what the plan vests in that many. The waiting period still applies, and the rest is forfeited.",
       "Someone who retires gets shares pro rata, with no waiting period: each completed period's installment, and part of the next for the days served, rounded down. The rest is forfeited.",
       "Someone who leaves through death or disability gets everything that's unvested, on the last day of work.",
+      "For Let go, protection applies instead if it releases at least as many.",
       "Paused days don't count as served. What a sale released isn't deducted.",
     ].join(" ")
   pick(

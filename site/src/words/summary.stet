@@ -219,6 +219,10 @@ fn on_leaving(terms: Terms) -> Text {
     if alike.first() == reason { sentences.push(leaving_rule(alike, term)) }
   }
 
+  if terms.let_go_percent > 0 and terms.if_let_go is :pro_rata | :extra_months(_) {
+    sentences.push("For Let go, protection applies instead if it releases at least as many.")
+  }
+
   if Reason.all.any(reason => terms.on_leaving(reason) is :pro_rata | :extra_months(_)) {
     sentences.push(
       if terms.leave == :pauses {
