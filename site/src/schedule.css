@@ -9,12 +9,13 @@ b { color: var(--vested); font-weight: 600 }
 }
 
 /* On a phone, what happens runs on from the date, and the totals share the line below. The row is
-   set as text, so that long words can use the whole of a second line. */
+   set as text, so that long words can use the whole of a second line. The other cells float, since
+   inline ones would run together when they're copied. */
 @media (width < 40rem) {
-  .rows :global(tbody tr) { position: relative; display: block; padding-block: 0.45rem; line-height: 1.35 }
+  .rows :global(tbody tr) { position: relative; display: flow-root; padding-block: 0.45rem; line-height: 1.35 }
   .rows :global(tbody td) { display: inline; padding: 0; font-size: 0.85rem }
   .rows :global(tbody td)::before { display: none }
-  .rows :global(tbody td:first-child) { display: inline-block; width: auto; margin-right: 0.5rem }
+  .rows :global(tbody td:first-child) { float: left; width: auto; height: 1rem; min-height: 0; margin-right: 0.5rem; overflow: visible }
 
   /* Short words stay together. Long ones shrink to fit two lines, as far as they can still be read. */
   .what { font-size: 0.8rem; white-space: nowrap }
@@ -31,7 +32,7 @@ b { color: var(--vested); font-weight: 600 }
   .rows :global(tbody td.wrap)::after { content: ""; display: block }
 
   .rows :global(tbody td.total) {
-    display: inline-block;
+    float: left;
     width: auto;
     min-width: 31%;
     padding-right: 0.5em;

@@ -54,6 +54,7 @@ fn expect_three_lines(tab: BrowserTab) {
 test "on a phone, a row has all its figures in three lines at most" {
   tab = open_on_phone()
   expect shown_rows(tab)[2] == "Feb 29, 2028 | Installment | +250 | 3,250 | 8,750 | 0"
+  expect tab.texts(css(".schedule tbody tr"))[2] == "Feb 29, 2028 Installment +250 3,250 8,750 0"
   expect_three_lines(tab)
 
   tab.type("Shares", "1000000000")
