@@ -11,6 +11,10 @@ It's written in Stet, whose pages are experimental, and it has only been tried i
     stet prove          # proves the claims
     stet release        # writes the site to site/dist
 
+**Open question for the owner.** Under From its first day, should a later leave undo what was earned
+before it began? The brief says that a later event never takes back vested shares, so here it doesn't.
+See [Days allowed](#days-allowed).
+
 ## Using it
 
 - **Terms** are on three tabs. *Common terms* has six sets to start from.
@@ -56,8 +60,8 @@ Real plans differ on these points, and this page makes one choice for each.
   and calls the percentages weights.
 - A pause moves each later installment day for day from its own date, so those dates may no longer
   share a day of the month. The schedule says where each one moved from.
-- Leaves that overlap or touch are one absence, with one allowance of days before the pause. Each of
-  their cards describes the whole absence.
+- Leaves that overlap or touch are one absence, with one allowance of days. Each of their cards
+  describes the whole absence.
 - Installments that are held during leave count as unvested, so leaving before the return forfeits
   them under Forfeit, apart from any early release. The summary says so under *During leave*.
 - A sale or protection releases a percentage of what's unvested that day, rounded down. It comes
@@ -68,6 +72,28 @@ Real plans differ on these points, and this page makes one choice for each.
 - Protection after a sale includes its last day, runs on through leave, and covers only Let go.
 - On a single day, an installment comes first, then a sale, and then a departure.
 - Events are kept as days since the start, so they move with the start date.
+
+### Days allowed
+
+When leave pauses the clock, an absence that's no longer than the days allowed pauses nothing. If any
+days are allowed, there's a choice of how a longer one pauses.
+
+- **After those days** pauses only the days beyond them. The common terms, the first screen, and links
+  and saved designs from before there was a choice have this.
+- **From its first day** pauses every day of it, up to the last day of work. Each leave is measured at
+  its full length, even if the employee departs during it. One that starts after the last day of work
+  isn't counted. The choice is remembered while it isn't offered.
+
+It can take a later leave to make an absence too long. All its days are still paused, but that leave
+takes nothing back. Installments that vested before it began keep their dates, and the time served
+stays where it had got to until it has been served again. Every other installment moves by the whole
+absence. With 30 days allowed, and 20 days of leave from March 20 and 20 more from April 9, the April 1
+installment stays, and May 1's moves to June 10. The cards say when this has happened.
+
+These must always hold:
+
+- An absence that's no longer than the days allowed never moves a date.
+- The choice changes no count when no days are allowed, or when leave doesn't pause the clock.
 
 ### Leaving
 
