@@ -191,9 +191,14 @@ fn term_release(history: History, departure: Departure) -> Text? {
       "{release}, for {say.counted(served, "whole month")} served and {say.counted(extra, "extra month")}."
     }
     :everything => "{release}."
-    :keep_vesting if last.balance.unvested == 0 =>
-      "Nothing was left unvested for the Keep vesting term."
-    :keep_vesting => "The Keep vesting term released 0 shares, and lets the last {last.balance.unvested.with_commas()} go on vesting until {date(history, history.last_day())}."
+    :keep_vesting => {
+      end = date(history, history.last_day())
+      match last.balance.unvested {
+        0 => "Nothing was left unvested for the Keep vesting term."
+        1 => "The last 1 goes on vesting until {end}."
+        else => "The last {last.balance.unvested.with_commas()} go on vesting until {end}."
+      }
+    }
   }
 }
 

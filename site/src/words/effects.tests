@@ -284,14 +284,15 @@ fn expect_departure(said: Str, terms: Terms, schedule: [Row]) {
     released > 0 and released == (released + last.unvested + last.forfeited) * percent / 100
   expect said.contains("while protected released") == by_protection
   expect said.contains("term released")
-    == (last.unvested > 0 or (term is not :forfeit | :keep_vesting) and not by_protection)
+    == ((term is not :forfeit | :keep_vesting) and not by_protection)
+  expect said.contains("on vesting until {say.date(final.date)}.") == (last.unvested > 0)
   expect said.contains("Nothing was left") == (term == :keep_vesting and last.unvested == 0)
   expect said.contains("would have released fewer")
     == (percent > 0 and released > 0 and not by_protection)
   if by_protection or term is not :forfeit | :keep_vesting { expected.push(released) }
   expected.extend(service_figures(terms, term, max(days_after(last.date, -paused), terms.start)))
   if last.unvested > 0 {
-    expected.extend([0, last.unvested, final.date.day, final.date.year])
+    expected.extend([last.unvested, final.date.day, final.date.year])
   }
 
   if not by_protection and terms.let_go_percent > 0 and last.forfeited > 0 {

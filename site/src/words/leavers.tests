@@ -138,7 +138,7 @@ test "under Keep vesting, a pause ends with the last day of work" {
   expect history.story.events().map(grip => describe(history, grip)) == [
     "The clock pauses for 10 days, so every later installment comes that much later. The absence ends with the last day of work.",
     "This comes after the last day of work, so it changes nothing.",
-    "The employee keeps 4,800 shares and forfeits 0. The Keep vesting term released 0 shares, and lets the last 3,200 go on vesting until Jan 11, 2031.",
+    "The employee keeps 4,800 shares and forfeits 0. The last 3,200 go on vesting until Jan 11, 2031.",
   ]
 }
 
@@ -185,6 +185,12 @@ test "under Keep vesting, protection's release comes off the end" {
     == ["2029-03-10 Let go, releasing 1,100 +1100 = 3700", "2029-04-01 Installment +100 = 3800"]
   expect listed.last() == "2030-02-01 Installment +100 = 4800"
   expect card(terms, story)
-    == "The employee keeps 4,800 shares and forfeits 0. Being let go while protected released 1,100 shares early. The Keep vesting term released 0 shares, and lets the last 1,100 go on vesting until Feb 1, 2030."
+    == "The employee keeps 4,800 shares and forfeits 0. Being let go while protected released 1,100 shares early. The last 1,100 go on vesting until Feb 1, 2030."
   expect summary.in_a_sale(terms).ends_with("Those come off the end, and the rest go on vesting.")
+}
+
+test "Keep vesting speaks of a single share in the singular" {
+  terms = Terms { ..from_new_year(), if_retires: :keep_vesting, shares: 2 }
+  expect card(terms, left_on("2029-03-10", :retires))
+    == "The employee keeps 2 shares and forfeits 0. The last 1 goes on vesting until Jan 1, 2031."
 }
