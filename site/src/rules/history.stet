@@ -102,5 +102,5 @@ pub fn History.protected_from(self) -> Size? {
 pub fn History.cliff_day(self) -> Int {
   cliff = @plan.cliff_day()
   @days.find_where(standing => standing.clock >= cliff)
-    else (@last_day() + cliff - @days[@last_day()].clock)
+    else (cliff + @days[@last_day()].days_paused())
 }

@@ -8,10 +8,12 @@ proof fn one_day(history: History, day: Size) {
   spec (terms, today) = (history.plan.terms, history.story.on(day))
   spec (before, now) = (eve(history.plan, history.days, day), history.days[day])
   spec due = before.held + history.plan.due_by(now.clock) - history.plan.due_by(before.clock)
-  spec is_waiting = now.is_paused or terms.leave == :holds and today.is_on_leave
+  spec is_waiting = now.is_stopped or terms.leave == :holds and today.is_on_leave
   claim now.days_away == if today.is_on_leave { before.days_away + 1 } else { 0 }
-  claim now.is_paused == (terms.leave == :pauses and now.days_away > terms.grace_days)
-  claim now.clock == if now.is_paused { before.clock } else { before.clock + 1 }
+  claim now.pause == standing.pause_so_far(terms, now.days_away)
+  claim now.past_pauses == if today.is_on_leave { before.past_pauses } else { before.days_paused() }
+  claim now.is_stopped == (before.clock >= day - now.days_paused())
+  claim now.clock == if now.is_stopped { before.clock } else { before.clock + 1 }
   claim now.held == if is_waiting { due } else { 0 }
   claim now.gains.scheduled == if is_waiting { 0 } else { min(due, before.balance.unvested) }
 

@@ -99,7 +99,7 @@ pub proof fn the_clock_pauses_as_agreed(history: History, day: Size) {
   require day < history.days.size
 
   spec (terms, story) = (history.plan.terms, history.story)
-  claim history.days[day].is_paused == rulebook.is_paused(terms, story, day)
+  claim history.days[day].is_stopped == rulebook.is_paused(terms, story, day)
   claim history.days[day].clock == day - rulebook.delay(terms, story, day)
 
   if day > 0 { the_clock_pauses_as_agreed(history, day - 1) }

@@ -14,10 +14,13 @@ pub const latest_day = story.last_day_back + plan.max_day
 // How things stand at the end of a day.
 pub data Standing {
   balance: Balance,
-  // The day that the plan has reached, which falls behind the real one while it's paused.
+  // The day that the plan has reached, which falls behind the real one by the days paused.
   clock: Int = -1,
+  is_stopped: Bool = false,
   days_away: Int = 0,
-  is_paused: Bool = false,
+  // The days paused in the present absence, and in those that are over.
+  pause: Int = 0,
+  past_pauses: Int = 0,
   // Shares that have fallen due, and are waiting for the end of a leave.
   held: Size = 0,
   // The last day on which being let go releases shares, once there has been a sale.
@@ -43,11 +46,14 @@ pub fn Gains.total(self) -> Int { @scheduled + @early() }
 
 pub fn opening(plan: Plan) -> Standing { Standing { balance: Balance(plan.terms.shares) } }
 
+pub fn Standing.days_paused(self) -> Int { @past_pauses + @pause }
+
 // Whether things could stand like this on the night before `day`.
 pub fn Standing.can_precede(self, day: Size) -> Bool {
   day <= latest_day + 1
     and -1 <= @clock < day
-    and 0 <= @days_away <= day
+    and 0 <= @pause <= @days_away <= day
+    and 0 <= @past_pauses <= day - @days_away
     and @held <= day * terms.max_shares
 }
 
@@ -70,7 +76,7 @@ pub spec fn Standing.follows(
 
   terms = plan.terms
   due = before.held + plan.due_by(@clock) - plan.due_by(before.clock)
-  is_waiting = @is_paused or terms.leave == :holds and today.is_on_leave
+  is_waiting = @is_stopped or terms.leave == :holds and today.is_on_leave
   term = if today.departure is some(reason) { some(rulebook.term_for(terms, reason)) } else { none }
 
   // Each release comes from what's left after all that came before it that day.
@@ -89,8 +95,10 @@ pub spec fn Standing.follows(
   }
 
   day <= latest_day
-    and @is_paused == (terms.leave == :pauses and @days_away > terms.grace_days)
-    and @clock == (if @is_paused { before.clock } else { before.clock + 1 })
+    and @pause == pause_so_far(terms, @days_away)
+    and @past_pauses == (if today.is_on_leave { before.past_pauses } else { before.days_paused() })
+    and @is_stopped == (before.clock >= day - @days_paused())
+    and @clock == (if @is_stopped { before.clock } else { before.clock + 1 })
     and @held == (if is_waiting { due } else { 0 })
     and @window_end
       == (if today.is_sale { some(window_end(terms, day)) } else { before.window_end })
@@ -116,7 +124,7 @@ pub fn Standing.after(self, plan: Plan, day: Size, today: Happenings) -> Standin
   claim result.follows(self, plan, day, today)
 
   var next = Standing { ..self, gains: Gains {} }
-  next.advance_clock(plan.terms, today.is_on_leave)
+  next.advance_clock(plan.terms, day, today)
   next.vest_installments(plan, today.is_on_leave)
   if today.is_sale { next.sell(plan.terms, day) }
   if today.departure is some(reason) { next.depart(plan, day, reason) }
@@ -125,18 +133,26 @@ pub fn Standing.after(self, plan: Plan, day: Size, today: Happenings) -> Standin
 
 pub fn Standing.is_in_window(self, day: Int) -> Bool { @window_end is some(end) and day <= end }
 
-fn Standing.advance_clock(edit self, terms: Terms, is_on_leave: Bool) {
-  require @days_away <= latest_day, @clock <= latest_day
+fn Standing.advance_clock(edit self, terms: Terms, day: Size, today: Happenings) {
+  require day <= latest_day, @can_precede(day)
 
-  @days_away = if is_on_leave { @days_away + 1 } else { 0 }
-  @is_paused = terms.leave == :pauses and @days_away > terms.grace_days
-  if not @is_paused { @clock += 1 }
+  if not today.is_on_leave { @past_pauses += @pause }
+  @days_away = if today.is_on_leave { @days_away + 1 } else { 0 }
+  @pause = pause_so_far(terms, @days_away)
+  @is_stopped = @clock >= day - @days_paused()
+  if not @is_stopped { @clock += 1 }
+}
+
+// How many of an absence's days so far are paused.
+pub fn pause_so_far(terms: Terms, days_away: Int) -> Int {
+  if terms.leave != :pauses or days_away <= terms.grace_days { return 0 }
+  days_away - terms.grace_days
 }
 
 fn Standing.vest_installments(edit self, plan: Plan, is_on_leave: Bool) {
   require @held <= latest_day * terms.max_shares
 
-  if @is_paused { return }
+  if @is_stopped { return }
   @held += plan.due_on(@clock)
   if plan.terms.leave == :holds and is_on_leave { return }
   @gains.scheduled = @balance.vest(@held)

@@ -80,7 +80,8 @@ fn carried_on(history: History, away: Absence) -> Text {
 fn paused(history: History, away: Absence) -> Text {
   require away.until <= history.days.size
 
-  count = history.days[away.from..away.until].count(day => day.is_paused)
+  last = history.days[away.until - 1]
+  count = last.pause
   if count == 0 {
     grace = say.days(history.plan.terms.grace_days)
     return "The clock runs through the first {grace} of an absence, so nothing moves."
@@ -92,9 +93,9 @@ fn paused(history: History, away: Absence) -> Text {
   }
 
   // Pauses add up, so the schedule's dates move by this one and all that came before it.
-  delay = history.days[..away.until].count(day => day.is_paused)
+  delay = last.days_paused()
   later: Text = if delay == count { "that much later" } else { "{say.days(delay)} later in all" }
-  if history.days[away.until..].any(day => day.is_paused) {
+  if history.days[away.until..].any(day => day.pause > 0) {
     "{pause}, so installments come {later} until the next pause."
   } else {
     "{pause}, so every later installment comes {later}."
