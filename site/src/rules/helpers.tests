@@ -4,7 +4,7 @@ import ./calendar
 import ./design { Design }
 import ./rounding { Rounding }
 import ./story { Departure, Leave, Reason, Story }
-import ./terms { Frequency, LeavePolicy, LeavingTerm, Terms }
+import ./terms { Frequency, LeavePolicy, LeavingTerm, PauseStart, Terms }
 import ./weighting { Weighting }
 
 pub fn date(text: Str) -> Date { Date.parse(text) else panic("that isn't a date") }
@@ -21,6 +21,13 @@ pub fn left_on(text: Str, reason: Reason) -> Story {
   Story { departure: Departure { day: day_for(text), reason } }
 }
 
+pub fn leave_from(text: Str, days: story.LeaveDays) -> Leave { Leave { from: day_for(text), days } }
+
+// The grant from New Year's Day, in which an absence of over 30 days pauses from its first day.
+pub fn from_first_day() -> Terms {
+  Terms { ..from_new_year(), grace_days: 30, pause_start: :first_day }
+}
+
 // A generated Story seldom has events that meet. In these short grants, most events fall on or
 // beside an installment, or another event.
 pub fn busy_designs(seed: Int) -> List<Design> {
@@ -28,6 +35,37 @@ pub fn busy_designs(seed: Int) -> List<Design> {
   for _ in 0..20 {
     terms = busy_terms(edit rng)
     designs.push(Design { terms, story: busy_story(edit rng, terms) })
+  }
+
+  designs
+}
+
+// The same with runs of short leaves, so that it often takes a later one to make an absence too
+// long.
+pub fn chained_designs(seed: Int) -> List<Design> {
+  var rng = random.new(seed), designs = List<Design>()
+  for _ in 0..10 {
+    terms = Terms {
+      ..busy_terms(edit rng),
+      leave: :pauses,
+      grace_days: 30,
+      pause_start: :first_day,
+    }
+
+    var story = Story {}, day = busy_day(edit rng, terms, story)
+    for _ in 0..2 + rng.below(3) {
+      days = one_of(edit rng, [10, 15, 21, 30])
+      story.leaves.insert(rng.below(story.leaves.size + 1), Leave { from: day, days })
+      day += days + one_of(edit rng, [-5, 0, 0, 0, 1])
+    }
+
+    if rng.below(2) > 0 { story.sale = busy_day(edit rng, terms, story) }
+    if rng.below(3) > 0 {
+      last_day = busy_day(edit rng, terms, story)
+      story.departure = Departure { day: last_day, reason: one_of(edit rng, Reason.all) }
+    }
+
+    designs.push(Design { terms, story })
   }
 
   designs
@@ -53,6 +91,7 @@ fn busy_terms(edit rng: random.Rng) -> Terms {
     rounding: one_of(edit rng, Rounding.all),
     leave: one_of(edit rng, LeavePolicy.all),
     grace_days: one_of(edit rng, [0, 0, 1, 30, 90]),
+    pause_start: one_of(edit rng, PauseStart.all),
     sale_percent: one_of(edit rng, [0, 25, 90, 100]),
     let_go_percent: one_of(edit rng, [0, 33, 100]),
     window_months: one_of(edit rng, [1, 6, 24]),

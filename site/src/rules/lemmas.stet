@@ -10,7 +10,7 @@ proof fn one_day(history: History, day: Size) {
   spec due = before.held + history.plan.due_by(now.clock) - history.plan.due_by(before.clock)
   spec is_waiting = now.is_stopped or terms.leave == :holds and today.is_on_leave
   claim now.days_away == if today.is_on_leave { before.days_away + 1 } else { 0 }
-  claim now.pause == standing.pause_so_far(terms, now.days_away)
+  claim now.pause == standing.pause_so_far(terms, now.days_away, today.days_ahead)
   claim now.past_pauses == if today.is_on_leave { before.past_pauses } else { before.days_paused() }
   claim now.is_stopped == (before.clock >= day - now.days_paused())
   claim now.clock == if now.is_stopped { before.clock } else { before.clock + 1 }

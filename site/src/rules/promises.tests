@@ -1,6 +1,6 @@
 // Checks the rules against a plain model that shares none of their code. The rules step through
 // the days. The model gives each installment a date, and then applies the sale and the departure.
-import ./helpers { busy_designs, leaving_terms }
+import ./helpers { busy_designs, chained_designs, leaving_terms }
 import ./story { Departure, Leave, Reason, Story }
 import ./terms { LeavingTerm, Terms }
 
@@ -39,34 +39,63 @@ fn model_total(terms: Terms, weights: [Int], count: Size) -> Int {
   }
 }
 
-// The first day of each absence, and the first day back.
-fn model_absences(story: Story) -> List<(Int, Int)> {
-  var absences = List<(Int, Int)>()
+// `back` is the first day back, or the day after the last day of work. `length` has every leave in
+// full.
+data ModelAbsence { from: Int, back: Int, length: Int }
+
+// The absences that are made by the leaves that have begun by this day.
+fn model_absences(story: Story, known: Int) -> List<ModelAbsence> {
+  gone = (story.departure?.day else Int(1_000_000)) + 1
+  var spans = List<(Int, Int)>()
   for leave in story.leaves.sorted_by(leave => leave.from) {
-    var back = leave.from + leave.days
-    if story.departure is some(departure) { back = min(back, departure.day + 1) }
-    if back <= leave.from { continue }
-    if absences.last() is some((_, end)) and leave.from <= end {
-      absences[absences.size - 1].1 = max(end, back)
+    if leave.from > known or leave.from >= gone { continue }
+    back = leave.from + leave.days
+    if spans.last() is some((_, end)) and leave.from <= end {
+      spans[spans.size - 1].1 = max(end, back)
     } else {
-      absences.push((leave.from, back))
+      spans.push((leave.from, back))
     }
   }
 
-  absences
+  spans.map(((from, back)) => ModelAbsence { from, back: min(back, gone), length: back - from })
+}
+
+// The first day of an absence that's paused, which is `back` if none is.
+fn model_pause(terms: Terms, absence: ModelAbsence) -> Int {
+  if terms.leave != :pauses or absence.length <= terms.grace_days { return absence.back }
+  if terms.pause_start == :first_day { return absence.from }
+  min(absence.from + terms.grace_days, absence.back)
+}
+
+fn model_moved(terms: Terms, absences: [ModelAbsence], planned: Int) -> Int {
+  var day = planned
+  for absence in absences {
+    pause = model_pause(terms, absence)
+    if pause <= day { day += absence.back - pause }
+    if terms.leave == :holds and absence.from <= day < absence.back { day = absence.back }
+  }
+
+  day
+}
+
+// A leave doesn't move an installment that vested before it began.
+fn model_payday(terms: Terms, story: Story, planned: Int) -> Int {
+  for leave in story.leaves.sorted_by(leave => leave.from) {
+    day = model_moved(terms, model_absences(story, leave.from - 1), planned)
+    if day < leave.from { return day }
+  }
+
+  model_moved(terms, model_absences(story, story.last_day()), planned)
 }
 
 fn model_payments(terms: Terms, story: Story) -> List<Payment> {
   weights = model_weights(terms)
   List.filled_by(weights.size, i => {
-    var day = model_day(terms, 0, max((i + 1) * terms.frequency.months, terms.cliff_months))
-    for (from, back) in model_absences(story) {
-      pause = from + terms.grace_days
-      if terms.leave == :pauses and pause < back and pause <= day { day += back - pause }
-      if terms.leave == :holds and from <= day < back { day = back }
+    planned = model_day(terms, 0, max((i + 1) * terms.frequency.months, terms.cliff_months))
+    Payment {
+      day: model_payday(terms, story, planned),
+      shares: model_total(terms, weights, i + 1) - model_total(terms, weights, i),
     }
-
-    Payment { day, shares: model_total(terms, weights, i + 1) - model_total(terms, weights, i) }
   })
 }
 
@@ -120,11 +149,16 @@ fn model_term(terms: Terms, reason: Reason) -> LeavingTerm {
   if reason == :death_or_disability { terms.if_death_or_disability } else { :forfeit }
 }
 
+// Nobody has served less than if they'd left on the eve of one of their leaves.
 fn model_served(terms: Terms, story: Story, last_day: Int) -> Int {
-  if terms.leave != :pauses { return last_day }
-  paused = model_absences(story)
-    .sum(((from, back)) => max(min(back, last_day + 1) - from - terms.grace_days, 0))
-  max(last_day - paused, 0)
+  var served = 0
+  for day in story.leaves.map(leave => min(leave.from - 1, last_day)) + [last_day] {
+    paused = model_absences(story, day)
+      .sum(absence => max(min(absence.back, day + 1) - model_pause(terms, absence), 0))
+    served = max(served, day - paused)
+  }
+
+  served
 }
 
 fn model_pro_rata(terms: Terms, served: Int) -> Int {
@@ -200,12 +234,33 @@ test "the rules agree with the model when events fall on the same days" (seed: I
   for design in busy_designs(seed) { expect_agreement(design.terms, design.story) }
 }
 
+test "the rules agree with the model when short leaves run into each other" (seed: Int) {
+  set_time_limit(2m)
+  for design in chained_designs(seed) { expect_agreement(design.terms, design.story) }
+}
+
 test "the largest grant, with the most leave, still finishes" {
   start = time.Date.of(2199, 12, 31) else panic("that's a date")
   terms = Terms { shares: 1_000_000_000, start, years: 10, weighting: :back_loaded }
   leaves = List.filled_by(4, i => Leave { from: i * 800, days: 730 })
   expect_agreement(terms, Story { leaves })
   expect History(terms, Story { leaves }).last_day() == 3652 + 4 * 730
+}
+
+test "the largest grant finishes when its last leaves pause the most days at once" {
+  start = time.Date.of(2199, 12, 31) else panic("that's a date")
+  terms = Terms {
+    shares: 1_000_000_000,
+    start,
+    years: 10,
+    grace_days: 365,
+    pause_start: :first_day,
+  }
+
+  leaves = [(3000, 365), (3365, 730), (4095, 730), (4825, 730)]
+  story = Story { leaves: leaves.map(((from, days)) => Leave { from, days }) }
+  expect_agreement(terms, story)
+  expect History(terms, story).last_day() == 3652 + 365 + 3 * 730
 }
 
 test "the largest grant can be left under any term, during its last leave" {

@@ -95,7 +95,7 @@ pub spec fn Standing.follows(
   }
 
   day <= latest_day
-    and @pause == pause_so_far(terms, @days_away)
+    and @pause == pause_so_far(terms, @days_away, today.days_ahead)
     and @past_pauses == (if today.is_on_leave { before.past_pauses } else { before.days_paused() })
     and @is_stopped == (before.clock >= day - @days_paused())
     and @clock == (if @is_stopped { before.clock } else { before.clock + 1 })
@@ -138,15 +138,21 @@ fn Standing.advance_clock(edit self, terms: Terms, day: Size, today: Happenings)
 
   if not today.is_on_leave { @past_pauses += @pause }
   @days_away = if today.is_on_leave { @days_away + 1 } else { 0 }
-  @pause = pause_so_far(terms, @days_away)
+  @pause = pause_so_far(terms, @days_away, today.days_ahead)
+
+  // A later leave can pause days that the clock has already run through. It never goes back, but
+  // stands still until they've been made up.
   @is_stopped = @clock >= day - @days_paused()
   if not @is_stopped { @clock += 1 }
 }
 
 // How many of an absence's days so far are paused.
-pub fn pause_so_far(terms: Terms, days_away: Int) -> Int {
-  if terms.leave != :pauses or days_away <= terms.grace_days { return 0 }
-  days_away - terms.grace_days
+pub fn pause_so_far(terms: Terms, days_away: Size, days_ahead: Size) -> Size {
+  if terms.leave != :pauses { return 0 }
+  match terms.pause_start {
+    :after_days_allowed => max(days_away - terms.grace_days, 0)
+    :first_day => if days_away + days_ahead > terms.grace_days { days_away } else { 0 }
+  }
 }
 
 fn Standing.vest_installments(edit self, plan: Plan, is_on_leave: Bool) {

@@ -20,8 +20,8 @@ pub data Departure { day: Day, reason: Reason }
 pub data Story { leaves: List<Leave> = [], sale: Day? = none, departure: Departure? = none }
   where leaves.size <= max_leaves
 
-// All that the rules may know about one day.
-pub data Happenings { is_on_leave: Bool, is_sale: Bool, departure: Reason? }
+// All that the rules may know about one day. They know how long a leave is once it has begun.
+pub data Happenings { is_on_leave: Bool, days_ahead: Size, is_sale: Bool, departure: Reason? }
 
 // The first day back at work.
 pub fn Leave.back(self) -> Int { @from + @days }
@@ -32,9 +32,20 @@ pub fn Leave.meets(self, other: Leave) -> Bool { other.from <= @back() and @from
 // Whether this day is after the last day of work.
 pub fn Story.has_left(self, day: Int) -> Bool { @departure is some(last) and last.day < day }
 
+// How many more days after this one are taken by the leaves that have begun.
+fn Story.days_ahead(self, day: Int) -> Size {
+  var days: Size = 0
+  for leave in @leaves {
+    if leave.from <= day < leave.back() { days = max(days, leave.back() - day - 1) }
+  }
+
+  days
+}
+
 pub fn Story.on(self, day: Int) -> Happenings {
   Happenings {
     is_on_leave: not @has_left(day) and @leaves.any(leave => leave.from <= day < leave.back()),
+    days_ahead: @days_ahead(day),
     is_sale: @sale is some(sold) and sold == day,
     departure: if @departure is some(last) and last.day == day { last.reason } else { none },
   }

@@ -32,6 +32,9 @@ pub table Frequency | months: Int | per_year: Int {
 // employee is back.
 pub type LeavePolicy = continues | pauses | holds
 
+// Where the pause begins, in an absence that's longer than the days allowed.
+pub type PauseStart = after_days_allowed | first_day
+
 // What someone who leaves gets of the shares that are still unvested.
 pub type LeavingTerm = forfeit | pro_rata | extra_months(ExtraMonths) | everything | keep_vesting
 
@@ -45,8 +48,9 @@ pub data Terms {
   weighting: Weighting = :even,
   rounding: Rounding = :down,
   leave: LeavePolicy = :pauses,
-  // How long each absence can last before the clock pauses.
+  // The days allowed, which is how long an absence can last without pausing the clock.
   grace_days: GraceDays = 0,
+  pause_start: PauseStart = :after_days_allowed,
   // The part of the unvested shares that a sale releases.
   sale_percent: Percent = 0,
   // The part that's released to someone who is let go within `window_months` of a sale.

@@ -142,13 +142,19 @@ fn listed_absences(schedule: [Row]) -> List<ListedAbsence> {
   })
 }
 
-fn days_paused(terms: Terms, absence: ListedAbsence) -> Int {
-  max(time.days_between(absence.from, absence.until) - terms.grace_days, 0)
+// The schedule doesn't show how long a leave would have gone on, so that comes from the story.
+fn days_paused(terms: Terms, story: Story, absence: ListedAbsence) -> Int {
+  listed = time.days_between(absence.from, absence.until)
+  if terms.pause_start == :after_days_allowed { return max(listed - terms.grace_days, 0) }
+  from = time.days_between(terms.start, absence.from)
+  is_long =
+    story.leaves.any(leave => leave.from < from + listed and leave.back() > from + terms.grace_days)
+  if is_long { listed } else { 0 }
 }
 
-fn expect_pause(said: Str, terms: Terms, schedule: [Row], absence: ListedAbsence) {
-  pauses = listed_absences(schedule).filter(other => days_paused(terms, other) > 0)
-  count = days_paused(terms, absence)
+fn expect_pause(said: Str, terms: Terms, story: Story, schedule: [Row], absence: ListedAbsence) {
+  pauses = listed_absences(schedule).filter(other => days_paused(terms, story, other) > 0)
+  count = days_paused(terms, story, absence)
   if count == 0 {
     expect said.contains("nothing moves") and figures(said) == [terms.grace_days]
     return
@@ -159,7 +165,9 @@ fn expect_pause(said: Str, terms: Terms, schedule: [Row], absence: ListedAbsence
     return
   }
 
-  delay = pauses.filter(pause => pause.from <= absence.from).sum(pause => days_paused(terms, pause))
+  delay = pauses
+    .filter(pause => pause.from <= absence.from)
+    .sum(pause => days_paused(terms, story, pause))
   expect figures(said) == if delay == count { [count] } else { [count, delay] }
 
   // Each installment that the card speaks of is listed as moved by just that many days.
@@ -201,7 +209,7 @@ fn between(schedule: [Row], absence: ListedAbsence) -> List<Row> {
   schedule.filter(row => absence.from <= row.date < absence.until)
 }
 
-fn expect_leave(said: Str, terms: Terms, schedule: [Row], leave: Leave) {
+fn expect_leave(said: Str, terms: Terms, story: Story, schedule: [Row], leave: Leave) {
   from = days_after(terms.start, leave.from)
   absence = listed_absences(schedule).last_where(listed => listed.from <= from) else never
   if absence.from < from or absence.until > days_after(from, leave.days) {
@@ -210,7 +218,7 @@ fn expect_leave(said: Str, terms: Terms, schedule: [Row], leave: Leave) {
 
   match terms.leave {
     :continues => expect figures(said) == [between(schedule, absence).sum(row => on_schedule(row))]
-    :pauses => expect_pause(said, terms, schedule, absence)
+    :pauses => expect_pause(said, terms, story, schedule, absence)
     :holds => expect_hold(said, terms, schedule, absence)
   }
 }
@@ -256,15 +264,31 @@ fn service_figures(terms: Terms, term: LeavingTerm, reached: Date) -> List<Int> 
   [periods, time.days_between(from, reached), time.days_between(from, to)]
 }
 
+// The date that the clock would have reached for someone who left on this one, if it could go back.
+fn net_served(terms: Terms, story: Story, schedule: [Row], date: Date) -> Date {
+  if terms.leave != :pauses { return max(date, terms.start) }
+  paused = listed_absences(schedule).filter(absence => absence.from <= date).sum(absence => {
+    until = min(absence.until, days_after(date, 1))
+    days_paused(terms, story, ListedAbsence { ..absence, until })
+  })
+
+  max(days_after(date, -paused), terms.start)
+}
+
+fn furthest_served(terms: Terms, story: Story, schedule: [Row], last: Date) -> Date {
+  eves = story.leaves.map(leave => min(days_after(terms.start, leave.from - 1), last))
+  (eves + [last]).map(date => net_served(terms, story, schedule, date)).max() else never
+}
+
 fn month_end(terms: Terms, months: Int) -> Date {
   terms.start.plus_months(months) else panic("it's in the calendar")
 }
 
-fn expect_departure(said: Str, terms: Terms, schedule: [Row]) {
+fn expect_departure(said: Str, terms: Terms, story: Story, schedule: [Row]) {
   (last, final) = (departure_row(schedule) else never, schedule[schedule.size - 1])
   var expected: List<Int> = [final.vested, final.forfeited]
   paused = if terms.leave == :pauses {
-    listed_absences(schedule).sum(absence => days_paused(terms, absence))
+    listed_absences(schedule).sum(absence => days_paused(terms, story, absence))
   } else {
     0
   }
@@ -290,7 +314,7 @@ fn expect_departure(said: Str, terms: Terms, schedule: [Row]) {
   expect said.contains("would have released fewer")
     == (percent > 0 and released > 0 and not by_protection)
   if by_protection or term is not :forfeit | :keep_vesting { expected.push(released) }
-  expected.extend(service_figures(terms, term, max(days_after(last.date, -paused), terms.start)))
+  expected.extend(service_figures(terms, term, furthest_served(terms, story, schedule, last.date)))
   if last.unvested > 0 {
     expected.extend([last.unvested, final.date.day, final.date.year])
   }
@@ -327,9 +351,9 @@ fn expect_cards(terms: Terms, story: Story) {
     }
 
     match grip {
-      :leave(i) | :leave_end(i) => expect_leave(said, terms, schedule, story.leaves[i])
+      :leave(i) | :leave_end(i) => expect_leave(said, terms, story, schedule, story.leaves[i])
       :sale => expect_sale(said, terms, schedule)
-      :departure => expect_departure(said, terms, schedule)
+      :departure => expect_departure(said, terms, story, schedule)
     }
   }
 }

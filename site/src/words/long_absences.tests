@@ -1,0 +1,97 @@
+// Absences that pause from their first day, worked out by hand. The grant has 4,800 shares from
+// Jan 1, 2027, earns 100 a month, and allows 30 days.
+import ../rules/helpers { date, day_for, from_first_day, leave_from, left_on }
+import ../rules/history { History }
+import ../rules/story { Leave, Story }
+import ../rules/terms { LeavingTerm, Terms }
+import ./effects { describe }
+import ./reading { downloaded }
+
+fn after_those_days() -> Terms {
+  Terms { ..from_first_day(), pause_start: :after_days_allowed }
+}
+
+fn paydays(history: History) -> List<Text> {
+  downloaded(history).filter(row => row.shares > 0).map(row => "{row.date} +{row.shares}")
+}
+
+// The installments that were planned for Apr 1, 2028 and for Jan 1, 2031.
+fn april_and_last(terms: Terms, leaves: [Leave]) -> List<Text> {
+  listed = paydays(History(terms, Story { leaves }))
+  [listed[3], listed[listed.size - 1]]
+}
+
+fn retires(term: LeavingTerm, last_day: Str, leaves: [Leave]) -> History {
+  History(
+    Terms { ..from_first_day(), if_retires: term },
+    Story { ..left_on(last_day, :retires), leaves },
+  )
+}
+
+test "30 days pause nothing, and 31 are all paused" {
+  (short, long) = (leave_from("2028-03-10", 30), leave_from("2028-03-10", 31))
+  expect april_and_last(from_first_day(), [short]) == ["2028-04-01 +100", "2031-01-01 +100"]
+  expect april_and_last(from_first_day(), [long]) == ["2028-05-02 +100", "2031-02-01 +100"]
+  expect april_and_last(after_those_days(), [long]) == ["2028-04-01 +100", "2031-01-02 +100"]
+}
+
+test "a long absence puts off the end of the waiting period by all its days" {
+  (terms, cliff, end) = each(
+    (from_first_day(), "2028-03-31", "2031-04-01"),
+    (after_those_days(), "2028-03-01", "2031-03-02"),
+  )
+  history = History(terms, Story { leaves: [leave_from("2027-06-01", 90)] })
+  expect history.cliff_day() == day_for(cliff)
+  expect paydays(history).first() == "{cliff} +1200" and paydays(history).last() == "{end} +100"
+}
+
+test "leaves that touch are measured together, and those a day apart aren't" {
+  first = leave_from("2028-03-05", 20)
+  expect april_and_last(from_first_day(), [first, leave_from("2028-03-25", 20)])
+    == ["2028-05-11 +100", "2031-02-10 +100"]
+  expect april_and_last(from_first_day(), [first, leave_from("2028-03-26", 20)])
+    == ["2028-04-01 +100", "2031-01-01 +100"]
+}
+
+test "a leave is measured in full, though the employee retires during it" {
+  leaves = [leave_from("2028-03-10", 90)]
+  expect retires(:forfeit, "2028-04-05", leaves).outcome().vested == 1400
+  expect describe(retires(:pro_rata, "2028-04-05", leaves), :departure)
+    == "The employee keeps 1,425 shares and forfeits 3,375. The Pro rata term released 25 shares, for 14 completed periods and 8 of 31 days."
+
+  history = retires(:keep_vesting, "2028-04-05", leaves)
+  expect paydays(history)[3] == "2028-04-28 +100"
+  expect describe(history, :departure)
+    == "The employee keeps 4,800 shares and forfeits 0. The last 3,400 go on vesting until Jan 28, 2031."
+}
+
+test "a sale releases its part of all that a long absence put off" {
+  (terms, released, put_off) =
+    each((from_first_day(), "1,650", 300), (after_those_days(), "1,600", 200))
+  story = Story { leaves: [leave_from("2028-03-10", 90)], sale: day_for("2028-07-15") }
+  expect describe(History(Terms { ..terms, sale_percent: 50 }, story), :sale)
+    == "The sale releases {released} shares, which is 50% of what was unvested. Leave had put off {put_off} of the unvested shares."
+}
+
+// It takes the second leave to make this too long, and an installment falls during the first.
+fn extended() -> List<Leave> { [leave_from("2028-03-20", 20), leave_from("2028-04-09", 20)] }
+
+test "a later leave takes back no installment, and moves the rest by the whole absence" {
+  listed = paydays(History(from_first_day(), Story { leaves: extended() }))
+  expect listed[3..5] == ["2028-04-01 +100", "2028-06-10 +100"]
+  expect listed.last() == "2031-02-10 +100"
+}
+
+test "leaving during a later leave, or soon after it, keeps what leaving before it would have" {
+  kept = ["2028-04-08", "2028-04-09", "2028-04-29", "2028-05-18", "2028-05-19"].map(
+    last_day => retires(:pro_rata, last_day, extended()).outcome().vested
+  )
+
+  // April 8 is 7 of 30 days into a period, and so is May 18 once 40 days are taken off.
+  expect kept == [1523, 1523, 1523, 1523, 1526]
+}
+
+test "a leave that starts after the last day of work isn't counted" {
+  expect paydays(retires(:keep_vesting, "2028-04-08", extended())).last() == "2031-01-01 +100"
+  expect paydays(retires(:keep_vesting, "2028-04-09", extended())).last() == "2031-01-22 +100"
+}
