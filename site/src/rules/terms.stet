@@ -61,6 +61,13 @@ pub data Terms {
   if_death_or_disability: LeavingTerm = :forfeit,
 } where cliff_months <= years * 12 and weighting.fits(years)
 
+// Without any, it makes no difference where a pause starts.
+pub fn Terms.has_days_allowed(self) -> Bool { @leave == :pauses and @grace_days > 0 }
+
+pub fn Terms.pauses_from_first_day(self) -> Bool {
+  @has_days_allowed() and @pause_start == :first_day
+}
+
 pub fn Terms.on_leaving(self, reason: Reason) -> LeavingTerm {
   match reason {
     :resigns | :for_cause => :forfeit

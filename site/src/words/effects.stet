@@ -42,18 +42,23 @@ fn of_leave(history: History, leave: Leave) -> List<Text> {
 
   if leave.from > history.last_day() { return [too_late(history)] }
   if history.story.has_left(leave.from) { return [after_leaving] }
-  away = absence.around(history, leave.from)
-  effect = match history.plan.terms.leave {
+  (terms, away) = (history.plan.terms, absence.around(history, leave.from))
+  effect = match terms.leave {
     :continues => carried_on(history, away)
+    :pauses if terms.pauses_from_first_day() => paused_from_first_day(history, away)
     :pauses => paused(history, away)
     :holds => held(history, away)
   }
 
   var sentences: List<Text> = [effect]
   var meeting = history.story.leaves.filter(other => other.meets(leave))
-  if ending_term(history, away) == :keep_vesting {
+  keeps_vesting = ending_term(history, away) == :keep_vesting
+  if keeps_vesting {
     sentences.push("The absence ends with the last day of work.")
-    meeting.retain(other => other.from < away.until)
+  }
+
+  if keeps_vesting or terms.pauses_from_first_day() {
+    meeting.retain(other => not history.story.has_left(other.from))
   }
 
   if meeting.size > 1 {
@@ -100,6 +105,25 @@ fn paused(history: History, away: Absence) -> Text {
   } else {
     "{pause}, so every later installment comes {later}."
   }
+}
+
+fn paused_from_first_day(history: History, away: Absence) -> Text {
+  require away.until <= history.days.size
+
+  (days, grace) = (history.days[away.from..away.until], history.plan.terms.grace_days)
+  allowed = "the {say.days(grace)} allowed"
+  until_long = days.find_where(day => day.pause > 0) else {
+    // A leave that begins once everything has vested may yet make it longer.
+    is_unfinished = away.until > history.last_day() and ending_term(history, away) is none
+    subject = if is_unfinished { "When the last share vests, the absence" } else { "The absence" }
+    return "{subject} is no longer than {allowed}, so nothing moves."
+  }
+
+  subject = if days.size > grace { "The absence" } else { "At its full length, the absence" }
+  said = "{subject} is longer than {allowed}. {paused(history, away)}"
+  vested = days.sum(day => day.gains.scheduled)
+  if vested == 0 { return said }
+  "{said} It only became too long with the leave from {date(history, away.from + until_long)}, which doesn't take back the {say.shares(vested)} that had vested during it."
 }
 
 fn held(history: History, away: Absence) -> Text {
@@ -186,10 +210,10 @@ fn term_release(history: History, departure: Departure) -> Text? {
   release = "The {events.term_name(term)} term {did}"
   match term {
     :forfeit => none
-    :pro_rata => "{release}, for {periods_served(history.plan, last.clock)}."
+    :pro_rata => "{release}, for {periods_served(history.plan, last.clock)}.{paused_but_served(history, departure)}"
     :extra_months(extra) => {
       served = leaving.months_served(history.plan.terms, last.clock)
-      "{release}, for {say.counted(served, "whole month")} served and {say.counted(extra, "extra month")}."
+      "{release}, for {say.counted(served, "whole month")} served and {say.counted(extra, "extra month")}.{paused_but_served(history, departure)}"
     }
     :everything => "{release}."
     :keep_vesting => {
@@ -201,6 +225,16 @@ fn term_release(history: History, departure: Departure) -> Text? {
       }
     }
   }
+}
+
+// Leaving later never costs a share, so days that have counted as served go on counting.
+fn paused_but_served(history: History, departure: Departure) -> Text {
+  require departure.day < history.days.size
+
+  last = history.days[departure.day]
+  count = last.clock - max(departure.day - last.days_paused(), 0)
+  if count <= 0 { return "" }
+  " That counts {say.days(count)} served before a later leave made an absence too long."
 }
 
 fn periods_served(plan: Plan, clock: Int) -> Text {

@@ -1,6 +1,6 @@
 // The grant has 4,800 shares. Day 365 is its cliff, and 100 vest on each of days 394, 425 and 455.
 import time { Date }
-import ../rules/helpers { busy_designs, standard }
+import ../rules/helpers { busy_designs, chained_designs, standard }
 import ../rules/story { Leave, Reason, Story }
 import ../rules/terms { LeavingTerm, Terms }
 import ./reading {
@@ -152,6 +152,18 @@ fn days_paused(terms: Terms, story: Story, absence: ListedAbsence) -> Int {
   if is_long { listed } else { 0 }
 }
 
+// The date of the leave that made an absence too long, and the shares that vested before it, if
+// any.
+fn kept_figures(terms: Terms, story: Story, schedule: [Row], absence: ListedAbsence) -> List<Int> {
+  during = between(schedule, absence).filter(row => on_schedule(row) > 0)
+  if during.is_empty() { return [] }
+  last_allowed = time.days_between(terms.start, absence.from) + terms.grace_days
+  longer = story.leaves.filter(leave => leave.back() > last_allowed).min_by(leave => leave.from)
+  date = days_after(terms.start, longer?.from else never)
+  expect during.all(row => row.date < date)
+  [date.day, date.year, during.sum(row => on_schedule(row))]
+}
+
 fn expect_pause(said: Str, terms: Terms, story: Story, schedule: [Row], absence: ListedAbsence) {
   pauses = listed_absences(schedule).filter(other => days_paused(terms, story, other) > 0)
   count = days_paused(terms, story, absence)
@@ -160,15 +172,22 @@ fn expect_pause(said: Str, terms: Terms, story: Story, schedule: [Row], absence:
     return
   }
 
+  is_from_first_day = terms.pause_start == :first_day and terms.grace_days > 0
+  expect said.contains("absence is longer than") == is_from_first_day
+  expect said.contains("At its full length") == (is_from_first_day and count <= terms.grace_days)
+  allowed: List<Int> = if is_from_first_day { [terms.grace_days] } else { [] }
+  kept = if is_from_first_day { kept_figures(terms, story, schedule, absence) } else { [] }
   if not absence.is_over {
-    expect said.contains("ends before the employee is back") and figures(said) == [count]
+    expect said.contains("ends before the employee is back")
+    expect figures(said) == allowed + [count] + kept
     return
   }
 
   delay = pauses
     .filter(pause => pause.from <= absence.from)
     .sum(pause => days_paused(terms, story, pause))
-  expect figures(said) == if delay == count { [count] } else { [count, delay] }
+  moves: List<Int> = if delay == count { [count] } else { [count, delay] }
+  expect figures(said) == allowed + moves + kept
 
   // Each installment that the card speaks of is listed as moved by just that many days.
   next = pauses.first_where(pause => pause.from > absence.from)
@@ -294,8 +313,9 @@ fn expect_departure(said: Str, terms: Terms, story: Story, schedule: [Row]) {
   }
 
   cliff = terms.start.plus_months(terms.cliff_months) else panic("it's in the calendar")
+  reached = furthest_served(terms, story, schedule, last.date)
   days_short = time.days_between(last.date, cliff) + paused
-  if terms.cliff_months > 0 and days_short > 0 and last.forfeited > 0 { expected.push(days_short) }
+  if reached < cliff and last.forfeited > 0 { expected.push(days_short) }
 
   end = schedule
     .first_where(row => row.what.contains("Company sold"))
@@ -314,7 +334,9 @@ fn expect_departure(said: Str, terms: Terms, story: Story, schedule: [Row]) {
   expect said.contains("would have released fewer")
     == (percent > 0 and released > 0 and not by_protection)
   if by_protection or term is not :forfeit | :keep_vesting { expected.push(released) }
-  expected.extend(service_figures(terms, term, furthest_served(terms, story, schedule, last.date)))
+  expected.extend(service_figures(terms, term, reached))
+  still_counted = time.days_between(net_served(terms, story, schedule, last.date), reached)
+  if still_counted > 0 and term is :pro_rata | :extra_months(_) { expected.push(still_counted) }
   if last.unvested > 0 {
     expected.extend([last.unvested, final.date.day, final.date.year])
   }
@@ -366,4 +388,9 @@ test "the cards agree with the schedule" (terms: Terms, story: Story) {
 test "the cards agree with the schedule when events meet" (seed: Int) {
   set_time_limit(2m)
   for design in busy_designs(seed) { expect_cards(design.terms, design.story) }
+}
+
+test "the cards agree with the schedule when short leaves run into each other" (seed: Int) {
+  set_time_limit(2m)
+  for design in chained_designs(seed) { expect_cards(design.terms, design.story) }
 }

@@ -1,11 +1,12 @@
 // Absences that pause from their first day, worked out by hand. The grant has 4,800 shares from
 // Jan 1, 2027, earns 100 a month, and allows 30 days.
-import ../rules/helpers { date, day_for, from_first_day, leave_from, left_on }
+import ../rules/helpers { busy_designs, day_for, from_first_day, leave_from, left_on }
 import ../rules/history { History }
 import ../rules/story { Leave, Story }
-import ../rules/terms { LeavingTerm, Terms }
+import ../rules/terms { LeavingTerm, PauseStart, Terms }
 import ./effects { describe }
 import ./reading { downloaded }
+import ./summary
 
 fn after_those_days() -> Terms {
   Terms { ..from_first_day(), pause_start: :after_days_allowed }
@@ -94,4 +95,77 @@ test "leaving during a later leave, or soon after it, keeps what leaving before 
 test "a leave that starts after the last day of work isn't counted" {
   expect paydays(retires(:keep_vesting, "2028-04-08", extended())).last() == "2031-01-01 +100"
   expect paydays(retires(:keep_vesting, "2028-04-09", extended())).last() == "2031-01-22 +100"
+}
+
+fn cards(history: History) -> List<Text> {
+  List.filled_by(history.story.leaves.size, i => describe(history, :leave(i)))
+}
+
+fn cards_for(leaves: [Leave]) -> List<Text> { cards(History(from_first_day(), Story { leaves })) }
+
+const joined =
+  "It runs into another leave, so they count as one absence, and this is for all of it."
+
+const not_paused = "The absence is no longer than the 30 days allowed, so nothing moves."
+
+test "a leave's card says whether the absence is too long, and gives the days paused" {
+  expect cards_for([leave_from("2028-03-10", 30)]) == [not_paused]
+  expect cards_for([leave_from("2028-03-10", 31)]) == [
+    "The absence is longer than the 30 days allowed. The clock pauses for 31 days, so every later installment comes that much later.",
+  ]
+  expect cards(retires(:forfeit, "2028-04-05", [leave_from("2028-03-10", 90)])) == [
+    "At its full length, the absence is longer than the 30 days allowed. The clock pauses for 27 days, and the grant ends before the employee is back.",
+  ]
+}
+
+test "both cards of leaves that touch give the whole absence" {
+  first = leave_from("2028-03-05", 20)
+  said = "The absence is longer than the 30 days allowed. The clock pauses for 40 days, so every later installment comes that much later. {joined}"
+  expect cards_for([first, leave_from("2028-03-25", 20)]) == [said, said]
+  expect cards_for([first, leave_from("2028-03-26", 20)]) == [not_paused, not_paused]
+}
+
+test "the cards say what a later leave didn't take back" {
+  said = "The absence is longer than the 30 days allowed. The clock pauses for 40 days, so every later installment comes that much later. It only became too long with the leave from Apr 9, 2028, which doesn't take back the 100 shares that had vested during it. {joined}"
+  expect cards_for(extended()) == [said, said]
+  expect describe(retires(:pro_rata, "2028-04-09", extended()), :departure).ends_with(
+    "released 23 shares, for 15 completed periods and 7 of 30 days. That counts 20 days served before a later leave made an absence too long."
+  )
+  expect describe(retires(:pro_rata, "2028-05-18", extended()), :departure)
+    .ends_with("released 23 shares, for 15 completed periods and 7 of 30 days.")
+}
+
+test "a leave that isn't counted isn't said to be part of the absence" {
+  expect cards(retires(each(LeavingTerm.forfeit, :keep_vesting), "2028-04-08", extended()))
+    .all(said => not said.contains(joined))
+  expect cards(retires(:forfeit, "2028-04-08", extended()))
+    == [not_paused, "This comes after the last day of work, so it changes nothing."]
+}
+
+test "an absence that becomes too long once everything has vested isn't called short" {
+  expect cards_for([leave_from("2030-12-20", 20), leave_from("2031-01-09", 20)]) == [
+    "When the last share vests, the absence is no longer than the 30 days allowed, so nothing moves. {joined}",
+    "Everything has vested by then, so this changes nothing.",
+  ]
+}
+
+test "the summary explains the choice, and what it means for time served" {
+  said = summary.as_text(retires(:pro_rata, "2028-04-05", []))
+  expect said.contains(
+    "During leave: An absence of up to 30 days pauses nothing. A longer one pauses the clock from its first day, and each day away makes the remaining installments a day later."
+  )
+  expect said.contains(
+    "Paused days don't count as served, but a later leave never lowers the time already served."
+  )
+}
+
+test "where the choice isn't offered, it changes no row and no word" (seed: Int) {
+  set_time_limit(2m)
+  for design in busy_designs(seed) {
+    if design.terms.leave == :pauses and design.terms.grace_days > 0 { continue }
+    [one, other] = PauseStart.all.map(
+      pause_start => History(Terms { ..design.terms, pause_start }, design.story)
+    ) else never
+    expect downloaded(one) == downloaded(other) and summary.as_text(one) == summary.as_text(other)
+  }
 }

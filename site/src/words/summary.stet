@@ -165,6 +165,7 @@ pub fn during_leave(terms: Terms) -> Text {
     :holds => "Installments that fall due are held, and vest on the first day back. Later dates don't move. {held_on_leaving(terms)}"
     :pauses if terms.grace_days == 0 =>
       "The clock pauses. Each day away makes the remaining installments a day later."
+    :pauses if terms.pause_start == :first_day => "An absence of up to {say.days(terms.grace_days)} pauses nothing. A longer one pauses the clock from its first day, and each day away makes the remaining installments a day later. Leaves that overlap or touch are measured together and in full, even if the employee departs during one. If it takes a later leave to make an absence too long, shares that have already vested stay vested."
     :pauses => "The clock pauses after the first {say.days(terms.grace_days)} of an absence. Each further day away makes the remaining installments a day later."
   }
 }
@@ -225,7 +226,9 @@ fn on_leaving(terms: Terms) -> Text {
 
   if Reason.all.any(reason => terms.on_leaving(reason) is :pro_rata | :extra_months(_)) {
     sentences.push(
-      if terms.leave == :pauses {
+      if terms.pauses_from_first_day() {
+        "Paused days don't count as served, but a later leave never lowers the time already served."
+      } else if terms.leave == :pauses {
         "Paused days don't count as served."
       } else {
         "Days of leave count as served."
