@@ -51,3 +51,8 @@ pub fn choose_term(tab: BrowserTab, reason: Str, term: Str) { tab.type("{reason}
 pub fn chosen_terms(tab: BrowserTab) -> List<Text> {
   ["Let go", "Retires", "Death or disability"].map(reason => tab.value("{reason} term"))
 }
+
+// This needs the Leave and sale tab to be open. It's empty if the choice isn't offered.
+pub fn chosen_pause(tab: BrowserTab) -> List<Text> {
+  tab.texts(css(`[aria-label="A longer absence pauses"] [aria-pressed="true"]`))
+}

@@ -24,7 +24,7 @@ const sliders_by_tab: List<(Text, List<Text>)> = [
   (
     "Leave and sale",
     [
-      "Days before it pauses",
+      "Days allowed",
       "At the sale (single trigger)",
       "If then let go (double trigger)",
       "Protected for",

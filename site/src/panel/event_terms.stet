@@ -1,7 +1,7 @@
 // The controls for what leave and a sale do to a grant.
 import ../controls { Choice, Slider }
 import ../designer
-import ../rules/terms { LeavePolicy, Terms }
+import ../rules/terms { LeavePolicy, PauseStart, Terms }
 import ../words/say
 import ../words/summary
 
@@ -9,6 +9,11 @@ table leave_label(policy: LeavePolicy) -> Str {
   :continues => "Carries on"
   :pauses    => "Pauses"
   :holds     => "Catches up later"
+}
+
+table pause_label(start: PauseStart) -> Str {
+  :after_days_allowed => "After those days"
+  :first_day          => "From its first day"
 }
 
 pub view DuringLeave(current: Terms) {
@@ -24,12 +29,22 @@ pub view DuringLeave(current: Terms) {
     </Choice>
     if current.leave == :pauses {
       <Slider
-        label="Days before it pauses"
+        label="Days allowed"
         amount={current.grace_days}
         shown={if current.grace_days == 0 { "None" } else { say.days(current.grace_days) }}
         high={terms.max_grace_days}
         on.pick={designer.try_terms(Terms { ..current, grace_days: value })}
       />
+    }
+    if current.has_days_allowed() {
+      <Choice
+        label="A longer absence pauses"
+        options={PauseStart.all}
+        chosen={current.pause_start}
+        on.pick={designer.try_terms(Terms { ..current, pause_start: value })}
+      >
+        view name(start) { {pause_label(start)} }
+      </Choice>
     }
     <p class="hint">{summary.during_leave(current)}</p>
     if designer.story.leaves.is_empty() {

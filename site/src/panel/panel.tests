@@ -44,7 +44,7 @@ test "rounding decides where the odd shares go" {
 test "the terms for leave and a sale change the outcome" {
   tab = open_tab("/")
   tab.click("Leave and sale")
-  slide(tab, "Days before it pauses", 60)
+  slide(tab, "Days allowed", 60)
   expect tab.has_text(css(".hint"), "The clock pauses after the first 60 days of an absence.")
   expect readout(tab).ends_with("| 10,250 | 0 | 1,750 | 12,000")
   tab.click("Carries on")

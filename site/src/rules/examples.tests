@@ -1,5 +1,9 @@
 import ./history { History }
 
+test "all the common terms pause after the days allowed" (terms: Terms) {
+  expect Template.all.all(template => template.applied_to(terms).pause_start == :after_days_allowed)
+}
+
 test "each story does what its title says, under any terms" (terms: Terms) {
   set_time_limit(2m)
   plan = Plan(terms)
