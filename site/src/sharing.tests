@@ -1,6 +1,6 @@
 import codec
 import test_tabs { BrowserTab, css, open_blank_tab, open_tab, role }
-import ./helpers { chosen_terms, readout, sample_outcome, slide }
+import ./helpers { chosen_pause, chosen_terms, readout, sample_outcome, slide }
 
 with test_tabs
 
@@ -46,15 +46,20 @@ test "a damaged link says so, and changes nothing" {
 // The sample with yearly installments, as the page wrote it before there were terms for leaving.
 const old_design = `{"terms":{"shares":12000,"start":"2027-01-31","years":4,"cliff_months":12,"frequency":"yearly","weighting":"even","rounding":"down","leave":"pauses","grace_days":0,"sale_percent":0,"let_go_percent":50,"window_months":12},"story":{"leaves":[{"from":500,"days":120}],"sale":880,"departure":{"day":1100,"reason":"let_go"}}}`
 
-test "an old link or saved design has Forfeit throughout, and the schedule that it had" {
+fn open_old(design: Str, is_saved: Bool) -> BrowserTab {
   tab = open_blank_tab()
-  if each(true, false) {
-    tab.store(:local, "design", old_design)
+  if is_saved {
+    tab.store(:local, "design", design)
     tab.visit("/")
   } else {
-    tab.visit("/#design={codec.base64_url(old_design)}")
+    tab.visit("/#design={codec.base64_url(design)}")
   }
 
+  tab
+}
+
+test "an old link or saved design has Forfeit throughout, and the schedule that it had" {
+  tab = open_old(old_design, each(true, false))
   tab.click("Leaving")
   expect chosen_terms(tab) == ["Forfeit", "Forfeit", "Forfeit"]
   expect tab.texts(css(".schedule tbody tr")) == [
@@ -63,6 +68,24 @@ test "an old link or saved design has Forfeit throughout, and the schedule that 
     "Jun 14, 2028 Leave starts – 3,000 9,000 0",
     "Oct 12, 2028 Back from leave – 3,000 9,000 0",
     "May 31, 2029 Installment, moved from Jan 31, 2029 +3,000 6,000 6,000 0",
+    "Jun 29, 2029 Company sold – 6,000 6,000 0",
+    "Feb 4, 2030 Let go, releasing 3,000 +3,000 9,000 0 3,000",
+  ]
+}
+
+// The same with 30 days allowed, as the page wrote it before there was a choice of how to pause.
+const old_with_days_allowed = `{"terms":{"shares":12000,"start":"2027-01-31","years":4,"cliff_months":12,"frequency":"yearly","weighting":"even","rounding":"down","leave":"pauses","grace_days":30,"sale_percent":0,"let_go_percent":50,"window_months":12,"if_let_go":"pro_rata","if_retires":"forfeit","if_death_or_disability":"forfeit"},"story":{"leaves":[{"from":500,"days":120}],"sale":880,"departure":{"day":1100,"reason":"let_go"}}}`
+
+test "an old link or saved design pauses after the days allowed, as it did" {
+  tab = open_old(old_with_days_allowed, each(true, false))
+  tab.click("Leave and sale")
+  expect chosen_pause(tab) == ["After those days"]
+  expect tab.texts(css(".schedule tbody tr")) == [
+    "Jan 31, 2027 Grant starts – 0 12,000 0",
+    "Jan 31, 2028 Waiting period ends +3,000 3,000 9,000 0",
+    "Jun 14, 2028 Leave starts – 3,000 9,000 0",
+    "Oct 12, 2028 Back from leave – 3,000 9,000 0",
+    "May 1, 2029 Installment, moved from Jan 31, 2029 +3,000 6,000 6,000 0",
     "Jun 29, 2029 Company sold – 6,000 6,000 0",
     "Feb 4, 2030 Let go, releasing 3,000 +3,000 9,000 0 3,000",
   ]
