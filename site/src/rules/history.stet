@@ -49,6 +49,8 @@ pub fn History.new(terms: Terms, story: Story) -> History {
     invariant every day, past in days { past.can_follow(eve(plan, days, day), story.on(day)) }
 
     // Once all leave is over, nothing stops the clock or holds a share, so the plan runs out.
+    invariant standing.past_pauses + standing.days_away <= last_day_back
+    invariant plan.terms.leave == :pauses or standing.days_paused() == 0
     invariant standing.clock >= days.size - 1 - last_day_back
     invariant standing.held == 0 or plan.terms.leave == :holds and days.size <= last_day_back
     invariant standing.balance.unvested == 0

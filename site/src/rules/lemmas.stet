@@ -292,6 +292,7 @@ proof fn catches_up(plan: Plan, story: Story, day: Int) {
   decreases day + 1
 
   if day >= 0 { catches_up(plan, story, day - 1) }
+  only_days_off_are_paused(plan.terms, story, day, day)
 }
 
 // Whether two plans differ in nothing but their terms for leaving.
@@ -320,9 +321,7 @@ proof fn only_leave_moves_the_schedule(
 
   if day >= 0 {
     only_leave_moves_the_schedule(plan, one, other_plan, other, day - 1)
-
-    prove rulebook.is_paused(plan.terms, one, day)
-      == rulebook.is_paused(other_plan.terms, other, day)
+    same_leave_pauses_alike(plan.terms, one, other_plan.terms, other, day, day)
   }
 }
 

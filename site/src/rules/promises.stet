@@ -11,6 +11,7 @@ import ./story { Departure, Reason, Story }
 import ./terms { Terms }
 
 part lemmas
+part pause_lemmas
 
 pub proof fn shares_always_add_up(history: History, day: Size) {
   spec balance = history.balance_on(day)
@@ -93,18 +94,19 @@ pub proof fn short_months_shift_nothing(plan: Plan, i: Size) {
   claim date.day == min(start.day, time.days_in_month(date.year, date.month))
 }
 
-// A day is paused just when the terms and the story say so, and the plan falls a day behind for
-// each.
+// The days paused are just those that the terms and the story say, and the plan falls a day behind
+// for each.
 pub proof fn the_clock_pauses_as_agreed(history: History, day: Size) {
   require day < history.days.size
 
   spec (terms, story) = (history.plan.terms, history.story)
-  claim history.days[day].is_stopped == rulebook.is_paused(terms, story, day)
+  claim history.days[day].days_paused() == rulebook.days_paused(terms, story, day, day)
   claim history.days[day].clock == day - rulebook.delay(terms, story, day)
 
   if day > 0 { the_clock_pauses_as_agreed(history, day - 1) }
   one_day(history, day)
-  counts_days_away(history, day)
+  counts_days_paused(history, day)
+  pauses_only_grow(terms, story, day - 1, day, day - 1)
 }
 
 // On every day before a departure, what has vested is exactly the installments that are due, each

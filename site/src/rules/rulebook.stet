@@ -20,14 +20,44 @@ pub spec fn is_first_day_back(story: Story, day: Int) -> Bool {
     and (story.departure is not some(left) or day <= left.day)
 }
 
-// The clock stops on each day of an absence that comes after the days allowed.
-pub spec fn is_paused(terms: Terms, story: Story, day: Int) -> Bool {
-  terms.leave == :pauses and every past in day - terms.grace_days..=day { is_away(story, past) }
+// Whether a day is in a leave that has begun by the day `known`. A leave counts at its full length,
+// unless it starts after the last day of work.
+pub spec fn is_booked(story: Story, known: Int, day: Int) -> Bool {
+  any leave in story.leaves {
+    leave.from <= min(known, story.departure?.day else known)
+      and leave.from <= day < leave.from + leave.days
+  }
+}
+
+// Whether those leaves run on from the day `first` for more than the days allowed.
+pub spec fn is_too_long(terms: Terms, story: Story, known: Int, first: Int) -> Bool {
+  every day in first..=first + terms.grace_days { is_booked(story, known, day) }
+}
+
+// An absence pauses on each day that comes after the days allowed, or else on every day if it's
+// longer than those.
+pub spec fn is_paused(terms: Terms, story: Story, known: Int, day: Int) -> Bool {
+  if terms.leave != :pauses or not is_away(story, day) { return false }
+  if terms.pause_start == :first_day {
+    any first in day - terms.grace_days..=day { is_too_long(terms, story, known, first) }
+  } else {
+    every past in day - terms.grace_days..=day { is_away(story, past) }
+  }
 }
 
 // How many days have been paused by the end of this one.
+pub spec fn days_paused(terms: Terms, story: Story, known: Int, day: Int) -> Int {
+  range_list(0, day + 1).count(past => is_paused(terms, story, known, past))
+}
+
+// The clock is behind by the days paused, except that it never goes back. So it can only fall
+// behind by a day at a time.
 pub spec fn delay(terms: Terms, story: Story, day: Int) -> Int {
-  range_list(0, day + 1).count(past => is_paused(terms, story, past))
+  claim 0 <= result <= max(day + 1, 0)
+  decreases max(day + 1, 0)
+
+  if day < 0 { return 0 }
+  min(days_paused(terms, story, day, day), delay(terms, story, day - 1) + 1)
 }
 
 pub spec fn is_held(terms: Terms, story: Story, day: Int) -> Bool {

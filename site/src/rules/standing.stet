@@ -19,8 +19,8 @@ pub data Standing {
   is_stopped: Bool = false,
   days_away: Int = 0,
   // The days paused in the present absence, and in those that are over.
-  pause: Int = 0,
-  past_pauses: Int = 0,
+  pause: Size = 0,
+  past_pauses: Size = 0,
   // Shares that have fallen due, and are waiting for the end of a leave.
   held: Size = 0,
   // The last day on which being let go releases shares, once there has been a sale.
@@ -52,8 +52,8 @@ pub fn Standing.days_paused(self) -> Int { @past_pauses + @pause }
 pub fn Standing.can_precede(self, day: Size) -> Bool {
   day <= latest_day + 1
     and -1 <= @clock < day
-    and 0 <= @pause <= @days_away <= day
-    and 0 <= @past_pauses <= day - @days_away
+    and @pause <= @days_away <= day
+    and @past_pauses <= day - @days_away
     and @held <= day * terms.max_shares
 }
 

@@ -34,6 +34,14 @@ pub fn Story.has_left(self, day: Int) -> Bool { @departure is some(last) and las
 
 // How many more days after this one are taken by the leaves that have begun.
 fn Story.days_ahead(self, day: Int) -> Size {
+  claim every leave in @leaves {
+    leave.from > day or leave.from + leave.days - 1 <= day + result
+  }
+
+  claim result == 0 or any leave in @leaves {
+    leave.from <= day and leave.from + leave.days - 1 == day + result
+  }
+
   var days: Size = 0
   for leave in @leaves {
     if leave.from <= day < leave.back() { days = max(days, leave.back() - day - 1) }
