@@ -97,3 +97,20 @@ proof fn a_period_only_grows(plan: Plan, i: Size, shorter: Int, longer: Int) {
   require shorter <= longer, i < plan.installments.size
   claim rulebook.period_part(plan, i, shorter) <= rulebook.period_part(plan, i, longer)
 }
+
+pub proof fn same_installments_are_owed_alike(
+  one: Plan,
+  other: Plan,
+  term: LeavingTerm,
+  served: Int,
+) {
+  require one.installments == other.installments, one.terms.start == other.terms.start
+  require one.terms.frequency == other.terms.frequency
+  claim rulebook.owed(one, term, served) == rulebook.owed(other, term, served)
+
+  sum_same(
+    range_list(0, one.installments.size),
+    i => rulebook.period_part(one, i, served),
+    i => rulebook.period_part(other, i, served),
+  )
+}

@@ -148,3 +148,129 @@ proof fn same_leave_pauses_alike(
       == rulebook.is_paused(other_terms, other, known, day)
   }
 }
+
+proof fn lone_leaves_delay_at_once(terms: Terms, story: Story, day: Int) {
+  require terms.leave == :pauses, terms.pause_start == :first_day, are_apart(story), day >= -1
+  claim rulebook.delay(terms, story, day) == days_in_long_leaves(terms, story, day)
+  decreases day + 1
+
+  if day >= 0 {
+    lone_leaves_delay_at_once(terms, story, day - 1)
+    counts_lone_leaves(terms, story, day, day)
+  }
+}
+
+proof fn counts_lone_leaves(terms: Terms, story: Story, known: Int, day: Int) {
+  require terms.leave == :pauses, terms.pause_start == :first_day, are_apart(story)
+  require -1 <= day <= known
+  claim rulebook.days_paused(terms, story, known, day) == days_in_long_leaves(terms, story, day)
+  decreases day + 1
+
+  if day >= 0 {
+    counts_lone_leaves(terms, story, known, day - 1)
+    prove every leave in story.leaves {
+      if leave.from <= day < leave.from + leave.days and rulebook.is_away(story, day) {
+        rulebook.is_paused(terms, story, known, day) == (leave.days > terms.grace_days)
+      }
+    } by {
+      if leave.from <= day < leave.from + leave.days and rulebook.is_away(story, day) {
+        pauses_as_a_whole(terms, story, known, leave.from, day)
+        prove not rulebook.is_booked(story, known, leave.from + leave.days)
+      }
+    }
+
+    prove rulebook.is_paused(terms, story, known, day) == is_in_long_leave(terms, story, day)
+  }
+}
+
+proof fn a_short_absence_pauses_nothing(
+  terms: Terms,
+  taken: Story,
+  untaken: Story,
+  from: Int,
+  until: Int,
+  known: Int,
+  day: Int,
+) {
+  require untaken.departure == taken.departure
+  require 0 <= until - from <= terms.grace_days, lacks_absence(untaken, taken, from, until)
+  claim rulebook.is_paused(terms, taken, known, day)
+    == rulebook.is_paused(terms, untaken, known, day)
+
+  prove every past: Int {
+    if from - 1 <= past <= until {
+      not rulebook.is_booked(untaken, known, past) and not rulebook.is_away(untaken, past)
+    }
+  }
+
+  prove every past: Int {
+    if past < from or until <= past {
+      rulebook.is_booked(taken, known, past) == rulebook.is_booked(untaken, known, past)
+        and rulebook.is_away(taken, past) == rulebook.is_away(untaken, past)
+    }
+  }
+
+  prove not rulebook.is_booked(taken, known, from - 1)
+    and not rulebook.is_booked(taken, known, until)
+  prove not rulebook.is_away(taken, from - 1) and not rulebook.is_away(taken, until)
+  prove every first: Int {
+    rulebook.is_too_long(terms, taken, known, first)
+      == rulebook.is_too_long(terms, untaken, known, first)
+  }
+}
+
+// Whether two grants differ in nothing but their leaves and where a pause starts, and even those
+// pause and hold the same days.
+spec fn pause_alike(one: History, other: History) -> Bool {
+  (terms, other_terms) = (one.plan.terms, other.plan.terms)
+  other_terms == Terms { ..terms, pause_start: other_terms.pause_start }
+    and other.plan.installments == one.plan.installments
+    and (other.story.sale, other.story.departure) == (one.story.sale, one.story.departure)
+    and (terms.leave != :holds or other.story == one.story)
+    and every known: Int {
+      every day in 0..=known {
+        rulebook.is_paused(terms, one.story, known, day)
+          == rulebook.is_paused(other_terms, other.story, known, day)
+      }
+    }
+}
+
+proof fn same_pauses_give_same_totals(one: History, other: History, day: Size) {
+  require pause_alike(one, other)
+  claim one.balance_on(day) == other.balance_on(day)
+
+  same_pauses_give_same_schedule(one, other, day)
+  if one.story.sale is some(sale) { same_pauses_give_same_schedule(one, other, sale) }
+  if one.story.departure is some(left) and left.day <= day {
+    same_pauses_give_same_schedule(one, other, left.day)
+    leaving.same_installments_are_owed_alike(
+      one.plan,
+      other.plan,
+      rulebook.term_for(one.plan.terms, left.reason),
+      rulebook.days_served(one.plan.terms, one.story, left.day),
+    )
+    a_departure_settles_the_grant(one, left, day)
+    a_departure_settles_the_grant(other, left, day)
+  } else {
+    installments_vest_when_due(one, day)
+    installments_vest_when_due(other, day)
+  }
+}
+
+proof fn same_pauses_give_same_schedule(one: History, other: History, day: Int) {
+  require pause_alike(one, other), day >= -1
+  claim rulebook.delay(one.plan.terms, one.story, day)
+    == rulebook.delay(other.plan.terms, other.story, day)
+  claim rulebook.scheduled(one.plan, one.story, day)
+    == rulebook.scheduled(other.plan, other.story, day)
+  decreases day + 1
+
+  if day >= 0 {
+    same_pauses_give_same_schedule(one, other, day - 1)
+    count_same(
+      range_list(0, day + 1),
+      past => rulebook.is_paused(one.plan.terms, one.story, day, past),
+      past => rulebook.is_paused(other.plan.terms, other.story, day, past),
+    )
+  }
+}

@@ -109,6 +109,35 @@ pub proof fn the_clock_pauses_as_agreed(history: History, day: Size) {
   pauses_only_grow(terms, story, day - 1, day, day - 1)
 }
 
+// An installment that vests while the employee is at work has moved by every day paused before it,
+// even those that it took a later leave to pause.
+pub proof fn installments_move_by_whole_absences(history: History, day: Size, known: Int) {
+  spec (terms, story) = (history.plan.terms, history.story)
+
+  require day < history.days.size, history.days[day].gains.scheduled > 0
+  require not rulebook.is_away(story, day), known >= day
+
+  claim history.days[day].clock == day - rulebook.days_paused(terms, story, known, day)
+
+  one_day(history, day)
+  the_clock_pauses_as_agreed(history, day)
+  if day > 0 { the_clock_pauses_as_agreed(history, day - 1) }
+  past_pauses_are_settled(terms, story, day, day, known, day)
+}
+
+// Where no leaves meet, the clock stops on every day of each long leave, and on no other.
+pub proof fn long_leaves_pause_from_their_first_day(history: History, day: Size) {
+  spec (terms, story) = (history.plan.terms, history.story)
+
+  require terms.leave == :pauses, terms.pause_start == :first_day, day < history.days.size
+  require are_apart(story)
+
+  claim history.days[day].clock == day - days_in_long_leaves(terms, story, day)
+
+  the_clock_pauses_as_agreed(history, day)
+  lone_leaves_delay_at_once(terms, story, day)
+}
+
 // On every day before a departure, what has vested is exactly the installments that are due, each
 // put off by the days paused or held until the first day back, and whatever a sale released.
 pub proof fn installments_vest_when_due(history: History, day: Size) {
@@ -239,6 +268,46 @@ pub proof fn leave_costs_no_more_than_its_days(history: History, day: Size) {
 
   follows_the_rulebook(history, day)
   catches_up(history.plan, history.story, day)
+}
+
+// Taking away the leaves of a short absence changes no day's totals, whatever other leave there is.
+pub proof fn a_short_absence_moves_nothing(
+  taken: History,
+  untaken: History,
+  from: Int,
+  until: Int,
+  day: Size,
+) {
+  spec (terms, story) = (taken.plan.terms, taken.story)
+
+  require terms.leave == :pauses, untaken.plan == taken.plan
+  require untaken.story.sale == story.sale, untaken.story.departure == story.departure
+  require 0 <= until - from <= terms.grace_days, lacks_absence(untaken.story, story, from, until)
+
+  claim taken.balance_on(day) == untaken.balance_on(day)
+
+  prove every known: Int {
+    every past: Int {
+      rulebook.is_paused(terms, story, known, past)
+        == rulebook.is_paused(terms, untaken.story, known, past)
+    }
+  } by {
+    a_short_absence_pauses_nothing(terms, story, untaken.story, from, until, known, past)
+  }
+
+  same_pauses_give_same_totals(taken, untaken, day)
+}
+
+pub proof fn the_choice_needs_days_allowed(one: History, other: History, day: Size) {
+  spec terms = one.plan.terms
+
+  require other.plan.terms == Terms { ..terms, pause_start: other.plan.terms.pause_start }
+  require other.plan.installments == one.plan.installments, other.story == one.story
+  require terms.grace_days == 0 or terms.leave != :pauses
+
+  claim one.balance_on(day) == other.balance_on(day)
+
+  same_pauses_give_same_totals(one, other, day)
 }
 
 pub proof fn nothing_vests_early_without_a_sale(history: History, day: Size) {
@@ -372,6 +441,36 @@ spec fn with_forfeit(terms: Terms) -> Terms {
 
 spec fn days_off(story: Story, day: Int) -> Int {
   range_list(0, day + 1).count(past => rulebook.is_away(story, past))
+}
+
+spec fn are_apart(story: Story) -> Bool {
+  every one in story.leaves {
+    every other in story.leaves {
+      one == other or one.from + one.days < other.from or other.from + other.days < one.from
+    }
+  }
+}
+
+spec fn is_in_long_leave(terms: Terms, story: Story, day: Int) -> Bool {
+  rulebook.is_away(story, day) and any leave in story.leaves {
+    leave.from <= day < leave.from + leave.days and leave.days > terms.grace_days
+  }
+}
+
+spec fn days_in_long_leaves(terms: Terms, story: Story, day: Int) -> Int {
+  range_list(0, day + 1).count(past => is_in_long_leave(terms, story, past))
+}
+
+// Whether `one` has the leaves of `other` but for those from `from` up to `until`, which none of
+// the rest touch. A leave that starts after the last day of work may be anywhere.
+spec fn lacks_absence(one: Story, other: Story, from: Int, until: Int) -> Bool {
+  one.leaves.all(leave => other.leaves.has(leave))
+    and one.leaves.all(
+      leave => one.has_left(leave.from) or leave.from + leave.days < from or until < leave.from
+    )
+    and other.leaves.all(
+      leave => one.leaves.has(leave) or from <= leave.from and leave.from + leave.days <= until
+    )
 }
 
 // Whether each event of `one` that has begun by `day` is in `other` too.
