@@ -107,10 +107,4 @@ pub proof fn same_installments_are_owed_alike(
   require one.installments == other.installments, one.terms.start == other.terms.start
   require one.terms.frequency == other.terms.frequency
   claim rulebook.owed(one, term, served) == rulebook.owed(other, term, served)
-
-  sum_same(
-    range_list(0, one.installments.size),
-    i => rulebook.period_part(one, i, served),
-    i => rulebook.period_part(other, i, served),
-  )
 }

@@ -62,7 +62,6 @@ proof fn one_departure(history: History, day: Size) {
   claim now.gains.by_term == if offered > protected { offered } else { 0 }
 
   spec before = eve(plan, history.days, day)
-  one_day(history, day)
   is_still_vesting(history, day)
   prove now.follows(before, plan, day, today)
   prove unvested == before.balance.unvested - now.gains.scheduled - now.gains.at_sale

@@ -18,7 +18,6 @@ proof fn counts_days_paused(history: History, day: Size) {
   if day > 0 { counts_days_paused(history, day - 1) }
   one_day(history, day)
   counts_days_away(history, day)
-  past_pauses_are_settled(terms, story, first - 1, day - 1, day, first - 1)
   past_pauses_are_settled(terms, story, first - 1, day - 1, day, min(first, day) - 1)
   counts_one_absence(terms, story, day, first, day)
   if now.days_away > 0 { measures_the_absence(terms, story, first, day) }
@@ -30,6 +29,7 @@ proof fn measures_the_absence(terms: Terms, story: Story, first: Int, day: Int) 
   claim rulebook.is_too_long(terms, story, day, first)
     == (day - first + 1 + story.on(day).days_ahead > terms.grace_days)
 
+  // The leaves that have begun run without a gap to the last of the days ahead, and no further.
   spec last = day + story.on(day).days_ahead
   prove every past in first..=last { rulebook.is_booked(story, day, past) }
   prove not rulebook.is_booked(story, day, last + 1)
@@ -70,11 +70,6 @@ proof fn pauses_as_a_whole(terms: Terms, story: Story, known: Int, first: Int, d
       })
 
   prove not rulebook.is_booked(story, known, first - 1)
-  prove every past in first..=day { rulebook.is_booked(story, known, past) }
-
-  if rulebook.is_too_long(terms, story, known, first) {
-    prove rulebook.is_too_long(terms, story, known, max(first, day - terms.grace_days))
-  }
 }
 
 // Once there has been a day that isn't away, no later leave pauses a day before it.
@@ -140,10 +135,6 @@ proof fn same_leave_pauses_alike(
 
   if day >= 0 {
     same_leave_pauses_alike(terms, one, other_terms, other, known, day - 1)
-    prove every past: Int {
-      rulebook.is_booked(one, known, past) == rulebook.is_booked(other, known, past)
-    }
-
     prove rulebook.is_paused(terms, one, known, day)
       == rulebook.is_paused(other_terms, other, known, day)
   }
@@ -178,8 +169,6 @@ proof fn counts_lone_leaves(terms: Terms, story: Story, known: Int, day: Int) {
         prove not rulebook.is_booked(story, known, leave.from + leave.days)
       }
     }
-
-    prove rulebook.is_paused(terms, story, known, day) == is_in_long_leave(terms, story, day)
   }
 }
 
@@ -198,12 +187,6 @@ proof fn a_short_absence_pauses_nothing(
     == rulebook.is_paused(terms, untaken, known, day)
 
   prove every past: Int {
-    if from - 1 <= past <= until {
-      not rulebook.is_booked(untaken, known, past) and not rulebook.is_away(untaken, past)
-    }
-  }
-
-  prove every past: Int {
     if past < from or until <= past {
       rulebook.is_booked(taken, known, past) == rulebook.is_booked(untaken, known, past)
         and rulebook.is_away(taken, past) == rulebook.is_away(untaken, past)
@@ -212,11 +195,6 @@ proof fn a_short_absence_pauses_nothing(
 
   prove not rulebook.is_booked(taken, known, from - 1)
     and not rulebook.is_booked(taken, known, until)
-  prove not rulebook.is_away(taken, from - 1) and not rulebook.is_away(taken, until)
-  prove every first: Int {
-    rulebook.is_too_long(terms, taken, known, first)
-      == rulebook.is_too_long(terms, untaken, known, first)
-  }
 }
 
 // Whether two grants differ in nothing but their leaves and where a pause starts, and even those
@@ -265,12 +243,5 @@ proof fn same_pauses_give_same_schedule(one: History, other: History, day: Int) 
     == rulebook.scheduled(other.plan, other.story, day)
   decreases day + 1
 
-  if day >= 0 {
-    same_pauses_give_same_schedule(one, other, day - 1)
-    count_same(
-      range_list(0, day + 1),
-      past => rulebook.is_paused(one.plan.terms, one.story, day, past),
-      past => rulebook.is_paused(other.plan.terms, other.story, day, past),
-    )
-  }
+  if day >= 0 { same_pauses_give_same_schedule(one, other, day - 1) }
 }

@@ -104,7 +104,6 @@ pub proof fn the_clock_pauses_as_agreed(history: History, day: Size) {
   claim history.days[day].clock == day - rulebook.delay(terms, story, day)
 
   if day > 0 { the_clock_pauses_as_agreed(history, day - 1) }
-  one_day(history, day)
   counts_days_paused(history, day)
   pauses_only_grow(terms, story, day - 1, day, day - 1)
 }
@@ -119,9 +118,7 @@ pub proof fn installments_move_by_whole_absences(history: History, day: Size, kn
 
   claim history.days[day].clock == day - rulebook.days_paused(terms, story, known, day)
 
-  one_day(history, day)
   the_clock_pauses_as_agreed(history, day)
-  if day > 0 { the_clock_pauses_as_agreed(history, day - 1) }
   past_pauses_are_settled(terms, story, day, day, known, day)
 }
 
@@ -257,7 +254,6 @@ pub proof fn paydays_never_drift(history: History, day: Size) {
   one_day(history, day)
   the_clock_pauses_as_agreed(history, day)
   if day > 0 { tracks_what_is_held(history, day - 1) }
-  prove history.plan.due_on(planned) > 0
   prove any installment in history.plan.installments { installment.day == planned }
 }
 
