@@ -112,9 +112,10 @@ disability each have one of these terms.
   work, without a row, and held shares vest the next day. Later leave does nothing and has no rows,
   though it's still drawn. A later sale releases its percentage, and protects nobody.
 
-Paused days aren't served, but other days of leave are. On the last day of work, after any installment
-and sale, the term releases what's owed less the installments that have vested, up to what's unvested.
-A sale's release isn't deducted. Except under Keep vesting, the rest is then forfeited.
+Paused days aren't served, but other days of leave are, and the time served never falls. On the last
+day of work, after any installment and sale, the term releases what's owed less the installments that
+have vested, up to what's unvested. A sale's release isn't deducted. Except under Keep vesting, the
+rest is then forfeited.
 
 Someone who is let go while protected gets the larger of the two releases, and a tie is put down to
 protection. Under Keep vesting, protection's release comes off the end, and the rest goes on vesting.
@@ -159,8 +160,10 @@ can't tell whether those are the rules that a real plan has.
   nearest share or up, as chosen. Or each installment is rounded down, and the spare shares go in
   the first or the last that has any weight. A year with no weight earns nothing.
 - **The count of spare shares** is just what that first or last installment has beyond its own part.
-- **The clock pauses** only if the terms say so, and then on just those days of an absence that come
-  after the days allowed.
+- **The days paused** are none unless the terms say so. Then they're just the days of an absence that
+  come after the days allowed, or under From its first day, every day of one that's longer than those.
+- **The clock falls a day behind for each,** and never goes back. An installment that vests outside an
+  absence has moved by every day paused before it, even those that it took a later leave to pause.
 - **Installments vest when they're due.** On every day before a departure, what has vested is exactly
   the installments so far, put off by any pause or hold, and what a sale released, up to the whole
   grant. Nothing is forfeited.
@@ -182,6 +185,11 @@ can't tell whether those are the rules that a real plan has.
 - Nothing vests ahead of the plan, or before the waiting period ends, until there's a sale or a
   departure under Pro rata, Extra months or Everything.
 - Leave never makes an installment later by more than the days taken off, for someone still employed.
+- When leave pauses the clock, an absence that's no longer than the days allowed never changes a total
+  on any day, whatever other leave there is.
+- The choice of where a pause starts never changes a total when no days are allowed, or when leave
+  doesn't pause the clock. That's for the same planned installments. That the choice doesn't alter
+  those, or any words, is only tested.
 - A sale never leaves the employee with fewer vested shares, on any day, than no sale would.
 - Leaving never loses a share that staying would have vested by the last day of work.
 - Leaving later for the same reason never ends with fewer shares, unless protection runs out between
@@ -208,12 +216,13 @@ stop at the values that the views are handed.
 
 - **The words.** On generated designs, the figures on the cards and in the summary are compared with
   the downloaded schedule or with the terms, and each row's description with the story. Most of
-  those designs have events that fall on the same days. That includes when spare shares, and shares
-  that leave put off, are mentioned, and the periods, days and months that a leaver is said to have
-  served. The wording is checked on examples.
+  those designs have events that fall on the same days, or short leaves that run into each other. That
+  includes when spare shares, and shares that leave put off, are mentioned, the days that a leave is
+  said to pause, and the periods, days and months that a leaver is said to have served. The wording is
+  checked on examples.
 - **The CSV and the staircase's steps** are compared with the rows, on generated designs too.
-- **Old links and saved designs.** One that the earlier page wrote opens with Forfeit throughout, and
-  with the schedule that it had.
+- **Old links and saved designs.** One from before the terms for leaving opens with Forfeit throughout,
+  and one from before the choice of pause with After those days. Each has the schedule that it had.
 - **Editing a design:** moving, adding and removing events, the common terms and sample stories, and
   that custom weights keep their shape when the length changes. So is that a link reads back the same.
 - **All that the page shows and does:** the drawing and its shaded periods, the table, dragging, undo,
