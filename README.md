@@ -86,9 +86,9 @@ days are allowed, there's a choice of how a longer one pauses.
 
 It can take a later leave to make an absence too long. All its days are still paused, but that leave
 takes nothing back. Installments that vested before it began keep their dates, and the time served
-stays where it had got to until it has been served again. Every other installment moves by the whole
-absence. With 30 days allowed, and 20 days of leave from March 20 and 20 more from April 9, the April 1
-installment stays, and May 1's moves to June 10. The cards say when this has happened.
+stays where it had got to until it has been served again. The remaining installments move by the
+whole absence. With 30 days allowed, and 20 days of leave from March 20 and 20 more from April 9, the
+April 1 installment stays, and May 1's moves to June 10. The cards say when this has happened.
 
 These must always hold:
 
@@ -162,6 +162,7 @@ can't tell whether those are the rules that a real plan has.
 - **The count of spare shares** is just what that first or last installment has beyond its own part.
 - **The days paused** are none unless the terms say so. Then they're just the days of an absence that
   come after the days allowed, or under From its first day, every day of one that's longer than those.
+  On each day, an absence is measured by the leaves that have begun.
 - **The clock falls a day behind for each,** and never goes back. An installment that vests outside an
   absence has moved by every day paused before it, even those that it took a later leave to pause.
 - **Installments vest when they're due.** On every day before a departure, what has vested is exactly

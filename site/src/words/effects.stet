@@ -123,7 +123,7 @@ fn paused_from_first_day(history: History, away: Absence) -> Text {
   said = "{subject} is longer than {allowed}. {paused(history, away)}"
   vested = days.sum(day => day.gains.scheduled)
   if vested == 0 { return said }
-  "{said} It only became too long with the leave from {date(history, away.from + until_long)}, which doesn't take back the {say.shares(vested)} that had vested during it."
+  "{said} The absence only became too long with the leave from {date(history, away.from + until_long)}, so it doesn't take back the {say.shares(vested)} that vested earlier in it."
 }
 
 fn held(history: History, away: Absence) -> Text {

@@ -126,7 +126,7 @@ test "both cards of leaves that touch give the whole absence" {
 }
 
 test "the cards say what a later leave didn't take back" {
-  said = "The absence is longer than the 30 days allowed. The clock pauses for 40 days, so every later installment comes that much later. It only became too long with the leave from Apr 9, 2028, which doesn't take back the 100 shares that had vested during it. {joined}"
+  said = "The absence is longer than the 30 days allowed. The clock pauses for 40 days, so every later installment comes that much later. The absence only became too long with the leave from Apr 9, 2028, so it doesn't take back the 100 shares that vested earlier in it. {joined}"
   expect cards_for(extended()) == [said, said]
   expect describe(retires(:pro_rata, "2028-04-09", extended()), :departure).ends_with(
     "released 23 shares, for 15 completed periods and 7 of 30 days. That counts 20 days served before a later leave made an absence too long."
