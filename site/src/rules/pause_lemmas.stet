@@ -243,5 +243,14 @@ proof fn same_pauses_give_same_schedule(one: History, other: History, day: Int) 
     == rulebook.scheduled(other.plan, other.story, day)
   decreases day + 1
 
-  if day >= 0 { same_pauses_give_same_schedule(one, other, day - 1) }
+  if day >= 0 {
+    same_pauses_give_same_schedule(one, other, day - 1)
+
+    // The same days are paused, so their counts agree.
+    count_same(
+      range_list(0, day + 1),
+      past => rulebook.is_paused(one.plan.terms, one.story, day, past),
+      past => rulebook.is_paused(other.plan.terms, other.story, day, past),
+    )
+  }
 }
