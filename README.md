@@ -141,15 +141,18 @@ open as another design.
 
 These hold for all terms and all stories. Most are in
 [promises.stet](site/src/rules/promises.stet). Those about amounts hold the code to
-[rulebook.stet](site/src/rules/rulebook.stet), which restates the list above as definitions. A proof
-can't tell whether those are the rules that a real plan has.
+[rulebook.stet](site/src/rules/rulebook.stet), which restates
+[How shares are counted](#how-shares-are-counted) as definitions. A proof can't tell whether those are
+the rules that a real plan has.
 
 **The brief's three promises**
 
 - **The shares add up.** On every day, the vested, unvested and forfeited shares are whole numbers,
   none is negative, and they total the grant.
 - **Vested shares are never taken back.** Their number never falls from one day to a later one.
-  Adding, moving or removing events that begin after a day doesn't change that day's totals.
+  Adding, moving or removing events that begin after a day doesn't change that day's totals. Making a
+  leave longer isn't a later event: under From its first day, it can put off installments that fall
+  earlier in that leave.
 - **A short month shifts nothing.** Each installment is planned for the start's day of the month, or
   for the last day of a month that's too short to have it. Shares really vest only on such dates,
   put off by the days paused, apart from an early release and the day after a hold ends.
@@ -159,25 +162,27 @@ can't tell whether those are the rules that a real plan has.
 - **Installments follow the chosen weights and rounding.** The running total is rounded down, to the
   nearest share or up, as chosen. Or each installment is rounded down, and the spare shares go in
   the first or the last that has any weight. A year with no weight earns nothing.
-- **The count of spare shares** is just what that first or last installment has beyond its own part.
-- **The days paused** are none unless the terms say so. Then they're just the days of an absence that
-  come after the days allowed, or under From its first day, every day of one that's longer than those.
-  On each day, an absence is measured by the leaves that have begun.
-- **The clock falls a day behind for each,** and never goes back. An installment that vests outside an
-  absence has moved by every day paused before it, even those that it took a later leave to pause.
+- **The count of spare shares** is exactly the extra that this first or last installment gets.
+- **Days are paused** only when leave pauses the clock, and only in an absence that's longer than the
+  days allowed. After those days pauses the days beyond them, and From its first day pauses them all.
+- **Each paused day puts off later installments by a day.** Under From its first day, an absence is only
+  too long once the leave that makes it so has begun. Until then, installments still vest and time is
+  still served, and neither is taken back. Installments after the absence move by all of it.
 - **Installments vest when they're due.** On every day before a departure, what has vested is exactly
   the installments so far, put off by any pause or hold, and what a sale released, up to the whole
   grant. Nothing is forfeited.
 - **A sale releases** its percentage of the shares that are unvested that day, rounded down.
 - **The count of shares that leave had put off** at a sale is the installments planned by the end of
   that day, less those that had vested. It's never more than was unvested, and is zero with no leave.
-- **Protection offers** its own percentage in the same way, to someone who is let go from the day of
-  a sale through the last day of protection, and to nobody else.
-- **Each reason's term offers** what it owes less the installments that have vested, up to what's
-  unvested. The leaver gets the larger offer, and a tie is put down to protection.
+- **Protection offers** its percentage of the unvested shares, rounded down, to someone who is let go
+  from the day of a sale through the last day of protection, and to nobody else.
+- **Each reason's term offers** [what it owes](#leaving) less the installments that have vested, up to
+  what's unvested. The leaver gets this or protection's offer, whichever is larger, and a tie is put
+  down to protection.
 - **A departure forfeits all the rest** on its own day, and no total changes after it. Under Keep
   vesting it forfeits nothing, and installments and a later sale go on, with no more leave.
-- **The shares listed for each reason** are what the whole story would end with for that reason.
+- **The shares that the departure's card lists for each reason** are what the whole story would end
+  with for that reason.
 
 **What can't happen**
 
@@ -189,29 +194,33 @@ can't tell whether those are the rules that a real plan has.
 - When leave pauses the clock, an absence that's no longer than the days allowed never changes a total
   on any day, whatever other leave there is.
 - The choice of where a pause starts never changes a total when no days are allowed, or when leave
-  doesn't pause the clock. That's for the same planned installments. That the choice doesn't alter
-  those, or any words, is only tested.
+  doesn't pause the clock.
 - A sale never leaves the employee with fewer vested shares, on any day, than no sale would.
 - Leaving never loses a share that staying would have vested by the last day of work.
 - Leaving later for the same reason never ends with fewer shares, unless protection runs out between
   the two days.
 - No term gives fewer vested shares than Forfeit on any day, or changes a total before the departure.
-  That's for the same planned installments. That these terms don't alter those is only tested.
-- Under any term but Forfeit, a leaver never loses an installment that was being held.
+- Under any term but Forfeit, a leaver never loses an installment that was being held during leave.
+  Under Forfeit they can, since it hasn't vested.
+
+Two of these compare different terms: the choice of where a pause starts, and a term against Forfeit.
+Both assume that the installments planned before any event are the same either way, which is only
+tested.
 
 **The schedule and the calculations**
 
-- **The schedule's rows** are the start, each day on which a total changes, and each day on which a
-  sale, a departure or either end of an absence falls, up to the day when nothing is left unvested.
-  They're in order, and each has its own date's totals and the shares that vested that day.
+- **The schedule has a row** for the start, each day on which a total changes, the sale, the departure,
+  and each absence's first day and first day back, up to the day when nothing is left unvested. Leave
+  after the last day of work has none. The rows are in order, and each has its own date's totals and
+  the shares that vested that day. Their words, such as "moved from", are only tested.
 - **The calculations finish.** Working out the history, the rows, the CSV, the summary with each
   event's card, and the staircase's extent and path always ends, without a panic.
-- **Nothing in rules/ or words/ can panic** when it's called as it requires, which includes reading a
-  damaged link. Where a view makes the call, what it requires is only checked at run time.
+- **Nothing in rules/ or words/ can panic,** even on a damaged link, so long as the page passes each
+  function the values that it requires. That the page does is only checked as it runs.
 
 The proofs take Stet's libraries, such as its calendar, as given, and assume that there's enough
 memory. They take the months in each frequency from the code's own table, which is only tested. They
-stop at the values that the views are handed.
+don't cover how the page shows any of this.
 
 ## What's only tested
 
