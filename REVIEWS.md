@@ -41,3 +41,55 @@ with 30 days allowed and From its first day.
    place of 12,000.
 6. **Spare shares can outweigh the weights.** 100 shares under More late, with the spare ones first,
    earn 28, 12, 24 and 36. The summary says so.
+
+## 2027-01-09, at a58c30e
+
+A second review, of what the first didn't try. **One bug, which is in publishing the page.** No wrong
+count or lost design was found.
+
+### Bug: `stet release` fails, so there's no site to publish
+
+- **Input.** Run `stet release` in a clean clone.
+- **Right answer.** README.md says that it "writes the site to site/dist".
+- **What it did.** It exited with 1, and made no site/dist:
+
+      site/src/rules/plan.stet:43:92: error: unproved: Can't prove that `shares` satisfies the
+      `where` clause of `ShareCount`. …
+      not releasable: A release rejects 1 unproved guard (Where 1), in plan.Plan.new (1).
+      release: FAILED at site/src/rules/plan.stet:43:92 (unproved).
+
+  `stet release --fresh --no-tests`, which uses no cache, fails in the same way. `stet prove --thorough`
+  and `stet build` both pass, so the gate doesn't show it. It also fails at 1f5b778, before the present
+  ticket. That guard never failed on the page.
+
+### Tried
+
+All of this was on the page from `stet build`, in Chromium.
+
+- The cards' sentences, on 12,657 generated designs. Their figures and dates were compared with the
+  schedule, and sentences such as "changes nothing" with the same design without that event. The
+  periods and months said to be served weren't compared. Points 1 and 2 below are all that differed.
+- 76 random sessions of 40 clicks, keys and drags. After each, the page was compared with a fresh load
+  of what it had saved, and every step was undone and redone. In three, the schedule drew its rows only
+  as they were scrolled to. None was missing, on the screen or when printing.
+- Storage that's full or blocked, five time zones and locales, odd ways of writing a number, and the
+  downloaded CSV against the table.
+- 19 malformed or out-of-range links, which were all refused. A second link while the first one's
+  question is open, Back after a link, and a link opened in a second tab.
+- Widths from 320 to 1,920 pixels, and an A4 printout of a billion shares from dark mode.
+
+### For the owner to decide
+
+None of these is counted as a bug. Each starts from the first screen, as it opens in 2027.
+
+1. **The sale's card can say "Nothing is released on the day" when shares are.** Move Let go to the
+   sale's day, Jun 29, 2029. Protection releases 2,875 that day, as the next card says. The sentence is
+   true only of the sale itself.
+2. **Keep vesting's card doesn't mention a later sale.** Give Let go that term, move it to Jan 1, 2028,
+   and have the sale release 100%. The card says "The last 12,000 go on vesting until Jun 29, 2029",
+   though 5,000 of them come from the sale on that day.
+3. **Correcting the start date moves every event, even one whose date was typed.** Starting on Feb 28
+   moves the sale from Jun 29 to Jul 27, 2029. README.md names this rule, and the page doesn't.
+4. **On an upright tablet, Forfeited is out of sight.** From 769 to about 860 pixels wide, the schedule
+   has to be scrolled sideways to read it. At 810, the last row shows 10,000 and 0, and not the 2,000
+   forfeited. From 640 to 768, each row takes five lines.
