@@ -241,6 +241,9 @@ don't cover how the page shows any of this.
   They scroll from every slider and interrupt it, move *Length* after each kind of other change, and
   open saved text that can't be read. Touches are Chromium's simulated ones, and not a real phone's.
 
+Only a release holds the code to its `must not panic` lines, so `stet test --scripts` releases a
+fresh copy of the project, and opens that site in Chromium.
+
 The totals are also checked against answers worked out by hand, and day by day against a separate
 plain model. That guards against a mistake that the code and the rulebook share.
 

@@ -5,6 +5,10 @@ import widgets/tooltips
 import ./chart/chart { Chart }
 import ./designer
 import ./panel/panel { Panel }
+
+// Nothing here uses this. It has a release prove the promises with the page, and not by themselves,
+// where it finds no proof for a guard in Plan.new.
+import ./rules/promises
 import ./schedule { Schedule }
 import ./summary { Summary }
 import ./toolbar { Toolbar }
