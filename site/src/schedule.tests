@@ -65,3 +65,30 @@ test "on a phone, a row has all its figures in three lines at most" {
     == "Installment, moved from Jan 31, 2029. Company sold, releasing 125,000,000. Dismissed for cause"
   expect_three_lines(tab)
 }
+
+// Nothing has to be scrolled to, and no cell is cut short.
+fn expect_in_sight(tab: BrowserTab) {
+  expect not tab.overflows_horizontally(css("html, .schedule .rows, .schedule td"))
+  expect tab.bounding_boxes(css(".schedule tbody td")).size == tab.count(css(".schedule td"))
+}
+
+test "on an upright tablet, the last row adds up in sight, and the schedule is no taller than a phone's" {
+  tab = open_tab("/")
+  (shares, last_row) = each(
+    ("12,000", "Let go, releasing 2,000 | +2,000 | 10,000 | 0 | 2,000"),
+    (
+      "1,000,000,000",
+      "Let go, releasing 166,666,667 | +166,666,667 | 833,333,333 | 0 | 166,666,667",
+    ),
+  )
+  tab.type("Shares", shares)
+  tab.press("enter")
+  tab.resize(390, 1080)
+  on_a_phone = tab.bounding_box(css(".schedule")).height
+  for width in [810, 640, 768, 769, 834, 860] {
+    tab.resize(width, 1080)
+    expect shown_rows(tab).last() == "Feb 4, 2030 | {last_row}"
+    expect_in_sight(tab)
+    expect tab.bounding_box(css(".schedule")).height <= on_a_phone
+  }
+}
