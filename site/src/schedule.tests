@@ -92,3 +92,23 @@ test "on an upright tablet, the last row adds up in sight, and the schedule is n
     expect tab.bounding_box(css(".schedule")).height <= on_a_phone
   }
 }
+
+// Three lines are under 80 pixels high, however the row is laid out, and four are over.
+test "at any width from 640 up, every row is in sight, and an installment's has three lines at most" {
+  set_time_limit(3m)
+  tab = open_tab("/")
+  tab.type("Shares", each("12,000", "9,999,999", "1,000,000,000"))
+
+  // This gives an installment its longest name, and the grant can then vest all in one day.
+  tab.type("Leave date", "2027-06-14")
+  for months in [12, 48] {
+    slide(tab, "Waiting period (cliff)", months)
+    if months == 48 { tab.click("Remove Let go") }
+    expect tab.has_text(css(".schedule"), "Waiting period ends, moved from")
+    for width in List.filled_by(48, i => 640 + 16 * i) + [769, 1920] {
+      tab.resize(width, 1080)
+      expect_in_sight(tab)
+      expect tab.bounding_boxes(css(".schedule tbody tr")).filter(row => row.height > 80.0) == []
+    }
+  }
+}
