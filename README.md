@@ -27,7 +27,10 @@ See [Days allowed](#days-allowed).
 - **Take it away** as a copied summary, a CSV file, a printout or a link.
 
 On a phone, a row of the schedule takes two or three lines. Long words are set smaller to fit, down to
-a size that can still be read, so a day with three or more things on it can run to another line.
+a size that can still be read, so a day with three or more things on it can run to another line. An
+upright tablet has the same rows, and the schedule becomes a table from about 860 pixels. From 640 up,
+it never scrolls sideways or cuts a number short, and an installment takes three lines at most, unless
+it shares its day with an event.
 
 There's no server. Each change is saved in the browser as it's shown, and a link carries the design
 after the `#`. A whole drag, slide or typed date is one step to undo. While a date's field is blank or

@@ -8,7 +8,7 @@ import ./words/say
 
 // The totals are running ones, so the rows can't be sorted out of the order of their dates.
 fn columns_for(granted: Int) -> List<data_table.Column> {
-  // The numbers get all the room that they need, and the words wrap in what's left.
+  // These widths are for paper. schedule.css fits the columns to a screen.
   width = max(24 + 8 * granted.with_commas().size, 96)
   rest = 688 - 4 * width
   [
@@ -41,7 +41,7 @@ pub view Schedule() {
     <data_table.Table
       table={@table}
       label="Dated schedule"
-      class="rows"
+      class="rows in-pane"
       style.--digits={designer.terms.shares.with_commas().size}
     >
       view cell(row, field) { <Cell row={row} field={field}/> }
