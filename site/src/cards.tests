@@ -116,7 +116,7 @@ fn open_with_leave_and_sale(policy: Str, from: Str, days: Int, sold: Str) -> Bro
 
 fn expect_sale(tab: BrowserTab, date: Str, said: Str) {
   expect tab.texts(css(`article[data-event="sale"] p`)) == [said]
-  expect summary(tab).has("{date}. {said}")
+  expect_in_summary(tab, "{date}. {said}")
 }
 
 test "a sale says how many of the unvested shares a pause had put off" {
@@ -175,4 +175,37 @@ test "the departure's card lists what each reason would end with" {
     expect tab.texts(css(".readout .vested dd")) == [outcomes[i]]
     expect tab.texts(css(".outcomes dd")) == outcomes and tab.texts(css(".chosen dt")) == [reason]
   }
+}
+
+fn expect_departure(tab: BrowserTab, date: Str, said: Str) {
+  expect tab.texts(css(`article[data-event="departure"] p`)) == [said]
+  expect_in_summary(tab, "{date}. {said}")
+}
+
+fn expect_in_summary(tab: BrowserTab, line: Str) {
+  expect summary(tab).has(line)
+  tab.click("Copy summary")
+  expect (tab.copied() else "").contains(": {line}\n")
+}
+
+test "a sale that releases nothing doesn't deny what a departure on its day released" {
+  tab = open_tab("/")
+  of_sale = "The sale itself releases nothing. The employee is protected through Jun 29, 2030."
+  tab.type("Let go date", "2029-06-29")
+  expect_sale(tab, "Jun 29, 2029", of_sale)
+  expect_departure(
+    tab,
+    "Jun 29, 2029",
+    "The employee keeps 9,125 shares and forfeits 2,875. Being let go while protected released 2,875 shares early.",
+  )
+
+  tab.click("Leaving")
+  choose_term(tab, "Death or disability", "Everything")
+  tab.type("Why", "Death or disability")
+  expect_sale(tab, "Jun 29, 2029", of_sale)
+  expect_departure(
+    tab,
+    "Jun 29, 2029",
+    "The employee keeps 12,000 shares and forfeits 0. The Everything term released 5,750 shares.",
+  )
 }
