@@ -253,6 +253,11 @@ fn expect_sale(said: Str, terms: Terms, schedule: [Row]) {
   left = row.unvested + row.forfeited + released_on_leaving(row)
   expect released == (released + left) * terms.sale_percent / 100
 
+  // To say "nothing" is to speak for the whole day, unless the sentence names the sale.
+  denials = said.lower_ascii().split_text(". ").list().filter(one => one.contains("nothing"))
+  expect denials.is_empty() == (released > 0)
+  expect denials.all(one => one.contains("the sale") or released_on_leaving(row) == 0)
+
   var expected: List<Int> = if released == 0 { [] } else { [released, terms.sale_percent] }
 
   // What leave put off is what someone with no events had by then, and this employee didn't.
@@ -393,4 +398,14 @@ test "the cards agree with the schedule when events meet" (seed: Int) {
 test "the cards agree with the schedule when short leaves run into each other" (seed: Int) {
   set_time_limit(2m)
   for design in chained_designs(seed) { expect_cards(design.terms, design.story) }
+}
+
+test "the cards agree with the schedule when a departure is on or near the sale's day" (seed: Int) {
+  set_time_limit(2m)
+  for i, design in busy_designs(seed) {
+    sale = design.story.sale else continue
+    day = max(sale - [0, 0, 1, 100][i % 4], 0)
+    departure = Departure { day, reason: design.story.departure?.reason else :let_go }
+    expect_cards(design.terms, Story { ..design.story, departure })
+  }
 }
