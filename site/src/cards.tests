@@ -7,7 +7,7 @@ test "each card says what its event did" {
   tab = open_tab("/")
   expect tab.texts(css("article p")) == [
     "The clock pauses for 120 days, so every later installment comes that much later.",
-    "Nothing is released on the day. The employee is protected through Jun 29, 2030.",
+    "The sale itself releases nothing. The employee is protected through Jun 29, 2030.",
     "The employee keeps 10,000 shares and forfeits 2,000. Being let go while protected released 2,000 shares early.",
   ]
 }

@@ -14,7 +14,7 @@ test "the summary gives the sample's terms and story" {
     "The sale itself releases nothing. An employee who is let go within 1 year is protected, and gets 50% of the shares that are unvested then.",
     "Vested shares are kept. Someone who resigns, is dismissed for cause, is let go, retires or leaves through death or disability forfeits any shares that are still unvested after the last day of work.",
     "Jun 14, 2028. The clock pauses for 120 days, so every later installment comes that much later.",
-    "Jun 29, 2029. Nothing is released on the day. The employee is protected through Jun 29, 2030.",
+    "Jun 29, 2029. The sale itself releases nothing. The employee is protected through Jun 29, 2030.",
     "Feb 4, 2030. The employee keeps 10,000 shares and forfeits 2,000. Being let go while protected released 2,000 shares early.",
     "Feb 4, 2030. That makes 10,000 vested and 2,000 forfeited, out of 12,000 shares.",
   ]

@@ -153,7 +153,7 @@ fn of_sale(history: History, day: Size) -> List<Text> {
   if day > history.last_day() { return [too_late(history)] }
   (terms, released) = (history.plan.terms, history.days[day].gains.at_sale)
   on_the_day: Text = if released == 0 {
-    "Nothing is released on the day."
+    "The sale itself releases nothing."
   } else {
     "The sale releases {say.shares(released)}, which is {terms.sale_percent}% of what was unvested."
   }

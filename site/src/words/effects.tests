@@ -70,12 +70,13 @@ test "a sale says what it released, and how long the protection lasts" {
   expect describe(History(terms, Story { sale: 370 }), :sale)
     == "The sale releases 900 shares, which is 25% of what was unvested. The employee is protected through Feb 5, 2029."
   expect describe(History(standard(), Story { sale: 370 }), :sale)
-    == "Nothing is released on the day."
+    == "The sale itself releases nothing."
 }
 
 test "a sale on the day of the last installment leaves nothing to protect" {
   terms = Terms { ..standard(), let_go_percent: 100 }
-  expect describe(History(terms, Story { sale: 1461 }), :sale) == "Nothing is released on the day."
+  expect describe(History(terms, Story { sale: 1461 }), :sale)
+    == "The sale itself releases nothing."
   expect describe(History(terms, Story { sale: 1460 }), :sale).contains("is protected through")
 }
 
