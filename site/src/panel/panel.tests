@@ -97,6 +97,21 @@ test "a start date that's left blank or out of range is put back" {
   expect tab.texts(role(:alert)) == []
 }
 
+test "a sentence by Start date says that the events move with it, and they do" {
+  tab = open_tab("/")
+  warning = "Changing the start date moves the events too."
+  for width in [320, 390, 810, 1280] {
+    tab.resize(width, 800)
+    (field, said) = (tab.bounding_box("Start date"), tab.bounding_box(css("p", text: warning)))
+    expect 0.0 <= said.y - (field.y + field.height) < 20.0
+    expect said.x >= 0.0 and said.x + said.width <= F64(width)
+  }
+
+  tab.type("Start date", "2027-02-28")
+  expect tab.texts(css(".flag"))
+    == ["Leave Jul 12, 2028", "Company sold Jul 27, 2029", "Let go Mar 4, 2030"]
+}
+
 test "sliding down to one year and back, without letting go, loses nothing" {
   tab = open_tab("/")
   slide(tab, "Waiting period (cliff)", 40)
