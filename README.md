@@ -74,7 +74,8 @@ Real plans differ on these points, and this page makes one choice for each.
   card and the summary say how many of the unvested ones leave had put off, if any.
 - Protection after a sale includes its last day, runs on through leave, and covers only Let go.
 - On a single day, an installment comes first, then a sale, and then a departure.
-- Events are kept as days since the start, so they move with the start date.
+- Events are kept as days since the start, so they move with the start date. A sentence under
+  *Start date* says so.
 
 ### Days allowed
 

@@ -25,6 +25,7 @@ pub view Grant(current: Terms) {
         on.pick={designer.try_terms(Terms { ..current, start: value })}
       />
     </div>
+    <p class="hint">"Changing the start date moves the events too."</p>
     // This starts from the terms that were chosen, so that trying another length and coming back
     // doesn't cut the waiting period or spread the weights.
     <Slider
