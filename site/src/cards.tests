@@ -209,3 +209,43 @@ test "a sale that releases nothing doesn't deny what a departure on its day rele
     "The employee keeps 12,000 shares and forfeits 0. The Everything term released 5,750 shares.",
   )
 }
+
+fn open_with_keep_vesting(last_day: Str, sale_percent: Int) -> BrowserTab {
+  tab = open_tab("/")
+  tab.type("Let go date", last_day)
+  tab.click("Leaving")
+  choose_term(tab, "Let go", "Keep vesting")
+  tab.click("Leave and sale")
+  slide(tab, "At the sale (single trigger)", sale_percent)
+  tab
+}
+
+const keeps_all = "The employee keeps 12,000 shares and forfeits 0."
+
+test "Keep vesting's card says what a later sale releases, if anything" {
+  (percent, rest) = each(
+    (100, "until Jun 29, 2029. The sale releases 5,000 of them on Jun 29, 2029."),
+    (50, "until Mar 31, 2030. The sale releases 2,500 of them on Jun 29, 2029."),
+    (0, "until Jan 31, 2031."),
+  )
+  tab = open_with_keep_vesting("2028-01-01", percent)
+  expect_departure(tab, "Jan 1, 2028", "{keeps_all} The last 12,000 go on vesting {rest}")
+}
+
+test "Keep vesting's card doesn't say that shares go on vesting if a sale releases them all" {
+  tab = open_with_keep_vesting("2028-01-01", 100)
+  tab.type("Company sold date", "2028-01-10")
+  expect_departure(
+    tab,
+    "Jan 1, 2028",
+    "{keeps_all} The sale releases all 12,000 remaining shares on Jan 10, 2028.",
+  )
+}
+
+test "Keep vesting's card leaves out an earlier sale's release" {
+  expect_departure(
+    open_with_keep_vesting("2029-12-01", 25),
+    "Dec 1, 2029",
+    "{keeps_all} Being let go while protected released 1,531 shares early. The last 1,532 go on vesting until Jun 28, 2030.",
+  )
+}
