@@ -335,7 +335,6 @@ fn expect_departure(said: Str, terms: Terms, story: Story, schedule: [Row]) {
   expect said.contains("while protected released") == by_protection
   expect said.contains("term released")
     == ((term is not :forfeit | :keep_vesting) and not by_protection)
-  expect said.contains("on vesting until {say.date(final.date)}.") == (last.unvested > 0)
   expect said.contains("Nothing was left") == (term == :keep_vesting and last.unvested == 0)
   expect said.contains("would have released fewer")
     == (percent > 0 and released > 0 and not by_protection)
@@ -343,8 +342,21 @@ fn expect_departure(said: Str, terms: Terms, story: Story, schedule: [Row]) {
   expected.extend(service_figures(terms, term, reached))
   still_counted = time.days_between(net_served(terms, story, schedule, last.date), reached)
   if still_counted > 0 and term is :pro_rata | :extra_months(_) { expected.push(still_counted) }
-  if last.unvested > 0 {
+
+  // The card accounts for all that vests after the last day of work, however it comes.
+  later = schedule.filter(row => row.date > last.date)
+  has_installments = later.any(row => on_schedule(row) > 0)
+  expect said.contains("on vesting") == has_installments
+  if has_installments {
+    expect said.contains("on vesting until {say.date(final.date)}.")
     expected.extend([last.unvested, final.date.day, final.date.year])
+  }
+
+  releases = later.filter(row => row.shares > on_schedule(row))
+  expect said.contains("The sale releases") == not releases.is_empty()
+  for row in releases {
+    expect said.contains(" on {say.date(row.date)}.")
+    expected.extend([row.shares - on_schedule(row), row.date.day, row.date.year])
   }
 
   if not by_protection and terms.let_go_percent > 0 and last.forfeited > 0 {
@@ -407,6 +419,8 @@ test "the cards agree with the schedule when a departure is on or near the sale'
     sale = design.story.sale else continue
     day = max(sale - [0, 0, 1, 100][i % 4], 0)
     departure = Departure { day, reason: design.story.departure?.reason else :let_go }
-    expect_cards(design.terms, Story { ..design.story, departure })
+    story = Story { ..design.story, departure }
+    expect_cards(design.terms, story)
+    expect_cards(Terms { ..design.terms, if_let_go: :keep_vesting }, story)
   }
 }
