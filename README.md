@@ -114,7 +114,8 @@ disability each have one of these terms.
 - **Everything** owes the whole grant.
 - **Keep vesting** forfeits nothing, and installments go on. Any absence ends with the last day of
   work, without a row, and held shares vest the next day. Later leave does nothing and has no rows,
-  though it's still drawn. A later sale releases its percentage, and protects nobody.
+  though it's still drawn. A later sale releases its percentage, and protects nobody. If it releases
+  any shares, the departure's card and the summary say how many, and when.
 
 Paused days aren't served, but other days of leave are, and the time served never falls. On the last
 day of work, after any installment and sale, the term releases what's owed less the installments that
@@ -232,8 +233,9 @@ don't cover how the page shows any of this.
   the downloaded schedule or with the terms, and each row's description with the story. Most of
   those designs have events that fall on the same days, or short leaves that run into each other. That
   includes when spare shares, and shares that leave put off, are mentioned, the days that a leave is
-  said to pause, and the periods, days and months that a leaver is said to have served. The wording is
-  checked on examples.
+  said to pause, the periods, days and months that a leaver is said to have served, when a sale is said
+  to release nothing, and what a later one releases under Keep vesting. The wording is checked on
+  examples.
 - **The CSV and the staircase's steps** are compared with the rows, on generated designs too.
 - **Old links and saved designs.** One from before the terms for leaving opens with Forfeit throughout,
   and one from before the choice of pause with After those days. Each has the schedule that it had.

@@ -216,14 +216,30 @@ fn term_release(history: History, departure: Departure) -> Text? {
       "{release}, for {say.counted(served, "whole month")} served and {say.counted(extra, "extra month")}.{paused_but_served(history, departure)}"
     }
     :everything => "{release}."
-    :keep_vesting => {
-      end = date(history, history.last_day())
-      match last.balance.unvested {
-        0 => "Nothing was left unvested for the Keep vesting term."
-        1 => "The last 1 goes on vesting until {end}."
-        else => "The last {last.balance.unvested.with_commas()} go on vesting until {end}."
-      }
-    }
+    :keep_vesting => kept_vesting(history, departure, last.balance.unvested)
+  }
+}
+
+// Says how the shares that were left after the last day of work come to vest.
+fn kept_vesting(history: History, departure: Departure, left: Int) -> Text {
+  if left == 0 {
+    return "Nothing was left unvested for the Keep vesting term."
+  }
+
+  go = if left == 1 { "goes" } else { "go" }
+  going_on =
+    "The last {left.with_commas()} {go} on vesting until {date(history, history.last_day())}."
+  sale = history.story.sale else return going_on
+  if sale <= departure.day or sale > history.last_day() { return going_on }
+  released = history.days[sale].gains.at_sale
+  if released == 0 { return going_on }
+  sold_on = date(history, sale)
+  if released < left {
+    "{going_on} The sale releases {released.with_commas()} of them on {sold_on}."
+  } else if left == 1 {
+    "The sale releases the 1 remaining share on {sold_on}."
+  } else {
+    "The sale releases all {left.with_commas()} remaining shares on {sold_on}."
   }
 }
 

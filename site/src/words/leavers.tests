@@ -193,4 +193,23 @@ test "Keep vesting speaks of a single share in the singular" {
   terms = Terms { ..from_new_year(), if_retires: :keep_vesting, shares: 2 }
   expect card(terms, left_on("2029-03-10", :retires))
     == "The employee keeps 2 shares and forfeits 0. The last 1 goes on vesting until Jan 1, 2031."
+  sold = Story { ..left_on("2029-03-10", :retires), sale: day_for("2029-04-01") }
+  expect card(Terms { ..terms, sale_percent: 100 }, sold)
+    .ends_with("forfeits 0. The sale releases the 1 remaining share on Apr 1, 2029.")
+}
+
+// The last day of work is May 31, 2028, when 3,200 shares are unvested.
+fn keeps_vesting_until_sale(sold: Str, sale_percent: Int) -> Text {
+  terms = Terms { ..from_new_year(), if_retires: :keep_vesting, sale_percent }
+  said = card(terms, Story { ..left_on("2028-05-31", :retires), sale: day_for(sold) })
+  said.strip_prefix("The employee keeps 4,800 shares and forfeits 0. ") else never
+}
+
+test "Keep vesting counts a sale from the day after the last day of work, and after any installment" {
+  expect keeps_vesting_until_sale("2028-05-31", 50)
+    == "The last 1,600 go on vesting until Sep 1, 2029."
+  expect keeps_vesting_until_sale("2028-06-01", 100)
+    == "The last 3,200 go on vesting until Jun 1, 2028. The sale releases 3,100 of them on Jun 1, 2028."
+  expect keeps_vesting_until_sale(each("2031-01-01", "2031-01-02"), 100)
+    == "The last 3,200 go on vesting until Jan 1, 2031."
 }
