@@ -11,10 +11,6 @@ It's written in Stet, whose pages are experimental, and it has only been tried i
     stet prove          # proves the claims
     stet release        # writes the site to site/dist
 
-**Open question for the owner.** Under From its first day, should a later leave undo what was earned
-before it began? The brief says that a later event never takes back vested shares, so here it doesn't.
-See [Days allowed](#days-allowed).
-
 ## Using it
 
 - **Terms** are on three tabs. *Common terms* has six sets to start from.
@@ -97,6 +93,7 @@ April 1 installment stays, and May 1's moves to June 10. The cards say when this
 These must always hold:
 
 - An absence that's no longer than the days allowed never moves a date.
+- A later leave never undoes what was earned before it began, whether vested shares or time served.
 - The choice changes no count when no days are allowed, or when leave doesn't pause the clock.
 
 ### Leaving
@@ -133,6 +130,7 @@ These must always hold:
 
 - Leaving later for the same reason never ends with fewer shares, unless protection has run out.
 - No term gives fewer vested shares than Forfeit on any day, or changes any day before the departure.
+- What a card says was released agrees with the schedule, also when events share a day.
 - Old links and saved designs have the same schedule as before.
 
 ### Limits
@@ -246,6 +244,7 @@ don't cover how the page shows any of this.
   each kind of gesture unfinished, to see that it's saved and that the next one doesn't disturb it.
   They scroll from every slider and interrupt it, move *Length* after each kind of other change, and
   open saved text that can't be read. Touches are Chromium's simulated ones, and not a real phone's.
+  The schedule's fit is measured at 50 widths from 640 pixels up, with up to a billion shares.
 
 Only a release holds the code to its `must not panic` lines, so `stet test --scripts` releases a
 fresh copy of the project, and opens that site in Chromium.
