@@ -11,6 +11,9 @@ It's written in Stet, whose pages are experimental, and it has only been tried i
     stet prove          # proves the claims
     stet release        # writes the site to site/dist
 
+A release also runs the proofs and the tests, so it needs Chromium, and the first takes some minutes.
+Serve site/dist at the top of its site, and not in a folder.
+
 ## Using it
 
 - **Terms** are on three tabs. *Common terms* has six sets to start from.
