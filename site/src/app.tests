@@ -1,5 +1,5 @@
 import test_tabs { BrowserTab, css, open_tab }
-import ./helpers { slide }
+import ./helpers { enter, slide }
 
 with test_tabs
 
@@ -7,8 +7,7 @@ fn make_the_largest_design(tab: BrowserTab) {
   tab.type("Shares", "1000000000")
   slide(tab, "Length", 10)
   for _ in 0..3 { tab.click("Add leave") }
-  tab.type("Let go date", "2047-01-31")
-  tab.press("enter")
+  enter(tab, "Let go date", "2047-01-31")
 }
 
 test "nothing sticks out sideways, even with the largest design" {

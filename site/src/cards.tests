@@ -1,5 +1,5 @@
 import test_tabs { BrowserTab, css, open_tab, role }
-import ./helpers { choose_term, readout, sample_outcome, slide, summary }
+import ./helpers { choose_term, enter, readout, sample_outcome, slide, summary }
 
 with test_tabs
 
@@ -39,8 +39,7 @@ test "leaves that overlap give the delay that the schedule has" {
 test "an event's details can be typed, and its flag follows" {
   tab = open_tab("/")
   tab.type("Leave date", "2027-06-01")
-  tab.type("Leave days", "365")
-  tab.press("enter")
+  enter(tab, "Leave days", "365")
   tab.type("Let go date", "2029-01-29")
   tab.type("Why", "Resigns")
   expect tab.texts(css(".flag"))
@@ -58,8 +57,7 @@ test "a field follows its flag" {
 
 test "an event can't be dated before the grant" {
   tab = open_tab("/")
-  tab.type("Let go date", "2027-01-30")
-  tab.press("enter")
+  enter(tab, "Let go date", "2027-01-30")
   expect tab.texts(role(:alert)) == ["Enter a date from Jan 31, 2027 to Jan 31, 2047."]
   expect readout(tab) == sample_outcome
 }
@@ -103,8 +101,7 @@ fn open_with_leave_and_sale(policy: Str, from: Str, days: Int, sold: Str) -> Bro
     ("Leave days", "{days}"),
     ("Company sold date", sold),
   ] {
-    tab.type(field, text)
-    tab.press("enter")
+    enter(tab, field, text)
   }
 
   tab.click("Leave and sale")
@@ -114,24 +111,29 @@ fn open_with_leave_and_sale(policy: Str, from: Str, days: Int, sold: Str) -> Bro
   tab
 }
 
-fn expect_sale(tab: BrowserTab, date: Str, said: Str) {
-  expect tab.texts(css(`article[data-event="sale"] p`)) == [said]
-  expect_in_summary(tab, "{date}. {said}")
+// An event's card says this, and so does the summary, both as it's shown and as it's copied.
+fn expect_card(tab: BrowserTab, kind: Kind, date: Str, said: Str) {
+  expect tab.texts(css("article[data-event={kind.name}] p")) == [said]
+  expect summary(tab).has("{date}. {said}")
+  tab.click("Copy summary")
+  expect (tab.copied() else "").contains(": {date}. {said}\n")
 }
 
 test "a sale says how many of the unvested shares a pause had put off" {
   tab = open_with_leave_and_sale("Pauses", "2027-06-01", 2, "2028-01-02")
   tab.type("Let go date", "2028-01-16")
   tab.type("Why", "Resigns")
-  expect_sale(
+  expect_card(
     tab,
+    :sale,
     "Jan 2, 2028",
     "The sale releases 2,400 shares, which is 50% of what was unvested. Leave had put off 1,200 of the unvested shares.",
   )
   expect readout(tab) == "In the end, on Jan 16, 2028 | 3,600 | 0 | 1,200 | 4,800"
   tab.type("Company sold date", "2028-01-03")
-  expect_sale(
+  expect_card(
     tab,
+    :sale,
     "Jan 3, 2028",
     "The sale releases 1,800 shares, which is 50% of what was unvested.",
   )
@@ -140,8 +142,9 @@ test "a sale says how many of the unvested shares a pause had put off" {
 
 test "a sale says how many of the unvested shares were being held" {
   tab = open_with_leave_and_sale("Catches up later", "2027-12-20", 120, "2028-03-15")
-  expect_sale(
+  expect_card(
     tab,
+    :sale,
     "Mar 15, 2028",
     "The sale releases 2,400 shares, which is 50% of what was unvested. Leave had put off 1,400 of the unvested shares.",
   )
@@ -177,24 +180,14 @@ test "the departure's card lists what each reason would end with" {
   }
 }
 
-fn expect_departure(tab: BrowserTab, date: Str, said: Str) {
-  expect tab.texts(css(`article[data-event="departure"] p`)) == [said]
-  expect_in_summary(tab, "{date}. {said}")
-}
-
-fn expect_in_summary(tab: BrowserTab, line: Str) {
-  expect summary(tab).has(line)
-  tab.click("Copy summary")
-  expect (tab.copied() else "").contains(": {line}\n")
-}
-
 test "a sale that releases nothing doesn't deny what a departure on its day released" {
   tab = open_tab("/")
   of_sale = "The sale itself releases nothing. The employee is protected through Jun 29, 2030."
   tab.type("Let go date", "2029-06-29")
-  expect_sale(tab, "Jun 29, 2029", of_sale)
-  expect_departure(
+  expect_card(tab, :sale, "Jun 29, 2029", of_sale)
+  expect_card(
     tab,
+    :departure,
     "Jun 29, 2029",
     "The employee keeps 9,125 shares and forfeits 2,875. Being let go while protected released 2,875 shares early.",
   )
@@ -202,9 +195,10 @@ test "a sale that releases nothing doesn't deny what a departure on its day rele
   tab.click("Leaving")
   choose_term(tab, "Death or disability", "Everything")
   tab.type("Why", "Death or disability")
-  expect_sale(tab, "Jun 29, 2029", of_sale)
-  expect_departure(
+  expect_card(tab, :sale, "Jun 29, 2029", of_sale)
+  expect_card(
     tab,
+    :departure,
     "Jun 29, 2029",
     "The employee keeps 12,000 shares and forfeits 0. The Everything term released 5,750 shares.",
   )
@@ -229,22 +223,24 @@ test "Keep vesting's card says what a later sale releases, if anything" {
     (0, "until Jan 31, 2031."),
   )
   tab = open_with_keep_vesting("2028-01-01", percent)
-  expect_departure(tab, "Jan 1, 2028", "{keeps_all} The last 12,000 go on vesting {rest}")
+  expect_card(tab, :departure, "Jan 1, 2028", "{keeps_all} The last 12,000 go on vesting {rest}")
 }
 
 test "Keep vesting's card doesn't say that shares go on vesting if a sale releases them all" {
   tab = open_with_keep_vesting("2028-01-01", 100)
   tab.type("Company sold date", "2028-01-10")
-  expect_departure(
+  expect_card(
     tab,
+    :departure,
     "Jan 1, 2028",
     "{keeps_all} The sale releases all 12,000 remaining shares on Jan 10, 2028.",
   )
 }
 
 test "Keep vesting's card leaves out an earlier sale's release" {
-  expect_departure(
+  expect_card(
     open_with_keep_vesting("2029-12-01", 25),
+    :departure,
     "Dec 1, 2029",
     "{keeps_all} Being let go while protected released 1,531 shares early. The last 1,532 go on vesting until Jun 28, 2030.",
   )

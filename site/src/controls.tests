@@ -1,4 +1,5 @@
 import test_tabs { css, open_tab, role, wait }
+import ./helpers { enter }
 
 with test_tabs
 
@@ -8,8 +9,7 @@ test "refusing an entry moves no control" {
   controls = css("input, button:not(.toast *), select")
   before = tab.bounding_boxes(controls)
   for field in ["Shares", "Start date", "Leave date", "Leave days", "Let go date"] {
-    tab.type(field, "")
-    tab.press("enter")
+    enter(tab, field, "")
     expect tab.is_visible(css(`label:focus-within [role="alert"]`))
     expect tab.bounding_boxes(controls) == before
   }
@@ -17,8 +17,7 @@ test "refusing an entry moves no control" {
 
 test "a refusal goes by itself" {
   tab = open_tab("/")
-  tab.type(each("Shares", "Start date"), "")
-  tab.press("enter")
+  enter(tab, each("Shares", "Start date"), "")
   wait(7s)
   expect tab.count(role(:alert)) == 1
   wait(2s)

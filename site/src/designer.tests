@@ -1,4 +1,4 @@
-import test_tabs { BrowserTab, css, open_blank_tab, open_tab }
+import test_tabs { BrowserTab, css, open_tab }
 import ./helpers { push, readout, sample_outcome, slide, summary }
 
 with test_tabs
@@ -137,17 +137,6 @@ test "a date that's just been typed can be undone at once, and rules out an earl
   tab.click("Undo")
   tab.type("Start date", "2027-06-15")
   expect tab.is_enabled("Undo") and tab.is_disabled("Redo")
-}
-
-test "a saved design that breaks the rules gives way to the sample" {
-  tab = open_blank_tab()
-  tab.store(
-    :local,
-    "design",
-    `{"terms":{"shares":10,"start":"2027-01-01","years":1,"cliff_months":13}}`,
-  )
-  tab.visit("/")
-  expect readout(tab) == sample_outcome
 }
 
 test "the page goes on working when it can't save" {

@@ -1,12 +1,7 @@
-import test_tabs { BrowserTab, css, open_tab }
-import ./helpers { chosen_terms, readout, sample_outcome, summary }
+import test_tabs { css, open_tab }
+import ./helpers { chosen_terms, pick, readout, sample_outcome, summary }
 
 with test_tabs
-
-fn pick(tab: BrowserTab, menu: Str, item: Str) {
-  tab.click(menu)
-  tab.click(item)
-}
 
 test "each set of common terms gives the sample story its own ending" {
   tab = open_tab("/")

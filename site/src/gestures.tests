@@ -1,6 +1,6 @@
 // A browser doesn't always say that a gesture has ended, so these tests leave each kind unfinished.
 import test_tabs { BrowserTab, css, open_tab }
-import ./helpers { push, summary }
+import ./helpers { enter, push, summary }
 
 with test_tabs
 
@@ -39,10 +39,7 @@ fn start(tab: BrowserTab, gesture: Gesture) {
     :push_cliff => push(tab, "Waiting period (cliff)", 0.2, 0.6, finger: 4)
     :push_year => push(tab, "Year 1", 0.25, 0.7, finger: 5)
     :choose_frequency => tab.click("Quarter")
-    :enter_shares => {
-      tab.type("Shares", "500")
-      tab.press("enter")
-    }
+    :enter_shares => enter(tab, "Shares", "500")
   }
 }
 

@@ -1,21 +1,15 @@
 // Trying another length has to cut or spread other terms, but mustn't lose them.
 import json
 import test_tabs { BrowserTab, css, open_tab }
-import ./helpers { push, scroll_from, slide, year_weights }
+import ./helpers { pick, push, scroll_from, slide, year_weights }
 import ./rules/design { Design }
 import ./rules/terms { Terms }
 
 with test_tabs
 
-fn open_with(template: Str) -> BrowserTab {
-  tab = open_tab("/")
-  tab.click("Common terms")
-  tab.click(template)
-  tab
-}
-
 test "each arrow key on Length spreads the weights that were chosen" {
-  tab = open_with("Back-loaded")
+  tab = open_tab("/")
+  pick(tab, "Common terms", "Back-loaded")
   for (key, weights) in [
     ("right", "4% 10% 22% 32% 32%"),
     ("left", "5% 15% 40% 40%"),
@@ -28,7 +22,8 @@ test "each arrow key on Length spreads the weights that were chosen" {
 }
 
 test "a wait that Length cut short comes back, until something else is changed" {
-  tab = open_with("All at once")
+  tab = open_tab("/")
+  pick(tab, "Common terms", "All at once")
   slide(tab, "Length", 1)
   expect tab.value("Waiting period (cliff)") == "12"
   slide(tab, "Length", 3)
@@ -88,7 +83,7 @@ fn play(tab: BrowserTab, interlude: Interlude) {
     :unfinished_date => tab.type("Start date", "2027-06-15")
     :move_event => tab.press_in(css(`.handle[data-event="sale"]`), "left")
     :remove_event => tab.click("Remove Leave")
-    :common_terms => for item in ["Common terms", "All at once"] { tab.click(item) }
+    :common_terms => pick(tab, "Common terms", "All at once")
     :other_tab => open_tab("/").click("Remove Leave")
     :undo => tab.click("Undo")
     :redo => for button in ["Undo", "Redo"] { tab.click(button) }
@@ -102,7 +97,8 @@ fn saved_terms(tab: BrowserTab) -> Terms {
 
 test "each length comes from the terms before the first move, unless something else has changed" {
   set_time_limit(10m)
-  (tab, interlude) = (open_with("Back-loaded"), each(Interlude.all))
+  (tab, interlude) = (open_tab("/"), each(Interlude.all))
+  pick(tab, "Common terms", "Back-loaded")
   tab.resize(1280, 1000)
   slide(tab, "Waiting period (cliff)", 40)
   chosen = saved_terms(tab)

@@ -1,5 +1,5 @@
 import test_tabs { BrowserTab, css, open_tab }
-import ./helpers { open_on_phone, slide }
+import ./helpers { enter, open_on_phone, pick, slide }
 
 with test_tabs
 
@@ -58,7 +58,7 @@ test "on a phone, a row has all its figures in three lines at most" {
   expect_three_lines(tab)
 
   tab.type("Shares", "1000000000")
-  for item in ["Common terms", "Executive"] { tab.click(item) }
+  pick(tab, "Common terms", "Executive")
   for field in ["Company sold date", "Let go date"] { tab.type(field, "2029-05-31") }
   tab.type("Why", "Dismissed for cause")
   expect tab.texts(css(".schedule .what")).last()
@@ -81,8 +81,7 @@ test "on an upright tablet, the last row adds up in sight, and the schedule is n
       "Let go, releasing 166,666,667 | +166,666,667 | 833,333,333 | 0 | 166,666,667",
     ),
   )
-  tab.type("Shares", shares)
-  tab.press("enter")
+  enter(tab, "Shares", shares)
   tab.resize(390, 1080)
   on_a_phone = tab.bounding_box(css(".schedule")).height
   for width in [810, 640, 768, 769, 834, 860] {

@@ -1,6 +1,7 @@
-import codec
-import test_tabs { BrowserTab, css, open_blank_tab, open_tab, role }
-import ./helpers { chosen_pause, chosen_terms, readout, sample_outcome, slide }
+import test_tabs { css, open_tab }
+import ./helpers {
+  Source, chosen_pause, chosen_terms, copied_link, open_design, readout, sample_outcome, slide,
+}
 
 with test_tabs
 
@@ -9,10 +10,7 @@ const two_years = "In the end, on May 31, 2029 | 12,000 | 0 | 0 | 12,000"
 fn link_to_two_years() -> Text {
   sender = open_tab("/", browser: "sender")
   slide(sender, "Length", 2)
-  sender.click("Copy link")
-  link = sender.copied() else ""
-  expect link.starts_with("http")
-  "/#{link.cut('#').1 else ""}"
+  copied_link(sender)
 }
 
 test "a link opens the same design in another browser, and only once" {
@@ -46,20 +44,8 @@ test "a damaged link says so, and changes nothing" {
 // The sample with yearly installments, as the page wrote it before there were terms for leaving.
 const old_design = `{"terms":{"shares":12000,"start":"2027-01-31","years":4,"cliff_months":12,"frequency":"yearly","weighting":"even","rounding":"down","leave":"pauses","grace_days":0,"sale_percent":0,"let_go_percent":50,"window_months":12},"story":{"leaves":[{"from":500,"days":120}],"sale":880,"departure":{"day":1100,"reason":"let_go"}}}`
 
-fn open_old(design: Str, is_saved: Bool) -> BrowserTab {
-  tab = open_blank_tab()
-  if is_saved {
-    tab.store(:local, "design", design)
-    tab.visit("/")
-  } else {
-    tab.visit("/#design={codec.base64_url(design)}")
-  }
-
-  tab
-}
-
 test "an old link or saved design has Forfeit throughout, and the schedule that it had" {
-  tab = open_old(old_design, each(true, false))
+  tab = open_design(old_design, each(Source.all))
   tab.click("Leaving")
   expect chosen_terms(tab) == ["Forfeit", "Forfeit", "Forfeit"]
   expect tab.texts(css(".schedule tbody tr")) == [
@@ -77,7 +63,7 @@ test "an old link or saved design has Forfeit throughout, and the schedule that 
 const old_with_days_allowed = `{"terms":{"shares":12000,"start":"2027-01-31","years":4,"cliff_months":12,"frequency":"yearly","weighting":"even","rounding":"down","leave":"pauses","grace_days":30,"sale_percent":0,"let_go_percent":50,"window_months":12,"if_let_go":"pro_rata","if_retires":"forfeit","if_death_or_disability":"forfeit"},"story":{"leaves":[{"from":500,"days":120}],"sale":880,"departure":{"day":1100,"reason":"let_go"}}}`
 
 test "an old link or saved design pauses after the days allowed, as it did" {
-  tab = open_old(old_with_days_allowed, each(true, false))
+  tab = open_design(old_with_days_allowed, each(Source.all))
   tab.click("Leave and sale")
   expect chosen_pause(tab) == ["After those days"]
   expect tab.texts(css(".schedule tbody tr")) == [

@@ -1,5 +1,5 @@
 import test_tabs { BrowserTab, css, open_tab }
-import ./helpers { slide, summary }
+import ./helpers { enter, pick, slide, summary }
 
 with test_tabs
 
@@ -30,14 +30,9 @@ test "what's copied is the summary as it now stands" {
   for text in tab.texts(css(".summary dd")) { expect copied.contains(text) }
 }
 
-fn enter_shares(tab: BrowserTab, shares: Int) {
-  tab.type("Shares", "{shares}")
-  tab.press("enter")
-}
-
 test "spare shares are counted, and the years are said to earn what their sliders show" {
   tab = open_tab("/")
-  enter_shares(tab, 100)
+  enter(tab, "Shares", "100")
   tab.click("More late")
   tab.type("Rounding", "Put spare shares in the first installment")
   expect tab.texts(css(".year small")) == ["28", "12", "24", "36"]
@@ -45,14 +40,14 @@ test "spare shares are counted, and the years are said to earn what their slider
   expect summary(tab)[3]
     == "Each installment is rounded down. 28 shares are left over, and go in the first installment. The years earn 28, 12, 24 and 36 shares, in that order."
 
-  enter_shares(tab, 1000)
+  enter(tab, "Shares", "1000")
   tab.click("Even")
   tab.type("Rounding", "Put spare shares in the last installment")
   expect summary(tab)[0].ends_with("Each year has the same weight.")
   expect summary(tab)[3]
     == "Each installment is rounded down. 40 shares are left over, and go in the last installment. The years earn 240, 240, 240 and 280 shares, in that order."
 
-  enter_shares(tab, 4800)
+  enter(tab, "Shares", "4800")
   expect summary(tab)[3]
     == "Each installment is rounded down, and the shares left over go in the last."
   tab.click("More late")
@@ -61,10 +56,9 @@ test "spare shares are counted, and the years are said to earn what their slider
 
 test "a hold says that leaving forfeits the held shares, even when nothing happens in the story" {
   tab = open_tab("/")
-  for item in ["Sample stories", "Stays to the end", "Leave and sale", "Catches up later"] {
-    tab.click(item)
-  }
-
+  pick(tab, "Sample stories", "Stays to the end")
+  tab.click("Leave and sale")
+  tab.click("Catches up later")
   expect summary(tab)[4].ends_with(
     "Someone who leaves before returning forfeits the held shares, whatever the reason, apart from any early release."
   )

@@ -1,20 +1,13 @@
 // The sample stands in for a saved design that can't be read, and mustn't be taken for it.
-import test_tabs { BrowserTab, css, open_blank_tab, open_tab, wait }
-import ./helpers { push, readout, sample_outcome, scroll_from, summary }
+import test_tabs { BrowserTab, css, open_tab, wait }
+import ./helpers { open_design, push, readout, sample_outcome, scroll_from, summary }
 
 with test_tabs
 
 const message = "Your saved design couldn't be read, so this is the sample."
 
-fn open_with_saved(text: Str) -> BrowserTab {
-  tab = open_blank_tab()
-  tab.store(:local, "design", text)
-  tab.visit("/")
-  tab
-}
-
 test "a saved design that can't be read is reported, until the design is changed" {
-  tab = open_with_saved("nonsense")
+  tab = open_design("nonsense", :storage)
   wait(1m)
   expect readout(tab) == sample_outcome and tab.is_visible(message)
   tab.click("Quarter")
@@ -33,7 +26,7 @@ test "any text that isn't a design is reported and kept" {
     `{"terms":{"shares":10,"start":"2027-`,
     `{"terms":{"shares":10,"start":"2027-01-01","years":1,"cliff_months":13}}`,
   )
-  tab = open_with_saved(text)
+  tab = open_design(text, :storage)
   for answer in ["OK", "Dismiss"] {
     expect readout(tab) == sample_outcome and tab.is_visible(message)
     tab.click(answer)
@@ -77,7 +70,7 @@ fn begin_and_put_back(tab: BrowserTab, gesture: PutBack) {
 
 test "a gesture that's put back is no change, so the message stays as it was" {
   set_time_limit(2m)
-  (tab, gesture) = (open_with_saved("nonsense"), each(PutBack.all))
+  (tab, gesture) = (open_design("nonsense", :storage), each(PutBack.all))
   begin_and_put_back(tab, gesture)
   expect tab.is_visible(message) and tab.stored(:local, "design") == "nonsense"
   tab.reload()
@@ -94,7 +87,7 @@ test "a gesture that's put back is no change, so the message stays as it was" {
 }
 
 test "the message goes with a change that can't be saved" {
-  tab = open_with_saved("nonsense")
+  tab = open_design("nonsense", :storage)
   tab.set_storage_full(true)
   tab.click("Quarter")
   expect summary(tab)[2].contains("quarterly") and not tab.is_visible(message)

@@ -1,16 +1,11 @@
 import test_tabs { BrowserTab, css, open_blank_tab, open_tab, role }
-import ../helpers { readout, sample_outcome, slide, staircase }
+import ../helpers { chart_days, point_at_day, readout, sample_outcome, slide, staircase }
 
 with test_tabs
 
 const departure_pin = `[data-event="departure"] .pin`
 
 fn flags(tab: BrowserTab) -> List<Text> { tab.texts(css(".flag")) }
-
-// Moves the pointer to a day on the sample's chart, which is 1,642 days wide.
-fn point_at_day(tab: BrowserTab, day: Int) {
-  tab.point_at("Date to read", tab.bounding_box("Date to read").width * F64(day) / 1642.0, 40.0)
-}
 
 fn hold(tab: BrowserTab, selector: Str) {
   tab.hover(css(selector))
@@ -37,7 +32,7 @@ test "the staircase redraws during a drag, and stays as it's dropped" {
   hold(tab, departure_pin)
   point_at_day(tab, 300)
   expect readout(tab).ends_with("2027 | 0 | 0 | 12,000 | 12,000")
-  expect staircase(tab) == "M0 100H1642"
+  expect staircase(tab) == "M0 100H{chart_days}"
   point_at_day(tab, 380)
   tab.pointer_up()
   point_at_day(tab, 1500)
@@ -57,7 +52,7 @@ test "the scale holds still while a leave is stretched, and then makes room" {
   tab = open_tab("/")
   hold(tab, ".stretcher")
   point_at_day(tab, 1400)
-  expect tab.attribute("Date to read", "aria-valuemax") == "1642"
+  expect tab.attribute("Date to read", "aria-valuemax") == "{chart_days}"
   tab.pointer_up()
   expect tab.attribute("End of Leave", "aria-valuenow") == "1230"
   slide(tab, "Length", 5)

@@ -1,5 +1,5 @@
 import test_tabs { css, open_tab }
-import ../helpers { readout, sample_outcome }
+import ../helpers { point_at_day, readout, sample_outcome }
 
 with test_tabs
 
@@ -20,7 +20,7 @@ test "the keys read the totals on any day" {
 test "the pointer reads the totals under it, until it leaves" {
   tab = open_tab("/")
   plot = tab.bounding_box("Date to read")
-  tab.point_at("Date to read", plot.width * 380.0 / 1642.0, 10.0)
+  point_at_day(tab, 380)
   expect readout(tab).ends_with("2028 | 3,000 | 9,000 | 0 | 12,000")
 
   // The cursor's dot is on the first step, three quarters of the way down.

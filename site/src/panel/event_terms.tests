@@ -1,5 +1,5 @@
 import test_tabs { BrowserTab, css, open_tab }
-import ../helpers { chosen_pause, readout, sample_outcome, slide, staircase, summary }
+import ../helpers { chosen_pause, copied_link, readout, sample_outcome, slide, staircase, summary }
 
 with test_tabs
 
@@ -23,10 +23,9 @@ test "where a pause starts is saved, linked and undone" {
   tab.click("Redo")
 
   said = summary(tab)
-  tab.click("Copy link")
-  link = tab.copied() else ""
+  link = copied_link(tab)
   tab.reload()
-  for again in [tab, open_tab("/#{link.cut('#').1 else ""}", browser: "another")] {
+  for again in [tab, open_tab(link, browser: "another")] {
     again.click("Leave and sale")
     expect chosen_pause(again) == ["From its first day"] and again.value("Days allowed") == "30"
     expect readout(again) == sample_outcome and summary(again) == said

@@ -1,5 +1,8 @@
 import test_tabs { BrowserTab, css, open_tab }
-import ../helpers { choose_term, chosen_terms, readout, sample_outcome, slide, staircase, summary }
+import ../helpers {
+  chart_days, choose_term, chosen_terms, copied_link, readout, sample_outcome, slide, staircase,
+  summary,
+}
 
 with test_tabs
 
@@ -22,10 +25,9 @@ test "the terms for leaving are saved, linked and undone" {
   tab.click("Redo")
 
   said = summary(tab)
-  tab.click("Copy link")
-  link = tab.copied() else ""
+  link = copied_link(tab)
   tab.reload()
-  for again in [tab, open_tab("/#{link.cut('#').1 else ""}", browser: "another")] {
+  for again in [tab, open_tab(link, browser: "another")] {
     again.click("Leaving")
     expect chosen_terms(again) == ["Extra months", "Pro rata", "Everything"]
     expect again.value("Extra months (Let go)") == "12" and summary(again) == said
@@ -49,8 +51,8 @@ test "a term's release is drawn as released early" {
   tab.type("Why", "Retires")
   early = tab.attribute(css(".plot .early-area"), "d") else ""
   scheduled = tab.attribute(css(".plot .scheduled-area"), "d") else ""
-  expect early.ends_with("H1093V33.33H1100V0.00H1642V100Z")
-  expect scheduled.ends_with("H1093V33.33H1642V100Z")
+  expect early.ends_with("H1093V33.33H1100V0.00H{chart_days}V100Z")
+  expect scheduled.ends_with("H1093V33.33H{chart_days}V100Z")
   expect tab.texts(css(".schedule .what")).last() == "Retires, releasing 4,000"
 }
 
@@ -60,7 +62,7 @@ test "under Keep vesting the staircase goes on climbing, and a later sale shades
   expect tab.count(css(".window")) == 1
   tab.type("Let go date", "2029-06-28")
   expect readout(tab) == "In the end, on May 31, 2031 | 12,000 | 0 | 0 | 12,000"
-  expect staircase(tab).ends_with("H1581V0.00H1642")
+  expect staircase(tab).ends_with("H1581V0.00H{chart_days}")
   expect tab.count(css(".window, .forfeited-area, .early-area")) == 0
 }
 

@@ -1,5 +1,5 @@
 import test_tabs { css, open_tab, role }
-import ../helpers { readout, sample_outcome, slide, staircase }
+import ../helpers { enter, readout, sample_outcome, slide, staircase }
 
 with test_tabs
 
@@ -23,8 +23,7 @@ test "a grant can't be shorter than its waiting period" {
 
 test "rounding decides where the odd shares go" {
   tab = open_tab("/")
-  tab.type("Shares", "100")
-  tab.press("enter")
+  enter(tab, "Shares", "100")
   tab.click("Leave and sale")
   slide(tab, "If then let go (double trigger)", 0)
   tab.click("Schedule")
@@ -60,14 +59,12 @@ test "the terms for leave and a sale change the outcome" {
 test "a number of shares that makes no sense is refused, with the reason" {
   tab = open_tab("/")
   for typed in ["", "0", "-5", "12.5", "1,5", "many", "1000000001", "99999999999999999999"] {
-    tab.type("Shares", typed)
-    tab.press("enter")
+    enter(tab, "Shares", typed)
     expect tab.texts(role(:alert)) == ["Enter a whole number from 1 to 1,000,000,000."]
     expect tab.value("Shares") == "12,000" and readout(tab) == sample_outcome
   }
 
-  tab.type("Shares", "24,000")
-  tab.press("enter")
+  enter(tab, "Shares", "24,000")
   expect tab.texts(role(:alert)) == []
   expect readout(tab).ends_with("| 20,000 | 0 | 4,000 | 24,000")
 }
