@@ -12,7 +12,10 @@ pub fn date(text: Str) -> Date { Date.parse(text) else panic("that isn't a date"
 // Four years with a one-year wait, and 100 shares a month, from the last day of a long month.
 pub fn standard() -> Terms { Terms { shares: 4800, start: date("2027-01-31") } }
 
-// The same from New Year's Day, and a date as a day of that grant.
+// A leave that takes in that grant's first two installments after its wait.
+pub const spring_off = Story { leaves: [Leave { from: 390, days: 60 }] }
+
+// The same grant from New Year's Day, and a date as a day of that grant.
 pub fn from_new_year() -> Terms { Terms { ..standard(), start: date("2027-01-01") } }
 
 pub fn day_for(text: Str) -> story.Day { calendar.day_on(from_new_year().start, date(text)) }

@@ -1,5 +1,5 @@
 // In these, day 365 is the cliff, and the next installments are on days 394, 425, 455 and 486.
-import ./helpers { busy_designs, standard }
+import ./helpers { busy_designs, spring_off, standard }
 import ./story { Departure, Leave, Reason }
 
 fn vested_on(history: History, days: [Size]) -> List<Int> {
@@ -14,8 +14,6 @@ fn kept_and_lost(terms: Terms, story: Story) -> (Int, Int) {
 fn leaving(day: story.Day, reason: Reason, sale: story.Day? = none) -> Story {
   Story { sale, departure: Departure { day, reason } }
 }
-
-const spring_off = Story { leaves: [Leave { from: 390, days: 60 }] }
 
 test "someone who stays climbs the whole staircase" {
   history = History(standard(), Story {})

@@ -1,6 +1,6 @@
 // Checks the rules against a plain model that shares none of their code. The rules step through
 // the days. The model gives each installment a date, and then applies the sale and the departure.
-import ./helpers { busy_designs, chained_designs, leaving_terms }
+import ./helpers { busy_designs, chained_designs, date, leaving_terms }
 import ./story { Departure, Leave, Reason, Story }
 import ./terms { LeavingTerm, Terms }
 
@@ -239,24 +239,19 @@ test "the rules agree with the model when short leaves run into each other" (see
   for design in chained_designs(seed) { expect_agreement(design.terms, design.story) }
 }
 
+fn largest_grant() -> Terms {
+  Terms { shares: 1_000_000_000, start: date("2199-12-31"), years: 10 }
+}
+
 test "the largest grant, with the most leave, still finishes" {
-  start = time.Date.of(2199, 12, 31) else panic("that's a date")
-  terms = Terms { shares: 1_000_000_000, start, years: 10, weighting: :back_loaded }
+  terms = Terms { ..largest_grant(), weighting: :back_loaded }
   leaves = List.filled_by(4, i => Leave { from: i * 800, days: 730 })
   expect_agreement(terms, Story { leaves })
   expect History(terms, Story { leaves }).last_day() == 3652 + 4 * 730
 }
 
 test "the largest grant finishes when its last leaves pause the most days at once" {
-  start = time.Date.of(2199, 12, 31) else panic("that's a date")
-  terms = Terms {
-    shares: 1_000_000_000,
-    start,
-    years: 10,
-    grace_days: 365,
-    pause_start: :first_day,
-  }
-
+  terms = Terms { ..largest_grant(), grace_days: 365, pause_start: :first_day }
   leaves = [(3000, 365), (3365, 730), (4095, 730), (4825, 730)]
   story = Story { leaves: leaves.map(((from, days)) => Leave { from, days }) }
   expect_agreement(terms, story)
@@ -264,11 +259,8 @@ test "the largest grant finishes when its last leaves pause the most days at onc
 }
 
 test "the largest grant can be left under any term, during its last leave" {
-  start = time.Date.of(2199, 12, 31) else panic("that's a date")
   terms = Terms {
-    shares: 1_000_000_000,
-    start,
-    years: 10,
+    ..largest_grant(),
     sale_percent: 10,
     let_go_percent: 10,
     if_let_go: each(leaving_terms),

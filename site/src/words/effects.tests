@@ -1,14 +1,12 @@
 // The grant has 4,800 shares. Day 365 is its cliff, and 100 vest on each of days 394, 425 and 455.
 import time { Date }
-import ../rules/helpers { busy_designs, chained_designs, standard }
+import ../rules/helpers { busy_designs, chained_designs, spring_off, standard }
 import ../rules/story { Leave, Reason, Story }
 import ../rules/terms { LeavingTerm, Terms }
 import ./reading {
   days_after, downloaded, figures, on_schedule, reason_in, released_by, released_on_leaving,
 }
 import ./rows { Row }
-
-const spring_off = Story { leaves: [Leave { from: 390, days: 60 }] }
 
 const spring_off_for_good = Story {
   ..spring_off,

@@ -5,20 +5,20 @@ import ../rules/history { History }
 import ../rules/story { Leave, Story }
 import ../rules/terms { LeavingTerm, PauseStart, Terms }
 import ./effects { describe }
-import ./reading { downloaded }
+import ./reading { downloaded, paydays }
 import ./summary
 
 fn after_those_days() -> Terms {
   Terms { ..from_first_day(), pause_start: :after_days_allowed }
 }
 
-fn paydays(history: History) -> List<Text> {
-  downloaded(history).filter(row => row.shares > 0).map(row => "{row.date} +{row.shares}")
+fn payday_lines(history: History) -> List<Text> {
+  paydays(history).map(row => "{row.date} +{row.shares}")
 }
 
 // The installments that were planned for Apr 1, 2028 and for Jan 1, 2031.
 fn april_and_last(terms: Terms, leaves: [Leave]) -> List<Text> {
-  listed = paydays(History(terms, Story { leaves }))
+  listed = payday_lines(History(terms, Story { leaves }))
   [listed[3], listed[listed.size - 1]]
 }
 
@@ -43,7 +43,8 @@ test "a long absence puts off the end of the waiting period by all its days" {
   )
   history = History(terms, Story { leaves: [leave_from("2027-06-01", 90)] })
   expect history.cliff_day() == day_for(cliff)
-  expect paydays(history).first() == "{cliff} +1200" and paydays(history).last() == "{end} +100"
+  expect payday_lines(history).first() == "{cliff} +1200"
+    and payday_lines(history).last() == "{end} +100"
 }
 
 test "leaves that touch are measured together, and those a day apart aren't" {
@@ -61,7 +62,7 @@ test "a leave is measured in full, though the employee retires during it" {
     == "The employee keeps 1,425 shares and forfeits 3,375. The Pro rata term released 25 shares, for 14 completed periods and 8 of 31 days."
 
   history = retires(:keep_vesting, "2028-04-05", leaves)
-  expect paydays(history)[3] == "2028-04-28 +100"
+  expect payday_lines(history)[3] == "2028-04-28 +100"
   expect describe(history, :departure)
     == "The employee keeps 4,800 shares and forfeits 0. The last 3,400 go on vesting until Jan 28, 2031."
 }
@@ -78,7 +79,7 @@ test "a sale releases its part of all that a long absence put off" {
 fn extended() -> List<Leave> { [leave_from("2028-03-20", 20), leave_from("2028-04-09", 20)] }
 
 test "a later leave takes back no installment, and moves the rest by the whole absence" {
-  listed = paydays(History(from_first_day(), Story { leaves: extended() }))
+  listed = payday_lines(History(from_first_day(), Story { leaves: extended() }))
   expect listed[3..5] == ["2028-04-01 +100", "2028-06-10 +100"]
   expect listed.last() == "2031-02-10 +100"
 }
@@ -93,8 +94,8 @@ test "leaving during a later leave, or soon after it, keeps what leaving before 
 }
 
 test "a leave that starts after the last day of work isn't counted" {
-  expect paydays(retires(:keep_vesting, "2028-04-08", extended())).last() == "2031-01-01 +100"
-  expect paydays(retires(:keep_vesting, "2028-04-09", extended())).last() == "2031-01-22 +100"
+  expect payday_lines(retires(:keep_vesting, "2028-04-08", extended())).last() == "2031-01-01 +100"
+  expect payday_lines(retires(:keep_vesting, "2028-04-09", extended())).last() == "2031-01-22 +100"
 }
 
 fn cards(history: History) -> List<Text> {

@@ -22,6 +22,9 @@ pub fn downloaded(history: History) -> List<Row> {
   })
 }
 
+// The rows on which shares vest.
+pub fn paydays(history: History) -> List<Row> { downloaded(history).filter(row => row.shares > 0) }
+
 // Every whole number in a text, in order. A date gives its day and its year.
 pub fn figures(text: Str) -> List<Int> {
   text

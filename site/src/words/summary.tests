@@ -1,7 +1,7 @@
 import time { Date }
 import ../rules/helpers { busy_designs, date, standard }
 import ../rules/story { Leave, Story }
-import ./reading { days_after, downloaded, figures }
+import ./reading { days_after, downloaded, figures, paydays }
 import ./rows { Row }
 
 test "uneven years and installments are spelled out" {
@@ -90,10 +90,7 @@ fn text_on(points: [Point], topic: Str) -> Text {
   points.first_where(point => point.topic == topic)?.text else panic("there's no such point")
 }
 
-// The rows on which shares vest, for someone to whom nothing happens.
-fn paydays(terms: Terms) -> List<Row> {
-  downloaded(History(terms, Story {})).filter(row => row.shares > 0)
-}
+fn planned_paydays(terms: Terms) -> List<Row> { paydays(History(terms, Story {})) }
 
 fn month_number(date: Date) -> Int { date.year * 12 + date.month }
 
@@ -148,7 +145,7 @@ fn year_of(terms: Terms, row: Row) -> Int {
 }
 
 fn earned_by_year(terms: Terms) -> List<Int> {
-  rows = paydays(Terms { ..terms, cliff_months: 0 })
+  rows = planned_paydays(Terms { ..terms, cliff_months: 0 })
   List.filled_by(
     terms.years,
     year => rows.filter(row => year_of(terms, row) == year).sum(row => row.shares),
@@ -190,7 +187,7 @@ fn expect_rounding(said: Str, grant: Str, terms: Terms) {
 
 // What the first or the last installment has, beyond its own part of the grant.
 fn spare_on_schedule(terms: Terms) -> Int {
-  rows = paydays(Terms { ..terms, cliff_months: 0 })
+  rows = planned_paydays(Terms { ..terms, cliff_months: 0 })
   row = match terms.rounding {
     :spare_first => rows[0]
     :spare_last => rows[rows.size - 1]
@@ -203,7 +200,7 @@ fn spare_on_schedule(terms: Terms) -> Int {
 }
 
 fn expect_terms(terms: Terms) {
-  (points, rows) = (of_terms(Plan(terms)), paydays(terms))
+  (points, rows) = (of_terms(Plan(terms)), planned_paydays(terms))
   cliff = terms.start.plus_months(terms.cliff_months) else panic("it's in the calendar")
   expect_waiting_period(text_on(points, "Waiting period"), terms, cliff, rows)
   expect_installments(text_on(points, "Installments"), terms, rows.filter(row => row.date > cliff))
