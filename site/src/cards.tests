@@ -82,6 +82,20 @@ test "events can be removed until none is left, and added again" {
   expect readout(tab) == "In the end, on Jan 30, 2030 | 8,750 | 0 | 3,250 | 12,000"
 }
 
+test "a sale that's added again comes in time to protect the employee" {
+  tab = open_tab("/")
+  tab.click("Remove Company sold")
+  expect readout(tab) == "In the end, on Feb 4, 2030 | 8,000 | 0 | 4,000 | 12,000"
+  tab.click("Add sale")
+  expect_card(
+    tab,
+    :sale,
+    "Jun 25, 2029",
+    "The sale itself releases nothing. The employee is protected through Jun 25, 2030.",
+  )
+  expect readout(tab) == sample_outcome
+}
+
 test "there's room for four leaves, and a double click removes only one" {
   tab = open_tab("/")
   for _ in 0..3 { tab.click("Add leave") }
@@ -150,6 +164,19 @@ test "a sale says how many of the unvested shares were being held" {
   )
   expect tab.texts(css(".schedule tbody tr", showing: "Apr 18, 2028"))
     == ["Apr 18, 2028 Back from leave. Held shares vest +1,500 3,900 900 0"]
+}
+
+test "a sale that releases everything ends the grant in the middle of a hold" {
+  tab = open_tab("/")
+  enter(tab, "Company sold date", "2028-08-15")
+  tab.click("Leave and sale")
+  tab.click("Catches up later")
+  slide(tab, "At the sale (single trigger)", 100)
+  expect tab.texts(css("article p")) == [
+    "The absence holds up 500 shares, and the grant ends before the employee is back.",
+    "The sale releases 8,000 shares, which is 100% of what was unvested. Leave had put off 500 of the unvested shares.",
+    "Everything has vested by then, so this changes nothing.",
+  ]
 }
 
 test "the flag, the card, the summary, the schedule and the download name the reason" {
@@ -243,5 +270,16 @@ test "Keep vesting's card leaves out an earlier sale's release" {
     :departure,
     "Dec 1, 2029",
     "{keeps_all} Being let go while protected released 1,531 shares early. The last 1,532 go on vesting until Jun 28, 2030.",
+  )
+}
+
+test "Keep vesting's card says when protection has left it nothing" {
+  tab = open_with_keep_vesting("2030-02-04", 0)
+  slide(tab, "If then let go (double trigger)", 100)
+  expect_card(
+    tab,
+    :departure,
+    "Feb 4, 2030",
+    "{keeps_all} Being let go while protected released 4,000 shares early. Nothing was left unvested for the Keep vesting term.",
   )
 }

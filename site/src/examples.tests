@@ -52,3 +52,17 @@ test "a sample story replaces the events, and can be undone" {
   pick(tab, "Sample stories", "Is let go a day too late to be protected")
   expect tab.has_text(css("article p"), "The protection had ended 1 day earlier.")
 }
+
+test "the sample story of a leave puts off the first shares, or holds them" {
+  tab = open_tab("/")
+  pick(tab, "Sample stories", "Is on leave when the first shares are due")
+  expect tab.texts(css(".flag")) == ["Leave Dec 2, 2027"] and tab.value("Leave days") == "180"
+  expect tab.texts(css(".schedule tbody tr"))[3]
+    == "Jul 29, 2028 Waiting period ends, moved from Jan 31, 2028 +3,000 3,000 9,000 0"
+  tab.click("Leave and sale")
+  tab.click("Catches up later")
+  expect tab.texts(css(".schedule tbody tr"))[2..4] == [
+    "May 30, 2028 Back from leave. Held shares vest +3,750 3,750 8,250 0",
+    "May 31, 2028 Installment +250 4,000 8,000 0",
+  ]
+}

@@ -1,6 +1,8 @@
+import codec
 import test_tabs { css, open_tab }
 import ./helpers {
-  Source, chosen_pause, chosen_terms, copied_link, open_design, readout, sample_outcome, slide,
+  Source, chosen_pause, chosen_terms, copied_link, open_design, pick, readout, sample_outcome,
+  slide, summary,
 }
 
 with test_tabs
@@ -39,6 +41,26 @@ test "a damaged link says so, and changes nothing" {
   tab = open_tab(link_to_two_years()[..60])
   expect tab.is_visible("That link is damaged or incomplete, so it wasn't opened.")
   expect readout(tab) == sample_outcome
+}
+
+// Links and saved designs are in people's hands, so none of these names can change.
+const executive = `{"terms":{"shares":12000,"start":"2027-01-31","years":4,"cliff_months":12,"frequency":"quarterly","weighting":"even","rounding":"down","leave":"pauses","grace_days":30,"pause_start":"first_day","sale_percent":25,"let_go_percent":100,"window_months":12,"if_let_go":{"extra_months":12},"if_retires":"pro_rata","if_death_or_disability":"everything"},"story":{"leaves":[{"from":500,"days":120}],"sale":880,"departure":{"day":1100,"reason":"let_go"}}}`
+
+test "a link has exactly this text, which also opens as a saved design" {
+  sender = open_tab("/", browser: "sender")
+  pick(sender, "Common terms", "Executive")
+  sender.click("Leave and sale")
+  slide(sender, "Days allowed", 30)
+  sender.click("From its first day")
+  link = copied_link(sender)
+  expect link == "/#design={codec.base64_url(executive)}" and not link.ends_with("=")
+
+  tab = open_design(executive, each(Source.all))
+  expect summary(tab) == summary(sender)
+  expect tab.texts(css(`.what[data-event]:not([data-event="leave"])`))
+    == ["Company sold, releasing 1,500", "Let go, releasing 3,000"]
+  expect tab.has_text(css("article p"), "Being let go while protected released 3,000 shares early.")
+  expect readout(tab) == "In the end, on Feb 4, 2030 | 12,000 | 0 | 0 | 12,000"
 }
 
 // The sample with yearly installments, as the page wrote it before there were terms for leaving.

@@ -1,5 +1,5 @@
 import test_tabs { BrowserTab, css, open_tab }
-import ./helpers { enter, pick, slide, summary }
+import ./helpers { choose_term, enter, pick, slide, summary }
 
 with test_tabs
 
@@ -64,4 +64,18 @@ test "a hold says that leaving forfeits the held shares, even when nothing happe
   )
   tab.click("Pauses")
   expect not summary(tab)[4].contains("forfeits")
+}
+
+test "On leaving says how leave and a sale bear on the terms, and the card lists their outcomes" {
+  tab = open_tab("/")
+  tab.click("Leave and sale")
+  tab.click("Carries on")
+  slide(tab, "At the sale (single trigger)", 25)
+  tab.click("Leaving")
+  choose_term(tab, "Retires", "Pro rata")
+  choose_term(tab, "Death or disability", "Keep vesting")
+  expect summary(tab)[6].ends_with(
+    "Days of leave count as served. What a sale released isn't deducted. A later sale still releases shares to someone who keeps vesting."
+  )
+  expect tab.texts(css(".outcomes dd")) == ["10,250", "10,250", "11,125", "10,285", "12,000"]
 }

@@ -88,6 +88,25 @@ test "the keys move an event by a day or a month" {
   expect readout(tab) == "In the end, on Mar 3, 2030 | 10,125 | 0 | 1,875 | 12,000"
 }
 
+test "Page Up and Page Down move an event by a month, and End to the chart's edge" {
+  tab = open_tab("/")
+  tab.focus(css(`.handle[data-event="sale"]`))
+  for (key, date) in [
+    ("pageup", "Jul 29"),
+    ("pagedown", "Jun 29"),
+    ("pagedown", "May 29"),
+    ("ctrl+z", "Jun 29"),
+    ("ctrl+y", "May 29"),
+  ] {
+    tab.press(key)
+    expect flags(tab)[1] == "Company sold {date}, 2029"
+  }
+
+  tab.press_in(css(`.handle[data-event="departure"]`), "end")
+  expect flags(tab)[2] == "Let go Jul 31, 2031"
+  expect readout(tab) == "In the end, on May 31, 2031 | 12,000 | 0 | 0 | 12,000"
+}
+
 test "removing an event while it's held doesn't leave the page stuck in a drag" {
   tab = open_tab("/")
   hold(tab, departure_pin)

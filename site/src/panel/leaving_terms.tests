@@ -45,6 +45,23 @@ test "each reason has its own extra months" {
   expect readout(tab).ends_with("| 8,250 | 0 | 3,750 | 12,000")
 }
 
+// Let go's extra months, and the shares that the employee keeps.
+fn months_and_kept(tab: BrowserTab) -> (Text, Text) {
+  (tab.value("Extra months (Let go)"), tab.texts(css(".readout .vested dd"))[0])
+}
+
+test "Extra months starts at 12 each time that it's chosen, and Undo brings back what it was" {
+  tab = open_leaving()
+  choose_term(tab, "Let go", "Extra months")
+  slide(tab, "Extra months (Let go)", 9)
+  expect months_and_kept(tab) == ("9", "10,250")
+  for term in ["Pro rata", "Extra months"] { choose_term(tab, "Let go", term) }
+  expect months_and_kept(tab) == ("12", "11,000")
+  for _ in 0..2 { tab.click("Undo") }
+  expect months_and_kept(tab) == ("9", "10,250")
+  expect chosen_terms(tab) == ["Extra months", "Forfeit", "Forfeit"]
+}
+
 test "a term's release is drawn as released early" {
   tab = open_leaving()
   choose_term(tab, "Retires", "Everything")
