@@ -3,7 +3,7 @@
 import time { Date }
 import ../rules/helpers { busy_designs, chained_designs }
 import ../rules/history { History }
-import ../rules/story { Departure, Leave, Story }
+import ../rules/story { Departure, Leave, Reason, Story }
 import ../rules/terms { LeavingTerm, Terms }
 import ./effects { describe }
 import ./reading {
@@ -198,66 +198,150 @@ fn month_end(terms: Terms, months: Int) -> Date {
   terms.start.plus_months(months) else panic("it's in the calendar")
 }
 
-fn expect_departure(said: Str, terms: Terms, story: Story, schedule: [Row]) {
-  (last, final) = (departure_row(schedule) else never, schedule[schedule.size - 1])
-  var expected: List<Int> = [final.vested, final.forfeited]
-  paused = if terms.leave == :pauses {
-    listed_absences(schedule).sum(absence => days_paused(terms, story, absence))
+// The sentences that a departure's card can have, and the words that each is known by.
+table Topic          | words: Str {
+  totals             | "The employee keeps"
+  wait_left          | "The waiting period had"
+  protection_release | "while protected released"
+  term_release       | "term released"
+  term_outdone       | "term would have released no more"
+  still_served       | "served before a later leave"
+  nothing_left       | "Nothing was left"
+  going_on           | "on vesting"
+  later_sale         | "The sale releases"
+  protection_outdone | "would have released fewer"
+  no_sale            | "no sale"
+  protection_ended   | "The protection had ended"
+  not_covered        | "doesn't cover"
+}
+
+data Sentence { topic: Topic, figures: List<Int> = [] }
+
+fn sentences_in(said: Str) -> List<Sentence> {
+  said.split_text(". ").list().map(text => {
+    [topic] =
+      Topic.all.filter(topic => text.contains(topic.words)) else panic("a sentence has one topic")
+    Sentence { topic, figures: figures(text) }
+  })
+}
+
+// A departure as the schedule has it. `row` is that of the last day of work.
+data Leaver { terms: Terms, story: Story, schedule: List<Row>, row: Row }
+
+fn Leaver.reason(self) -> Reason { reason_in(@row) else never }
+
+fn Leaver.term(self) -> LeavingTerm { @terms.on_leaving(@reason()) }
+
+fn Leaver.final_row(self) -> Row { @schedule[@schedule.size - 1] }
+
+fn Leaver.reached(self) -> Date { furthest_served(@terms, @story, @schedule, @row.date) }
+
+fn Leaver.protection_end(self) -> Date? {
+  sale = try @schedule.first_where(row => row.what.contains("Company sold"))
+  protected_through(@terms, sale.date)
+}
+
+fn Leaver.is_in_time(self) -> Bool { @protection_end() is some(end) and @row.date <= end }
+
+fn Leaver.protected_percent(self) -> Int {
+  if @reason() == :let_go and @is_in_time() { @terms.let_go_percent } else { 0 }
+}
+
+fn Leaver.is_released_by_protection(self) -> Bool {
+  released = released_on_leaving(@row)
+  released > 0
+    and released == (released + @row.unvested + @row.forfeited) * @protected_percent() / 100
+}
+
+fn Leaver.on_the_wait(self) -> List<Sentence> {
+  cliff = month_end(@terms, @terms.cliff_months)
+  if @reached() >= cliff or @row.forfeited == 0 { return [] }
+  paused = if @terms.leave == :pauses {
+    listed_absences(@schedule).sum(absence => days_paused(@terms, @story, absence))
   } else {
     0
   }
 
-  cliff = terms.start.plus_months(terms.cliff_months) else panic("it's in the calendar")
-  reached = furthest_served(terms, story, schedule, last.date)
-  days_short = time.days_between(last.date, cliff) + paused
-  if reached < cliff and last.forfeited > 0 { expected.push(days_short) }
+  [Sentence { topic: :wait_left, figures: [time.days_between(@row.date, cliff) + paused] }]
+}
 
-  end = schedule
-    .first_where(row => row.what.contains("Company sold"))
-    .map(sale => protected_through(terms, sale.date))
-  is_protected = end is some(through) and last.date <= through
-  (released, is_let_go) = (released_on_leaving(last), last.what.contains("Let go"))
-  term = terms.on_leaving(reason_in(last) else never)
-  percent = if is_let_go and is_protected { terms.let_go_percent } else { 0 }
-  by_protection =
-    released > 0 and released == (released + last.unvested + last.forfeited) * percent / 100
-  expect said.contains("while protected released") == by_protection
-  expect said.contains("term released")
-    == ((term is not :forfeit | :keep_vesting) and not by_protection)
-  expect said.contains("Nothing was left") == (term == :keep_vesting and last.unvested == 0)
-  expect said.contains("would have released fewer")
-    == (percent > 0 and released > 0 and not by_protection)
-  if by_protection or term is not :forfeit | :keep_vesting { expected.push(released) }
-  expected.extend(service_figures(terms, term, reached))
-  still_counted = time.days_between(net_served(terms, story, schedule, last.date), reached)
-  if still_counted > 0 and term is :pro_rata | :extra_months(_) { expected.push(still_counted) }
-
-  // The card accounts for all that vests after the last day of work, however it comes.
-  later = schedule.filter(row => row.date > last.date)
-  has_installments = later.any(row => on_schedule(row) > 0)
-  expect said.contains("on vesting") == has_installments
-  if has_installments {
-    expect said.contains("on vesting until {say.date(final.date)}.")
-    expected.extend([last.unvested, final.date.day, final.date.year])
+fn Leaver.on_the_term(self) -> List<Sentence> {
+  (term, reached) = (@term(), @reached())
+  if term is :forfeit | :keep_vesting { return [] }
+  service = service_figures(@terms, term, reached)
+  release = if @is_released_by_protection() {
+    Sentence { topic: :term_outdone, figures: service }
+  } else {
+    Sentence { topic: :term_release, figures: [released_on_leaving(@row)] + service }
   }
 
-  releases = later.filter(row => row.shares > on_schedule(row))
-  expect said.contains("The sale releases") == not releases.is_empty()
-  for row in releases {
+  still_counted = time.days_between(net_served(@terms, @story, @schedule, @row.date), reached)
+  if still_counted <= 0 or term == :everything { return [release] }
+  [release, Sentence { topic: :still_served, figures: [still_counted] }]
+}
+
+// The card accounts for all that vests after the last day of work, however it comes.
+fn Leaver.on_later_shares(self) -> List<Sentence> {
+  (later, end) = (@schedule.filter(row => row.date > @row.date), @final_row().date)
+  var sentences = List<Sentence>()
+  if @term() == :keep_vesting and @row.unvested == 0 {
+    sentences.push(Sentence { topic: :nothing_left })
+  }
+
+  if later.any(row => on_schedule(row) > 0) {
+    sentences.push(Sentence { topic: :going_on, figures: [@row.unvested, end.day, end.year] })
+  }
+
+  for row in later.filter(row => row.shares > on_schedule(row)) {
+    released = row.shares - on_schedule(row)
+    sentences.push(Sentence {
+      topic: :later_sale,
+      figures: [released, row.date.day, row.date.year],
+    })
+  }
+
+  sentences
+}
+
+fn Leaver.on_unused_protection(self) -> List<Sentence> {
+  if @protected_percent() > 0 and released_on_leaving(@row) > 0 {
+    return [Sentence { topic: :protection_outdone }]
+  }
+
+  if @terms.let_go_percent == 0 or @row.forfeited == 0 { return [] }
+  if @reason() != :let_go {
+    return if @is_in_time() { [Sentence { topic: :not_covered }] } else { [] }
+  }
+
+  end = @protection_end() else return [Sentence { topic: :no_sale }]
+  if @is_in_time() { return [] }
+  [Sentence { topic: :protection_ended, figures: [time.days_between(end, @row.date)] }]
+}
+
+fn Leaver.expected_card(self) -> List<Sentence> {
+  totals = Sentence { topic: :totals, figures: [@final_row().vested, @final_row().forfeited] }
+  (opening, by_term) = ([totals] + @on_the_wait(), @on_the_term() + @on_later_shares())
+  if not @is_released_by_protection() { return opening + by_term + @on_unused_protection() }
+  release = Sentence { topic: :protection_release, figures: [released_on_leaving(@row)] }
+  opening + [release] + by_term
+}
+
+fn expect_departure(said: Str, terms: Terms, story: Story, schedule: [Row]) {
+  leaver = Leaver { terms, story, schedule, row: departure_row(schedule) else never }
+  expect sentences_in(said) == leaver.expected_card()
+
+  // The figures leave out the names of months and reasons.
+  if said.contains(Topic.going_on.words) {
+    expect said.contains("on vesting until {say.date(leaver.final_row().date)}.")
+  }
+
+  for row in schedule.filter(row => row.date > leaver.row.date and row.shares > on_schedule(row)) {
     expect said.contains(" on {say.date(row.date)}.")
-    expected.extend([row.shares - on_schedule(row), row.date.day, row.date.year])
   }
 
-  if not by_protection and terms.let_go_percent > 0 and last.forfeited > 0 {
-    expect said.contains("no sale") == (is_let_go and end is none)
-    expect said.contains("doesn't cover") == (not is_let_go and is_protected)
-    expect said.contains("cover resigning") == (last.what.contains("Resigns") and is_protected)
-    if is_let_go and not is_protected and end is some(through) {
-      expected.push(time.days_between(through, last.date))
-    }
+  if said.contains(Topic.not_covered.words) {
+    expect said.contains("cover resigning") == (leaver.reason() == :resigns)
   }
-
-  expect figures(said) == expected
 }
 
 fn expect_cards(terms: Terms, story: Story) {
