@@ -72,9 +72,9 @@
 .waiting { border-right: 1px dotted var(--muted-foreground); color: var(--muted-foreground) }
 .waiting span { inset: 0.3rem 0 auto }
 .leave { background: color-mix(in srgb, var(--leave) 16%, transparent) }
-.window { top: auto; height: 0.6rem; border: solid var(--early); border-width: 0 2px 3px; color: var(--early) }
+.protection { top: auto; height: 0.6rem; border: solid var(--early); border-width: 0 2px 3px; color: var(--early) }
 
-@container (width < 3.8rem) { .window span { display: none } }
+@container (width < 3.8rem) { .protection span { display: none } }
 @container (width < 5.6rem) { .waiting span { display: none } }
 
 .axis {

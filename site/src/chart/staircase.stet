@@ -70,10 +70,10 @@ view Periods(frame: Frame, history: History) {
   if history.protected_from() is some(day) {
     <Period
       frame={frame}
-      class="window"
+      class="protection"
       label="Protected"
       from={day}
-      to={standing.window_end(terms, day)}
+      to={standing.protection_end(terms, day)}
     />
   }
   for i, leave in story.leaves key i {

@@ -36,7 +36,7 @@ test "the shaded periods cover their days, and a pause stretches the waiting per
   tab = open_tab("/")
   expect days_under(tab, ".waiting") == (0.0, 365.0)
   expect days_under(tab, ".leave") == (500.0, 620.0)
-  expect days_under(tab, ".window") == (880.0, 1245.0)
+  expect days_under(tab, ".protection") == (880.0, 1245.0)
   expect days_under(tab, ".forfeited-area") == (1100.0, F64(chart_days))
   lost = tab.bounding_box(css(".forfeited-area")).height / tab.bounding_box(css(".plot")).height
   expect (lost * 120.0).round() == 20.0
@@ -54,9 +54,9 @@ test "each year's label is over its anniversary" {
 
 test "a sale after the last day of work protects nobody" {
   tab = open_tab("/")
-  expect tab.count(css(".window")) == 1
+  expect tab.count(css(".protection")) == 1
   tab.type("Company sold date", "2030-02-05")
-  expect tab.count(css(".window")) == 0
+  expect tab.count(css(".protection")) == 0
 }
 
 test "the axis gives shares beside its percentages, and has room for them" {

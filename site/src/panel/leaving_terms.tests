@@ -76,11 +76,11 @@ test "a term's release is drawn as released early" {
 test "under Keep vesting the staircase goes on climbing, and a later sale shades no protection" {
   tab = open_leaving()
   choose_term(tab, "Let go", "Keep vesting")
-  expect tab.count(css(".window")) == 1
+  expect tab.count(css(".protection")) == 1
   tab.type("Let go date", "2029-06-28")
   expect readout(tab) == "In the end, on May 31, 2031 | 12,000 | 0 | 0 | 12,000"
   expect staircase(tab).ends_with("H1581V0.00H{chart_days}")
-  expect tab.count(css(".window, .forfeited-area, .early-area")) == 0
+  expect tab.count(css(".protection, .forfeited-area, .early-area")) == 0
 }
 
 test "with no departure, the tab says to add one" {

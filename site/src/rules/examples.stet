@@ -2,7 +2,7 @@
 must not panic
 
 import ./plan { Plan }
-import ./standing { window_end }
+import ./standing { protection_end }
 import ./story { Departure, Leave, Story }
 import ./terms { Terms }
 
@@ -51,8 +51,8 @@ pub fn Tale.story_for(self, plan: Plan) -> Story {
     :stays => Story {}
     :too_soon => Story { departure: Departure { day: first.day - 1, reason: :resigns } }
     :away => Story { leaves: [Leave { from: max(first.day - 60, 0), days: 180 }] }
-    :protected => let_go(sale, min(sale + 90, window_end(plan.terms, sale)))
-    :unprotected => let_go(sale, window_end(plan.terms, sale) + 1)
+    :protected => let_go(sale, min(sale + 90, protection_end(plan.terms, sale)))
+    :unprotected => let_go(sale, protection_end(plan.terms, sale) + 1)
   }
 }
 

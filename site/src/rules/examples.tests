@@ -14,6 +14,6 @@ test "each story does what its title says, under any terms" (terms: Terms) {
   for tale in [Tale.protected, Tale.unprotected] {
     story = tale.story_for(plan)
     (sale, departure) = (story.sale else never, story.departure else never)
-    expect (departure.day <= window_end(terms, sale)) == (tale == :protected)
+    expect (departure.day <= protection_end(terms, sale)) == (tale == :protected)
   }
 }

@@ -65,10 +65,10 @@ test "shares that a sale releases come off the end of the schedule" {
   expect history.last_day() == 912  // That's month 30, which is 18 installments after the cliff.
 }
 
-test "a second trigger needs a sale, and then a dismissal within the window" {
+test "protection needs a sale, and then being let go before it ends" {
   terms = Terms { ..standard(), let_go_percent: 50, window_months: 1 }
 
-  // The sale is on February 5, so its window ends on March 5, which is day 399.
+  // The sale is on February 5, so protection ends on March 5, which is day 399.
   expect kept_and_lost(terms, leaving(370, :let_go, sale: 370)) == (3000, 1800)
   expect kept_and_lost(terms, leaving(399, :let_go, sale: 370)) == (3050, 1750)
   expect kept_and_lost(terms, leaving(400, :let_go, sale: 370)) == (1300, 3500)

@@ -17,8 +17,8 @@ proof fn one_day(history: History, day: Size) {
   claim now.held == if is_waiting { due } else { 0 }
   claim now.gains.scheduled == if is_waiting { 0 } else { min(due, before.balance.unvested) }
 
-  claim now.window_end
-    == if today.is_sale { some(standing.window_end(terms, day)) } else { before.window_end }
+  claim now.protection_end
+    == if today.is_sale { some(standing.protection_end(terms, day)) } else { before.protection_end }
 
   claim now.balance.vested == before.balance.vested + now.gains.total()
   claim if today.departure is some(reason) and rulebook.term_for(terms, reason) != :keep_vesting {
@@ -45,7 +45,7 @@ proof fn one_departure(history: History, day: Size) {
 
   require paid >= 0
 
-  spec protected = if today.departure == :let_go and now.is_in_window(day) {
+  spec protected = if today.departure == :let_go and now.is_within_protection(day) {
     unvested * plan.terms.let_go_percent / 100
   } else {
     0
@@ -58,7 +58,7 @@ proof fn one_departure(history: History, day: Size) {
   }
 
   spec offered = min(max(owed - paid, 0), unvested)
-  claim now.gains.when_let_go == if offered > protected { 0 } else { protected }
+  claim now.gains.by_protection == if offered > protected { 0 } else { protected }
   claim now.gains.by_term == if offered > protected { offered } else { 0 }
 
   spec before = eve(plan, history.days, day)
@@ -142,7 +142,7 @@ spec fn released_before(plan: Plan, story: Story, day: Int) -> Int {
   claim if not story.has_left(day) { result == 0 }
 
   if story.departure is some(left) and left.day < day {
-    rulebook.dismissal_release(plan, story, left)
+    rulebook.protection_release(plan, story, left)
   } else {
     0
   }
@@ -215,7 +215,7 @@ proof fn leaves_as_agreed(history: History, day: Size) {
 
   require now.balance.vested - now.gains.on_leaving() == before_leaving(plan, story, day)
 
-  claim now.gains.when_let_go == rulebook.leaving_releases(plan, story, day).0
+  claim now.gains.by_protection == rulebook.leaving_releases(plan, story, day).0
   claim now.gains.by_term == rulebook.leaving_releases(plan, story, day).1
 
   remembers_the_sale(history, day)
@@ -226,7 +226,7 @@ proof fn leaves_as_agreed(history: History, day: Size) {
     if story.sale is some(sale) { protection_ends_on_time(plan.terms, sale, day) }
     prove now.balance.vested - now.gains.on_leaving() == rulebook.earned(plan, story, day)
     prove rulebook.is_protected(plan.terms, story, left)
-      == (left.reason == :let_go and now.is_in_window(day))
+      == (left.reason == :let_go and now.is_within_protection(day))
     prove rulebook.days_served(plan.terms, story, day) == max(now.clock, 0)
   }
 }
@@ -258,9 +258,9 @@ proof fn earnings_never_fall(plan: Plan, story: Story, earlier: Size, later: Siz
 
 proof fn remembers_the_sale(history: History, day: Size) {
   require day < history.days.size
-  claim history.days[day].window_end
+  claim history.days[day].protection_end
     == if history.story.sale is some(sale) and sale <= day {
-      some(standing.window_end(history.plan.terms, sale))
+      some(standing.protection_end(history.plan.terms, sale))
     } else {
       none
     }

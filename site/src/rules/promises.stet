@@ -180,7 +180,7 @@ pub proof fn releases_are_as_agreed(history: History, day: Size) {
   spec (plan, story, gains) = (history.plan, history.story, history.days[day].gains)
   claim gains.at_sale
     == if story.sale == some(day) { rulebook.sale_release(plan, story) } else { 0 }
-  claim gains.when_let_go == rulebook.leaving_releases(plan, story, day).0
+  claim gains.by_protection == rulebook.leaving_releases(plan, story, day).0
   claim gains.by_term == rulebook.leaving_releases(plan, story, day).1
 
   earns_as_agreed(history, day)
@@ -233,7 +233,7 @@ pub proof fn protection_ends_on_time(terms: Terms, sale: story.Day, day: Size) {
   require day <= standing.latest_day
 
   spec (sold_on, date) = (calendar.date_on(terms.start, sale), calendar.date_on(terms.start, day))
-  claim (day <= standing.window_end(terms, sale))
+  claim (day <= standing.protection_end(terms, sale))
     == rulebook.is_within(sold_on, terms.window_months, date)
 }
 

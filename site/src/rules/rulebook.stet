@@ -106,7 +106,7 @@ pub spec fn is_protected(terms: Terms, story: Story, departure: Departure) -> Bo
 }
 
 // Protection offers its percentage of what that day's installment and sale leave unvested.
-pub spec fn dismissal_release(plan: Plan, story: Story, departure: Departure) -> Int {
+pub spec fn protection_release(plan: Plan, story: Story, departure: Departure) -> Int {
   if not is_protected(plan.terms, story, departure) { return 0 }
   (plan.terms.shares - earned(plan, story, departure.day)) * plan.terms.let_go_percent / 100
 }
@@ -173,7 +173,7 @@ pub spec fn leaving_releases(plan: Plan, story: Story, day: Int) -> (Int, Int) {
   departure = story.departure else return (0, 0)
   if departure.day != day { return (0, 0) }
   (by_protection, by_term) =
-    (dismissal_release(plan, story, departure), term_release(plan, story, departure))
+    (protection_release(plan, story, departure), term_release(plan, story, departure))
   if by_protection >= by_term { (by_protection, 0) } else { (0, by_term) }
 }
 
@@ -183,7 +183,7 @@ pub spec fn keeps_vesting(terms: Terms, departure: Departure) -> Bool {
 
 // What a leaver has on their last day of work, or a later one.
 pub spec fn kept(plan: Plan, story: Story, departure: Departure, day: Int) -> Int {
-  release = max(dismissal_release(plan, story, departure), term_release(plan, story, departure))
+  release = max(protection_release(plan, story, departure), term_release(plan, story, departure))
   vests_until = if keeps_vesting(plan.terms, departure) { day } else { departure.day }
   min(earned(plan, story, vests_until) + release, plan.terms.shares)
 }

@@ -23,8 +23,8 @@ pub data Standing {
   past_pauses: Size = 0,
   // Shares that have fallen due, and are waiting for the end of a leave.
   held: Size = 0,
-  // The last day on which being let go releases shares, once there has been a sale.
-  window_end: Size? = none,
+  // The last day of protection, once there has been a sale.
+  protection_end: Size? = none,
   gains: Gains = Gains {},
 }
 
@@ -34,11 +34,11 @@ pub data Gains {
   at_sale: ShareCount = 0,
   // A leaver's release is put down to protection after a sale, or else to the term for their
   // reason.
-  when_let_go: ShareCount = 0,
+  by_protection: ShareCount = 0,
   by_term: ShareCount = 0,
 }
 
-pub fn Gains.on_leaving(self) -> Int { @when_let_go + @by_term }
+pub fn Gains.on_leaving(self) -> Int { @by_protection + @by_term }
 
 pub fn Gains.early(self) -> Int { @at_sale + @on_leaving() }
 
@@ -82,7 +82,7 @@ pub spec fn Standing.follows(
   // Each release comes from what's left after all that came before it that day.
   unsold = before.balance.unvested - @gains.scheduled
   left = unsold - @gains.at_sale
-  by_protection = if today.departure == :let_go and @is_in_window(day) {
+  by_protection = if today.departure == :let_go and @is_within_protection(day) {
     left * terms.let_go_percent / 100
   } else {
     0
@@ -100,11 +100,11 @@ pub spec fn Standing.follows(
     and @is_stopped == (before.clock >= day - @days_paused())
     and @clock == (if @is_stopped { before.clock } else { before.clock + 1 })
     and @held == (if is_waiting { due } else { 0 })
-    and @window_end
-      == (if today.is_sale { some(window_end(terms, day)) } else { before.window_end })
+    and @protection_end
+      == (if today.is_sale { some(protection_end(terms, day)) } else { before.protection_end })
     and @gains.scheduled == (if is_waiting { 0 } else { min(due, before.balance.unvested) })
     and @gains.at_sale == (if today.is_sale { unsold * terms.sale_percent / 100 } else { 0 })
-    and @gains.when_let_go == (if by_term > by_protection { 0 } else { by_protection })
+    and @gains.by_protection == (if by_term > by_protection { 0 } else { by_protection })
     and @gains.by_term == (if by_term > by_protection { by_term } else { 0 })
     and if term is none or term == :keep_vesting {
       @balance.forfeited == before.balance.forfeited
@@ -131,7 +131,10 @@ pub fn Standing.after(self, plan: Plan, day: Size, today: Happenings) -> Standin
   next
 }
 
-pub fn Standing.is_in_window(self, day: Int) -> Bool { @window_end is some(end) and day <= end }
+// This is about the day alone. Protection only releases shares to someone who is let go.
+pub fn Standing.is_within_protection(self, day: Int) -> Bool {
+  @protection_end is some(end) and day <= end
+}
 
 fn Standing.advance_clock(edit self, terms: Terms, day: Size, today: Happenings) {
   require day <= latest_day, @can_precede(day)
@@ -169,14 +172,14 @@ fn Standing.sell(edit self, terms: Terms, day: Size) {
   require day <= latest_day
 
   @gains.at_sale = @balance.vest(@balance.part(terms.sale_percent))
-  @window_end = window_end(terms, day)
+  @protection_end = protection_end(terms, day)
 }
 
 fn Standing.depart(edit self, plan: Plan, day: Size, reason: Reason) {
   require @clock <= latest_day
 
   term = plan.terms.on_leaving(reason)
-  is_protected = reason == :let_go and @is_in_window(day)
+  is_protected = reason == :let_go and @is_within_protection(day)
   by_protection = if is_protected { @balance.part(plan.terms.let_go_percent) } else { 0 }
   by_term = match leaving.owed_ahead(plan, term, @clock) {
     some(ahead) => min(@held + ahead, @balance.unvested)
@@ -186,13 +189,13 @@ fn Standing.depart(edit self, plan: Plan, day: Size, reason: Reason) {
   if by_term > by_protection {
     @gains.by_term = @balance.vest(by_term)
   } else {
-    @gains.when_let_go = @balance.vest(by_protection)
+    @gains.by_protection = @balance.vest(by_protection)
   }
 
   if term != :keep_vesting { @balance.forfeit() }
 }
 
-pub fn window_end(terms: Terms, sale_day: Size) -> Size {
+pub fn protection_end(terms: Terms, sale_day: Size) -> Size {
   require sale_day <= latest_day
   claim sale_day < result <= sale_day + 31 * terms.window_months
 

@@ -38,6 +38,8 @@ pub type PauseStart = after_days_allowed | first_day
 // What someone who leaves gets of the shares that are still unvested.
 pub type LeavingTerm = forfeit | pro_rata | extra_months(ExtraMonths) | everything | keep_vesting
 
+// These fields' names are in people's links and saved designs, so they can't change. The rest of
+// the code says "days allowed" for grace, and "protection" for the window.
 pub data Terms {
   shares: Shares,
   start: Start,
@@ -53,7 +55,7 @@ pub data Terms {
   pause_start: PauseStart = :after_days_allowed,
   // The part of the unvested shares that a sale releases.
   sale_percent: Percent = 0,
-  // The part that's released to someone who is let go within `window_months` of a sale.
+  // Protection: the part that someone gets who is let go within `window_months` of a sale.
   let_go_percent: Percent = 0,
   window_months: WindowMonths = 12,
   if_let_go: LeavingTerm = :forfeit,

@@ -165,7 +165,7 @@ fn of_sale(history: History, day: Size) -> List<Text> {
   }
 
   if history.protected_from() is not none {
-    end = date(history, standing.window_end(terms, day))
+    end = date(history, standing.protection_end(terms, day))
     sentences.push("The employee is protected through {end}.")
   }
 
@@ -188,7 +188,7 @@ fn of_departure(history: History, departure: Departure) -> List<Text> {
 
   // Whichever made the release is told first.
   (by_term, by_protection) = (term_release(history, departure), protection(history, departure))
-  is_protected = history.days[departure.day].gains.when_let_go > 0
+  is_protected = history.days[departure.day].gains.by_protection > 0
   for said in if is_protected { [by_protection, by_term] } else { [by_term, by_protection] } {
     if said is some(sentence) { sentences.push(sentence) }
   }
@@ -201,7 +201,7 @@ fn term_release(history: History, departure: Departure) -> Text? {
   require departure.day < history.days.size
 
   (last, term) = (history.days[departure.day], history.plan.terms.on_leaving(departure.reason))
-  did: Text = if last.gains.when_let_go > 0 {
+  did: Text = if last.gains.by_protection > 0 {
     "would have released no more"
   } else {
     "released {say.shares(last.gains.by_term)}"
@@ -271,17 +271,19 @@ fn protection(history: History, departure: Departure) -> Text? {
   require departure.day < history.days.size
 
   last = history.days[departure.day]
-  if last.gains.when_let_go > 0 {
-    return "Being let go while protected released {say.shares(last.gains.when_let_go)} early."
+  if last.gains.by_protection > 0 {
+    return "Being let go while protected released {say.shares(last.gains.by_protection)} early."
   }
 
   if history.plan.terms.let_go_percent == 0 { return none }
-  if departure.reason == :let_go and last.is_in_window(departure.day) and last.gains.by_term > 0 {
+  if departure.reason == :let_go
+      and last.is_within_protection(departure.day)
+      and last.gains.by_term > 0 {
     return "The protection would have released fewer, so it adds nothing."
   }
 
   if last.balance.forfeited == 0 { return none }
-  match (departure.reason, last.window_end) {
+  match (departure.reason, last.protection_end) {
     (:let_go, none) => "There had been no sale, so there was no protection."
     (:let_go, some(end)) if end < departure.day =>
       "The protection had ended {say.days(departure.day - end)} earlier."
