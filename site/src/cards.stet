@@ -26,7 +26,9 @@ pub view AddButtons() {
       class="small"
       data-event={kind}
       disabled={not designer.story.has_room_for(kind)}
-      on.click={set_story(designer.story.with_new(kind, designer.history.plan.last_day()))}
+      on.click={set_story(
+        designer.story.with_new(kind, designer.history.plan.last_installment_day())
+      )}
     >
       <Icon name={icons.plus}/>
       {add_label(kind)}

@@ -20,11 +20,14 @@ pub data Level { key percent: Int, shares: Text }
 // that a small change doesn't move the whole picture.
 pub fn Frame.around(history: History) -> Frame {
   claim terminates
-  claim result.days > history.last_day() and result.days > history.story.last_day()
+  claim result.days > history.outcome_day() and result.days > history.story.latest_event_day()
 
   terms = history.plan.terms
-  last_day = max(max(history.plan.last_day(), history.last_day()), history.story.last_day())
-  needed = terms.start.months_until(calendar.date_on(terms.start, last_day)) + 2
+  furthest = max(
+    max(history.plan.last_installment_day(), history.outcome_day()),
+    history.story.latest_event_day(),
+  )
+  needed = terms.start.months_until(calendar.date_on(terms.start, furthest)) + 2
   months = needed.ceil_div(6) * 6
   Frame {
     start: terms.start,

@@ -4,7 +4,7 @@ import ./frame { Frame }
 
 // With no cursor, it shows how the story ends.
 pub view Readout(frame: Frame, history: History, cursor: Size?) {
-  day = cursor else history.last_day()
+  day = cursor else history.outcome_day()
   balance = history.balance_on(day)
 
   <div class="readout">
@@ -29,7 +29,7 @@ view Total(label: Str, shares: Int, ...div) {
 
 // Covers the plot, and follows the pointer or the arrow keys.
 pub view Cursor(frame: Frame, history: History, edit day: Size?) {
-  live shown = min(@day else history.last_day(), frame.days)
+  live shown = min(@day else history.outcome_day(), frame.days)
   live vested = history.balance_on(@shown).vested
 
   fn follow_key(key: KeyEvent) {

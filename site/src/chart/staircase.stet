@@ -55,7 +55,7 @@ view Forfeited(frame: Frame, history: History) {
   if outcome.forfeited > 0 {
     <div
       class="forfeited-area"
-      style.left="{frame.x(history.last_day())}%"
+      style.left="{frame.x(history.outcome_day())}%"
       style.height="{frame.y(outcome.vested)}%"
     ></div>
   }

@@ -46,7 +46,7 @@ pub table Tale | title: Str {
 
 pub fn Tale.story_for(self, plan: Plan) -> Story {
   first = plan.installments.first_where(installment => installment.shares > 0) else never
-  sale = plan.last_day() * 2 / 5
+  sale = plan.last_installment_day() * 2 / 5
   match self {
     :stays => Story {}
     :too_soon => Story { departure: Departure { day: first.day - 1, reason: :resigns } }

@@ -8,7 +8,7 @@ test "each story does what its title says, under any terms" (terms: Terms) {
   set_time_limit(2m)
   plan = Plan(terms)
   too_soon = History(terms, Tale.too_soon.story_for(plan))
-  first_shares = too_soon.last_day() + 1
+  first_shares = too_soon.outcome_day() + 1
   expect too_soon.outcome().vested == 0 and plan.due_on(first_shares) > 0
   expect Tale.away.story_for(plan).on(first_shares).is_on_leave
   for tale in [Tale.protected, Tale.unprotected] {

@@ -4,7 +4,7 @@ must not panic
 import ./balance { Balance }
 import ./plan { Plan }
 import ./standing { Standing, latest_day, opening }
-import ./story { Happenings, Reason, Story, last_day_back }
+import ./story { Happenings, Reason, Story, latest_day_back }
 import ./terms { ShareCount, Terms }
 
 pub type History {
@@ -49,10 +49,10 @@ pub fn History.new(terms: Terms, story: Story) -> History {
     invariant every day, past in days { past.can_follow(eve(plan, days, day), story.on(day)) }
 
     // Once all leave is over, nothing stops the clock or holds a share, so the plan runs out.
-    invariant standing.past_pauses + standing.days_away <= last_day_back
+    invariant standing.past_pauses + standing.days_away <= latest_day_back
     invariant plan.terms.leave == :pauses or standing.days_paused() == 0
-    invariant standing.clock >= days.size - 1 - last_day_back
-    invariant standing.held == 0 or plan.terms.leave == :holds and days.size <= last_day_back
+    invariant standing.clock >= days.size - 1 - latest_day_back
+    invariant standing.held == 0 or plan.terms.leave == :holds and days.size <= latest_day_back
     invariant standing.balance.unvested == 0
       or standing.balance.unvested <= terms.shares - plan.due_by(standing.clock) + standing.held
     decreases latest_day + 1 - days.size
@@ -65,18 +65,20 @@ pub fn History.new(terms: Terms, story: Story) -> History {
 }
 
 // The day on which the last share vests or is forfeited.
-pub fn History.last_day(self) -> Size { @days.size - 1 }
+pub fn History.outcome_day(self) -> Size { @days.size - 1 }
 
-pub fn History.balance_on(self, day: Size) -> Balance { @days[min(day, @last_day())].balance }
+pub fn History.balance_on(self, day: Size) -> Balance { @days[min(day, @outcome_day())].balance }
 
-pub fn History.outcome(self) -> Balance { @balance_on(@last_day()) }
+pub fn History.outcome(self) -> Balance { @balance_on(@outcome_day()) }
 
 // The shares that would vest in the end, if the departure on this day were for this reason. The
 // days before it would be the same, so only that one is worked out again.
 pub fn History.outcome_for(self, day: Size, reason: Reason) -> ShareCount {
-  if day > @last_day() { return @outcome().vested }
+  if day > @outcome_day() { return @outcome().vested }
   today = Happenings { ..@story.on(day), departure: reason }
   balance = eve(@plan, @days, day).after(@plan, day, today).balance
+
+  // Only Keep vesting leaves shares unvested after a departure, and they all vest in the end.
   balance.vested + balance.unvested
 }
 
@@ -92,7 +94,7 @@ pub fn History.put_off_at_sale(self, day: Size) -> Int {
 // The day of the sale, if it leaves anything for being let go to release.
 pub fn History.protected_from(self) -> Size? {
   day = try @story.sale
-  if day > @last_day() or @story.has_left(day) or @plan.terms.let_go_percent == 0 { return none }
+  if day > @outcome_day() or @story.has_left(day) or @plan.terms.let_go_percent == 0 { return none }
 
   // Someone who is let go on the day of the sale was still protected by it.
   vested_at_sale = @days[day].balance.vested - @days[day].gains.on_leaving()
@@ -104,5 +106,5 @@ pub fn History.protected_from(self) -> Size? {
 pub fn History.cliff_day(self) -> Int {
   cliff = @plan.cliff_day()
   @days.find_where(standing => standing.clock >= cliff)
-    else (cliff + @days[@last_day()].days_paused())
+    else (cliff + @days[@outcome_day()].days_paused())
 }

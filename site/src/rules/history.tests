@@ -29,13 +29,13 @@ test "an installment on the last day of work still vests" {
 test "a pause moves every later installment by the length of the leave" {
   history = History(standard(), spring_off)
   expect vested_on(history, [365, 453, 454, 484, 485]) == [1200, 1200, 1300, 1300, 1400]
-  expect history.last_day() == 1461 + 60
+  expect history.outcome_day() == 1461 + 60
 }
 
 test "the clock runs through the first days of a leave, if the terms allow some" {
   history = History(Terms { ..standard(), grace_days: 10 }, spring_off)
   expect vested_on(history, [394, 474, 475]) == [1300, 1300, 1400]
-  expect history.last_day() == 1461 + 50
+  expect history.outcome_day() == 1461 + 50
 }
 
 test "leaves that overlap or touch are one absence" {
@@ -44,13 +44,14 @@ test "leaves that overlap or touch are one absence" {
     Leave { from: 390, days: 30 },
     Leave { from: 400, days: 30 },
   ]
-  expect History(Terms { ..standard(), grace_days: 10 }, Story { leaves }).last_day() == 1461 + 50
+  expect History(Terms { ..standard(), grace_days: 10 }, Story { leaves }).outcome_day()
+    == 1461 + 50
 }
 
 test "held installments vest on the first day back, and the rest keep their dates" {
   history = History(Terms { ..standard(), leave: :holds }, spring_off)
   expect vested_on(history, [449, 450, 455]) == [1200, 1400, 1500]
-  expect history.last_day() == 1461
+  expect history.outcome_day() == 1461
 }
 
 test "someone who never comes back forfeits what was held, but not what had vested" {
@@ -62,7 +63,7 @@ test "someone who never comes back forfeits what was held, but not what had vest
 test "shares that a sale releases come off the end of the schedule" {
   history = History(Terms { ..standard(), sale_percent: 50 }, Story { sale: 370 })
   expect vested_on(history, [369, 370, 394]) == [1200, 3000, 3100]
-  expect history.last_day() == 912  // That's month 30, which is 18 installments after the cliff.
+  expect history.outcome_day() == 912  // That's month 30, which is 18 installments after the cliff.
 }
 
 test "protection needs a sale, and then being let go before it ends" {

@@ -75,8 +75,8 @@ proof fn starts_at_the_cliff(plan: Plan) {
 proof fn ignores_the_future(one: History, other: History, day: Size) {
   require one.plan == other.plan
   require every past in 0..=day { one.story.on(past) == other.story.on(past) }
-  claim min(day, one.last_day()) == min(day, other.last_day())
-  claim one.days[min(day, one.last_day())] == other.days[min(day, other.last_day())]
+  claim min(day, one.outcome_day()) == min(day, other.outcome_day())
+  claim one.days[min(day, one.outcome_day())] == other.days[min(day, other.outcome_day())]
 
   if day > 0 { ignores_the_future(one, other, day - 1) }
 }
@@ -300,7 +300,7 @@ spec fn are_alike(one: Plan, other: Plan) -> Bool {
 }
 
 // Whether two stories have the same days away, up to this one.
-spec fn share_leave(one: Story, other: Story, day: Int) -> Bool {
+spec fn have_same_leave(one: Story, other: Story, day: Int) -> Bool {
   one.leaves == other.leaves
     and (one.departure?.day == other.departure?.day
       or not one.has_left(day) and not other.has_left(day))
@@ -313,7 +313,7 @@ proof fn only_leave_moves_the_schedule(
   other: Story,
   day: Int,
 ) {
-  require day >= -1, are_alike(plan, other_plan), share_leave(one, other, day)
+  require day >= -1, are_alike(plan, other_plan), have_same_leave(one, other, day)
   claim rulebook.delay(plan.terms, one, day) == rulebook.delay(other_plan.terms, other, day)
   claim rulebook.scheduled(plan, one, day) == rulebook.scheduled(other_plan, other, day)
   decreases day + 1
@@ -325,7 +325,7 @@ proof fn only_leave_moves_the_schedule(
 }
 
 proof fn earn_alike(plan: Plan, one: Story, other_plan: Plan, other: Story, day: Size) {
-  require are_alike(plan, other_plan), share_leave(one, other, day), one.sale == other.sale
+  require are_alike(plan, other_plan), have_same_leave(one, other, day), one.sale == other.sale
   claim rulebook.earned(plan, one, day) == rulebook.earned(other_plan, other, day)
 
   only_leave_moves_the_schedule(plan, one, other_plan, other, day)

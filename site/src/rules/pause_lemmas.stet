@@ -127,7 +127,7 @@ proof fn same_leave_pauses_alike(
   known: Int,
   day: Int,
 ) {
-  require -1 <= day <= known, share_leave(one, other, known)
+  require -1 <= day <= known, have_same_leave(one, other, known)
   require with_forfeit(terms) == with_forfeit(other_terms)
   claim rulebook.days_paused(terms, one, known, day)
     == rulebook.days_paused(other_terms, other, known, day)

@@ -86,7 +86,9 @@ pub fn Plan.due_on(self, day: Int) -> ShareCount {
 
 pub fn Plan.cliff_day(self) -> Int { calendar.day_of_month(@terms.start, @terms.cliff_months) }
 
-pub fn Plan.last_day(self) -> Int { calendar.day_of_month(@terms.start, @terms.years * 12) }
+pub fn Plan.last_installment_day(self) -> Int {
+  calendar.day_of_month(@terms.start, @terms.years * 12)
+}
 
 // The shares that are earned in each year, even those that then have to wait for the cliff.
 pub fn Plan.shares_by_year(self) -> List<Int> {

@@ -17,7 +17,7 @@ test "a grant from a leap day comes back to it" {
 
 test "a year's installments wait for the cliff" {
   plan = Plan(standard())
-  expect (plan.cliff_day(), plan.last_day()) == (365, 1461)
+  expect (plan.cliff_day(), plan.last_installment_day()) == (365, 1461)
   expect (plan.due_on(28), plan.due_on(365), plan.due_on(394)) == (0, 1200, 100)
 }
 
@@ -33,7 +33,7 @@ test "each year gets its weight" {
 
 test "any terms can be planned, and end on their last day" (terms: Terms) {
   plan = Plan(terms)
-  expect plan.installments.last()?.day == plan.last_day()
+  expect plan.installments.last()?.day == plan.last_installment_day()
   expect plan.shares_by_year().size == terms.years
 }
 

@@ -30,7 +30,8 @@ pub proof fn vested_shares_stay_vested(history: History, earlier: Size, later: S
 // Adding, moving or removing events after a day can't change what had vested by then.
 pub proof fn later_events_take_nothing_back(one: History, other: History, day: Size, later: Size) {
   require one.plan == other.plan, day <= later
-  require shares_past(one.story, other.story, day), shares_past(other.story, one.story, day)
+  require begun_events_are_in(one.story, other.story, day),
+    begun_events_are_in(other.story, one.story, day)
   claim other.balance_on(day) == one.balance_on(day)
   claim other.balance_on(later).vested >= one.balance_on(day).vested
 
@@ -45,17 +46,17 @@ pub proof fn whoever_stays_gets_everything(history: History) {
     or rulebook.keeps_vesting(history.plan.terms, left)
   claim history.outcome().vested == history.plan.terms.shares
 
-  forfeits_nothing(history, history.last_day())
+  forfeits_nothing(history, history.outcome_day())
 }
 
-// A pause puts off the end of the waiting period too.
-pub proof fn only_a_sale_beats_the_cliff(history: History, day: Size) {
+// The term is a leaver's, such as Pro rata. A pause puts off the end of the waiting period too.
+pub proof fn only_a_sale_or_a_term_beats_the_cliff(history: History, day: Size) {
   require history.story.sale is not some(sale) or day < sale
   require not has_term_released(history, day)
   require day - rulebook.delay(history.plan.terms, history.story, day) < history.plan.cliff_day()
   claim history.balance_on(day).vested == 0
 
-  nothing_vests_early_without_a_sale(history, day)
+  nothing_vests_early_without_a_sale_or_a_term(history, day)
   starts_at_the_cliff(history.plan)
 }
 
@@ -142,7 +143,7 @@ pub proof fn installments_vest_when_due(history: History, day: Size) {
   claim history.balance_on(day).vested == rulebook.earned(history.plan, history.story, day)
   claim history.balance_on(day).forfeited == 0
 
-  spec last = min(day, history.last_day())
+  spec last = min(day, history.outcome_day())
   earns_as_agreed(history, last)
   earnings_never_fall(history.plan, history.story, last, day)
 }
@@ -162,7 +163,7 @@ pub proof fn a_departure_settles_the_grant(history: History, departure: Departur
       history.plan.terms.shares - kept
     }
 
-  spec last = min(day, history.last_day())
+  spec last = min(day, history.outcome_day())
   is_still_vesting(history, last)
   earns_as_agreed(history, last)
   releases_are_as_agreed(history, last)
@@ -219,7 +220,7 @@ pub proof fn other_reasons_end_as_listed(
 
   spec day = departure.day
   if day > 0 { ignores_the_future(history, other, day - 1) }
-  if day <= other.last_day() {
+  if day <= other.outcome_day() {
     prove eve(other.plan, other.days, day).after(other.plan, day, other.story.on(day))
       == other.days[day]
     one_day(other, day)
@@ -306,7 +307,7 @@ pub proof fn the_choice_needs_days_allowed(one: History, other: History, day: Si
   same_pauses_give_same_totals(one, other, day)
 }
 
-pub proof fn nothing_vests_early_without_a_sale(history: History, day: Size) {
+pub proof fn nothing_vests_early_without_a_sale_or_a_term(history: History, day: Size) {
   require history.story.sale is not some(sale) or day < sale
   require not has_term_released(history, day)
 
@@ -341,7 +342,7 @@ pub proof fn the_last_day_of_work_counts(leaving: History, staying: History, dep
   require staying.story == Story { ..leaving.story, departure: none }
   claim leaving.outcome().vested >= staying.balance_on(departure.day).vested
 
-  vested_shares_stay_vested(leaving, departure.day, max(departure.day, leaving.last_day()))
+  vested_shares_stay_vested(leaving, departure.day, max(departure.day, leaving.outcome_day()))
   follows_the_rulebook(leaving, departure.day)
   follows_the_rulebook(staying, departure.day)
   earn_alike(leaving.plan, leaving.story, staying.plan, staying.story, departure.day)
@@ -470,7 +471,7 @@ spec fn lacks_absence(one: Story, other: Story, from: Int, until: Int) -> Bool {
 }
 
 // Whether each event of `one` that has begun by `day` is in `other` too.
-spec fn shares_past(one: Story, other: Story, day: Int) -> Bool {
+spec fn begun_events_are_in(one: Story, other: Story, day: Int) -> Bool {
   one.leaves.all(leave => leave.from > day or other.leaves.has(leave))
     and (one.sale is not some(sold) or sold > day or other.sale == one.sale)
     and (one.departure is not some(left) or left.day > day or other.departure == one.departure)

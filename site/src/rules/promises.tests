@@ -85,7 +85,7 @@ fn model_payday(terms: Terms, story: Story, planned: Int) -> Int {
     if day < leave.from { return day }
   }
 
-  model_moved(terms, model_absences(story, story.last_day()), planned)
+  model_moved(terms, model_absences(story, story.latest_event_day()), planned)
 }
 
 fn model_payments(terms: Terms, story: Story) -> List<Payment> {
@@ -247,7 +247,7 @@ test "the largest grant, with the most leave, still finishes" {
   terms = Terms { ..largest_grant(), weighting: :back_loaded }
   leaves = List.filled_by(4, i => Leave { from: i * 800, days: 730 })
   expect_agreement(terms, Story { leaves })
-  expect History(terms, Story { leaves }).last_day() == 3652 + 4 * 730
+  expect History(terms, Story { leaves }).outcome_day() == 3652 + 4 * 730
 }
 
 test "the largest grant finishes when its last leaves pause the most days at once" {
@@ -255,7 +255,7 @@ test "the largest grant finishes when its last leaves pause the most days at onc
   leaves = [(3000, 365), (3365, 730), (4095, 730), (4825, 730)]
   story = Story { leaves: leaves.map(((from, days)) => Leave { from, days }) }
   expect_agreement(terms, story)
-  expect History(terms, story).last_day() == 3652 + 365 + 3 * 730
+  expect History(terms, story).outcome_day() == 3652 + 365 + 3 * 730
 }
 
 test "the largest grant can be left under any term, during its last leave" {

@@ -12,7 +12,7 @@ pub data Entry { day: Size, gains: Gains, balance: Balance }
 pub spec fn is_worth_listing(history: History, day: Size) -> Bool {
   story = history.story
   day == 0
-    or day <= history.last_day()
+    or day <= history.outcome_day()
       and (history.balance_on(day) != history.balance_on(day - 1)
         or story.sale == some(day)
         or (story.departure is some(left) and left.day == day)

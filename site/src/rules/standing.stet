@@ -9,7 +9,7 @@ import ./story { Happenings, Reason }
 import ./terms { ShareCount, Terms }
 
 // By this day every leave is over, and the clock has since had time to run through any plan.
-pub const latest_day = story.last_day_back + plan.max_day
+pub const latest_day = story.latest_day_back + plan.max_day
 
 // How things stand at the end of a day.
 pub data Standing {

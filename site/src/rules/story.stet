@@ -4,7 +4,7 @@
 pub const max_day = 7305
 pub const max_leaves = 4
 pub const max_leave_days = 730
-pub const last_day_back = max_day + max_leave_days
+pub const latest_day_back = max_day + max_leave_days
 
 pub type Day = Int where 0 <= it <= max_day
 pub type LeaveDays = Int where 1 <= it <= max_leave_days
@@ -59,8 +59,9 @@ pub fn Story.on(self, day: Int) -> Happenings {
   }
 }
 
-pub fn Story.last_day(self) -> Int {
-  claim 0 <= result <= last_day_back
+// The day of the latest event, which may be a leave's first day back.
+pub fn Story.latest_event_day(self) -> Int {
+  claim 0 <= result <= latest_day_back
   claim every leave in @leaves { leave.from + leave.days <= result }
   claim (@sale else 0) <= result and (@departure?.day else 0) <= result
 

@@ -40,7 +40,7 @@ fn too_late(history: History) -> Text {
 fn of_leave(history: History, leave: Leave) -> List<Text> {
   proved require history.story.leaves.has(leave)
 
-  if leave.from > history.last_day() { return [too_late(history)] }
+  if leave.from > history.outcome_day() { return [too_late(history)] }
   if history.story.has_left(leave.from) { return [after_leaving] }
   (terms, away) = (history.plan.terms, absence.around(history, leave.from))
   effect = match terms.leave {
@@ -93,7 +93,7 @@ fn paused(history: History, away: Absence) -> Text {
   }
 
   pause = "The clock pauses for {say.days(count)}"
-  if away.until > history.last_day() {
+  if away.until > history.outcome_day() {
     return "{pause}, and the grant ends before the employee is back."
   }
 
@@ -114,7 +114,7 @@ fn paused_from_first_day(history: History, away: Absence) -> Text {
   allowed = "the {say.days(grace)} allowed"
   until_long = days.find_where(day => day.pause > 0) else {
     // A leave that begins once everything has vested may yet make it longer.
-    is_unfinished = away.until > history.last_day() and ending_term(history, away) is none
+    is_unfinished = away.until > history.outcome_day() and ending_term(history, away) is none
     subject = if is_unfinished { "When the last share vests, the absence" } else { "The absence" }
     return "{subject} is no longer than {allowed}, so nothing moves."
   }
@@ -130,15 +130,15 @@ fn held(history: History, away: Absence) -> Text {
   require away.until <= history.days.size
 
   // An early release may have left fewer shares than fell due.
-  left = eve(history.plan, history.days, min(away.until, history.last_day())).balance.unvested
+  left = eve(history.plan, history.days, min(away.until, history.outcome_day())).balance.unvested
   waiting = min(history.days[away.until - 1].held, left)
   if waiting == 0 {
     "No installment falls due during the absence, so nothing is held."
-  } else if away.until > history.last_day()
+  } else if away.until > history.outcome_day()
       and ending_term(history, away) is some(term)
       and term != :forfeit {
     "The absence holds up {say.shares(waiting)} until {date(history, away.until - 1)}, the last day of work."
-  } else if away.until > history.last_day() {
+  } else if away.until > history.outcome_day() {
     "The absence holds up {say.shares(waiting)}, and the grant ends before the employee is back."
   } else if history.story.has_left(away.until) {
     "The absence holds up {say.shares(waiting)} until {date(history, away.until)}."
@@ -150,7 +150,7 @@ fn held(history: History, away: Absence) -> Text {
 fn of_sale(history: History, day: Size) -> List<Text> {
   proved require history.story.sale == some(day)
 
-  if day > history.last_day() { return [too_late(history)] }
+  if day > history.outcome_day() { return [too_late(history)] }
   (terms, released) = (history.plan.terms, history.days[day].gains.at_sale)
   on_the_day: Text = if released == 0 {
     "The sale itself releases nothing."
@@ -173,7 +173,7 @@ fn of_sale(history: History, day: Size) -> List<Text> {
 }
 
 fn of_departure(history: History, departure: Departure) -> List<Text> {
-  if departure.day > history.last_day() { return [too_late(history)] }
+  if departure.day > history.outcome_day() { return [too_late(history)] }
   outcome = history.outcome()
   var sentences: List<Text> = [
     "The employee keeps {say.shares(outcome.vested)} and forfeits {outcome.forfeited.with_commas()}.",
@@ -228,9 +228,9 @@ fn kept_vesting(history: History, departure: Departure, left: Int) -> Text {
 
   go = if left == 1 { "goes" } else { "go" }
   going_on =
-    "The last {left.with_commas()} {go} on vesting until {date(history, history.last_day())}."
+    "The last {left.with_commas()} {go} on vesting until {date(history, history.outcome_day())}."
   sale = history.story.sale else return going_on
-  if sale <= departure.day or sale > history.last_day() { return going_on }
+  if sale <= departure.day or sale > history.outcome_day() { return going_on }
   released = history.days[sale].gains.at_sale
   if released == 0 { return going_on }
   sold_on = date(history, sale)

@@ -32,7 +32,7 @@ spec fn day_of(history: History, row: Row) -> Int {
 // Whether a row has the totals of its own date, and the shares that vested on it.
 spec fn is_true_to(history: History, row: Row) -> Bool {
   day = day_of(history, row)
-  if day < 0 or day > history.last_day() { return false }
+  if day < 0 or day > history.outcome_day() { return false }
   balance = history.balance_on(day)
   vested_before = if day == 0 { 0 } else { history.balance_on(day - 1).vested }
   (row.vested, row.unvested, row.forfeited) == (balance.vested, balance.unvested, balance.forfeited)

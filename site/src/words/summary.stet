@@ -43,7 +43,7 @@ pub fn of_story(history: History) -> List<Point> {
   totals = "{outcome.vested.with_commas()} vested and {outcome.forfeited.with_commas()} forfeited"
   points.push(Point {
     topic: "In the end",
-    text: "{date_of(terms, history.last_day())}. That makes {totals}, out of {say.shares(terms.shares)}.",
+    text: "{date_of(terms, history.outcome_day())}. That makes {totals}, out of {say.shares(terms.shares)}.",
   })
 
   points
