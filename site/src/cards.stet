@@ -114,7 +114,7 @@ view ReasonChoice(current: Story) {
       })}
     >
       for reason in Reason.all {
-        <option value={reason.name}>{events.reason_name(reason)}</option>
+        <option value={reason.name}>{events.wording(reason).name}</option>
       }
     </select>
   </label>
@@ -126,7 +126,7 @@ view Outcomes(departure: Departure) {
     <dl>
       for reason in Reason.all {
         <div class.chosen={reason == departure.reason}>
-          <dt>{events.reason_name(reason)}</dt>
+          <dt>{events.wording(reason).name}</dt>
           <dd>{designer.history.outcome_for(departure.day, reason).with_commas()}</dd>
         </div>
       }

@@ -40,7 +40,7 @@ pub view Flags(frame: Frame, history: History) {
       <span class="flag" style.translate="{-frame.x(day)}%">
         <Icon name={icon_for(grip)}/>
         <b>{name}</b>
-        {frame.date_text(day)}
+        {say.date_on(frame.start, day)}
       </span>
       <span class="pin"></span>
     </Handle>
@@ -92,7 +92,7 @@ view Handle(frame: Frame, grip: Grip, day: Int, label: Str, children: view(), ..
     aria-valuemin={0}
     aria-valuemax={frame.days}
     aria-valuenow={day}
-    aria-valuetext={frame.date_text(day)}
+    aria-valuetext={say.date_on(frame.start, day)}
     on.pointerdown={grab(event)}
     on.pointermove={designer.drag_to(event.id, event.client_x)}
     on.pointerup={designer.drop(event.id)}

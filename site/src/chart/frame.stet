@@ -88,9 +88,3 @@ pub fn Frame.day_after_key(self, day: Int, key: Str, shift: Bool) -> Size? {
 
   moved.clamp(0, @days)
 }
-
-pub fn Frame.date_text(self, day: Int) -> Text {
-  require 0 <= day <= calendar.max_days
-
-  say.date(calendar.date_on(@start, day))
-}

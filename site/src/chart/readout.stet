@@ -1,5 +1,6 @@
 // The three totals on any day, and the cursor that picks the day.
 import ../rules/history { History }
+import ../words/say
 import ./frame { Frame }
 
 // With no cursor, it shows how the story ends.
@@ -12,7 +13,7 @@ pub view Readout(frame: Frame, history: History, cursor: Size?) {
       <small>
         if cursor is none { "In the end, on " } else { "At the close of " }
       </small>
-      {frame.date_text(day)}
+      {say.date_on(frame.start, day)}
     </h2>
     <dl style.--digits={max(balance.granted.with_commas().size, 6)}>
       <Total class="vested" label="Vested" shares={balance.vested}/>
@@ -45,7 +46,7 @@ pub view Cursor(frame: Frame, history: History, edit day: Size?) {
     aria-valuemin={0}
     aria-valuemax={frame.days}
     aria-valuenow={@shown}
-    aria-valuetext="{frame.date_text(@shown)}: {@vested.with_commas()} vested"
+    aria-valuetext="{say.date_on(frame.start, @shown)}: {@vested.with_commas()} vested"
     on.pointerdown={@day = frame.day_at(event.x / event.width)}
     on.pointermove={@day = frame.day_at(event.x / event.width)}
     on.pointerleave={@day = none}

@@ -37,7 +37,7 @@ pub view OnLeaving(current: Terms) {
 }
 
 view TermFor(reason: Reason, term: LeavingTerm, on.pick: LeavingTerm) {
-  live label = Text(events.reason_name(reason))
+  live label = Text(events.wording(reason).name)
 
   // The departure's flag already goes by the reason's bare name.
   live control = "{@label} term"

@@ -1,11 +1,10 @@
 // Says what each life event did to the grant.
 import ../rules/absence { Absence }
-import ../rules/calendar
 import ../rules/history { History, eve }
 import ../rules/leaving
 import ../rules/plan { Plan }
 import ../rules/standing
-import ../rules/story { Departure, Grip, Leave, Reason }
+import ../rules/story { Departure, Grip, Leave }
 import ../rules/terms { LeavingTerm }
 import ./events
 import ./say
@@ -19,12 +18,6 @@ pub fn describe(history: History, grip: Grip) -> Text {
   }
 
   sentences.join(" ")
-}
-
-fn date(history: History, day: Size) -> Text {
-  require day <= calendar.max_days
-
-  say.date(calendar.date_on(history.plan.terms.start, day))
 }
 
 const after_leaving = "This comes after the last day of work, so it changes nothing."
@@ -123,7 +116,7 @@ fn paused_from_first_day(history: History, away: Absence) -> Text {
   said = "{subject} is longer than {allowed}. {paused(history, away)}"
   vested = days.sum(day => day.gains.scheduled)
   if vested == 0 { return said }
-  "{said} The absence only became too long with the leave from {date(history, away.from + until_long)}, so it doesn't take back the {say.shares(vested)} that vested earlier in it."
+  "{said} The absence only became too long with the leave from {say.date_on(history.plan.terms.start, away.from + until_long)}, so it doesn't take back the {say.shares(vested)} that vested earlier in it."
 }
 
 fn held(history: History, away: Absence) -> Text {
@@ -137,13 +130,13 @@ fn held(history: History, away: Absence) -> Text {
   } else if away.until > history.outcome_day()
       and ending_term(history, away) is some(term)
       and term != :forfeit {
-    "The absence holds up {say.shares(waiting)} until {date(history, away.until - 1)}, the last day of work."
+    "The absence holds up {say.shares(waiting)} until {say.date_on(history.plan.terms.start, away.until - 1)}, the last day of work."
   } else if away.until > history.outcome_day() {
     "The absence holds up {say.shares(waiting)}, and the grant ends before the employee is back."
   } else if history.story.has_left(away.until) {
-    "The absence holds up {say.shares(waiting)} until {date(history, away.until)}."
+    "The absence holds up {say.shares(waiting)} until {say.date_on(history.plan.terms.start, away.until)}."
   } else {
-    "The absence holds up {say.shares(waiting)} until {date(history, away.until)}, the first day back."
+    "The absence holds up {say.shares(waiting)} until {say.date_on(history.plan.terms.start, away.until)}, the first day back."
   }
 }
 
@@ -165,7 +158,7 @@ fn of_sale(history: History, day: Size) -> List<Text> {
   }
 
   if history.protected_from() is not none {
-    end = date(history, standing.protection_end(terms, day))
+    end = say.date_on(history.plan.terms.start, standing.protection_end(terms, day))
     sentences.push("The employee is protected through {end}.")
   }
 
@@ -227,13 +220,12 @@ fn kept_vesting(history: History, departure: Departure, left: Int) -> Text {
   }
 
   go = if left == 1 { "goes" } else { "go" }
-  going_on =
-    "The last {left.with_commas()} {go} on vesting until {date(history, history.outcome_day())}."
+  going_on = "The last {left.with_commas()} {go} on vesting until {say.date_on(history.plan.terms.start, history.outcome_day())}."
   sale = history.story.sale else return going_on
   if sale <= departure.day or sale > history.outcome_day() { return going_on }
   released = history.days[sale].gains.at_sale
   if released == 0 { return going_on }
-  sold_on = date(history, sale)
+  sold_on = say.date_on(history.plan.terms.start, sale)
   if released < left {
     "{going_on} The sale releases {released.with_commas()} of them on {sold_on}."
   } else if left == 1 {
@@ -288,15 +280,7 @@ fn protection(history: History, departure: Departure) -> Text? {
     (:let_go, some(end)) if end < departure.day =>
       "The protection had ended {say.days(departure.day - end)} earlier."
     (reason, some(end)) if reason != :let_go and departure.day <= end =>
-      "The protection doesn't cover {leaving_by(reason)}."
+      "The protection doesn't cover {events.wording(reason).noun}."
     else => none
   }
-}
-
-table leaving_by(reason: Reason) -> Str {
-  :resigns             => "resigning"
-  :for_cause           => "dismissal for cause"
-  :let_go              => "being let go"
-  :retires             => "retiring"
-  :death_or_disability => "death or disability"
 }

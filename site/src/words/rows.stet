@@ -89,7 +89,7 @@ fn happenings(history: History, entry: Entry) -> List<Text> {
   if gains.scheduled > held { said.push(installment_name(history, day)) }
   if today.is_sale { said.push(with_release("Company sold", gains.at_sale)) }
   if today.departure is some(reason) {
-    said.push(with_release(events.reason_name(reason), gains.on_leaving()))
+    said.push(with_release(events.wording(reason).name, gains.on_leaving()))
   }
 
   said
@@ -101,7 +101,7 @@ fn installment_name(history: History, day: Size) -> Text {
   planned = history.days[day].clock
   name = if planned == history.plan.cliff_day() { "Waiting period ends" } else { "Installment" }
   if planned == day { return name }
-  "{name}, moved from {say.date(calendar.date_on(history.plan.terms.start, planned))}"
+  "{name}, moved from {say.date_on(history.plan.terms.start, planned)}"
 }
 
 fn with_release(event: Str, shares: Int) -> Text {

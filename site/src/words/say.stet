@@ -1,10 +1,19 @@
 // Dates, lengths of time and amounts, as people write them in English.
 import time { Date }
+import ../rules/calendar
+import ../rules/terms { Start }
 
 pub fn month(date: Date) -> Text { "{time.month_names[date.month - 1][..3]} {date.year}" }
 
 pub fn date(date: Date) -> Text {
   "{time.month_names[date.month - 1][..3]} {date.day}, {date.year}"
+}
+
+// The date of a day of the grant.
+pub fn date_on(start: Start, day: Int) -> Text {
+  require 0 <= day <= calendar.max_days
+
+  date(calendar.date_on(start, day))
 }
 
 pub fn shares(count: Int) -> Text { counted(count, "share") }

@@ -1,7 +1,6 @@
 // A design in plain words. It describes the arithmetic, and gives no advice.
 must not panic
 
-import ../rules/calendar
 import ../rules/history { History }
 import ../rules/plan { Installment, Plan }
 import ../rules/rounding { Rounding }
@@ -36,14 +35,14 @@ pub fn of_story(history: History) -> List<Point> {
     day = story.day_of(grip) else continue
     points.push(Point {
       topic: events.title(story, grip),
-      text: "{date_of(terms, day)}. {effects.describe(history, grip)}",
+      text: "{say.date_on(terms.start, day)}. {effects.describe(history, grip)}",
     })
   }
 
   totals = "{outcome.vested.with_commas()} vested and {outcome.forfeited.with_commas()} forfeited"
   points.push(Point {
     topic: "In the end",
-    text: "{date_of(terms, history.outcome_day())}. That makes {totals}, out of {say.shares(terms.shares)}.",
+    text: "{say.date_on(terms.start, history.outcome_day())}. That makes {totals}, out of {say.shares(terms.shares)}.",
   })
 
   points
@@ -62,12 +61,6 @@ pub fn as_text(history: History) -> Text {
 
 fn lines(points: [Point]) -> Text {
   points.map(point => "{point.topic}: {point.text}").join("\n")
-}
-
-fn date_of(terms: Terms, day: Int) -> Text {
-  require 0 <= day <= calendar.max_days
-
-  say.date(calendar.date_on(terms.start, day))
 }
 
 fn grant(plan: Plan) -> Text {
@@ -89,7 +82,7 @@ fn grant(plan: Plan) -> Text {
 
 fn waiting_period(plan: Plan) -> Text {
   if plan.terms.cliff_months == 0 { return "There's none." }
-  wait = "It lasts {say.months(plan.terms.cliff_months)}, and ends on {date_of(plan.terms, plan.cliff_day())}."
+  wait = "It lasts {say.months(plan.terms.cliff_months)}, and ends on {say.date_on(plan.terms.start, plan.cliff_day())}."
   due = plan.due_on(plan.cliff_day())
   if due == 0 {
     return "{wait} No shares are due by then, so it delays nothing."
@@ -121,7 +114,7 @@ fn series(terms: Terms, later: [Installment]) -> Text {
   require later.size > 0, 0 <= later[later.size - 1].day <= plan.max_day
 
   size = spread(later.map(one => one.shares), "share")
-  end = date_of(terms, later[later.size - 1].day)
+  end = say.date_on(terms.start, later[later.size - 1].day)
   if later.size == 1 { return "1 installment of {size}, on {end}" }
   gaps = List.filled_by(later.size - 1, i => later[i + 1].month - later[i].month)
   if gaps.all(gap => gap == terms.frequency.months) {
@@ -261,13 +254,5 @@ fn reasons_with(terms: Terms, term: LeavingTerm) -> List<Reason> {
 }
 
 fn any_of(reasons: [Reason]) -> Text {
-  say.list(reasons.map(reason => Text(verb(reason))), joiner: "or")
-}
-
-table verb(reason: Reason) -> Str {
-  :resigns             => "resigns"
-  :for_cause           => "is dismissed for cause"
-  :let_go              => "is let go"
-  :retires             => "retires"
-  :death_or_disability => "leaves through death or disability"
+  say.list(reasons.map(reason => Text(events.wording(reason).verb)), joiner: "or")
 }
