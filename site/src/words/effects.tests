@@ -1,6 +1,6 @@
 // The grant has 4,800 shares. Day 365 is its cliff, and 100 vest on each of days 394, 425 and 455.
 import ../rules/helpers { spring_off, standard }
-import ../rules/story { Leave, Reason, Story }
+import ../rules/story { Departure, Leave, Reason, Story }
 import ../rules/terms { Terms }
 
 const spring_off_for_good = Story {
