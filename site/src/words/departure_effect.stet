@@ -2,8 +2,9 @@
 import ../rules/history { History }
 import ../rules/leaving
 import ../rules/plan { Plan }
-import ../rules/standing
+import ../rules/standing { Gains }
 import ../rules/story { Departure }
+import ../rules/terms { LeavingTerm }
 import ./events
 import ./say
 
@@ -23,69 +24,75 @@ pub fn of_departure(history: History, departure: Departure) -> List<Text> {
   }
 
   // Whichever made the release is told first.
-  (by_term, by_protection) = (term_release(history, departure), protection(history, departure))
-  is_protected = history.days[departure.day].gains.by_protection > 0
-  for said in if is_protected { [by_protection, by_term] } else { [by_term, by_protection] } {
-    if said is some(sentence) { sentences.push(sentence) }
+  by_protection = history.days[departure.day].gains.by_protection
+  if by_protection > 0 {
+    sentences.push("Being let go while protected released {say.shares(by_protection)} early.")
+  }
+
+  sentences.append(of_term(history, departure))
+  if by_protection == 0 and unused_protection(history, departure) is some(why) {
+    sentences.push(why)
   }
 
   sentences
 }
 
-// Says what the term for this reason released.
-fn term_release(history: History, departure: Departure) -> Text? {
+// Says what the term for this reason did.
+fn of_term(history: History, departure: Departure) -> List<Text> {
   require departure.day < history.days.size
 
   (last, term) = (history.days[departure.day], history.plan.terms.on_leaving(departure.reason))
-  did: Text = if last.gains.by_protection > 0 {
-    "would have released no more"
-  } else {
-    "released {say.shares(last.gains.by_term)}"
+  served: Text = match term {
+    :forfeit => return []
+    :keep_vesting => return kept_vesting(history, departure, last.balance.unvested)
+    :everything => return ["{release(term, last.gains)}."]
+    :pro_rata => periods_served(history.plan, last.clock)
+    :extra_months(extra) => {
+      months = leaving.months_served(history.plan.terms, last.clock)
+      "{say.counted(months, "whole month")} served and {say.counted(extra, "extra month")}"
+    }
   }
 
-  release = "The {events.term_name(term)} term {did}"
-  match term {
-    :forfeit => none
-    :pro_rata => "{release}, for {periods_served(history.plan, last.clock)}.{paused_but_served(history, departure)}"
-    :extra_months(extra) => {
-      served = leaving.months_served(history.plan.terms, last.clock)
-      "{release}, for {say.counted(served, "whole month")} served and {say.counted(extra, "extra month")}.{paused_but_served(history, departure)}"
-    }
-    :everything => "{release}."
-    :keep_vesting => kept_vesting(history, departure, last.balance.unvested)
+  var sentences: List<Text> = ["{release(term, last.gains)}, for {served}."]
+
+  // Leaving later never costs a share, so days that have counted as served go on counting.
+  paused_but_served = last.clock - max(departure.day - last.days_paused(), 0)
+  if paused_but_served > 0 {
+    sentences.push(
+      "That counts {say.days(paused_but_served)} served before a later leave made an absence too long."
+    )
   }
+
+  sentences
+}
+
+fn release(term: LeavingTerm, gains: Gains) -> Text {
+  subject = "The {events.term_name(term)} term"
+  if gains.by_protection > 0 { return "{subject} would have released no more" }
+  "{subject} released {say.shares(gains.by_term)}"
 }
 
 // Says how the shares that were left after the last day of work come to vest.
-fn kept_vesting(history: History, departure: Departure, left: Int) -> Text {
+fn kept_vesting(history: History, departure: Departure, left: Int) -> List<Text> {
   if left == 0 {
-    return "Nothing was left unvested for the Keep vesting term."
+    return ["Nothing was left unvested for the Keep vesting term."]
   }
 
-  go = if left == 1 { "goes" } else { "go" }
-  going_on = "The last {left.with_commas()} {go} on vesting until {say.date_on(history.plan.terms.start, history.outcome_day())}."
-  sale = history.story.sale else return going_on
-  if sale <= departure.day or sale > history.outcome_day() { return going_on }
+  (start, go) = (history.plan.terms.start, if left == 1 { "goes" } else { "go" })
+  end = say.date_on(start, history.outcome_day())
+  going_on = "The last {left.with_commas()} {go} on vesting until {end}."
+  sale = history.story.sale else return [going_on]
+  if sale <= departure.day or sale > history.outcome_day() { return [going_on] }
   released = history.days[sale].gains.at_sale
-  if released == 0 { return going_on }
-  sold_on = say.date_on(history.plan.terms.start, sale)
+  if released == 0 { return [going_on] }
+  sold_on = say.date_on(start, sale)
   if released < left {
-    "{going_on} The sale releases {released.with_commas()} of them on {sold_on}."
+    [going_on, "The sale releases {released.with_commas()} of them on {sold_on}."]
   } else if left == 1 {
-    "The sale releases the 1 remaining share on {sold_on}."
+    ["The sale releases the 1 remaining share on {sold_on}."]
   } else {
-    "The sale releases all {left.with_commas()} remaining shares on {sold_on}."
+    ["The sale releases all {left.with_commas()} remaining shares on {sold_on}."]
   }
-}
-
-// Leaving later never costs a share, so days that have counted as served go on counting.
-fn paused_but_served(history: History, departure: Departure) -> Text {
-  require departure.day < history.days.size
-
-  last = history.days[departure.day]
-  count = last.clock - max(departure.day - last.days_paused(), 0)
-  if count <= 0 { return "" }
-  " That counts {say.days(count)} served before a later leave made an absence too long."
 }
 
 fn periods_served(plan: Plan, clock: Int) -> Text {
@@ -101,16 +108,12 @@ fn periods_served(plan: Plan, clock: Int) -> Text {
   "{say.counted(served.periods, "completed period")} and {served.days} of {say.days(served.out_of)}"
 }
 
-// Says what the terms for being let go after a sale did, or why they did nothing.
-fn protection(history: History, departure: Departure) -> Text? {
+// Says why protection released nothing, if that's worth saying.
+fn unused_protection(history: History, departure: Departure) -> Text? {
   require departure.day < history.days.size
 
-  last = history.days[departure.day]
-  if last.gains.by_protection > 0 {
-    return "Being let go while protected released {say.shares(last.gains.by_protection)} early."
-  }
-
   if history.plan.terms.let_go_percent == 0 { return none }
+  last = history.days[departure.day]
   if departure.reason == :let_go
       and last.is_within_protection(departure.day)
       and last.gains.by_term > 0 {
