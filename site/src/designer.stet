@@ -1,12 +1,10 @@
 // The design that's on the page, and what follows from it. A gesture, such as a drag, changes the
 // design many times as it goes, and then settles it once, which makes it one step to undo.
-import storage
-import time
 import extra/undo
-import widgets/toasts
 import ./chart/drag { Drag }
 import ./chart/frame { Frame }
-import ./rules/design { Design, sample }
+import ./editing/saving
+import ./rules/design { Design }
 import ./rules/history { History }
 import ./rules/story { Story }
 import ./rules/terms { Terms }
@@ -23,30 +21,20 @@ data Gesture {
 
 data Snapshot { design: Design, steps: undo.History<Design>, length_basis: Terms? }
 
-const storage_key = "design"
 pub const length_control = "Length"
 
-var first_visit = sample(time.date(Clock.now()).year)
 var steps = undo.History<Design>.new()
 var gesture: Gesture? = none
 
 // The terms before Length was first moved, for as long as it has made every step since.
 var length_basis: Terms? = none
 
-// Saved text that couldn't be read, once the page has saved a design over it.
-var unread: Text? = none
-var is_report_dismissed = false
-
-live saved = storage.slot(storage_key, @first_visit, on.outside_change: start_afresh())
-
-// The page has no design but the saved one, so it can't show a change that a reload would lose.
-pub live design = @saved.value
+pub live design = saving.design
 
 // The design as it was before the present gesture began.
 pub live settled = @gesture?.before else @design
 pub live before_length = @length_basis else @settled.terms
 pub live drag = @gesture?.drag
-pub live has_own_work = @design != @first_visit
 pub live can_undo = @steps.can_undo() or @design != @settled
 pub live can_redo = @steps.can_redo() and @design == @settled
 
@@ -57,19 +45,6 @@ pub live history = History(@terms, @story)
 // The same grant for someone to whom nothing happens.
 pub live uneventful = History(@terms, Story {})
 pub live frame = @drag?.frame else Frame.around(@history)
-
-task report_unreadable {
-  run while @saved.is_unreadable and @design == @first_visit and not @is_report_dismissed
-
-  // Unlike a plain toast, one with a button goes when this task stops.
-  _ = await toasts.show_with_button(
-    "Your saved design couldn't be read, so this is the sample.",
-    "OK",
-    kind: :warning,
-    duration: 0s,
-  )
-  @is_report_dismissed = true
-}
 
 // A control calls this before each change. It settles any other control's gesture, since a browser
 // doesn't always say that one has ended: a finger takes no focus.
@@ -95,9 +70,9 @@ pub fn cancel_touch() {
   abandon_gesture()
 }
 
-pub fn try_terms(next: Terms) { show(Design { ..@design, terms: next }) }
+pub fn try_terms(next: Terms) { saving.save(Design { ..@design, terms: next }) }
 
-pub fn try_story(next: Story) { show(Design { ..@design, story: next }) }
+pub fn try_story(next: Story) { saving.save(Design { ..@design, story: next }) }
 
 pub fn settle(control: Str) {
   if @gesture?.control == control { return keep_gesture() }
@@ -116,7 +91,7 @@ pub fn revert(control: Str) {
 pub fn replace_design(next: Design) {
   keep_gesture()
   @gesture = Gesture { before: @design }
-  show(next)
+  saving.save(next)
   keep_gesture()
 }
 
@@ -158,23 +133,17 @@ pub fn redo_step() {
 
 fn return_to(restored: Design) {
   @length_basis = none
-  show(restored)
+  saving.save(restored)
 }
 
 // Another tab has saved its own changes, which an undo here would erase.
-fn start_afresh() {
-  (@gesture, @length_basis, @unread) = (none, none, none)
+pub fn start_afresh() {
+  (@gesture, @length_basis) = (none, none)
   @steps.clear()
 }
 
 fn snapshot() -> Snapshot {
   Snapshot { design: @settled, steps: @steps, length_basis: @length_basis }
-}
-
-fn show(next: Design) {
-  if next == @design { return }
-  if @saved.is_unreadable { @unread = Storage.get(:local, storage_key) }
-  @saved.set(next)
 }
 
 fn keep_gesture() {
@@ -187,11 +156,7 @@ fn keep_gesture() {
 }
 
 fn abandon_gesture() {
-  show(@settled)
+  has_steps = @steps.can_undo() or @steps.can_redo()
+  if has_steps { saving.save(@settled) } else { saving.retract_to(@settled) }
   @gesture = none
-
-  // If the sample was never changed, it mustn't stay saved as though it were the person's own.
-  if @unread is some(text) and not @can_undo and not @can_redo {
-    _ = Storage.set(:local, storage_key, text)
-  }
 }

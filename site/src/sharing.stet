@@ -4,6 +4,7 @@ import router
 import widgets/dialog
 import widgets/toasts
 import ./designer
+import ./editing/saving
 import ./rules/design
 
 // The design goes after the # of a link, which a browser doesn't send to any server.
@@ -47,7 +48,7 @@ action open_link(code: Text) {
   }
 
   if shared == designer.design { return }
-  if designer.has_own_work and not await is_replacement_wanted() { return }
+  if saving.has_own_work and not await is_replacement_wanted() { return }
   designer.replace_design(shared)
 }
 

@@ -1,6 +1,6 @@
 // The sample stands in for a saved design that can't be read, and mustn't be taken for it.
 import test_tabs { BrowserTab, css, open_tab, wait }
-import ./helpers { open_design, push, readout, sample_outcome, scroll_from, summary }
+import ../helpers { open_design, push, readout, sample_outcome, scroll_from, summary }
 
 with test_tabs
 
