@@ -4,7 +4,6 @@ import ./chart/flags { icon_for }
 import ./controls { DateField, NumberField }
 import ./designer
 import ./rules/calendar
-import ./rules/design { Design }
 import ./rules/story { Departure, Grip, Kind, Reason, Story }
 import ./words/effects
 import ./words/events
@@ -15,18 +14,13 @@ table add_label(kind: Kind) -> Str {
   :departure => "Add departure"
 }
 
-// This also ends any drag, since the flag that another finger holds may be about to go.
-fn set_story(next: Story) {
-  designer.replace_design(Design { ..designer.design, story: next })
-}
-
 pub view AddButtons() {
   for kind in Kind.all {
     <button
       class="small"
       data-event={kind}
       disabled={not designer.story.has_room_for(kind)}
-      on.click={set_story(
+      on.click={designer.set_story(
         designer.story.with_new(kind, designer.history.plan.last_installment_day())
       )}
     >
@@ -62,7 +56,7 @@ view Card(grip: Grip, current: Story) {
         class="ghost icon small"
         aria-label="Remove {title}"
         data-tip="Remove"
-        on.click={if event.click_count < 2 { set_story(current.without(grip)) }}
+        on.click={if event.click_count < 2 { designer.set_story(current.without(grip)) }}
       >
         <Icon name={icons.x}/>
       </button>
@@ -84,7 +78,7 @@ view Card(grip: Grip, current: Story) {
           amount={leave.days}
           low={1}
           high={story.max_leave_days}
-          on.pick={designer.try_story(current.moved(:leave_end(i), day + value))}
+          on.pick={designer.set_story(current.moved(:leave_end(i), day + value))}
         />
       }
       if grip is :departure { <ReasonChoice current={current}/> }
@@ -108,7 +102,7 @@ view ReasonChoice(current: Story) {
     "Why"
     <select
       value={departure.reason}
-      on.change={set_story(Story {
+      on.change={designer.set_story(Story {
         ..current,
         departure: Departure { ..departure, reason: value },
       })}

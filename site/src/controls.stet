@@ -1,5 +1,6 @@
-// The form controls. Each begins a gesture, tells its parent of a new value, and settles the design
-// once the person has finished with it.
+// The form controls, which tell their parents of each new value. A slider or a date passes through
+// many values, so it begins and settles a gesture, and its parent answers with `try_terms` or
+// `try_story`. The others pick once, and their parents answer with `set_terms` or `set_story`.
 import time { Date }
 import ./designer
 import ./words/say
@@ -85,16 +86,7 @@ pub view Choice<T: Equal + Owned + Copy>(
     <span aria-hidden="true">{label}</span>
     <div class="segmented" role="group" aria-label={label}>
       for i, option in options key i {
-        <button
-          aria-pressed={chosen == option}
-          on.click={
-            designer.begin(label)
-            on.pick(option)
-            designer.settle(label)
-          }
-        >
-          name(option)
-        </button>
+        <button aria-pressed={chosen == option} on.click={on.pick(option)}>name(option)</button>
       }
     </div>
   </div>
@@ -120,9 +112,7 @@ pub view NumberField(
   fn enter(text: Str) {
     @is_refused = false
     if say.read_number(text) is some(number) and low <= number <= high {
-      designer.begin(name else label)
       on.pick(number)
-      designer.settle(name else label)
     } else {
       @is_refused = true
     }

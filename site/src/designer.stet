@@ -87,12 +87,18 @@ pub fn revert(control: Str) {
   if @gesture?.control == control { abandon_gesture() }
 }
 
-// Makes a change that's a whole step by itself.
-pub fn replace_design(next: Design) {
+pub fn set_terms(next: Terms) { set_design(Design { ..@design, terms: next }) }
+
+pub fn set_story(next: Story) { set_design(Design { ..@design, story: next }) }
+
+// Makes a change that's a whole step by itself. It settles any gesture first, even a drag, since
+// the flag that another finger holds may be about to go.
+pub fn set_design(next: Design) {
   keep_gesture()
-  @gesture = Gesture { before: @design }
+  if next == @design { return }
+  @steps.record(@design)
+  @length_basis = none
   saving.save(next)
-  keep_gesture()
 }
 
 // A second finger takes over from the first, whose event stays where it has got to.

@@ -2,19 +2,11 @@
 import icons { Icon }
 import widgets/menus { Menu, MenuItem }
 import ./designer
-import ./rules/design { Design }
 import ./rules/examples { Tale, Template }
 
-fn use_template(template: Template) {
-  designer.replace_design(Design { ..designer.design, terms: template.applied_to(designer.terms) })
-}
+fn use_template(template: Template) { designer.set_terms(template.applied_to(designer.terms)) }
 
-fn use_tale(tale: Tale) {
-  designer.replace_design(Design {
-    ..designer.design,
-    story: tale.story_for(designer.history.plan),
-  })
-}
+fn use_tale(tale: Tale) { designer.set_story(tale.story_for(designer.history.plan)) }
 
 pub view TemplateMenu() {
   <Menu class="ghost">

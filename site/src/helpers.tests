@@ -90,7 +90,9 @@ pub fn year_weights(tab: BrowserTab) -> Text { tab.texts(css(".year b")).join(" 
 pub fn choose_term(tab: BrowserTab, reason: Str, term: Str) { tab.type("{reason} term", term) }
 
 pub fn chosen_terms(tab: BrowserTab) -> List<Text> {
-  ["Let go", "Retires", "Death or disability"].map(reason => tab.value("{reason} term"))
+  ["Let go", "Retires", "Death or disability"].flat_map(
+    reason => tab.texts(css("[aria-label='{reason} term'] option:checked"))
+  )
 }
 
 // This needs the Leave and sale tab to be open. It's empty if the choice isn't offered.

@@ -49,7 +49,7 @@ action open_link(code: Text) {
 
   if shared == designer.design { return }
   if saving.has_own_work and not await is_replacement_wanted() { return }
-  designer.replace_design(shared)
+  designer.set_design(shared)
 }
 
 fn is_replacement_wanted() -> Bool {

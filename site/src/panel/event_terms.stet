@@ -23,7 +23,7 @@ pub view DuringLeave(current: Terms) {
       label="Vesting"
       options={LeavePolicy.all}
       chosen={current.leave}
-      on.pick={designer.try_terms(Terms { ..current, leave: value })}
+      on.pick={designer.set_terms(Terms { ..current, leave: value })}
     >
       view name(policy) { {leave_label(policy)} }
     </Choice>
@@ -41,7 +41,7 @@ pub view DuringLeave(current: Terms) {
         label="A longer absence pauses"
         options={PauseStart.all}
         chosen={current.pause_start}
-        on.pick={designer.try_terms(Terms { ..current, pause_start: value })}
+        on.pick={designer.set_terms(Terms { ..current, pause_start: value })}
       >
         view name(start) { {pause_label(start)} }
       </Choice>

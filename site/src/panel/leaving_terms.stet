@@ -7,9 +7,24 @@ import ../words/events
 import ../words/say
 import ../words/summary
 
-const choices: List<LeavingTerm> = [
-  :forfeit, :pro_rata, :extra_months(12), :everything, :keep_vesting,
-]
+// A select's value can't hold a number of months, so these cases stand for the terms.
+table Offer    | term: LeavingTerm {
+  forfeit      | :forfeit
+  pro_rata     | :pro_rata
+  extra_months | :extra_months(12)
+  everything   | :everything
+  keep_vesting | :keep_vesting
+}
+
+fn offer_for(term: LeavingTerm) -> Offer {
+  match term {
+    :forfeit => :forfeit
+    :pro_rata => :pro_rata
+    :extra_months(_) => :extra_months
+    :everything => :everything
+    :keep_vesting => :keep_vesting
+  }
+}
 
 pub view OnLeaving(current: Terms) {
   <section>
@@ -19,55 +34,36 @@ pub view OnLeaving(current: Terms) {
       <p class="hint">"Add a departure to the staircase to try this."</p>
     }
   </section>
-  <TermFor
-    reason={:let_go}
-    term={current.if_let_go}
-    on.pick={designer.try_terms(Terms { ..current, if_let_go: value })}
-  />
-  <TermFor
-    reason={:retires}
-    term={current.if_retires}
-    on.pick={designer.try_terms(Terms { ..current, if_retires: value })}
-  />
-  <TermFor
-    reason={:death_or_disability}
-    term={current.if_death_or_disability}
-    on.pick={designer.try_terms(Terms { ..current, if_death_or_disability: value })}
-  />
+  <TermFor reason={:let_go} current={current}/>
+  <TermFor reason={:retires} current={current}/>
+  <TermFor reason={:death_or_disability} current={current}/>
 }
 
-view TermFor(reason: Reason, term: LeavingTerm, on.pick: LeavingTerm) {
-  live label = Text(events.wording(reason).name)
-
-  // The departure's flag already goes by the reason's bare name.
-  live control = "{@label} term"
-
-  fn choose(name: Str) {
-    designer.begin(@control)
-    on.pick(
-      choices.first_where(choice => events.term_name(choice) == name)
-        else panic("that isn't offered")
-    )
-    designer.settle(@control)
-  }
+view TermFor(reason: Reason, current: Terms) {
+  (label, term) = (events.wording(reason).name, current.on_leaving(reason))
 
   <section>
     <label>
-      {@label}
-      <select aria-label={@control} value={events.term_name(term)} on.change={choose(value)}>
-        for i, choice in choices key i {
-          <option value={events.term_name(choice)}>{events.term_name(choice)}</option>
+      {label}
+      // The departure's flag already goes by the reason's bare name.
+      <select
+        aria-label="{label} term"
+        value={offer_for(term)}
+        on.change={designer.set_terms(current.with_leaving_term(reason, value.term))}
+      >
+        for offer in Offer.all {
+          <option value={offer.name}>{events.term_name(offer.term)}</option>
         }
       </select>
     </label>
     if term is :extra_months(extra) {
       <Slider
-        label="Extra months ({@label})"
+        label="Extra months ({label})"
         amount={extra}
         shown={say.counted(extra, "month")}
         low={1}
         high={terms.max_extra_months}
-        on.pick={on.pick(:extra_months(value))}
+        on.pick={designer.try_terms(current.with_leaving_term(reason, :extra_months(value)))}
       />
     }
     <p class="hint">{summary.leaving_rule([reason], term)}</p>

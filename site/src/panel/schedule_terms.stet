@@ -15,7 +15,7 @@ pub view Grant(current: Terms) {
         amount={current.shares}
         low={1}
         high={terms.max_shares}
-        on.pick={designer.try_terms(Terms { ..current, shares: value })}
+        on.pick={designer.set_terms(Terms { ..current, shares: value })}
       />
       <DateField
         label="Start date"
@@ -68,7 +68,7 @@ pub view Pace(current: Terms) {
       label="One every"
       options={Frequency.all}
       chosen={current.frequency}
-      on.pick={designer.try_terms(Terms { ..current, frequency: value })}
+      on.pick={designer.set_terms(Terms { ..current, frequency: value })}
     >
       view name(frequency) { {frequency_label(frequency)} }
     </Choice>
@@ -77,11 +77,7 @@ pub view Pace(current: Terms) {
       "Rounding"
       <select
         value={current.rounding}
-        on.change={
-          designer.begin("Rounding")
-          designer.try_terms(Terms { ..current, rounding: value })
-          designer.settle("Rounding")
-        }
+        on.change={designer.set_terms(Terms { ..current, rounding: value })}
       >
         for rounding in Rounding.all {
           <option value={rounding.name}>{rounding_label(rounding)}</option>

@@ -22,7 +22,7 @@ pub view Weights(current: Terms) {
     label="Yearly weighting"
     options={@options}
     chosen={copy current.weighting}
-    on.pick={designer.try_terms(Terms { ..current, weighting: value })}
+    on.pick={designer.set_terms(Terms { ..current, weighting: value })}
   >
     view name(option) { {label_of(option)} }
   </Choice>

@@ -79,6 +79,16 @@ pub fn Terms.on_leaving(self, reason: Reason) -> LeavingTerm {
   }
 }
 
+// Resigning and dismissal for cause always forfeit, so they have no term to change.
+pub fn Terms.with_leaving_term(self, reason: Reason, term: LeavingTerm) -> Terms {
+  match reason {
+    :resigns | :for_cause => self
+    :let_go => Terms { ..self, if_let_go: term }
+    :retires => Terms { ..self, if_retires: term }
+    :death_or_disability => Terms { ..self, if_death_or_disability: term }
+  }
+}
+
 pub fn Terms.year_weights(self) -> List<Int> {
   claim result.size == @years and result.sum() > 0
   claim every weight in result { 0 <= weight <= 100 }
