@@ -1,17 +1,18 @@
 // The design that's on the page, and what follows from it. A gesture, such as a drag, changes the
 // design many times as it goes, and then settles it once, which makes it one step to undo.
-import extra/undo
 import ./chart/drag { Drag }
 import ./chart/frame { Frame }
 import ./editing/saving
+import ./editing/steps { Steps }
 import ./rules/design { Design }
 import ./rules/history { History }
 import ./rules/story { Story }
-import ./rules/terms { Terms }
+import ./rules/terms { Terms, Years }
 
 // A control is known by its label. A drag has none, so no blur or key can end it by mistake.
 data Gesture {
   before: Design,
+  is_of_length: Bool = false,
   control: Text? = none,
   drag: Drag? = none,
   // How things stood before the fingers that are now on sliders. A second finger settles the
@@ -19,21 +20,15 @@ data Gesture {
   untouched: Snapshot? = none,
 }
 
-data Snapshot { design: Design, steps: undo.History<Design>, length_basis: Terms? }
+data Snapshot { design: Design, steps: Steps }
 
-pub const length_control = "Length"
-
-var steps = undo.History<Design>.new()
+var steps = Steps()
 var gesture: Gesture? = none
-
-// The terms before Length was first moved, for as long as it has made every step since.
-var length_basis: Terms? = none
 
 pub live design = saving.design
 
 // The design as it was before the present gesture began.
 pub live settled = @gesture?.before else @design
-pub live before_length = @length_basis else @settled.terms
 pub live drag = @gesture?.drag
 pub live can_undo = @steps.can_undo() or @design != @settled
 pub live can_redo = @steps.can_redo() and @design == @settled
@@ -65,7 +60,7 @@ pub fn begin_touch(control: Str) {
 // The browser has taken the touch for a scroll, or something has interrupted it.
 pub fn cancel_touch() {
   untouched = copy (@gesture?.untouched else return)
-  (@steps, @length_basis) = (untouched.steps, untouched.length_basis)
+  @steps = untouched.steps
   @gesture = Gesture { before: untouched.design }
   abandon_gesture()
 }
@@ -73,6 +68,13 @@ pub fn cancel_touch() {
 pub fn try_terms(next: Terms) { saving.save(Design { ..@design, terms: next }) }
 
 pub fn try_story(next: Story) { saving.save(Design { ..@design, story: next }) }
+
+// Another length can cut the waiting period or spread the weights. So each is worked out from the
+// terms before the first move, and going back restores them.
+pub fn try_length(years: Years) {
+  if edit @gesture is some(sliding) { sliding.is_of_length = true }
+  try_terms((@steps.before_length else @settled.terms).with_years(years))
+}
 
 pub fn settle(control: Str) {
   if @gesture?.control == control { return keep_gesture() }
@@ -97,7 +99,6 @@ pub fn set_design(next: Design) {
   keep_gesture()
   if next == @design { return }
   @steps.record(@design)
-  @length_basis = none
   saving.save(next)
 }
 
@@ -126,43 +127,29 @@ pub fn cancel_drag() {
 pub fn undo_step() {
   if @drag is not none { return abandon_gesture() }
   keep_gesture()
-  var restored = copy @design
-  if @steps.undo(edit restored) { return_to(restored) }
+  if @steps.undo(@design) is some(restored) { saving.save(restored) }
 }
 
 pub fn redo_step() {
   cancel_drag()
   keep_gesture()
-  var restored = copy @design
-  if @steps.redo(edit restored) { return_to(restored) }
-}
-
-fn return_to(restored: Design) {
-  @length_basis = none
-  saving.save(restored)
+  if @steps.redo(@design) is some(restored) { saving.save(restored) }
 }
 
 // Another tab has saved its own changes, which an undo here would erase.
-pub fn start_afresh() {
-  (@gesture, @length_basis) = (none, none)
-  @steps.clear()
-}
+pub fn start_afresh() { (@gesture, @steps) = (none, Steps()) }
 
-fn snapshot() -> Snapshot {
-  Snapshot { design: @settled, steps: @steps, length_basis: @length_basis }
-}
+fn snapshot() -> Snapshot { Snapshot { design: @settled, steps: @steps } }
 
 fn keep_gesture() {
-  if @design != @settled {
-    @steps.record(@settled)
-    @length_basis = if @gesture?.control == length_control { @before_length } else { none }
+  if @gesture is some(ended) and ended.before != @design {
+    @steps.record(ended.before, is_of_length: ended.is_of_length)
   }
 
   @gesture = none
 }
 
 fn abandon_gesture() {
-  has_steps = @steps.can_undo() or @steps.can_redo()
-  if has_steps { saving.save(@settled) } else { saving.retract_to(@settled) }
+  if @steps.is_empty() { saving.retract_to(@settled) } else { saving.save(@settled) }
   @gesture = none
 }

@@ -26,15 +26,13 @@ pub view Grant(current: Terms) {
       />
     </div>
     <p class="hint">"Changing the start date moves the events too."</p>
-    // This starts from the terms that were chosen, so that trying another length and coming back
-    // doesn't cut the waiting period or spread the weights.
     <Slider
-      label={designer.length_control}
+      label="Length"
       amount={current.years}
       shown={say.months(current.years * 12)}
       low={1}
       high={terms.max_years}
-      on.pick={designer.try_terms(designer.before_length.with_years(value))}
+      on.pick={designer.try_length(value)}
     />
     <Slider
       label="Waiting period (cliff)"

@@ -1,9 +1,9 @@
 // Trying another length has to cut or spread other terms, but mustn't lose them.
 import json
 import test_tabs { BrowserTab, css, open_tab }
-import ./helpers { pick, push, scroll_from, slide, year_weights }
-import ./rules/design { Design }
-import ./rules/terms { Terms }
+import ../helpers { pick, push, scroll_from, slide, year_weights }
+import ../rules/design { Design }
+import ../rules/terms { Terms }
 
 with test_tabs
 
