@@ -3,7 +3,7 @@ import widgets/shortcuts { Command }
 import widgets/toasts
 import widgets/tooltips
 import ./chart/chart { Chart }
-import ./designer
+import ./editing/editor
 import ./panel/panel { Panel }
 
 // Nothing here uses this. It has a release prove the promises with the page, and not by themselves,
@@ -25,10 +25,10 @@ view Page() {
   var listener = shortcuts.Listener()
 
   fn follow_key(key: KeyEvent) {
-    if key.key == "Escape" { designer.cancel_drag() }
+    if key.key == "Escape" { editor.cancel_drag() }
     match @listener.press(key, commands) {
-      some(:undo) => designer.undo_step()
-      some(:redo) => designer.redo_step()
+      some(:undo) => editor.undo_step()
+      some(:redo) => editor.redo_step()
       none => {}
     }
   }

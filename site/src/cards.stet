@@ -3,6 +3,7 @@ import icons { Icon }
 import ./chart/flags { icon_for }
 import ./controls { DateField, NumberField }
 import ./designer
+import ./editing/editor
 import ./rules/calendar
 import ./rules/story { Departure, Grip, Kind, Reason, Story }
 import ./words/effects
@@ -20,7 +21,7 @@ pub view AddButtons() {
       class="small"
       data-event={kind}
       disabled={not designer.story.has_room_for(kind)}
-      on.click={designer.set_story(
+      on.click={editor.set_story(
         designer.story.with_new(kind, designer.history.plan.last_installment_day())
       )}
     >
@@ -56,7 +57,7 @@ view Card(grip: Grip, current: Story) {
         class="ghost icon small"
         aria-label="Remove {title}"
         data-tip="Remove"
-        on.click={if event.click_count < 2 { designer.set_story(current.without(grip)) }}
+        on.click={if event.click_count < 2 { editor.set_story(current.without(grip)) }}
       >
         <Icon name={icons.x}/>
       </button>
@@ -69,7 +70,7 @@ view Card(grip: Grip, current: Story) {
         date={calendar.date_on(start, day)}
         first={start}
         last={calendar.date_on(start, story.max_day)}
-        on.pick={designer.try_story(current.moved(grip, calendar.day_on(start, value)))}
+        on.pick={editor.try_story(current.moved(grip, calendar.day_on(start, value)))}
       />
       if grip is :leave(i) and current.leaves.get(i) is some(leave) {
         <NumberField
@@ -78,7 +79,7 @@ view Card(grip: Grip, current: Story) {
           amount={leave.days}
           low={1}
           high={story.max_leave_days}
-          on.pick={designer.set_story(current.moved(:leave_end(i), day + value))}
+          on.pick={editor.set_story(current.moved(:leave_end(i), day + value))}
         />
       }
       if grip is :departure { <ReasonChoice current={current}/> }
@@ -102,7 +103,7 @@ view ReasonChoice(current: Story) {
     "Why"
     <select
       value={departure.reason}
-      on.change={designer.set_story(Story {
+      on.change={editor.set_story(Story {
         ..current,
         departure: Departure { ..departure, reason: value },
       })}

@@ -2,7 +2,7 @@
 // many values, so it begins and settles a gesture, and its parent answers with `try_terms` or
 // `try_story`. The others pick once, and their parents answer with `set_terms` or `set_story`.
 import time { Date }
-import ./designer
+import ./editing/editor
 import ./words/say
 
 type Finger = lifted | down | canceled
@@ -36,8 +36,8 @@ pub view Track(
 
   fn move(to: Int) {
     match @finger {
-      :lifted => designer.begin(label)
-      :down => designer.begin_touch(label)
+      :lifted => editor.begin(label)
+      :down => editor.begin_touch(label)
       :canceled => return
     }
 
@@ -47,12 +47,12 @@ pub view Track(
   fn cancel() {
     if @finger != :down { return }
     @finger = :canceled
-    designer.cancel_touch()
+    editor.cancel_touch()
   }
 
   fn lift() {
     @finger = :lifted
-    designer.settle(label)
+    editor.settle(label)
   }
 
   <input
@@ -64,7 +64,7 @@ pub view Track(
     disabled={is_disabled}
     value={amount}
     on.input={move(value)}
-    on.change={designer.settle(label)}
+    on.change={editor.settle(label)}
     on.touchstart={@finger = :down}
     on.pointercancel={cancel()}
     on.touchend={lift()}
@@ -158,14 +158,14 @@ pub view DateField(
 
   fn enter() {
     @is_refused = false
-    entered = @allowed else return designer.revert(name else label)
-    designer.begin(name else label)
+    entered = @allowed else return editor.revert(name else label)
+    editor.begin(name else label)
     on.pick(entered)
-    if not @is_typing { designer.settle(name else label) }
+    if not @is_typing { editor.settle(name else label) }
   }
 
   fn finish() {
-    designer.settle(name else label)
+    editor.settle(name else label)
     (@typed, @is_typing, @is_refused) = (date, false, @allowed is none)
   }
 

@@ -2,11 +2,12 @@
 import icons { Icon }
 import widgets/menus { Menu, MenuItem }
 import ./designer
+import ./editing/editor
 import ./rules/examples { Tale, Template }
 
-fn use_template(template: Template) { designer.set_terms(template.applied_to(designer.terms)) }
+fn use_template(template: Template) { editor.set_terms(template.applied_to(designer.terms)) }
 
-fn use_tale(tale: Tale) { designer.set_story(tale.story_for(designer.history.plan)) }
+fn use_tale(tale: Tale) { editor.set_story(tale.story_for(designer.history.plan)) }
 
 pub view TemplateMenu() {
   <Menu class="ghost">

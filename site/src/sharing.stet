@@ -4,6 +4,7 @@ import router
 import widgets/dialog
 import widgets/toasts
 import ./designer
+import ./editing/editor
 import ./editing/saving
 import ./rules/design
 
@@ -49,7 +50,7 @@ action open_link(code: Text) {
 
   if shared == designer.design { return }
   if saving.has_own_work and not await is_replacement_wanted() { return }
-  designer.set_design(shared)
+  editor.set_design(shared)
 }
 
 fn is_replacement_wanted() -> Bool {

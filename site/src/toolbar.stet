@@ -1,6 +1,6 @@
 // The buttons that act on the whole design.
 import icons { Icon }
-import ./designer
+import ./editing/editor
 import ./examples { TaleMenu, TemplateMenu }
 import ./sharing
 
@@ -12,8 +12,8 @@ pub view Toolbar() {
       class="ghost icon"
       aria-label="Undo"
       data-tip="Undo"
-      disabled={not designer.can_undo}
-      on.click={designer.undo_step()}
+      disabled={not editor.can_undo}
+      on.click={editor.undo_step()}
     >
       <Icon name={icons.undo_2}/>
     </button>
@@ -21,8 +21,8 @@ pub view Toolbar() {
       class="ghost icon"
       aria-label="Redo"
       data-tip="Redo"
-      disabled={not designer.can_redo}
-      on.click={designer.redo_step()}
+      disabled={not editor.can_redo}
+      on.click={editor.redo_step()}
     >
       <Icon name={icons.redo_2}/>
     </button>

@@ -1,6 +1,7 @@
 // The staircase, with the totals above it and the life events below.
 import ../cards { AddButtons, Cards }
 import ../designer
+import ../editing/editor
 import ./flags { Flags, headroom_rem }
 import ./readout { Cursor, Readout }
 import ./staircase { Legend, Staircase }
@@ -14,7 +15,7 @@ pub view Chart() {
     <Readout
       frame={frame}
       history={history}
-      cursor={if designer.drag is none { @cursor } else { none }}
+      cursor={if editor.drag is none { @cursor } else { none }}
     />
     <div
       class="timeline"

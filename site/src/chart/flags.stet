@@ -2,6 +2,7 @@
 import icons { Drawing, Icon }
 import page
 import ../designer
+import ../editing/editor
 import ../rules/history { History }
 import ../rules/story { Grip, Story }
 import ../words/events
@@ -64,7 +65,7 @@ view Handle(frame: Frame, grip: Grip, day: Int, label: Str, children: view(), ..
   fn grab(press: PointerEvent) {
     if press.button != 0 { return }
     plot = page.rect(".plot") else return
-    designer.grab(Drag {
+    editor.grab(Drag {
       grip,
       pointer: press.id,
       frame,
@@ -77,13 +78,13 @@ view Handle(frame: Frame, grip: Grip, day: Int, label: Str, children: view(), ..
   fn follow_key(key: KeyEvent) {
     moved = frame.day_after_key(day, key.key, key.shift) else return
     key.prevent_default()
-    designer.begin(label)
-    designer.try_story(designer.story.moved(grip, moved))
+    editor.begin(label)
+    editor.try_story(designer.story.moved(grip, moved))
   }
 
   <div
     class="handle"
-    class.held={designer.drag?.grip == grip}
+    class.held={editor.drag?.grip == grip}
     data-event={grip.kind()}
     style.left="{frame.x(day)}%"
     role="slider"
@@ -94,13 +95,13 @@ view Handle(frame: Frame, grip: Grip, day: Int, label: Str, children: view(), ..
     aria-valuenow={day}
     aria-valuetext={say.date_on(frame.start, day)}
     on.pointerdown={grab(event)}
-    on.pointermove={designer.drag_to(event.id, event.client_x)}
-    on.pointerup={designer.drop(event.id)}
-    on.lostpointercapture={designer.drop(event.id)}
-    on.pointercancel={if designer.drag?.pointer == event.id { designer.cancel_drag() }}
+    on.pointermove={editor.drag_to(event.id, event.client_x)}
+    on.pointerup={editor.drop(event.id)}
+    on.lostpointercapture={editor.drop(event.id)}
+    on.pointercancel={if editor.drag?.pointer == event.id { editor.cancel_drag() }}
     on.keydown={follow_key(event)}
-    on.keyup={designer.settle(label)}
-    on.blur={designer.settle(label)}
+    on.keyup={editor.settle(label)}
+    on.blur={editor.settle(label)}
     ...
   >
     children()

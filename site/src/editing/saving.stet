@@ -2,7 +2,7 @@
 import storage
 import time
 import widgets/toasts
-import ../designer
+import ./editor
 import ../rules/design { Design, sample }
 
 const storage_key = "design"
@@ -34,7 +34,7 @@ pub fn retract_to(opening: Design) {
 
 fn follow_other_tab() {
   @unread = none
-  designer.start_afresh()
+  editor.start_afresh()
 }
 
 task report_unreadable {

@@ -1,6 +1,7 @@
 // The controls for what leave and a sale do to a grant.
 import ../controls { Choice, Slider }
 import ../designer
+import ../editing/editor
 import ../rules/terms { LeavePolicy, PauseStart, Terms }
 import ../words/say
 import ../words/summary
@@ -23,7 +24,7 @@ pub view DuringLeave(current: Terms) {
       label="Vesting"
       options={LeavePolicy.all}
       chosen={current.leave}
-      on.pick={designer.set_terms(Terms { ..current, leave: value })}
+      on.pick={editor.set_terms(Terms { ..current, leave: value })}
     >
       view name(policy) { {leave_label(policy)} }
     </Choice>
@@ -33,7 +34,7 @@ pub view DuringLeave(current: Terms) {
         amount={current.grace_days}
         shown={if current.grace_days == 0 { "None" } else { say.days(current.grace_days) }}
         high={terms.max_grace_days}
-        on.pick={designer.try_terms(Terms { ..current, grace_days: value })}
+        on.pick={editor.try_terms(Terms { ..current, grace_days: value })}
       />
     }
     if current.has_days_allowed() {
@@ -41,7 +42,7 @@ pub view DuringLeave(current: Terms) {
         label="A longer absence pauses"
         options={PauseStart.all}
         chosen={current.pause_start}
-        on.pick={designer.set_terms(Terms { ..current, pause_start: value })}
+        on.pick={editor.set_terms(Terms { ..current, pause_start: value })}
       >
         view name(start) { {pause_label(start)} }
       </Choice>
@@ -65,14 +66,14 @@ pub view OnSale(current: Terms) {
       amount={current.sale_percent}
       shown={release_label(current.sale_percent)}
       high={100}
-      on.pick={designer.try_terms(Terms { ..current, sale_percent: value })}
+      on.pick={editor.try_terms(Terms { ..current, sale_percent: value })}
     />
     <Slider
       label="If then let go (double trigger)"
       amount={current.let_go_percent}
       shown={release_label(current.let_go_percent)}
       high={100}
-      on.pick={designer.try_terms(Terms { ..current, let_go_percent: value })}
+      on.pick={editor.try_terms(Terms { ..current, let_go_percent: value })}
     />
     if current.let_go_percent > 0 {
       <Slider
@@ -81,7 +82,7 @@ pub view OnSale(current: Terms) {
         shown={say.months(current.window_months)}
         low={1}
         high={terms.max_window_months}
-        on.pick={designer.try_terms(Terms { ..current, window_months: value })}
+        on.pick={editor.try_terms(Terms { ..current, window_months: value })}
       />
     }
     <p class="hint">{summary.in_a_sale(current)}</p>

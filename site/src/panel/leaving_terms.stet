@@ -1,6 +1,7 @@
 // The controls for what each kind of leaver keeps.
 import ../controls { Slider }
 import ../designer
+import ../editing/editor
 import ../rules/story { Reason }
 import ../rules/terms { LeavingTerm, Terms }
 import ../words/events
@@ -49,7 +50,7 @@ view TermFor(reason: Reason, current: Terms) {
       <select
         aria-label="{label} term"
         value={offer_for(term)}
-        on.change={designer.set_terms(current.with_leaving_term(reason, value.term))}
+        on.change={editor.set_terms(current.with_leaving_term(reason, value.term))}
       >
         for offer in Offer.all {
           <option value={offer.name}>{events.term_name(offer.term)}</option>
@@ -63,7 +64,7 @@ view TermFor(reason: Reason, current: Terms) {
         shown={say.counted(extra, "month")}
         low={1}
         high={terms.max_extra_months}
-        on.pick={designer.try_terms(current.with_leaving_term(reason, :extra_months(value)))}
+        on.pick={editor.try_terms(current.with_leaving_term(reason, :extra_months(value)))}
       />
     }
     <p class="hint">{summary.leaving_rule([reason], term)}</p>

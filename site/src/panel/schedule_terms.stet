@@ -1,6 +1,6 @@
 // The controls for the size of a grant and the shape of its schedule.
 import ../controls { Choice, DateField, NumberField, Slider }
-import ../designer
+import ../editing/editor
 import ../rules/rounding { Rounding }
 import ../rules/terms { Frequency, Terms }
 import ../words/say
@@ -15,14 +15,14 @@ pub view Grant(current: Terms) {
         amount={current.shares}
         low={1}
         high={terms.max_shares}
-        on.pick={designer.set_terms(Terms { ..current, shares: value })}
+        on.pick={editor.set_terms(Terms { ..current, shares: value })}
       />
       <DateField
         label="Start date"
         date={current.start}
         first={terms.first_start}
         last={terms.last_start}
-        on.pick={designer.try_terms(Terms { ..current, start: value })}
+        on.pick={editor.try_terms(Terms { ..current, start: value })}
       />
     </div>
     <p class="hint">"Changing the start date moves the events too."</p>
@@ -32,14 +32,14 @@ pub view Grant(current: Terms) {
       shown={say.months(current.years * 12)}
       low={1}
       high={terms.max_years}
-      on.pick={designer.try_length(value)}
+      on.pick={editor.try_length(value)}
     />
     <Slider
       label="Waiting period (cliff)"
       amount={current.cliff_months}
       shown={if current.cliff_months == 0 { "None" } else { say.months(current.cliff_months) }}
       high={current.years * 12}
-      on.pick={designer.try_terms(Terms { ..current, cliff_months: value })}
+      on.pick={editor.try_terms(Terms { ..current, cliff_months: value })}
     />
   </section>
 }
@@ -66,7 +66,7 @@ pub view Pace(current: Terms) {
       label="One every"
       options={Frequency.all}
       chosen={current.frequency}
-      on.pick={designer.set_terms(Terms { ..current, frequency: value })}
+      on.pick={editor.set_terms(Terms { ..current, frequency: value })}
     >
       view name(frequency) { {frequency_label(frequency)} }
     </Choice>
@@ -75,7 +75,7 @@ pub view Pace(current: Terms) {
       "Rounding"
       <select
         value={current.rounding}
-        on.change={designer.set_terms(Terms { ..current, rounding: value })}
+        on.change={editor.set_terms(Terms { ..current, rounding: value })}
       >
         for rounding in Rounding.all {
           <option value={rounding.name}>{rounding_label(rounding)}</option>

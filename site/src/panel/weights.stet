@@ -1,6 +1,7 @@
 // The controls for how much of the grant each year earns.
 import ../controls { Choice, Track }
 import ../designer
+import ../editing/editor
 import ../rules/terms { Terms }
 import ../rules/weighting { Percent, Weighting }
 import ../words/say
@@ -22,7 +23,7 @@ pub view Weights(current: Terms) {
     label="Yearly weighting"
     options={@options}
     chosen={copy current.weighting}
-    on.pick={designer.set_terms(Terms { ..current, weighting: value })}
+    on.pick={editor.set_terms(Terms { ..current, weighting: value })}
   >
     view name(option) { {label_of(option)} }
   </Choice>
@@ -54,7 +55,7 @@ view YearRow(year: Size, percent: Percent, exact: Str, shares: Int, is_fixed: Bo
       shown="{exact}, {say.shares(shares)}"
       high={100}
       is_disabled={is_fixed}
-      on.pick={designer.try_terms(designer.settled.terms.with_percent(year, value))}
+      on.pick={editor.try_terms(editor.settled.terms.with_percent(year, value))}
     />
     <b>{exact}</b>
     <small>{shares.with_commas()}</small>

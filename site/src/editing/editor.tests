@@ -1,5 +1,5 @@
 import test_tabs { BrowserTab, css, open_tab }
-import ./helpers { push, readout, sample_outcome, slide, summary }
+import ../helpers { push, readout, sample_outcome, slide, summary }
 
 with test_tabs
 

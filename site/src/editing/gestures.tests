@@ -1,6 +1,6 @@
 // A browser doesn't always say that a gesture has ended, so these tests leave each kind unfinished.
 import test_tabs { BrowserTab, css, open_tab }
-import ./helpers { enter, push, summary }
+import ../helpers { enter, push, summary }
 
 with test_tabs
 

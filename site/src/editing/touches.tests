@@ -1,6 +1,6 @@
 // A browser moves a slider as soon as a finger lands on it, before it knows what the touch is for.
 import test_tabs { BrowserTab, css, open_tab }
-import ./helpers {
+import ../helpers {
   choose_term, open_on_phone, push, readout, sample_outcome, scroll_from, summary, year_weights,
 }
 
