@@ -6,13 +6,24 @@ import ./designer
 import ./words/rows { Row, rows, to_csv }
 import ./words/say
 
+// These widths are in pixels, and are for paper. schedule.css fits the columns to a screen.
+const table_width = 800
+const date_width = 112
+const least_number_width = 96
+const digit_width = 8
+const cell_padding = 24
+
+// In a narrow row, words up to this long stay on one line, as "Installment, moved from Jan 31,
+// 2029" does. schedule.css wraps and shrinks longer ones.
+const max_short_letters = 40
+
 // The totals are running ones, so the rows can't be sorted out of the order of their dates.
 fn columns_for(granted: Int) -> List<data_table.Column> {
-  // These widths are for paper. schedule.css fits the columns to a screen.
-  width = max(24 + 8 * granted.with_commas().size, 96)
-  rest = 688 - 4 * width
+  // The four numbers each have room for the whole grant, and the words get the rest.
+  width = max(cell_padding + digit_width * granted.with_commas().size, least_number_width)
+  rest = table_width - date_width - 4 * width
   [
-    data_table.column("date", "Date", sortable: false, width: 112),
+    data_table.column("date", "Date", sortable: false, width: date_width),
     data_table.column("what", "What happens", sortable: false, width: rest, cell_class: "wrap"),
     data_table.column("shares", "That day", sortable: false, width: width, cell_class: "card-top"),
     data_table.column("vested", "Vested", sortable: false, width: width, cell_class: "total"),
@@ -38,6 +49,8 @@ pub view Schedule() {
         "Download CSV"
       </button>
     </header>
+    // With `in-pane`, the rows become cards whenever the table is narrow, as on an upright tablet,
+    // and not only on a phone's screen.
     <data_table.Table
       table={@table}
       label="Dated schedule"
@@ -54,7 +67,7 @@ view Cell(row: Row, field: Str) {
     "date" => "{say.date(row.date)}"
     "what" => <span
       class="what"
-      class.long={row.what.size > 40}
+      class.long={row.what.size > max_short_letters}
       style.--letters={row.what.size}
       data-event={row.kind}
     >
