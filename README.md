@@ -1,269 +1,245 @@
 # Share Grant Designer
 
-A web page for designing how an employee's share grant vests. Choose the terms, and the staircase of
-earned shares redraws. Drag leave, a company sale or a departure along it to see how the terms
-interact. The page writes a plain summary and a dated schedule, and gives no tax or legal advice.
+Employees usually earn a grant of shares in installments, which is called vesting. This web page is
+for the plan administrator who chooses a grant's terms. It draws the vested shares as a staircase, and
+shows what leave, a sale of the company or a departure would do to them. You take away a dated
+schedule and a plain summary. It gives no tax or legal advice.
 
-It's written in Stet, whose pages are experimental, and it has only been tried in Chromium.
+## Run it
 
-    stet run --watch    # serves it at http://127.0.0.1:8080, and needs Node 22.15 or later
-    stet test           # runs the tests
-    stet prove          # proves the claims
-    stet release        # writes the site to site/dist
+You need Stet, and Node 22.15 or later. Run this command, and open http://127.0.0.1:8080.
 
-A release also runs the proofs and the tests, so it needs Chromium, and the first takes some minutes.
-Serve site/dist at the top of its site, and not in a folder.
+    stet run --watch
 
-## Using it
+The page has no server, and saves your design in your browser. Stet's pages are experimental, and this
+one has only been tried in Chromium.
 
-- **Terms** are on three tabs. *Common terms* has six sets to start from.
-- **Events** are the flags. Drag one, type its date on its card, or move it with the arrow keys: a
-  day at a time, or a month with Shift. Escape cancels a drag. *Sample stories* tries the edge cases.
-- **Add leave** puts the new leave after the others, without touching them. If they run to the end
-  of the 20 years, it takes the latest gap that it fits in.
-- **Point at the staircase** to read the totals on any day. Its axis gives percentages and shares,
-  with a ≈ where a line falls between two whole shares.
-- **Take it away** as a copied summary, a CSV file, a printout or a link.
+## Design a grant
 
-On a phone, a row of the schedule takes two or three lines. Long words are set smaller to fit, down to
-a size that can still be read, so a day with three or more things on it can run to another line. An
-upright tablet has the same rows, and the schedule becomes a table from about 860 pixels. From 640 up,
-it never scrolls sideways or cuts a number short, and an installment takes three lines at most, unless
-it shares its day with an event.
+The first screen has a sample that starts in the current year. This example sets its own dates, so it
+gives the same figures in any year. It finds out what someone keeps if they retire partway through.
 
-There's no server. Each change is saved in the browser as it's shown, and a link carries the design
-after the `#`. A whole drag, slide or typed date is one step to undo. While a date's field is blank or
-out of range, the design keeps the date that it had.
+1. **Choose the terms.** Under *Common terms*, choose *Classic*, which vests monthly for four years
+   after a one-year wait. Set *Shares* to 4,800, and *Start date* to January 1, 2027.
+2. **Clear the sample's events.** Under *Sample stories*, choose *Stays to the end*. The staircase
+   climbs to 1,200 shares on January 1, 2028, and then by 100 a month. Point at it to read any day's
+   totals.
+3. **Try an event.** Click *Add departure*. On its card, set *Why* to *Retires*, and *Last day of work*
+   to July 16, 2028. You can also drag its flag. The card says "The employee keeps 1,800 shares and
+   forfeits 3,000."
+4. **Change a term.** On the *Leaving* tab, give *Retires* the term *Pro rata*. The employee now keeps
+   1,848 shares, because they served 15 of July's 31 days.
+5. **Take away the schedule.** Click *Download CSV*. The file ends with these rows, which give the
+   date, what happens, the shares that vest that day, and the vested, unvested and forfeited totals.
 
-If the saved design can't be read, the page shows the sample and says so, until the message is
-dismissed or the design is changed. Each visit says so again until there's been a change. The old text
-then stays in the browser's storage, under `design.unread`.
+       2028-07-01,Installment,100,1800,3000,0
+       2028-07-16,"Retires, releasing 48",48,1848,0,2952
 
-A touch on a slider that turns into a scroll, or is interrupted, is put back and leaves no step to
-undo. The exception is when another change has been finished, or typed, while that finger was down.
-
-A shorter length can cut the waiting period, and any other length spreads custom weights. While only
-*Length* is changed, each length is worked out from the terms before its first move, so going back
-restores them. Any other change, even to an event or in another tab, starts afresh from what's shown,
-and so do Undo, Redo and a reload. A gesture that's put back, or changes nothing, doesn't.
+You can also print the page, copy the summary, or copy a link that opens the same design.
 
 ## How shares are counted
 
 Real plans differ on these points, and this page makes one choice for each.
 
-- Each installment is dated from the start of the grant. A grant from January 31 vests on
-  February 28, and then on March 31.
-- Installments that fall in the waiting period vest together on its last day.
-- An installment that comes to no shares isn't listed or counted, so a small grant's may be further
-  apart than the chosen frequency. The summary then says how far.
-- Spare shares all go in one installment, so they can outweigh the yearly weights. 100 shares
-  weighted 10%, 20%, 30% and 40%, monthly and with the spare ones first, come to 28, 12, 24 and 36.
-  When any are left over, the summary says how many, lists what each year of a longer grant earns,
-  and calls the percentages weights.
-- A pause moves each later installment day for day from its own date, so those dates may no longer
-  share a day of the month. The schedule says where each one moved from.
-- Leaves that overlap or touch are one absence, with one allowance of days. Each of their cards
-  describes the whole absence.
-- Installments that are held during leave count as unvested, so leaving before the return forfeits
-  them under Forfeit, apart from any early release. The summary says so under *During leave*.
-- A sale or protection releases a percentage of what's unvested that day, rounded down. It comes
-  off the end of the schedule, so the next installments keep their size.
-- Shares that leave has put off are unvested too, so leave can swell a sale's release, and someone
-  who leaves soon afterward can keep more than if they'd taken none. When a sale releases shares, its
-  card and the summary say how many of the unvested ones leave had put off, if any.
-- Protection after a sale includes its last day, runs on through leave, and covers only Let go.
+### Installments
+
+- Installments follow the chosen frequency and yearly weights, and a year with no weight earns nothing.
+- Those that fall in the waiting period vest together on its last day.
+- The running total is rounded down, to the nearest share or up, as you choose. Or each installment is
+  rounded down, and the spare shares all go in the first or the last that has any weight.
+- Spare shares can outweigh the weights. 100 shares weighted 10%, 20%, 30% and 40%, monthly and with
+  the spare ones first, come to 28, 12, 24 and 36.
 - On a single day, an installment comes first, then a sale, and then a departure.
-- Events are kept as days since the start, so they move with the start date. A sentence under
-  *Start date* says so.
 
-### Days allowed
+### Leave
 
-When leave pauses the clock, an absence that's no longer than the days allowed pauses nothing. If any
-days are allowed, there's a choice of how a longer one pauses.
+Leaves that overlap or touch are one absence. During an absence, vesting does one of three things.
 
-- **After those days** pauses only the days beyond them. The common terms, the first screen, and links
-  and saved designs from before there was a choice have this.
-- **From its first day** pauses every day of it, up to the last day of work. Each leave is measured at
-  its full length, even if the employee departs during it. One that starts after the last day of work
-  isn't counted. The choice is remembered while it isn't offered.
+- Under *Carries on*, installments vest as usual.
+- Under *Catches up later*, they're held until the first day back, and count as unvested meanwhile.
+- Under *Pauses*, each paused day moves each later installment by a day from its own date, so those
+  dates may no longer share a day of the month.
 
-It can take a later leave to make an absence too long. All its days are still paused, but that leave
-takes nothing back. Installments that vested before it began keep their dates, and the time served
-stays where it had got to until it has been served again. The remaining installments move by the
-whole absence. With 30 days allowed, and 20 days of leave from March 20 and 20 more from April 9, the
-April 1 installment stays, and May 1's moves to June 10. The cards say when this has happened.
+Only an absence that's longer than the days allowed is paused. *After those days* pauses the days
+beyond them. *From its first day* pauses all of it, up to the last day of work. It measures each leave
+at its full length, even if the employee departs during it, but ignores one that starts after they left.
 
-These must always hold:
+Under *From its first day*, it can take a later leave to make an absence too long. Installments that
+vested before that leave keep their dates, and the rest move by the whole absence. The time served
+stays where it had got to until it has been served again. With 30 days allowed, and 20 days of leave
+from March 20 and 20 more from April 9, the April 1 installment stays, and May 1's moves to June 10.
 
-- An absence that's no longer than the days allowed never moves a date.
-- A later leave never undoes what was earned before it began, whether vested shares or time served.
-- The choice changes no count when no days are allowed, or when leave doesn't pause the clock.
+### A sale
+
+- A sale releases its percentage of what's unvested that day, rounded down.
+- Protection, or the double trigger, does the same for someone who is let go, and for nobody else. It
+  runs from the day of the sale through the last day of its months, even during leave.
+- Both releases come off the end of the schedule, so the next installments keep their size.
+- Shares that leave has put off are unvested too. So leave can swell a sale's release, and someone who
+  leaves soon afterward can keep more than if they'd taken none.
 
 ### Leaving
 
-Resigns and Dismissed for cause always forfeit what's unvested. Let go, Retires, and Death or
-disability each have one of these terms.
+Resigns and Dismissed for cause always have the term Forfeit. Let go, Retires, and Death or disability
+can each have any of these.
 
-- **Forfeit** releases nothing.
-- **Pro rata** waives the waiting period. It owes each completed period's installment, and the next
-  one's times the days served in that period over all its days, rounded down. Periods follow the
-  frequency from the start, even those that earn nothing.
+- **Forfeit** releases nothing, not even installments that are being held.
+- **Pro rata** waives the waiting period. It owes each completed period's installment, and a part of
+  the next in proportion to the days served, rounded down. Periods follow the frequency from the start,
+  even those that earn nothing.
 - **Extra months** adds 1 to 24 to the whole months served, and owes what the plan vests in that many,
-  so the waiting period still applies. A month is served on the start's day of the month, or a shorter
-  month's last day. Each time this term is chosen, it starts at 12.
+  so the waiting period still applies. A month is served on the start's day of the month, or on a
+  shorter month's last day.
 - **Everything** owes the whole grant.
-- **Keep vesting** forfeits nothing, and installments go on. Any absence ends with the last day of
-  work, without a row, and held shares vest the next day. Later leave does nothing and has no rows,
-  though it's still drawn. A later sale releases its percentage, and protects nobody. If it releases
-  any shares, the departure's card and the summary say how many, and when.
+- **Keep vesting** lets the installments go on. Any absence ends with the last day of work, held shares
+  vest the next day, and later leave does nothing. A later sale releases its percentage, and protects
+  nobody.
 
-Paused days aren't served, but other days of leave are, and the time served never falls. On the last
-day of work, after any installment and sale, the term releases what's owed less the installments that
-have vested, up to what's unvested. A sale's release isn't deducted. Except under Keep vesting, the
-rest is then forfeited.
-
+Paused days aren't served, but other days of leave are. On the last day of work, the term releases what
+it owes less the installments that have vested, up to what's unvested. A sale's release isn't deducted.
 Someone who is let go while protected gets the larger of the two releases, and a tie is put down to
-protection. Under Keep vesting, protection's release comes off the end, and the rest goes on vesting.
+protection. Except under Keep vesting, the rest is forfeited that day, and nothing changes after it.
 
-*Executive* gives Let go 12 extra months, Retires Pro rata, and Death or disability Everything. The
-other common terms, the first screen, and links and saved designs from before there were such terms
-have Forfeit throughout.
+## Rules that must always hold
 
-These must always hold:
-
-- Leaving later for the same reason never ends with fewer shares, unless protection has run out.
-- No term gives fewer vested shares than Forfeit on any day, or changes any day before the departure.
-- What a card says was released agrees with the schedule, also when events share a day.
-- Old links and saved designs have the same schedule as before.
-
-### Limits
-
-A grant has up to a billion shares, lasts 1 to 10 whole years, and starts between 1970 and 2199. A
-story has up to four leaves of up to 730 days, one sale and one departure, all starting within 20
-years. A link has no checksum: one that's cut short is refused, but one with a changed character can
-open as another design.
+1. On every day, the vested, unvested and forfeited shares are whole numbers that add up to the grant,
+   and none is negative.
+2. Vested shares are never taken back, and the time served never falls. Adding, moving or removing
+   events that begin after a day doesn't change that day's totals. Making a leave longer isn't a later
+   event, so under *From its first day* it can put off installments that fall earlier in that leave.
+3. A short month shifts nothing. Each installment is planned for the start's day of the month, or for
+   the last day of a shorter month, so a grant from January 31 vests on February 28 and then March 31.
+   Shares vest only on such dates, put off by the days paused, apart from an early release and the day
+   after a hold ends.
+4. Someone who stays, or keeps vesting, ends with the whole grant, whatever leave or sale there is.
+5. Nothing vests ahead of the plan, or before the waiting period ends, until there's a sale or a
+   departure under Pro rata, Extra months or Everything.
+6. For someone still employed, leave never makes an installment later by more than the days taken off.
+7. When leave pauses the clock, an absence that's no longer than the days allowed changes no total on
+   any day, whatever other leave there is.
+8. The choice of where a pause starts changes no total when no days are allowed, or when leave doesn't
+   pause the clock.
+9. A sale never leaves the employee with fewer vested shares, on any day, than no sale would.
+10. Leaving never loses a share that staying would have vested by the last day of work.
+11. Leaving later for the same reason never ends with fewer shares, unless protection runs out between
+    the two days.
+12. No term gives fewer vested shares than Forfeit on any day, or changes a total before the departure.
+13. Under any term but Forfeit, a leaver never loses an installment that was being held during leave.
+14. What a card says was released agrees with the schedule, even when events share a day.
+15. An old link or saved design keeps its schedule. If it was made before these choices existed, it
+    opens with Forfeit for every reason, and with *After those days*.
 
 ## What's proved
 
-These hold for all terms and all stories. Most are in
-[promises.stet](site/src/rules/promises.stet). Those about amounts hold the code to
-[rulebook.stet](site/src/rules/rulebook.stet), which restates
-[How shares are counted](#how-shares-are-counted) as definitions. A proof can't tell whether those are
-the rules that a real plan has.
+These hold for all terms and all stories. Most of the claims are in
+[promises.stet](site/src/rules/promises.stet).
 
-**The brief's three promises**
+- Rules 1 to 13 are proved. Rules 8 and 12 compare different terms, and assume that the installments
+  planned before any event are the same under both, which is only tested.
+- Each day's totals, the days paused, and what a sale, protection or a term releases all follow
+  [How shares are counted](#how-shares-are-counted), as [rulebook.stet](site/src/rules/rulebook.stet)
+  restates it. The installments follow the chosen weights and rounding. A proof can't tell whether those
+  are the rules that a real plan has.
+- The schedule has just the rows that [The fine points](#the-fine-points) lists, in order. Each has its
+  own date's totals and the shares that vested that day.
+- The counts of spare shares, and of shares that leave had put off at a sale, are exact. What the
+  departure's card lists for each reason is what the whole story would end with for that reason.
+- Working out the history, the rows, the CSV, the summary, the cards, and the staircase's extent and
+  path always ends, without a panic. Nothing in rules/ or words/ can panic, even on a damaged link, so
+  long as the page passes each function the values that it requires. That is only checked as it runs.
 
-- **The shares add up.** On every day, the vested, unvested and forfeited shares are whole numbers,
-  none is negative, and they total the grant.
-- **Vested shares are never taken back.** Their number never falls from one day to a later one.
-  Adding, moving or removing events that begin after a day doesn't change that day's totals. Making a
-  leave longer isn't a later event: under From its first day, it can put off installments that fall
-  earlier in that leave.
-- **A short month shifts nothing.** Each installment is planned for the start's day of the month, or
-  for the last day of a month that's too short to have it. Shares really vest only on such dates,
-  put off by the days paused, apart from an early release and the day after a hold ends.
-
-**What the employee gets, and when**
-
-- **Installments follow the chosen weights and rounding.** The running total is rounded down, to the
-  nearest share or up, as chosen. Or each installment is rounded down, and the spare shares go in
-  the first or the last that has any weight. A year with no weight earns nothing.
-- **The count of spare shares** is exactly the extra that this first or last installment gets.
-- **Days are paused** only when leave pauses the clock, and only in an absence that's longer than the
-  days allowed. After those days pauses the days beyond them, and From its first day pauses them all.
-- **Each paused day puts off later installments by a day.** Under From its first day, an absence is only
-  too long once the leave that makes it so has begun. Until then, installments still vest and time is
-  still served, and neither is taken back. Installments after the absence move by all of it.
-- **Installments vest when they're due.** On every day before a departure, what has vested is exactly
-  the installments so far, put off by any pause or hold, and what a sale released, up to the whole
-  grant. Nothing is forfeited.
-- **A sale releases** its percentage of the shares that are unvested that day, rounded down.
-- **The count of shares that leave had put off** at a sale is the installments planned by the end of
-  that day, less those that had vested. It's never more than was unvested, and is zero with no leave.
-- **Protection offers** its percentage of the unvested shares, rounded down, to someone who is let go
-  from the day of a sale through the last day of protection, and to nobody else.
-- **Each reason's term offers** [what it owes](#leaving) less the installments that have vested, up to
-  what's unvested. The leaver gets this or protection's offer, whichever is larger, and a tie is put
-  down to protection.
-- **A departure forfeits all the rest** on its own day, and no total changes after it. Under Keep
-  vesting it forfeits nothing, and installments and a later sale go on, with no more leave.
-- **The shares that the departure's card lists for each reason** are what the whole story would end
-  with for that reason.
-
-**What can't happen**
-
-- Someone who stays, or keeps vesting, never ends with less than the whole grant, whatever leave or
-  sale there is.
-- Nothing vests ahead of the plan, or before the waiting period ends, until there's a sale or a
-  departure under Pro rata, Extra months or Everything.
-- Leave never makes an installment later by more than the days taken off, for someone still employed.
-- When leave pauses the clock, an absence that's no longer than the days allowed never changes a total
-  on any day, whatever other leave there is.
-- The choice of where a pause starts never changes a total when no days are allowed, or when leave
-  doesn't pause the clock.
-- A sale never leaves the employee with fewer vested shares, on any day, than no sale would.
-- Leaving never loses a share that staying would have vested by the last day of work.
-- Leaving later for the same reason never ends with fewer shares, unless protection runs out between
-  the two days.
-- No term gives fewer vested shares than Forfeit on any day, or changes a total before the departure.
-- Under any term but Forfeit, a leaver never loses an installment that was being held during leave.
-  Under Forfeit they can, since it hasn't vested.
-
-Two of these compare different terms: the choice of where a pause starts, and a term against Forfeit.
-Both assume that the installments planned before any event are the same either way, which is only
-tested.
-
-**The schedule and the calculations**
-
-- **The schedule has a row** for the start, each day on which a total changes, the sale, the departure,
-  and each absence's first day and first day back, up to the day when nothing is left unvested. Leave
-  after the last day of work has none. The rows are in order, and each has its own date's totals and
-  the shares that vested that day. Their words, such as "moved from", are only tested.
-- **The calculations finish.** Working out the history, the rows, the CSV, the summary with each
-  event's card, and the staircase's extent and path always ends, without a panic.
-- **Nothing in rules/ or words/ can panic,** even on a damaged link, so long as the page passes each
-  function the values that it requires. That the page does is only checked as it runs.
-
-The proofs take Stet's libraries, such as its calendar, as given, and assume that there's enough
-memory. They take the months in each frequency from the code's own table, which is only tested. They
-don't cover how the page shows any of this.
+The proofs take Stet's libraries, such as its calendar, as given, and assume that there's enough memory.
 
 ## What's only tested
 
-- **The words.** On generated designs, the figures on the cards and in the summary are compared with
-  the downloaded schedule or with the terms, and each row's description with the story. Most of
-  those designs have events that fall on the same days, or short leaves that run into each other. That
-  includes when spare shares, and shares that leave put off, are mentioned, the days that a leave is
-  said to pause, the periods, days and months that a leaver is said to have served, when a sale is said
-  to release nothing, and what a later one releases under Keep vesting. The wording is checked on
-  examples.
-- **The CSV and the staircase's steps** are compared with the rows, on generated designs too.
-- **Old links and saved designs.** One from before the terms for leaving opens with Forfeit throughout,
-  and one from before the choice of pause with After those days. Each has the schedule that it had.
-- **Editing a design:** moving, adding and removing events, the common terms and sample stories, and
-  that custom weights keep their shape when the length changes. So is that a link reads back the same.
-- **All that the page shows and does:** the drawing and its shaded periods, the table, dragging, undo,
-  saving and links, and that no view or handler panics. Page tests read these back. They also leave
-  each kind of gesture unfinished, to see that it's saved and that the next one doesn't disturb it.
-  They scroll from every slider and interrupt it, move *Length* after each kind of other change, and
-  open saved text that can't be read. Touches are Chromium's simulated ones, and not a real phone's.
-  The schedule's fit is measured at 50 widths from 640 pixels up, with up to a billion shares.
+- Rules 14 and 15 are only tested, and so is the table of the months in each frequency.
+- The words are tested on examples. On generated designs, most with events that meet, the figures on the
+  cards and in the summary are compared with the downloaded schedule or the terms. Each row's words are
+  compared with the story, and the CSV and the staircase's steps with the rows.
+- Tests cover all that the page shows and does, including editing, undo, saving, links and layout, and
+  that no view or handler panics. Their touches are Chromium's simulated ones, and not a real phone's.
 
-Only a release holds the code to its `must not panic` lines, so `stet test --scripts` releases a
-fresh copy of the project, and opens that site in Chromium.
+The totals are also checked against answers worked out by hand, and day by day against a separate plain
+model, in case the code and the rulebook share a mistake.
 
-The totals are also checked against answers worked out by hand, and day by day against a separate
-plain model. That guards against a mistake that the code and the rulebook share.
+## Limits
 
-## The code
+A grant has up to a billion shares, lasts 1 to 10 whole years, and starts between 1970 and 2199. A story
+has up to four leaves of up to 730 days, one sale and one departure, all starting within 20 years. A link
+carries the design after its `#`, and has no checksum. One that's cut short is refused, but one with a
+changed character can open as another design.
+
+## The fine points
+
+### What the page says
+
+- The schedule has a row for the start, each day on which a total changes, the sale, the departure, and
+  each absence's first day and first day back, until nothing is left unvested. Someone who has left has
+  no rows for leave, though it's still drawn. A moved installment says where it moved from.
+- An installment that comes to no shares isn't listed or counted, and the summary then says how far
+  apart the others are.
+- When there are spare shares, the summary says how many, lists what each year of a longer grant earns,
+  and calls the percentages weights. Under *Catches up later*, it says who would forfeit held shares.
+- Each leave's card describes the whole absence, and says when a later leave made it too long after
+  shares had vested. The departure's card says when it counts paused days that had already been served.
+- When a sale releases shares, its card and the summary say how many of the unvested ones leave had put
+  off, if any. Those are the installments planned by the end of that day, less those that had vested.
+- Under Keep vesting, the departure's card and the summary say how many shares a later sale releases,
+  if any, and when.
+- The staircase's axis gives percentages and shares, with a ≈ where a line falls between whole shares.
+
+### Editing
+
+- The arrow keys move a flag by a day, or by a month with Shift. Escape cancels a drag.
+- Events are kept as days since the start, so they move with the start date, as the page says.
+- *Add leave* puts the new leave after the others, without touching them. If they run to the end of the
+  20 years, it takes the latest gap that it fits in.
+- The first screen and all six common terms pause *After those days*. That choice is only offered while
+  some days are allowed, and is remembered meanwhile.
+- *Executive* gives Let go 12 extra months, Retires Pro rata, and Death or disability Everything. The
+  first screen and the other common terms have Forfeit throughout. Extra months starts at 12 each time
+  that it's chosen.
+- Each change is saved as it's shown. A whole drag, slide or typed date is one step to undo. While a
+  date's field is blank or out of range, the design keeps the date that it had.
+- A shorter length can cut the waiting period, and any other length spreads custom weights. While only
+  *Length* is changed, going back restores them. Any other change, even to an event or in another tab,
+  starts afresh from what's shown, and so do Undo, Redo and a reload. A gesture that's put back, or
+  changes nothing, doesn't.
+- A touch on a slider that turns into a scroll, or is interrupted, is put back and leaves no step to
+  undo, unless another change was finished or typed while that finger was down.
+- If the saved design can't be read, each visit shows the sample and says so, until the design is
+  changed. The message can be dismissed. After a change, the old text stays in the browser's storage,
+  under `design.unread`.
+
+### Layout
+
+On a phone or an upright tablet, a row of the schedule takes two or three lines. Long words are set
+smaller to fit, as far as they can still be read, so a day with three or more things on it can take
+another line. The schedule becomes a table from about 860 pixels. From 640 up, it never scrolls sideways
+or cuts a number short, and an installment takes three lines at most, unless it shares its day with an
+event.
+
+## Working on the code
+
+    stet test --scripts   # runs the tests, and then tries a release
+    stet prove            # proves the claims
+    stet release          # tests and proves, and writes the site to site/dist
+
+The tests need Chromium, and take some minutes. Only a release holds the code to its `must not panic`
+lines, which is why the tests try one. Serve site/dist at the top of its site, and not in a folder.
 
 | In site/src | What it has |
 |-|-|
-| rules/ | The terms, the plan and the day-by-day history, with their claims and proofs. It has no vars or views. |
-| words/ | The summary, each event's effect and the schedule's rows, as plain functions. |
-| designer.stet | The design on the page, with its gestures, saving and undo. |
+| rules/ | The terms, the plan and the day-by-day history, with their claims and proofs. |
+| words/ | The summary, each event's card and the schedule's rows, as plain functions. |
+| editing/ | Every change to the design, with its gestures, undo and saving. |
+| designer.stet | The design on the page, and what follows from it. |
 | chart/, panel/ and the rest | The views. |
 
-The page uses Stet's look, data table, undo, tabs, menus, dialog, toasts, tooltips, shortcuts and
-icons. It leaves out widgets/range_slider, which might have set a leave's dates, because a leave has
-to move as a whole and ride on the staircase.
+The rulebook, the spec functions, the model in promises.tests and the tests that read the schedule back
+repeat the code on purpose, so never merge them with it. The release needs app.stet's import of the
+promises.
+
+The page uses Stet's look, data table, undo, tabs, menus, dialog, toasts, tooltips, shortcuts and icons.
+It leaves out widgets/range_slider, which might have set a leave's dates, because a leave has to move as
+a whole and ride on the staircase.
